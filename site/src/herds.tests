@@ -1,0 +1,37 @@
+// Herds for the other tests to use.
+import ./animal { Animal, Sex, Tag }
+import ./pedigree { Pedigree, Place }
+
+pub fn founder(tag: Str, sex: Sex) -> Animal { Animal { tag, sex, is_founder: true } }
+
+pub fn cow(tag: Str, sire: Tag? = none, dam: Tag? = none) -> Animal {
+  Animal { tag, sex: :cow, sire, dam }
+}
+
+pub fn bull(tag: Str, sire: Tag? = none, dam: Tag? = none) -> Animal {
+  Animal { tag, sex: :bull, sire, dam }
+}
+
+pub fn place(pedigree: Pedigree, tag: Str) -> Place {
+  pedigree.place_of(tag) else panic("the test's herd has this tag")
+}
+
+// A generated animal. Its numbers pick its parents from the animals before it.
+pub data Birth { sex: Sex, sire: u8, dam: u8 }
+
+// A closely bred herd of up to 16, in which about one parent in ten is missing.
+pub fn bred(births: [Birth]) -> List<Animal> {
+  var animals = List.filled_by(4, i => founder("A{i}", Sex.all[i % 2]))
+  for birth in births[..min(births.size, 12)] {
+    (sire, dam) = (pick(animals, :bull, birth.sire), pick(animals, :cow, birth.dam))
+    animals.push(Animal { tag: "A{animals.size}", sex: birth.sex, sire, dam })
+  }
+
+  animals
+}
+
+fn pick(animals: [Animal], sex: Sex, number: Int) -> Tag? {
+  if number % 10 == 9 { return none }
+  youngest_first = animals.filter(animal => animal.sex == sex).reversed()
+  youngest_first[number % youngest_first.size].tag
+}

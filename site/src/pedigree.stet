@@ -1,0 +1,94 @@
+// A family tree in which no animal can be its own ancestor.
+import ./animal { Animal, Sex, Tag }
+import ./parents_first { parents_first }
+
+// A position in a Pedigree's `animals`. It can change whenever the herd does.
+pub type Place = Size
+
+pub type Flaw =
+  | repeated_tag(Tag)
+  | unlisted_parent(calf: Tag, parent: Tag)
+  | wrong_sex(calf: Tag, parent: Tag, needed: Sex)
+  | founder_with_parent(Tag)
+  // Each of these is a calf of the next, and the last is the first again.
+  | ancestry_loop(List<Tag>)
+
+pub type Pedigree { pub readonly animals: List<Animal> = [], places: Map<Tag, Place> = Map() }
+  // Each tag belongs to just one animal.
+  claim every place, animal in @animals { @places.get(animal.tag) == place }
+  claim every tag, place in @places { place < @animals.size and @animals[place].tag == tag }
+  // Parents come before their calves, which leaves no room for a loop.
+  claim every place, animal in @animals {
+    @is_before(animal.sire, :bull, place) and @is_before(animal.dam, :cow, place)
+  }
+  claim every animal in @animals {
+    if animal.is_founder { animal.sire is none and animal.dam is none }
+  }
+
+spec fn Pedigree.is_before(self, parent: Tag?, sex: Sex, calf: Int) -> Bool {
+  tag = parent else return true
+  @places.get(tag) is some(place) and place < calf and @animals.get(place)?.sex == sex
+}
+
+pub fn Pedigree.empty() -> Pedigree { Pedigree {} }
+
+// The animals may come in any order.
+pub fn Pedigree.of(animals: [Animal]) -> Pedigree fails Flaw {
+  var pedigree = Pedigree {}
+  for animal in parents_first(animals) { pedigree.add(animal) }
+
+  pedigree
+}
+
+fn Pedigree.add(edit self, animal: Animal) {
+  if @places.has(animal.tag) { fail Flaw.repeated_tag(animal.tag) }
+  @check_parent(animal, :bull)
+  @check_parent(animal, :cow)
+  @places[animal.tag] = @animals.size
+  @animals.push(animal)
+}
+
+fn Pedigree.check_parent(self, calf: Animal, sex: Sex) {
+  tag = calf.parent(sex) else return
+  if calf.is_founder { fail Flaw.founder_with_parent(calf.tag) }
+  parent = @find(tag) else fail Flaw.unlisted_parent(calf.tag, tag)
+  if parent.sex != sex { fail Flaw.wrong_sex(calf.tag, tag, sex) }
+}
+
+pub fn Pedigree.place_of(self, tag: Str) -> Place? {
+  claim if result is some(place) { place < @animals.size and @animals[place].tag == tag }
+  claim every place, animal in @animals {
+    if animal.tag == tag { result == place }
+  }
+
+  @places.get(tag)
+}
+
+pub fn Pedigree.find(self, tag: Str) -> read Animal? { @animals[try @place_of(tag)] }
+
+pub fn Pedigree.label(self, tag: Str) -> Text { @find(tag)?.label() else tag }
+
+pub fn Pedigree.parent(self, calf: Place, sex: Sex) -> Place? {
+  require calf < @animals.size
+  claim (result is none) == (@animals[calf].parent(sex) is none)
+  claim if result is some(place) {
+    place < calf and @animals[calf].parent(sex) == @animals[place].tag
+  }
+
+  @places.get(try @animals[calf].parent(sex))
+}
+
+// Whether each animal in `line` names the next as its sire or dam.
+pub spec fn Pedigree.is_ancestry(self, line: [Place]) -> Bool {
+  line.size > 0
+    and (every place in line { place < @animals.size })
+    and every i in 1..line.size { @animals[line[i - 1]].is_calf_of(@animals[line[i]].tag) }
+}
+
+pub proof fn no_animal_is_its_own_ancestor(pedigree: Pedigree, line: [Place], steps: Size) {
+  require pedigree.is_ancestry(line) and 1 <= steps < line.size
+  claim line[steps] < line[0]
+  claim pedigree.animals[line[steps]].tag != pedigree.animals[line[0]].tag
+
+  if steps > 1 { no_animal_is_its_own_ancestor(pedigree, line, steps - 1) }
+}
