@@ -1,4 +1,5 @@
 // Herds for the other tests to use.
+import time { Date }
 import ./animal { Animal, Sex, Tag }
 import ./pedigree { Pedigree, Place }
 
@@ -35,3 +36,7 @@ fn pick(animals: [Animal], sex: Sex, number: Int) -> Tag? {
   youngest_first = animals.filter(animal => animal.sex == sex).reversed()
   youngest_first[number % youngest_first.size].tag
 }
+
+pub fn date(text: Str) -> Date { Date.parse(text) else panic("the test gives a real date") }
+
+pub fn born(animal: Animal, day: Str) -> Animal { Animal { ..animal, born: date(day) } }
