@@ -1,0 +1,149 @@
+// How inbred the calf of any two animals would be, by the tabular method.
+import ./animal { Sex }
+import ./inbreeding { Inbreeding }
+import ./pedigree { Pedigree, Place }
+import ./shares { Share, average, whole }
+
+// The chance that a gene from `a` and one from `b` are copies of one ancestor's, which is also the
+// inbreeding of their calf.
+pub spec fn coancestry(pedigree: Pedigree, a: Place, b: Place) -> Share {
+  decreases (a + b, b)
+
+  if a < b { return coancestry(pedigree, b, a) }
+  if a >= pedigree.animals.size { return 0 }
+  (sire, dam) = (pedigree.parent(a, :bull), pedigree.parent(a, :cow))
+  if a == b {
+    average(whole, if sire is some(s) and dam is some(d) { coancestry(pedigree, s, d) } else { 0 })
+  } else {
+    average(
+      if sire is some(s) { coancestry(pedigree, s, b) } else { 0 },
+      if dam is some(d) { coancestry(pedigree, d, b) } else { 0 },
+    )
+  }
+}
+
+// Whether an animal or any of its ancestors lacks a parent.
+pub spec fn has_gap(pedigree: Pedigree, place: Place) -> Bool {
+  decreases place
+
+  if place >= pedigree.animals.size { return false }
+  pedigree.animals[place].lacks_a_parent()
+    or (pedigree.parent(place, :bull) is some(sire) and has_gap(pedigree, sire))
+    or (pedigree.parent(place, :cow) is some(dam) and has_gap(pedigree, dam))
+}
+
+// A row has an animal's coancestry with each one before it, and then with itself.
+type Rows = List<List<Share>>
+
+spec fn is_table_of(rows: [List<Share>], pedigree: Pedigree) -> Bool {
+  every a, row in rows {
+    row.size == a + 1 and every b, share in row { share == coancestry(pedigree, a, b) }
+  }
+}
+
+pub type Kinship { pub readonly pedigree: Pedigree, rows: Rows, gaps: List<Bool> }
+  claim @rows.size == @pedigree.animals.size and is_table_of(@rows, @pedigree)
+  claim @gaps.size == @pedigree.animals.size
+  claim every place, gap in @gaps { gap == has_gap(@pedigree, place) }
+
+pub fn Kinship.of(pedigree: Pedigree) -> Kinship {
+  claim identical(result.pedigree, pedigree)
+
+  var rows = Rows()
+  for place in 0..pedigree.animals.size {
+    invariant rows.size == place and is_table_of(rows, pedigree)
+
+    rows.push(next_row(pedigree, rows))
+  }
+
+  Kinship { pedigree, rows, gaps: find_gaps(pedigree) }
+}
+
+fn next_row(pedigree: Pedigree, rows: [List<Share>]) -> List<Share> {
+  proved require rows.size < pedigree.animals.size and is_table_of(rows, pedigree)
+  claim result.size == rows.size + 1
+  claim every other, share in result { share == coancestry(pedigree, rows.size, other) }
+
+  (sire, dam) = (pedigree.parent(rows.size, :bull), pedigree.parent(rows.size, :cow))
+  var row = List<Share>()
+  for other in 0..rows.size {
+    row.push(average(look_up(rows, sire, other), look_up(rows, dam, other)))
+  }
+
+  row.push(average(whole, look_up(rows, sire, dam)))
+  row
+}
+
+// A missing parent adds nothing here. It makes the answer uncertain instead.
+fn look_up(rows: [List<Share>], first: Place?, second: Place?) -> Share {
+  (some(a), some(b)) = (first, second) else return 0
+  rows[max(a, b)][min(a, b)]
+}
+
+fn find_gaps(pedigree: Pedigree) -> List<Bool> {
+  claim result.size == pedigree.animals.size
+  claim every place, gap in result { gap == has_gap(pedigree, place) }
+
+  var gaps = List<Bool>()
+  for place, animal in pedigree.animals {
+    behind_sire = pedigree.parent(place, :bull) is some(sire) and gaps[sire]
+    behind_dam = pedigree.parent(place, :cow) is some(dam) and gaps[dam]
+    gaps.push(animal.lacks_a_parent() or behind_sire or behind_dam)
+  }
+
+  gaps
+}
+
+pub fn Kinship.calf(self, cow: Place, bull: Place) -> Inbreeding {
+  require cow < @pedigree.animals.size and bull < @pedigree.animals.size
+  claim result.share == coancestry(@pedigree, cow, bull)
+  claim result.is_uncertain == (has_gap(@pedigree, cow) or has_gap(@pedigree, bull))
+
+  Inbreeding { share: look_up(@rows, cow, bull), is_uncertain: @gaps[cow] or @gaps[bull] }
+}
+
+// Nothing is known about an animal that isn't in the pedigree, so its calves are uncertain.
+pub fn Kinship.calf_of(self, cow: Str, bull: Str) -> Inbreeding {
+  match (@pedigree.place_of(cow), @pedigree.place_of(bull)) {
+    (some(dam), some(sire)) => @calf(dam, sire)
+    else => Inbreeding { share: 0, is_uncertain: true }
+  }
+}
+
+// A parent that's missing, however far back, makes all of an animal's pairings uncertain.
+pub proof fn no_gap_is_overlooked(pedigree: Pedigree, line: [Place], from: Size) {
+  require pedigree.is_ancestry(line) and from < line.size
+  require pedigree.animals[line[line.size - 1]].lacks_a_parent()
+  claim has_gap(pedigree, line[from])
+  decreases line.size - from
+
+  if from + 1 < line.size { no_gap_is_overlooked(pedigree, line, from + 1) }
+}
+
+// Two animals that share an ancestor, however far back, never get a figure of zero.
+pub proof fn no_relative_is_overlooked(pedigree: Pedigree, a: Place, b: Place, shared: Place) {
+  require descends_from(pedigree, a, shared) and descends_from(pedigree, b, shared)
+  claim coancestry(pedigree, a, b) > 0
+  decreases (a + b, b)
+
+  if a < b {
+    no_relative_is_overlooked(pedigree, b, a, shared)
+  } else if a > b {
+    if pedigree.parent(a, :bull) is some(sire) and descends_from(pedigree, sire, shared) {
+      no_relative_is_overlooked(pedigree, sire, b, shared)
+    } else if pedigree.parent(a, :cow) is some(dam) {
+      no_relative_is_overlooked(pedigree, dam, b, shared)
+    }
+  }
+}
+
+// An animal counts as descending from itself, so that a bull and his daughter share an ancestor.
+pub spec fn descends_from(pedigree: Pedigree, place: Place, ancestor: Place) -> Bool {
+  claim if result { ancestor <= place < pedigree.animals.size }
+  decreases place
+
+  if place >= pedigree.animals.size { return false }
+  place == ancestor
+    or (pedigree.parent(place, :bull) is some(sire) and descends_from(pedigree, sire, ancestor))
+    or (pedigree.parent(place, :cow) is some(dam) and descends_from(pedigree, dam, ancestor))
+}

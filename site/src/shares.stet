@@ -1,0 +1,37 @@
+// Fractions of an animal's genes. They're whole numbers, so that 6.25% is exactly at a limit of
+// 6.25%.
+
+// This can be halved 42 times with no remainder, which covers 20 generations behind each parent.
+pub const whole = 10_000 * hundredth_of_a_percent
+pub const hundredth_of_a_percent = 1 << 38
+
+pub type Share = Int where 0 <= it <= whole
+
+pub type Hundredths = Decimal(2)
+pub type Percent = Hundredths where 0 <= it <= 100, "must be from 0 to 100"
+
+pub fn from_percent(percent: Percent) -> Share {
+  claim result * 10_000 == percent.units * whole
+
+  percent.units * hundredth_of_a_percent
+}
+
+// This rounds up, so however distant a relationship is, it's never understated or lost.
+pub fn average(a: Share, b: Share) -> Share { (a + b + 1) / 2 }
+
+// Gives a share as a number of percent, such as "6.25". Only nothing at all is "0".
+pub fn figure(share: Share, places: Size = 2) -> Text {
+  require 1 <= places <= 4
+
+  scale = Int(10).pow(places)
+  units = Int((i128(share) * 100 * scale + whole / 2) / whole)
+  if units == 0 and share > 0 { return "<0.{Int(1).zero_pad(places)}" }
+  var decimals = (units % scale).zero_pad(places)
+  while decimals.ends_with("0") { decimals.truncate(decimals.size - 1) }
+  if decimals.is_empty() { "{units / scale}" } else { "{units / scale}.{decimals}" }
+}
+
+expect [0, 1, whole / 64, whole / 32, whole / 8, whole].map(share => figure(share))
+  == ["0", "<0.01", "1.56", "3.13", "12.5", "100"]
+
+expect figure(whole / 64, places: 4) == "1.5625" and figure(whole / 2048) == "0.05"
