@@ -1,6 +1,6 @@
 // Which birth dates are impossible, and which are only unlikely.
 import time { Date }
-import ./animal { Animal, Sex, Tag }
+import ./animal { Animal, Tag }
 import ./pedigree { Pedigree, Place }
 
 // About 18 months: a buffalo is carried for ten, and none is fertile before it's eight months old.
@@ -48,7 +48,7 @@ pub fn check_generations(pedigree: Pedigree) fails ImpossibleDate {
 }
 
 fn after_parents(pedigree: Pedigree, calf: Place, earliest: [Earliest?]) -> Earliest? {
-  parents = Sex.all.filter_map(sex => earliest[try pedigree.parent(calf, sex)])
+  parents = pedigree.parents(calf).filter_map(parent => earliest[parent])
   younger = try parents.max_by(parent => parent.day)
   Earliest { ..younger, day: younger.day + min_generation_days }
 }

@@ -78,6 +78,13 @@ pub fn Pedigree.parent(self, calf: Place, sex: Sex) -> Place? {
   @places.get(try @animals[calf].parent(sex))
 }
 
+// Those of its parents that are on record.
+pub fn Pedigree.parents(self, calf: Place) -> List<Place> {
+  require calf < @animals.size
+
+  Sex.all.filter_map(sex => @parent(calf, sex))
+}
+
 // Whether each animal in `line` names the next as its sire or dam.
 pub spec fn Pedigree.is_ancestry(self, line: [Place]) -> Bool {
   line.size > 0
