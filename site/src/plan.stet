@@ -1,0 +1,65 @@
+// The stock of semen, and the matings that are planned against it. Each mating takes one dose.
+import ./animal { Tag }
+
+pub type Doses = Int where 0 <= it <= 99_999, "must be a whole number from 0 to 99,999"
+
+// Each cow's bull.
+pub type Matings = Map<Tag, Tag>
+
+pub type Shortage = no_doses_left(Tag) | already_planned(bull: Tag, doses: Int)
+
+pub type Plan { pub readonly stock: Map<Tag, Doses> = Map(), pub readonly matings: Matings = Map() }
+  // No bull is ever planned for more cows than he has doses.
+  claim every bull: Tag { doses_used(@matings, bull) <= (@stock.get(bull) else 0) }
+
+pub fn doses_used(matings: Matings, bull: Str) -> Int { matings.values().count(it => it == bull) }
+
+pub fn Plan.empty() -> Plan { Plan {} }
+
+pub fn Plan.doses(self, bull: Str) -> Doses { @stock.get(bull) else 0 }
+
+pub fn Plan.doses_left(self, bull: Str) -> Int { @doses(bull) - doses_used(@matings, bull) }
+
+pub fn Plan.set_doses(edit self, bull: Str, doses: Doses) fails Shortage {
+  claim fails == (doses < doses_used(old @matings, bull))
+  claim if fails { identical(self, old self) } else { @doses(bull) == doses }
+  claim identical(@matings, old @matings)
+
+  planned = doses_used(@matings, bull)
+  if doses < planned { fail Shortage.already_planned(bull, planned) }
+  @stock[bull] = doses
+}
+
+// If the cow had another bull, his dose goes back into stock.
+pub fn Plan.mate(edit self, cow: Str, bull: Str) fails Shortage {
+  claim succeeds == (old @doses_left(bull) > 0 or (old @matings).get(cow) == bull)
+  claim if fails { identical(self, old self) } else { @matings.get(cow) == bull }
+  claim every other: Tag {
+    other == cow or @matings.get(other) == (old @matings).get(other)
+  }
+
+  claim identical(@stock, old @stock)
+
+  if @matings.get(cow) == bull { return }
+  if @doses_left(bull) <= 0 { fail Shortage.no_doses_left(bull) }
+  @matings[cow] = bull
+}
+
+pub fn Plan.cancel(edit self, cow: Str) {
+  claim not @matings.has(cow)
+
+  @matings.swap_remove(cow)
+}
+
+test "a bull's last dose goes to one cow, until she's given another bull or none" {
+  var plan = Plan.empty()
+  for bull in ["X", "Y"] { plan.set_doses(bull, 1) }
+  plan.mate("A", "X")
+  plan.mate("A", "X")
+  expect plan.mate("B", "X") fails :no_doses_left("X")
+  expect plan.set_doses("X", 0) fails :already_planned("X", 1)
+  plan.mate("A", "Y")
+  plan.mate("B", "X")
+  plan.cancel("A")
+  expect (plan.doses_left("X"), plan.doses_left("Y")) == (0, 1)
+}
