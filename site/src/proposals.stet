@@ -1,0 +1,97 @@
+// Proposes bulls for the cows that have none. A search suggests them, and a proved check decides.
+import json { Json }
+import ./animal { Tag }
+import ./assignment
+import ./inbreeding { Inbreeding }
+import ./kinship { Kinship }
+import ./plan { Matings, Plan, doses_used }
+import ./shares { Percent, whole }
+
+pub data Policy {
+  // The default is the inbreeding of a calf of first cousins.
+  limit: Percent = 6.25,
+  allows_uncertain: Bool = true,
+}
+
+pub Policy is Json
+
+fn Policy.allows(self, calf: Inbreeding) -> Bool {
+  not calf.is_over(@limit) and (@allows_uncertain or not calf.is_uncertain)
+}
+
+pub fn propose(kinship: Kinship, plan: Plan, policy: Policy, cows: [Tag], bulls: [Tag]) -> Matings {
+  // No proposal is over the limit. A Percent counts in ten thousandths of the whole.
+  claim every cow, bull in result {
+    kinship.calf_of(cow, bull).share * 10_000 <= policy.limit.units * whole
+  }
+
+  // Together with what's planned, they never take more of a bull's doses than there are.
+  claim every bull: Tag {
+    doses_used(plan.matings, bull) + doses_used(result, bull) <= plan.doses(bull)
+  }
+
+  claim every cow, bull in result {
+    cows.has(cow) and bulls.has(bull) and not plan.matings.has(cow)
+  }
+
+  claim every cow, bull in result {
+    policy.allows_uncertain or not kinship.calf_of(cow, bull).is_uncertain
+  }
+
+  var accepted = Matings()
+  for cow, bull in suggest(kinship, plan, policy, cows, bulls) {
+    if plan.matings.has(cow) or not cows.has(cow) or not bulls.has(bull) { continue }
+    has_dose = doses_used(accepted, bull) < plan.doses_left(bull)
+    if has_dose and policy.allows(kinship.calf_of(cow, bull)) { accepted[cow] = bull }
+  }
+
+  accepted
+}
+
+// Serves as many cows as it can, with as few uncertain pairings, and then the least inbreeding.
+fn suggest(kinship: Kinship, plan: Plan, policy: Policy, cows: [Tag], bulls: [Tag]) -> Matings {
+  waiting = cows.filter(cow => not plan.matings.has(cow))
+  cost_of_uncertainty = (waiting.size + 1) * max_cost
+  costs = waiting.map(cow => bulls.map(bull => {
+    calf = kinship.calf_of(cow, bull)
+    if not policy.allows(calf) { return none }
+    cost = calf.share / cost_unit + tie_breaker(cow, bull)
+    some(if calf.is_uncertain { cost + cost_of_uncertainty } else { cost })
+  }))
+
+  var suggested = Matings()
+  for row, column in assignment.cheapest(costs, bulls.map(bull => plan.doses_left(bull))) {
+    suggested[waiting[row]] = bulls[column else continue]
+  }
+
+  suggested
+}
+
+// Costs are coarser than shares, so that a whole herd's can be added up.
+const cost_unit = shares.hundredth_of_a_percent >> 14
+const tie_breakers = 509
+const max_cost = whole / cost_unit + tie_breakers
+
+// Many plans are equally good. A tiny fixed cost for each pairing picks the same one each time, so
+// that accepting one proposal doesn't shuffle the rest.
+fn tie_breaker(cow: Str, bull: Str) -> Int {
+  var hash: u32 = 0
+  for byte in "{cow} {bull}".bytes { hash = (hash ^ (hash >> 15) ^ byte) *% 0x9e37_79b1 }
+
+  hash % tie_breakers
+}
+
+pub table Obstacle | label: Str {
+  no_bulls         | "There's no active bull"
+  too_related      | "Every bull is over the limit"
+  only_uncertain   | "Only uncertain pairings are within the limit"
+  out_of_doses     | "The bulls that suit her have no doses left"
+}
+
+// Why a cow got no proposal.
+pub fn obstacle(kinship: Kinship, policy: Policy, cow: Str, bulls: [Tag]) -> Obstacle {
+  calves = bulls.map(bull => kinship.calf_of(cow, bull))
+  if calves.is_empty() { return :no_bulls }
+  if calves.all(calf => calf.is_over(policy.limit)) { return :too_related }
+  if calves.any(calf => policy.allows(calf)) { :out_of_doses } else { :only_uncertain }
+}

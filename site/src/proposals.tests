@@ -1,0 +1,56 @@
+import ./herds { bull, cow, founder }
+import ./pedigree { Pedigree }
+
+const bulls: List<Tag> = ["X", "Y", "BOUGHT"]
+
+// With X and Y, their calves are inbred by: X1, 25% and 0%. Y2, 0% and 12.5%. XY, 12.5% and 25%.
+fn herd() -> Kinship {
+  Kinship.of(Pedigree.of([
+    founder("X", :bull),
+    founder("Y", :bull),
+    bull("BOUGHT"),
+    founder("F", :cow),
+    cow("X1", "X", "F"),
+    cow("Y1", "Y", "F"),
+    founder("Z", :bull),
+    cow("Y2", "Z", "Y1"),
+    cow("XY", "Y", "X1"),
+  ]))
+}
+
+fn stocked(doses: [plan.Doses]) -> Plan {
+  var plan = Plan.empty()
+  for i, tag in bulls { plan.set_doses(tag, doses[i]) }
+
+  plan
+}
+
+fn proposed(plan: Plan, policy: Policy, cows: [Tag]) -> Text {
+  propose(herd(), plan, policy, cows, bulls).map((dam, sire) => "{dam}:{sire}").join(" ")
+}
+
+test "the least inbred bull is proposed, unless that would leave another cow out" {
+  expect proposed(stocked([2, 2, 0]), Policy { limit: 25 }, ["X1", "Y2"]) == "X1:Y Y2:X"
+  expect proposed(stocked([1, 1, 0]), Policy { limit: 12.5 }, ["Y2", "XY"]) == "Y2:Y XY:X"
+  expect proposed(stocked([1, 1, 0]), Policy { limit: 12.49 }, ["Y2", "XY"]) == "Y2:X"
+}
+
+test "a planned mating keeps its cow and its dose" {
+  var plan = stocked([1, 1, 0])
+  plan.mate("F", "Y")
+  expect proposed(plan, Policy {}, ["F", "X1", "Y1"]) == "Y1:X"
+}
+
+test "an uncertain pairing is a last resort, and only if it's allowed" {
+  expect proposed(stocked([0, 1, 1]), Policy { limit: 12.5 }, ["Y2"]) == "Y2:Y"
+  expect proposed(stocked([0, 1, 1]), Policy {}, ["Y2"]) == "Y2:BOUGHT"
+  expect proposed(stocked([0, 1, 1]), Policy { allows_uncertain: false }, ["Y2"]) == ""
+}
+
+test "a cow who's left out is told why" {
+  careful = Policy { allows_uncertain: false }
+  expect obstacle(herd(), careful, "XY", []) == :no_bulls
+  expect obstacle(herd(), careful, "XY", ["X", "Y"]) == :too_related
+  expect obstacle(herd(), careful, "XY", bulls) == :only_uncertain
+  expect obstacle(herd(), careful, "X1", bulls) == :out_of_doses
+}
