@@ -68,6 +68,10 @@ pub fn Pedigree.find(self, tag: Str) -> read Animal? { @animals[try @place_of(ta
 
 pub fn Pedigree.label(self, tag: Str) -> Text { @find(tag)?.label() else tag }
 
+pub fn Pedigree.active(self, sex: Sex) -> List<Tag> {
+  @animals.filter(animal => animal.is_active and animal.sex == sex).map(animal => animal.tag)
+}
+
 pub fn Pedigree.parent(self, calf: Place, sex: Sex) -> Place? {
   require calf < @animals.size
   claim (result is none) == (@animals[calf].parent(sex) is none)
