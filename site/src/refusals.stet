@@ -1,0 +1,92 @@
+// Says in the breeder's words why a change was refused.
+import time { Date }
+import zone
+import ./births { ImpossibleDate }
+import ./entries { BadEntry }
+import ./herd_book { HasCalf, HerdBook, NotActive }
+import ./pedigree { Flaw, Pedigree }
+import ./plan { Shortage }
+import ./animal
+
+pub data Refusal { message: Text }
+
+// Makes a change, and turns whichever rule it breaks into a sentence.
+pub fn attempt<R: Owned>(
+  edit book: HerdBook,
+  change: fn(
+    edit HerdBook,
+  ) -> R fails BadEntry | Flaw | HasCalf | ImpossibleDate | NotActive | Shortage,
+) -> R fails Refusal {
+  change(edit book) catch problem {
+    herd = book.pedigree
+    message = match problem {
+      BadEntry(entry) => explain_entry(entry)
+      Flaw(flaw) => explain_flaw(flaw, herd)
+      ImpossibleDate(date) => explain_date(date, herd)
+      Shortage(shortage) => explain_shortage(shortage, herd)
+      NotActive(it) => "{named(herd, it.tag)} isn't one of your active {it.sex.name}s."
+      HasCalf(it) => "{named(herd, it.parent)} is a parent of {named(herd, it.calf)}, and so can't be removed. Set the status to Ancestor instead."
+    }
+
+    fail Refusal { message }
+  }
+}
+
+// The month is a word, so that nobody has to wonder whether the day comes first.
+pub fn date_text(date: Date) -> Text { zone.format("%-d %b %Y", date.start_of_day()) }
+
+fn named(herd: Pedigree, tag: Str) -> Text {
+  if herd.label(tag) == tag { tag } else { "{herd.label(tag)} ({tag})" }
+}
+
+fn explain_entry(entry: BadEntry) -> Text {
+  match entry {
+    :no_tag => "Every animal needs a tag."
+    :shared_name(name) => "More than one animal is called {name}. Type the tag instead."
+    :several_new_tags => "Change one tag at a time, so that each animal keeps its own calves."
+  }
+}
+
+fn explain_flaw(flaw: Flaw, herd: Pedigree) -> Text {
+  match flaw {
+    :repeated_tag(tag) => "Two animals can't both have the tag {tag}."
+    :unlisted_parent(calf, parent) =>
+      "{parent}, a parent of {named(herd, calf)}, isn't in the herd."
+    :founder_with_parent(tag) =>
+      "{named(herd, tag)} has a parent on record, and so can't be a founder."
+    :wrong_sex(calf, parent, needed) => "{named(herd, parent)} has to be a {needed.name} to be the {needed.as_parent} of {named(herd, calf)}."
+    :ancestry_loop(tags) => "That would make {named(herd, tags[0])} its own ancestor: {tags.map(tag => herd.label(tag)).join(", calf of ")}."
+  }
+}
+
+fn explain_date(problem: ImpossibleDate, herd: Pedigree) -> Text {
+  match problem {
+    :in_the_future(tag) => "{named(herd, tag)} can't be born in the future."
+    :too_long_ago(tag) => "{named(herd, tag)} can't be born before {births.earliest_year}."
+    :too_soon(calf, born, ancestor, ancestor_born) => {
+      younger = "{named(herd, calf)}, born {date_text(born)}"
+      elder = "{named(herd, ancestor)}, born {date_text(ancestor_born)}"
+      "{younger}, can't descend from {elder}. Each generation takes at least 18 months."
+    }
+  }
+}
+
+fn explain_shortage(shortage: Shortage, herd: Pedigree) -> Text {
+  match shortage {
+    :no_doses_left(bull) => "{herd.label(bull)} has no doses left."
+    :already_planned(bull, doses) => "{herd.label(bull)} is planned for {doses.with_noun("cow", "cows")}. Cancel a mating before you lower his stock."
+  }
+}
+
+test "a loop is spelled out by name" {
+  var book = HerdBook.empty()
+  sire = animal.Animal { tag: "S", name: "Nerone", sex: :bull }
+  son = animal.Animal { tag: "T", sex: :bull, sire: "S" }
+  book.set_animals([sire, son])
+  expect attempt(edit book, it => it.set_animals([
+    animal.Animal { ..sire, sire: "T" },
+    son,
+  ])) fails Refusal {
+    message: "That would make Nerone (S) its own ancestor: Nerone, calf of T, calf of Nerone.",
+  }
+}
