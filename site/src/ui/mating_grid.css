@@ -1,0 +1,20 @@
+@media screen { .pairings { max-height: max(24rem, 100dvh - 12rem) } }
+
+.pairings :global(td:has(.pairing)) { padding: 1.5px }
+.bull { width: 92px; padding: 0.35rem 0.2rem; color: var(--foreground); text-align: center }
+.bull div { overflow: hidden; text-overflow: ellipsis }
+
+.pairing {
+  display: flex;
+  gap: 0.2rem;
+  align-items: center;
+  justify-content: center;
+  width: 100%;
+  height: 2.3rem;
+  border: 2px solid transparent;
+  border-radius: 6px;
+  font-size: 0.85rem;
+}
+
+.legend { display: flex; flex-wrap: wrap; gap: 0.35rem; margin: 0; padding: 0; font-size: 0.78rem; list-style: none }
+.legend li { margin: 0 }

@@ -1,0 +1,26 @@
+import test_tabs { css }
+import ./small_farm { open_farm }
+
+with test_tabs
+
+test "the grid has every cow's figure with every bull" {
+  tab = open_farm()
+  expect tab.texts(css("th.bull"))
+    == ["Nero 1 dose left", "Rocco 2 doses left", "Ugo 1 dose left", "Zeno 0 doses left"]
+  expect tab.texts(css("td:first-child > span")) == ["Ada A", "Bella B", "Clara C", "Dora D"]
+  expect tab.texts(css(".pairing")).chunks(4).map(row => row.join(" "))
+    == ["0% 25% 0% ?", "25% 25% 0% ?", "12.5% 12.5% 25% ?", "25%+? 12.5%+? ? ?"]
+  expect tab.texts(css(".pairing[data-verdict=unrelated]")) == ["0%", "0%", "0%"]
+}
+
+test "the colors follow the limit, which is kept and can't be nonsense" {
+  tab = open_farm()
+  expect tab.count(css(".pairing[data-verdict=over_limit]")) == 6
+  tab.type("Inbreeding limit", "12.5")
+  tab.press("enter")
+  tab.type("Inbreeding limit", each("-1", "101", "lots", ""))
+  tab.press("enter")
+  tab.reload()
+  expect tab.texts(css(".pairing[data-verdict=within_limit]")) == ["12.5%", "12.5%"]
+  expect tab.texts(css(".pairing[data-verdict=uncertain_over]")) == ["25%+?"]
+}
