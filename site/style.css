@@ -7,6 +7,12 @@
   --paper: light-dark(#f7f3ea, #171614);
   --hide: #22312b;
   --milk: #f3e9d2;
+  --rank-1: light-dark(#b4481f, #f08f63);
+  --rank-2: light-dark(#2563a8, #7cb2ee);
+  --rank-3: light-dark(#8a4aa6, #cb98e3);
+  --rank-4: light-dark(#0f7c78, #58c9c1);
+  --rank-5: light-dark(#8f6d00, #dcbc4c);
+  --rank-other: light-dark(#8a857c, #8f8a81);
   --hatch: repeating-linear-gradient(135deg, light-dark(#0000001c, #ffffff24) 0 1.5px, transparent 1.5px 7px);
 }
 

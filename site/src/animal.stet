@@ -38,6 +38,11 @@ pub fn Animal.is_calf_of(self, tag: Str) -> Bool { @sire == tag or @dam == tag }
 
 pub fn Animal.lacks_a_parent(self) -> Bool { not @is_founder and (@sire is none or @dam is none) }
 
+// For an animal that lacks a parent, the word for what it lacks.
+pub fn Animal.missing_parents(self) -> Text {
+  if @sire is not none { "dam" } else if @dam is not none { "sire" } else { "parents" }
+}
+
 // What the page calls the animal.
 pub fn Animal.label(self) -> Text {
   if @name.is_empty() { @tag } else { @name }

@@ -1,4 +1,5 @@
 import widgets/toasts
+import widgets/tooltips
 import ./ui/mating_grid { MatingGrid }
 
 view Page() {
@@ -11,5 +12,6 @@ view Page() {
     </header>
     <main><MatingGrid/></main>
     <toasts.ToastList/>
+    <tooltips.Tooltips/>
   </div>
 }

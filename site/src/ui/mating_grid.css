@@ -14,7 +14,13 @@
   border: 2px solid transparent;
   border-radius: 6px;
   font-size: 0.85rem;
+  cursor: pointer;
+  /* This keeps it clear of the pinned row and column when the keys move to it. */
+  scroll-margin: 4rem 0 0 150px;
 }
+
+.pairing:hover { border-color: color-mix(in srgb, var(--ink) 40%, transparent) }
+.pairing[aria-pressed=true] { outline: 3px solid var(--foreground); outline-offset: -2px; font-weight: 700 }
 
 .legend { display: flex; flex-wrap: wrap; gap: 0.35rem; margin: 0; padding: 0; font-size: 0.78rem; list-style: none }
 .legend li { margin: 0 }

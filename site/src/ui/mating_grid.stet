@@ -1,10 +1,15 @@
 // Every active cow against every active bull.
 import fields
 import extra/data_table
+import extra/data_table/cells
 import ../animal { Tag }
 import ../inbreeding { Verdict }
 import ./farm
 import ./parts { AnimalName, LimitField }
+import ./selection { Pairing }
+import ./trace_panel { TracePanel }
+
+const rows_in_a_page = 10
 
 data CowRow { cow: Text, tag: Tag }
 pub CowRow is fields.Fields
@@ -17,7 +22,33 @@ live columns = [data_table.column("cow", "Cow", width: 140, also_shows: ["tag"])
 live rows = farm.cows.map(tag => CowRow { cow: farm.herd.label(tag), tag })
 
 pub view MatingGrid() {
+  if selection.pairing is some(pairing) {
+    <div class="beside">
+      <Pairings/>
+      <TracePanel cow={pairing.cow} bull={pairing.bull}/>
+    </div>
+  } else {
+    <p class="panel empty">"The grid needs at least one active cow and one active bull."</p>
+  }
+}
+
+view Pairings() {
   live table = data_table.table(@rows, row => row.tag, @columns, is_paged: false)
+
+  // The keys move the selection as in a spreadsheet, through the rows as they're sorted and
+  // searched.
+  fn move_selection(key: KeyEvent) {
+    move = cells.move_for(key.key, key.ctrl or key.meta, false) else return
+    from = copy (selection.pairing else return)
+    cows = @table.matching_rows().map(row => row.tag)
+    (some(line), some(column)) = (cows.find(from.cow), farm.bulls.find(from.bull)) else return
+    last = cells.Cell { line: cows.size - 1, column: farm.bulls.size - 1 }
+    to = cells.Cell { line, column }.after(move, last, rows_in_a_page)
+    key.prevent_default()
+    selection.choose(cows[to.line], farm.bulls[to.column])
+    Window.reveal_row("pairings", cows[to.line])
+    Window.focus("selected-pairing")
+  }
 
   <section class="panel">
     <header>
@@ -25,7 +56,13 @@ pub view MatingGrid() {
       <LimitField/>
     </header>
     <div class="row"><data_table.Search table={@table} label="Find a cow"/><Legend/></div>
-    <data_table.Table table={@table} label="Mating grid" cards={false} class="pairings pin-first">
+    <data_table.Table
+      table={@table}
+      label="Mating grid"
+      cards={false}
+      id="pairings"
+      class="pairings pin-first"
+    >
       view header(index, column) {
         if index == 0 {
           <data_table.Header table={@table} index={index} column={column}/>
@@ -37,7 +74,7 @@ pub view MatingGrid() {
         if field == "cow" {
           <AnimalName tag={row.tag}/>
         } else {
-          <Cell cow={row.tag} bull={field}/>
+          <Cell cow={row.tag} bull={field} on.keydown={move_selection(event)}/>
         }
       }
     </data_table.Table>
@@ -51,11 +88,24 @@ view BullHeader(bull: Str) {
   </th>
 }
 
-view Cell(cow: Str, bull: Str) {
+view Cell(cow: Str, bull: Str, ...button) {
   live calf = farm.kinship.calf_of(cow, bull)
   live verdict = @calf.verdict(farm.policy.limit)
+  live is_selected = selection.pairing == Pairing { cow, bull }
 
-  <div class="pairing" data-verdict={@verdict}>{@calf.text()}</div>
+  <button
+    class="plain pairing"
+    id={if @is_selected { "selected-pairing" } else { none }}
+    data-verdict={@verdict}
+    aria-label="{farm.herd.label(cow)} × {farm.herd.label(bull)}"
+    aria-description="{@calf.text()}, {@verdict.label}"
+    aria-pressed={@is_selected}
+    tabindex={if @is_selected { 0 } else { -1 }}
+    on.click={selection.choose(cow, bull)}
+    ...
+  >
+    {@calf.text()}
+  </button>
 }
 
 view Legend() {

@@ -24,3 +24,13 @@ pub view LimitField() {
     </span>
   </label>
 }
+
+// The color of the ancestor or the bloodline that has this rank.
+pub table color_at(rank: Size) -> Literal {
+  0    => "var(--rank-1)"
+  1    => "var(--rank-2)"
+  2    => "var(--rank-3)"
+  3    => "var(--rank-4)"
+  4    => "var(--rank-5)"
+  else => "var(--rank-other)"
+}

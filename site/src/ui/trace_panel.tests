@@ -1,0 +1,37 @@
+import test_tabs { css }
+import ./small_farm { open_farm }
+
+with test_tabs
+
+test "selecting a cell lists the shared ancestors, with their parts and routes" {
+  tab = open_farm()
+  tab.click("Clara × Rocco")
+  expect tab.texts(css("#trace > header")) == ["Clara × Rocco 12.5%"]
+  expect tab.texts(css(".summary")) == ["Over your limit of 6.25%."]
+  expect tab.texts(css(".ancestors header")) == ["Ada A 6.25%", "Nero N 6.25%"]
+  expect tab.texts(css(".route")) == ["Clara ← Bella ← Ada → Rocco", "Clara ← Bella ← Nero → Rocco"]
+  expect tab.texts(css(".node .name"))
+    == ["Clara", "Ugo", "Bella", "Nero", "Ada", "Rocco", "Nero", "Ada"]
+  expect tab.texts(css(".shared .name")) == ["Nero", "Ada", "Nero", "Ada"]
+  expect tab.count(css(".gaps")) == 0
+}
+
+test "a pairing with a gap says what's missing, and only one without is called unrelated" {
+  tab = open_farm()
+  tab.click("Bella × Ugo")
+  expect tab.has_text(css("#trace"), "Unrelated")
+  tab.click("Dora × Zeno")
+  expect tab.texts(css(".total")) == ["?"]
+  expect tab.texts(css(".summary")) == ["Uncertain. They may be related through missing ancestors."]
+  expect tab.texts(css(".gaps")) == ["Not on record: the dam of Dora and the parents of Zeno."]
+  expect tab.texts(css(".missing")) == ["dam?", "sire?", "dam?"]
+}
+
+test "the arrow keys move through the rows as they're shown, and stop at the edges" {
+  tab = open_farm()
+  tab.click("Cow")
+  tab.click("Cow")
+  tab.click("Dora × Nero")
+  for key in ["up", "left", "down", "right"] { tab.press(key) }
+  expect tab.texts(css("#trace h2")) == ["Clara × Rocco"] and tab.is_focused("Clara × Rocco")
+}
