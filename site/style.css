@@ -17,10 +17,12 @@
 }
 
 body { background: var(--paper) }
+h1, h2, h3 { margin: 0; font-family: var(--font-heading); letter-spacing: 0 }
 h2 { font-size: 1.45rem }
 h3 { font-size: 1.1rem }
 
 .panel {
+  --background: var(--card);
   display: grid;
   grid-template-columns: minmax(0, 1fr);
   gap: 0.9rem;
@@ -31,6 +33,7 @@ h3 { font-size: 1.1rem }
   background: var(--card);
 }
 
+.panel p { margin: 0 }
 .panel > header { display: flex; flex-wrap: wrap; gap: 0.5rem 1rem; align-items: center; justify-content: space-between }
 
 .beside {

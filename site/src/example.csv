@@ -19,25 +19,28 @@ IT1317,Perla,cow,2013-03-25,IT0301,IT0910,no,no,,
 IT1318,Sirena,cow,2013-08-07,IT0503,IT1012,no,no,,
 IT1419,Tosca,cow,2014-01-18,IT1014,IT1013,no,no,,
 IT1420,Regina,cow,2014-10-29,IT1115,IT1011,no,no,,
+IT1545,Fortuna,cow,2015-02-11,,,yes,no,,
 IT1521,Golia,bull,2015-04-06,IT0301,IT1013,no,no,,
-IT1522,Viola,cow,2015-09-16,IT0301,IT1011,no,yes,,
+IT1522,Viola,cow,2015-09-16,IT0402,IT1011,no,yes,,
+IT1646,Letizia,cow,2016-01-20,,,yes,no,,
 IT1623,Zaira,cow,2016-05-23,,,no,yes,,
+IT1647,Giada,cow,2016-11-03,,,yes,no,,
 IT1724,Ulisse,bull,2017-02-10,,,yes,yes,3,
-IT1725,Bianca,cow,2017-06-04,IT1014,IT1317,no,yes,,IT1724
+IT1725,Bianca,cow,2017-06-04,IT1014,IT1317,no,yes,,IT2238
 IT1726,Cometa,cow,2017-11-20,IT1014,IT1420,no,yes,,
-IT1827,Dalia,cow,2018-03-15,IT0301,IT1318,no,yes,,
+IT1827,Dalia,cow,2018-03-15,IT1521,IT1318,no,yes,,
 IT1828,Alba,cow,2018-08-28,IT1521,IT1216,no,yes,,
 IT1929,Edera,cow,2019-02-09,IT1115,IT1419,no,yes,,
 IT1930,Fiamma,cow,2019-07-21,IT1521,IT1623,no,yes,,
-IT1931,Orlando,bull,2019-10-12,IT1014,IT1318,no,yes,3,
-IT2032,Vulcano,bull,2020-04-26,IT0301,IT1419,no,yes,6,
-IT2033,Masaniello,bull,2020-09-08,IT1521,IT1317,no,yes,4,
+IT1931,Orlando,bull,2019-10-12,IT1014,IT1318,no,yes,2,
+IT2032,Vulcano,bull,2020-04-26,IT0301,IT1545,no,yes,5,
+IT2033,Masaniello,bull,2020-09-08,IT1521,IT1646,no,yes,3,
 IT2134,Brigante,bull,2021-01-15,IT0402,,no,yes,2,
 IT2135,Ginestra,cow,2021-03-02,IT1115,IT1725,no,yes,,
 IT2136,Isotta,cow,2021-06-17,IT1521,IT1726,no,yes,,
 IT2137,Luna,cow,2021-10-24,IT1724,IT1828,no,yes,,IT2032
-IT2238,Tuono,bull,2022-01-30,IT0301,IT1216,no,yes,5,
-IT2239,Mora,cow,2022-04-11,IT0301,IT1623,no,yes,,
+IT2238,Tuono,bull,2022-01-30,IT0301,IT1647,no,yes,4,
+IT2239,Mora,cow,2022-04-11,IT1014,IT1623,no,yes,,
 IT2240,Nuvola,cow,2022-08-05,IT1724,IT1827,no,yes,,
 IT2341,Ortensia,cow,2023-05-19,IT2032,IT1828,no,yes,,
 IT2342,Primula,cow,2023-09-27,IT0301,IT1726,no,yes,,IT1724

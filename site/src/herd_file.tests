@@ -12,7 +12,7 @@ fn refusal(rows: Str) -> Text {
 
 test "the example reads back with its stock and its plan" {
   book = example()
-  expect book.pedigree.animals.size == 44 and book.plan.matings.size == 3
+  expect book.pedigree.animals.size == 47 and book.plan.matings.size == 3
   expect parse(write(book), today) == book
 }
 

@@ -31,12 +31,12 @@ pub fn Inbreeding.verdict(self, limit: Percent) -> Verdict {
   }
 }
 
-// As in "6.25%". An uncertain figure is "6.25%+?", or just "?" in place of a zero.
+// As in "6.25%". An uncertain figure is "≥6.25%?", or just "?" in place of a zero.
 pub fn Inbreeding.text(self, places: Size = 2) -> Text {
   require 1 <= places <= 4
   claim result.ends_with("?") == @is_uncertain
   claim if @is_uncertain and @share == 0 { result == "?" }
 
   if not @is_uncertain { return "{shares.figure(@share, places)}%" }
-  if @share == 0 { "?" } else { "{shares.figure(@share, places)}%+?" }
+  if @share == 0 { "?" } else { "≥{shares.figure(@share, places)}%?" }
 }

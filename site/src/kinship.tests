@@ -33,7 +33,7 @@ test "a gap on either side makes a pairing uncertain" {
   kinship = family()
   expect kinship.calf_of("DAM", "BOUGHT").text() == "?"
   expect kinship.calf_of("NO-DAM", "STRANGER").verdict(6.25) == :uncertain
-  expect kinship.calf_of("HER-CALF", "BROTHER").text() == "6.25%+?"
+  expect kinship.calf_of("HER-CALF", "BROTHER").text() == "≥6.25%?"
   expect kinship.calf_of("NOBODY", "SIRE").text() == "?"
 }
 

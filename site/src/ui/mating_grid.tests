@@ -9,7 +9,7 @@ test "the grid has every cow's figure with every bull" {
     == ["Nero 1 dose left", "Rocco 2 doses left", "Ugo 1 dose left", "Zeno 0 doses left"]
   expect tab.texts(css("td:first-child > span")) == ["Ada A", "Bella B", "Clara C", "Dora D"]
   expect tab.texts(css(".pairing")).chunks(4).map(row => row.join(" "))
-    == ["0% 25% 0% ?", "25% 25% 0% ?", "12.5% 12.5% 25% ?", "25%+? 12.5%+? ? ?"]
+    == ["0% 25% 0% ?", "25% 25% 0% ?", "12.5% 12.5% 25% ?", "≥25%? ≥12.5%? ? ?"]
   expect tab.texts(css(".pairing[data-verdict=unrelated]")) == ["0%", "0%", "0%"]
 }
 
@@ -22,5 +22,5 @@ test "the colors follow the limit, which is kept and can't be nonsense" {
   tab.press("enter")
   tab.reload()
   expect tab.texts(css(".pairing[data-verdict=within_limit]")) == ["12.5%", "12.5%"]
-  expect tab.texts(css(".pairing[data-verdict=uncertain_over]")) == ["25%+?"]
+  expect tab.texts(css(".pairing[data-verdict=uncertain_over]")) == ["≥25%?"]
 }
