@@ -1,5 +1,6 @@
 <!doctype html>
-<html lang="en">
+<!-- With a plain "en", a date that's typed in Italy would be read month first. -->
+<html lang="en-GB">
 <head>
   <meta charset="utf-8">
   <meta name="viewport" content="width=device-width, initial-scale=1">

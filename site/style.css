@@ -36,6 +36,10 @@ h3 { font-size: 1.1rem }
 .panel p { margin: 0 }
 .panel > header { display: flex; flex-wrap: wrap; gap: 0.5rem 1rem; align-items: center; justify-content: space-between }
 
+.fields { display: grid; grid-template-columns: repeat(auto-fit, minmax(9rem, 1fr)); gap: 0.75rem; align-items: end }
+.fields :is(input, select) { width: 100%; min-width: 0 }
+form.panel { max-width: none }
+
 .beside {
   display: grid;
   grid-template-columns: minmax(0, 1fr) var(--side-width, 29rem);

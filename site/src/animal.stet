@@ -1,4 +1,5 @@
 // What the breeder records about one buffalo.
+import fields
 import json { Json }
 import time { Date }
 
@@ -25,6 +26,7 @@ pub data Animal {
 }
 
 pub Animal is Json
+pub Animal is fields.Fields
 
 // The dam is the parent who's a cow, and the sire is the one who's a bull.
 pub fn Animal.parent(self, sex: Sex) -> Tag? {

@@ -1,6 +1,9 @@
+import widgets/tabs
 import widgets/toasts
 import widgets/tooltips
+import ./ui/herd_table { HerdTable }
 import ./ui/mating_grid { MatingGrid }
+import ./ui/navigation { Screen }
 
 view Page() {
   <div>
@@ -10,7 +13,23 @@ view Page() {
         <h1>"Buffalo Herd Mating Grid"</h1>
       </div>
     </header>
-    <main><MatingGrid/></main>
+    <main>
+      <tabs.Tabs
+        id="screens"
+        aria-label="Screens"
+        items={Screen.all}
+        selected={navigation.screen}
+        on.select={navigation.go_to(value)}
+      >
+        view label(screen) { {screen.label} }
+      </tabs.Tabs>
+      <tabs.Panel id="screens">
+        match navigation.screen {
+          :herd => <HerdTable/>
+          :grid => <MatingGrid/>
+        }
+      </tabs.Panel>
+    </main>
     <toasts.ToastList/>
     <tooltips.Tooltips/>
   </div>

@@ -102,6 +102,11 @@ pub fn Kinship.calf(self, cow: Place, bull: Place) -> Inbreeding {
   Inbreeding { share: look_up(@rows, cow, bull), is_uncertain: @gaps[cow] or @gaps[bull] }
 }
 
+// Whether every line of an animal's pedigree goes back to a founder.
+pub fn Kinship.is_complete(self, tag: Str) -> Bool {
+  @pedigree.place_of(tag) is some(place) and not @gaps[place]
+}
+
 // Nothing is known about an animal that isn't in the pedigree, so its calves are uncertain.
 pub fn Kinship.calf_of(self, cow: Str, bull: Str) -> Inbreeding {
   match (@pedigree.place_of(cow), @pedigree.place_of(bull)) {

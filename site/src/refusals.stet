@@ -25,7 +25,7 @@ pub fn attempt<R: Owned>(
       ImpossibleDate(date) => explain_date(date, herd)
       Shortage(shortage) => explain_shortage(shortage, herd)
       NotActive(it) => "{named(herd, it.tag)} isn't one of your active {it.sex.name}s."
-      HasCalf(it) => "{named(herd, it.parent)} is a parent of {named(herd, it.calf)}, and so can't be removed. Set the status to Ancestor instead."
+      HasCalf(it) => "{named(herd, it.parent)} is a parent of {named(herd, it.calf)}, and so can't be removed. Set Active to No instead."
     }
 
     fail Refusal { message }

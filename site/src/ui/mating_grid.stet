@@ -5,7 +5,7 @@ import extra/data_table/cells
 import ../animal { Tag }
 import ../inbreeding { Verdict }
 import ./farm
-import ./parts { AnimalName, LimitField }
+import ./parts { AnimalName, LimitField, NeedsAnimals }
 import ./selection { Pairing }
 import ./trace_panel { TracePanel }
 
@@ -28,7 +28,7 @@ pub view MatingGrid() {
       <TracePanel cow={pairing.cow} bull={pairing.bull}/>
     </div>
   } else {
-    <p class="panel empty">"The grid needs at least one active cow and one active bull."</p>
+    <NeedsAnimals>"The grid needs at least one active cow and one active bull."</NeedsAnimals>
   }
 }
 

@@ -18,8 +18,11 @@ test "the colors follow the limit, which is kept and can't be nonsense" {
   expect tab.count(css(".pairing[data-verdict=over_limit]")) == 6
   tab.type("Inbreeding limit", "12.5")
   tab.press("enter")
-  tab.type("Inbreeding limit", each("-1", "101", "lots", ""))
-  tab.press("enter")
+  for nonsense in ["-1", "101", "lots", ""] {
+    tab.type("Inbreeding limit", nonsense)
+    tab.press("enter")
+  }
+
   tab.reload()
   expect tab.texts(css(".pairing[data-verdict=within_limit]")) == ["12.5%", "12.5%"]
   expect tab.texts(css(".pairing[data-verdict=uncertain_over]")) == ["≥25%?"]

@@ -1,5 +1,6 @@
 // Small views that several screens share.
 import ./farm
+import ./navigation
 
 pub view AnimalName(tag: Str) {
   live label = farm.herd.label(tag)
@@ -33,4 +34,17 @@ pub table color_at(rank: Size) -> Literal {
   3    => "var(--rank-4)"
   4    => "var(--rank-5)"
   else => "var(--rank-other)"
+}
+
+// Takes the place of a screen that has nothing to show yet.
+pub view NeedsAnimals(children: view()) {
+  <section class="panel needs-animals">
+    <img src="/buffalo.svg" alt="" width="72" height="72"/>
+    <p>children()</p>
+    <button class="primary" on.click={navigation.go_to(:herd)}>"Add animals"</button>
+  </section>
+}
+
+pub view Problem(text: Text?) {
+  if text is some(message) { <p class="alert danger problem" role="alert">{message}</p> }
 }

@@ -6,7 +6,7 @@
 //   Clara   12.5   12.5    25    ?       Clara is a calf of Ugo and Bella.
 //   Dora    25+?   12.5+?  ?     ?       Dora is a calf of Nero, and her dam is missing.
 import json
-import test_tabs { BrowserTab, open_tab }
+import test_tabs { BrowserTab, open_blank_tab }
 import ../herd_file
 import ../herds { date }
 
@@ -22,8 +22,10 @@ pub const small_farm = """
   D,Dora,cow,2016-06-01,N,,no,
   """
 
-pub fn open_farm(csv: Str = small_farm) -> BrowserTab {
-  tab = open_tab("/")
+pub fn open_farm(csv: Str = small_farm, language: Str = "en-US") -> BrowserTab {
+  tab = open_blank_tab()
+  tab.set_language(language)
+  tab.visit("/")
   tab.store(:local, "herd-book", json.encode(herd_file.parse(csv, date("2100-01-01"))))
   tab.reload()
   tab

@@ -1,0 +1,158 @@
+// The herd as a spreadsheet, in which every edit is checked before it's kept.
+import icons { Icon }
+import extra/data_table { FilterOption }
+import extra/data_table/grid
+import ../animal { Animal, Sex }
+import ../births { Doubt }
+import ../entries { Entry }
+import ../pedigree { Pedigree }
+import ../refusals
+import ./animal_form { AnimalForm }
+import ./farm
+import ./parts { AnimalName, Problem }
+
+const sexes = Sex.all.map(sex => FilterOption { value: sex.name, label: sex.label })
+
+live columns = [
+  data_table.column("tag", "Tag", width: 150),
+  data_table.column("name", "Name", width: 120),
+  data_table.column("sex", "Sex", options: sexes, width: 80),
+  data_table.column("born", "Born", width: 140),
+  data_table.column("sire", "Sire", width: 170),
+  data_table.column("dam", "Dam", width: 170),
+  data_table.column("is_founder", "Founder", filter: true, width: 100),
+  data_table.column("is_active", "Active", filter: true, width: 105),
+  data_table.column("records", "Records", width: 250, has_data: false),
+]
+
+live doubts = births.doubts(farm.herd)
+
+pub view HerdTable() {
+  var problem: Text? = none
+  live table = data_table.table(
+    farm.herd.animals,
+    animal => animal.tag,
+    @columns,
+    default_sort: "-born",
+    is_paged: false,
+    selectable: true,
+  )
+  live cursor =
+    grid.cursor(@table, can_edit: (_, field) => field != "records", on.edit: save(value))
+
+  fn save(edits: [grid.Edit<Animal>]) {
+    @problem = none
+    farm.enter(edits.map(it => Entry { typed: it.after, was: it.before.tag })) catch refusal {
+      @problem = refusal.message
+    }
+  }
+
+  fn remove_ticked() {
+    @problem = none
+    farm.remove(@table.selected_rows().map(animal => animal.tag)) catch refusal {
+      @problem = refusal.message
+      return
+    }
+
+    @table.clear_selection()
+  }
+
+  <div class="stack">
+    <AnimalForm/>
+    <section class="panel">
+      <header>
+        <h2>"The herd book"</h2>
+        <p class="muted census">
+          {census(farm.herd.animals.size, farm.cows.size, farm.bulls.size)}
+        </p>
+      </header>
+      <data_table.Toolbar table={@table}>
+        if not @table.selected.is_empty() {
+          <button class="danger" on.click={remove_ticked()}>
+            "Remove {@table.selected.size.with_noun("animal", "animals")}"
+          </button>
+        }
+      </data_table.Toolbar>
+      <Problem text={@problem}/>
+      <grid.Grid
+        table={@table}
+        cursor={@cursor}
+        label="Herd book"
+        empty="No animals yet. Add the first one above."
+        class="herd"
+      >
+        view cell(animal, field) {
+          match field {
+            "born" => <Born animal={animal}/>
+            "sire" => <Parent calf={animal} sex={:bull}/>
+            "dam" => <Parent calf={animal} sex={:cow}/>
+            "is_founder" => <YesOrNo is_so={animal.is_founder}/>
+            "is_active" => <YesOrNo is_so={animal.is_active}/>
+            "records" => <Records animal={animal}/>
+            else => "{@table.cell_text(animal, field)}"
+          }
+        }
+      </grid.Grid>
+      <p class="muted">
+        "Double-click a cell, or press Enter in it, to change it. Only active animals are in the mating grid."
+      </p>
+    </section>
+  </div>
+}
+
+fn census(animals: Int, cows: Int, bulls: Int) -> Text {
+  active = "{cows.with_noun("active cow", "active cows")}, {bulls.with_noun("active bull", "active bulls")}"
+  "{active} and {(animals - cows - bulls).with_noun("ancestor", "ancestors")}"
+}
+
+view YesOrNo(is_so: Bool) {
+  if is_so { "Yes" } else { <span class="muted">"No"</span> }
+}
+
+view Born(animal: Animal) {
+  if animal.born is some(day) {
+    {refusals.date_text(day)}
+  } else {
+    <span class="muted">"Unknown"</span>
+  }
+  if @doubts.get(animal.tag) is some(doubt) {
+    <span
+      class="warning doubt"
+      role="img"
+      aria-label={describe(doubt, farm.herd)}
+      data-tip={describe(doubt, farm.herd)}
+    >
+      <Icon name={icons.triangle_alert}/>
+    </span>
+  }
+}
+
+fn describe(doubt: Doubt, herd: Pedigree) -> Text {
+  reason = match doubt {
+    :close_to_sibling(sibling) =>
+      "The same dam had {herd.label(sibling)} less than a pregnancy before"
+    :aged_dam => "The dam was at least {births.max_dam_age_years} years old"
+  }
+
+  "{reason}. Check the date, unless it was an embryo transfer."
+}
+
+view Parent(calf: Animal, sex: Sex) {
+  if calf.parent(sex) is some(tag) {
+    <AnimalName tag={tag}/>
+  } else if calf.is_founder {
+    <span class="muted">"—"</span>
+  } else {
+    <span class="figure" data-verdict="uncertain">"Missing"</span>
+  }
+}
+
+view Records(animal: Animal) {
+  if animal.lacks_a_parent() {
+    <span class="status warning">"No {animal.missing_parents()} on record"</span>
+  } else if farm.kinship.is_complete(animal.tag) {
+    <span class="status success">"Complete"</span>
+  } else {
+    <span class="status warning">"A gap further back"</span>
+  }
+}

@@ -1,0 +1,109 @@
+import test_tabs { BrowserTab, css }
+import ./small_farm { open_farm }
+
+with test_tabs
+
+// The rows are youngest first: Dora, Clara, Rocco, Bella, Ada, Ugo, Nero and then Zeno.
+fn cell(row: Int, column: Int) -> Text {
+  css("tr[aria-rowindex='{row + 1}'] > :nth-child({column + 1})")
+}
+
+fn retype(tab: BrowserTab, target: Str, text: Str) {
+  tab.double_click(target)
+  tab.type(css("tbody :is(input:not([type=checkbox]), select)"), text)
+  tab.press("enter")
+}
+
+fn rows(tab: BrowserTab) -> List<Text> { tab.texts(css("tbody tr[aria-rowindex]")) }
+
+fn open_herd() -> BrowserTab {
+  tab = open_farm()
+  tab.click("Herd")
+  tab
+}
+
+test "a typed animal is listed, is kept, and joins the grid" {
+  tab = open_herd()
+  tab.type("Ear tag", "it 9")
+  tab.type("Birth date", "2020-05-04")
+  tab.type("Its sire", "rocco")
+  tab.click("Mating grid")
+  tab.click("Herd")
+  tab.type("Its dam", "x1")
+  tab.press("enter")
+  expect tab.is_visible("Also added as an ancestor, with no parents on record: X1.")
+  expect tab.value("Ear tag") == "" and tab.is_focused("Ear tag")
+  expect rows(tab)[..3] == [
+    "IT9 Cow 4 May 2020 Rocco R X1 No Yes A gap further back",
+    "D Dora Cow 1 Jun 2016 Nero N Missing No Yes No dam on record",
+    "C Clara Cow 1 Jan 2016 Ugo U Bella B No Yes Complete",
+  ]
+  expect tab.texts(css(".census")) == ["5 active cows, 4 active bulls and 1 ancestor"]
+  tab.reload()
+  expect tab.texts("IT9 × Nero") == ["≥12.5%?"]
+}
+
+test "a refused animal stays in the form to be corrected" {
+  tab = open_herd()
+  tab.click("Add animal")
+  expect tab.texts(css(".problem")) == ["Every animal needs a tag."]
+  tab.type("Ear tag", "b")
+  tab.click("Add animal")
+  expect tab.texts(css(".problem")) == ["Two animals can't both have the tag B."]
+  tab.type("Ear tag", "E")
+  tab.type("Birth date", "2099-01-01")
+  tab.click("Add animal")
+  expect tab.texts(css(".problem")) == ["E can't be born in the future."]
+  tab.type("Birth date", "2019-01-01")
+  tab.click("Add animal")
+  expect tab.count(css(".problem")) == 0 and tab.is_visible("Added E.")
+}
+
+test "an edit that makes a loop or an impossible date changes nothing" {
+  tab = open_herd()
+  before = rows(tab)
+  retype(tab, cell(5, 6), "Clara")
+  expect tab.texts(css(".problem"))
+    == ["That would make Ada (A) its own ancestor: Ada, calf of Clara, calf of Bella, calf of Ada."]
+  retype(tab, cell(4, 4), "2015-06-01")
+  expect tab.texts(css(".problem")) == [
+    "Clara (C), born 1 Jan 2016, can't descend from Bella (B), born 1 Jun 2015. Each generation takes at least 18 months.",
+  ]
+  retype(tab, cell(1, 6), "Ugo")
+  expect tab.texts(css(".problem")) == ["Ugo (U) has to be a cow to be the dam of Dora (D)."]
+  expect rows(tab) == before
+}
+
+test "filling in a parent settles the grid, and points out a doubtful date" {
+  tab = open_herd()
+  retype(tab, cell(1, 6), "Bella")
+  expect tab.name_of(css(".doubt"))
+    .starts_with("The same dam had Clara less than a pregnancy before.")
+  tab.click("Mating grid")
+  expect tab.texts("Dora × Nero") == ["37.5%"] and tab.texts("Dora × Ugo") == ["0%"]
+}
+
+test "a founder who's unticked makes pairings uncertain, and an ancestor leaves the grid" {
+  tab = open_herd()
+  retype(tab, cell(6, 7), "No")
+  retype(tab, cell(7, 8), "No")
+  tab.click("Mating grid")
+  expect tab.texts(css(".pairing"))[..6] == ["25%", "?", "?", "25%", "?", "?"]
+}
+
+test "in Italy, a date is typed day first" {
+  tab = open_farm(language: "it-IT")
+  tab.click("Herd")
+  retype(tab, cell(1, 4), "3/4/2017")
+  expect tab.texts(cell(1, 4)) == ["3 Apr 2017"]
+}
+
+test "a parent is removed only along with her calves" {
+  tab = open_herd()
+  tab.click("Select B")
+  tab.click("Remove 1 animal")
+  expect tab.has_text(css(".problem"), "Bella (B) is a parent of Clara (C)")
+  tab.click("Select C")
+  tab.click("Remove 2 animals")
+  expect tab.texts(css(".census")) == ["2 active cows, 4 active bulls and 0 ancestors"]
+}

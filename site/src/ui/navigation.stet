@@ -1,0 +1,9 @@
+// Which screen is showing.
+pub table Screen | label: Str {
+  herd           | "Herd"
+  grid           | "Mating grid"
+}
+
+pub var screen = Screen.grid
+
+pub fn go_to(next: Screen) { @screen = next }
