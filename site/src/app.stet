@@ -4,6 +4,7 @@ import widgets/tooltips
 import ./ui/herd_table { HerdTable }
 import ./ui/mating_grid { MatingGrid }
 import ./ui/navigation { Screen }
+import ./ui/plan_screen { PlanScreen }
 
 view Page() {
   <div>
@@ -27,6 +28,7 @@ view Page() {
         match navigation.screen {
           :herd => <HerdTable/>
           :grid => <MatingGrid/>
+          :plan => <PlanScreen/>
         }
       </tabs.Panel>
     </main>

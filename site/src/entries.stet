@@ -51,11 +51,12 @@ pub fn enter(edit book: HerdBook, entries: [Entry], today: Date) -> List<Tag> {
   added
 }
 
-// Plans a mating between two animals that were typed by tag or by name.
-pub fn mate(edit book: HerdBook, typed_cow: Str, typed_bull: Str) {
+// Plans a mating between two animals that were typed by tag or by name, and returns their tags.
+pub fn mate(edit book: HerdBook, typed_cow: Str, typed_bull: Str) -> ignorable (Tag, Tag) {
   cow = identify(book.pedigree.animals, typed_cow) else typed_cow.trim()
   bull = identify(book.pedigree.animals, typed_bull) else typed_bull.trim()
   book.mate(cow, bull)
+  (cow, bull)
 }
 
 fn new_tags(entries: [Entry]) -> Map<Tag, Tag> {

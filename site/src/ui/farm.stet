@@ -10,7 +10,7 @@ import ../herd_book { HasCalf, HerdBook, NotActive }
 import ../herd_file
 import ../kinship { Kinship }
 import ../pedigree { Flaw, Pedigree }
-import ../plan { Shortage }
+import ../plan { Doses, Shortage }
 import ../refusals { Refusal }
 import ../shares { Percent }
 
@@ -40,10 +40,27 @@ fn change<R: Owned>(
 }
 
 // For a control that has no place of its own to show a refusal.
-fn warn(refusal: Refusal) { toasts.show(refusal.message, kind: :error) }
+pub fn warn(refusal: Refusal) { toasts.show(refusal.message, kind: :error) }
 
 pub fn set_limit(limit: Percent) {
   change(it => it.policy.limit = limit) catch refusal { warn(refusal) }
+}
+
+pub fn set_doses(bull: Str, doses: Doses) {
+  change(it => it.set_doses(bull, doses)) catch refusal { warn(refusal) }
+}
+
+// The limit binds only proposals. The breeder may go over it herself, and is told when she does.
+pub fn mate(typed_cow: Str, typed_bull: Str) fails Refusal {
+  (cow, bull) = change(it => entries.mate(edit it, typed_cow, typed_bull))
+  if @kinship.calf_of(cow, bull).is_over(@policy.limit) {
+    pairing = "{@herd.label(cow)} × {@herd.label(bull)}"
+    toasts.show("{pairing} is planned, but it's over your limit.", kind: :warning)
+  }
+}
+
+pub fn cancel_mating(cow: Str) {
+  change(it => it.cancel_mating(cow)) catch refusal { warn(refusal) }
 }
 
 pub fn today() -> Date { locale.local_date(Clock.now()) else time.date(Clock.now()) }

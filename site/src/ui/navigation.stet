@@ -2,6 +2,7 @@
 pub table Screen | label: Str {
   herd           | "Herd"
   grid           | "Mating grid"
+  plan           | "Plan"
 }
 
 pub var screen = Screen.grid

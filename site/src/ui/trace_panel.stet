@@ -24,6 +24,7 @@ pub view TracePanel(cow: Str, bull: Str) {
       </strong>
     </header>
     <p class="summary">{summary(@calf, farm.policy.limit)}</p>
+    <Planning cow={cow} bull={bull}/>
     if farm.herd.place_of(cow) is some(dam) and farm.herd.place_of(bull) is some(sire) {
       <Ancestry cow={dam} bull={sire} key={(dam, sire)}/>
     }
@@ -40,6 +41,30 @@ fn summary(calf: Inbreeding, limit: Percent) -> Text {
     :uncertain if calf.share == 0 => "Uncertain. They may be related through missing ancestors."
     :uncertain => "Uncertain. It's at least this much, and may be over {your_limit}."
   }
+}
+
+view Planning(cow: Str, bull: Str) {
+  live planned_bull = farm.plan.matings.get(cow)
+  live has_dose = farm.plan.doses_left(bull) > 0
+
+  <div class="row planning">
+    if @planned_bull == bull {
+      <button on.click={farm.cancel_mating(cow)}>"Cancel this mating"</button>
+    } else {
+      <button
+        class="primary"
+        disabled={not @has_dose}
+        on.click={farm.mate(cow, bull) catch refusal { farm.warn(refusal) }}
+      >
+        "Plan this mating"
+      </button>
+      if not @has_dose {
+        <span class="muted">"He has no doses left. Add some under Plan."</span>
+      } else if @planned_bull is some(other) {
+        <span class="muted">"He would replace {farm.herd.label(other)}."</span>
+      }
+    }
+  </div>
 }
 
 view Ancestry(cow: Place, bull: Place) {

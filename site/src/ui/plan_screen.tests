@@ -1,0 +1,73 @@
+import test_tabs { BrowserTab, css, in_row }
+import ./small_farm { open_farm }
+
+with test_tabs
+
+fn open_plan() -> BrowserTab {
+  tab = open_farm()
+  tab.click("Plan")
+  tab
+}
+
+fn type_mating(tab: BrowserTab, cow: Str, bull: Str) {
+  tab.type("Cow to mate", cow)
+  tab.type("Her bull", bull)
+  tab.press("enter")
+}
+
+fn planned(tab: BrowserTab) -> List<Text> {
+  tab.texts(css("tbody tr")).filter(row => row.contains("Planned"))
+}
+
+test "a typed mating takes a dose, and no more can be typed than there are" {
+  tab = open_plan()
+  for _ in 0..2 { type_mating(tab, "bella", "u") }
+  expect tab.count(css(".problem")) == 0
+  type_mating(tab, "Ada", "Ugo")
+  expect tab.texts(css(".problem")) == ["Ugo has no doses left."]
+  expect planned(tab) == ["Bella B Ugo U Planned 0% Unrelated Cancel"]
+  tab.click("Cancel Bella's mating")
+  tab.click("Plan mating")
+  expect planned(tab) == ["Ada A Ugo U Planned 0% Unrelated Cancel"]
+}
+
+test "a mating needs an active cow and an active bull" {
+  tab = open_plan()
+  type_mating(tab, "Ada", "")
+  expect tab.texts(css(".problem")) == ["Type both a cow and a bull."]
+  type_mating(tab, "Ugo", "Ada")
+  expect tab.texts(css(".problem")) == ["Ugo (U) isn't one of your active cows."]
+  type_mating(tab, "Ada", "Pippo")
+  expect tab.texts(css(".problem")) == ["Pippo isn't one of your active bulls."]
+}
+
+test "the stock can't go below what's planned" {
+  tab = open_plan()
+  type_mating(tab, "Ada", "Ugo")
+  tab.type("Doses of Ugo", "0")
+  tab.press("enter")
+  expect tab.is_visible("Ugo is planned for 1 cow. Cancel a mating before you lower his stock.")
+  expect tab.value("Doses of Ugo") == "1"
+}
+
+test "a mating that's over the limit is planned with a warning, and can be traced and replaced" {
+  tab = open_plan()
+  type_mating(tab, "Dora", "Rocco")
+  expect tab.is_visible("Dora × Rocco is planned, but it's over your limit.")
+  expect planned(tab) == ["Dora D Rocco R Planned ≥12.5%? Uncertain, and over the limit Cancel"]
+  tab.click("≥12.5%?")
+  expect tab.texts(css("#trace h2")) == ["Dora × Rocco"] and tab.is_visible("Cancel this mating")
+  tab.click("Dora × Zeno")
+  expect tab.is_disabled("Plan this mating")
+  tab.click("Dora × Ugo")
+  expect tab.is_visible("He would replace Rocco.")
+  tab.click("Plan this mating")
+  expect tab.texts(css("th.bull"))[1..3] == ["Rocco 2 doses left", "Ugo 0 doses left"]
+}
+
+test "removing a cow cancels her mating, and says so" {
+  tab = open_plan()
+  type_mating(tab, "Dora", "Ugo")
+  for target in ["Herd", "Select D", "Remove 1 animal", "Plan"] { tab.click(target) }
+  expect tab.is_visible("That canceled 1 planned mating.") and planned(tab).is_empty()
+}

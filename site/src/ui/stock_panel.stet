@@ -1,0 +1,36 @@
+// Each active bull's doses, drawn as straws.
+import ../plan { doses_used }
+import ./farm
+import ./parts { AnimalName }
+
+const most_straws_drawn = 24
+
+pub view StockPanel() {
+  <section class="panel" aria-label="Semen stock">
+    <h3>"Doses in the tank"</h3>
+    for bull in farm.bulls { <Stock bull={bull}/> }
+  </section>
+}
+
+view Stock(bull: Str) {
+  live doses = farm.plan.doses(bull)
+  live planned = doses_used(farm.plan.matings, bull)
+
+  <div class="stock">
+    <div>
+      <strong><AnimalName tag={bull}/></strong>
+      <div class="straws" class.many={@doses > most_straws_drawn} aria-hidden="true">
+        <span class="planned" style.--count="{@planned}"></span>
+        <span class="spare" style.--count="{@doses - @planned}"></span>
+      </div>
+      <div class="tag use">"{@planned} planned, {@doses - @planned} spare"</div>
+    </div>
+    <input
+      type="number"
+      min="0"
+      aria-label="Doses of {farm.herd.label(bull)}"
+      value={@doses}
+      on.change={farm.set_doses(bull, value)}
+    />
+  </div>
+}
