@@ -22,7 +22,6 @@ h2 { font-size: 1.45rem }
 h3 { font-size: 1.1rem }
 
 .panel {
-  --background: var(--card);
   display: grid;
   grid-template-columns: minmax(0, 1fr);
   gap: 0.9rem;
@@ -30,7 +29,7 @@ h3 { font-size: 1.1rem }
   padding: 1.1rem 1.25rem;
   border: 1px solid var(--border);
   border-radius: 12px;
-  background: var(--card);
+  background: var(--background);
 }
 
 .panel p { margin: 0 }
@@ -38,6 +37,7 @@ h3 { font-size: 1.1rem }
 
 .fields { display: grid; grid-template-columns: repeat(auto-fit, minmax(9rem, 1fr)); gap: 0.75rem; align-items: end }
 .fields :is(input, select) { width: 100%; min-width: 0 }
+.fields > button { align-self: end }
 form.panel { max-width: none }
 
 .beside {

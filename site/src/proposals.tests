@@ -1,3 +1,4 @@
+import ./herd_file
 import ./herds { bull, cow, founder }
 import ./pedigree { Pedigree }
 
@@ -53,4 +54,17 @@ test "a cow who's left out is told why" {
   expect obstacle(herd(), careful, "XY", ["X", "Y"]) == :too_related
   expect obstacle(herd(), careful, "XY", bulls) == :only_uncertain
   expect obstacle(herd(), careful, "X1", bulls) == :out_of_doses
+}
+
+test "accepting one of the example's proposals leaves the others as they were" {
+  var book = herd_file.example()
+  kinship = Kinship.of(book.pedigree)
+  (dams, sires) = (book.pedigree.active(:cow), book.pedigree.active(:bull))
+  var remaining = propose(kinship, book.plan, book.policy, dams, sires)
+  expect remaining.size >= 10
+  for dam, sire in copy remaining {
+    book.mate(dam, sire)
+    remaining.swap_remove(dam)
+    expect propose(kinship, book.plan, book.policy, dams, sires) == remaining
+  }
 }

@@ -11,10 +11,13 @@ import ../herd_file
 import ../kinship { Kinship }
 import ../pedigree { Flaw, Pedigree }
 import ../plan { Doses, Shortage }
+import ../proposals
 import ../refusals { Refusal }
 import ../shares { Percent }
 
 live store = storage.slot("herd-book", herd_file.example())
+
+var opened_on = today()
 
 pub live book = @store.value
 pub live herd = @book.pedigree
@@ -23,6 +26,11 @@ pub live policy = @book.policy
 pub live kinship = Kinship.of(@herd)
 pub live cows = active_by_name(@herd, :cow)
 pub live bulls = active_by_name(@herd, :bull)
+
+pub live grown_cows =
+  @cows.filter(cow => @herd.find(cow)?.is_too_young_to_mate(@opened_on) == false)
+
+pub live proposed = proposals.propose(@kinship, @plan, @policy, @grown_cows, @bulls)
 
 fn active_by_name(pedigree: Pedigree, sex: Sex) -> List<Tag> {
   var tags = pedigree.active(sex)
@@ -46,6 +54,10 @@ pub fn set_limit(limit: Percent) {
   change(it => it.policy.limit = limit) catch refusal { warn(refusal) }
 }
 
+pub fn allow_uncertain(is_allowed: Bool) {
+  change(it => it.policy.allows_uncertain = is_allowed) catch refusal { warn(refusal) }
+}
+
 pub fn set_doses(bull: Str, doses: Doses) {
   change(it => it.set_doses(bull, doses)) catch refusal { warn(refusal) }
 }
@@ -56,6 +68,15 @@ pub fn mate(typed_cow: Str, typed_bull: Str) fails Refusal {
   if @kinship.calf_of(cow, bull).is_over(@policy.limit) {
     pairing = "{@herd.label(cow)} × {@herd.label(bull)}"
     toasts.show("{pairing} is planned, but it's over your limit.", kind: :warning)
+  }
+}
+
+pub fn accept_all_proposals() {
+  matings = copy @proposed
+  change(it => {
+    for cow, bull in matings { it.mate(cow, bull) }
+  }) catch refusal {
+    warn(refusal)
   }
 }
 

@@ -20,7 +20,9 @@
 }
 
 .pairing:hover { border-color: color-mix(in srgb, var(--ink) 40%, transparent) }
+.planned { border: 2px solid var(--ring); font-weight: 700 }
+.proposed { border: 2px dashed var(--ring) }
 .pairing[aria-pressed=true] { outline: 3px solid var(--foreground); outline-offset: -2px; font-weight: 700 }
 
-.legend { display: flex; flex-wrap: wrap; gap: 0.35rem; margin: 0; padding: 0; font-size: 0.78rem; list-style: none }
+.legend { display: flex; flex-wrap: wrap; gap: 0.35rem; align-items: center; margin: 0; padding: 0; font-size: 0.78rem; list-style: none }
 .legend li { margin: 0 }

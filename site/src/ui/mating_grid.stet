@@ -1,5 +1,6 @@
 // Every active cow against every active bull.
 import fields
+import icons { Icon }
 import extra/data_table
 import extra/data_table/cells
 import ../animal { Tag }
@@ -91,19 +92,25 @@ view BullHeader(bull: Str) {
 view Cell(cow: Str, bull: Str, ...button) {
   live calf = farm.kinship.calf_of(cow, bull)
   live verdict = @calf.verdict(farm.policy.limit)
+  live is_planned = farm.plan.matings.get(cow) == bull
+  live is_proposed = farm.proposed.get(cow) == bull
+  live note = if @is_planned { ", planned" } else if @is_proposed { ", proposed" } else { "" }
   live is_selected = selection.pairing == Pairing { cow, bull }
 
   <button
     class="plain pairing"
+    class.planned={@is_planned}
+    class.proposed={@is_proposed}
     id={if @is_selected { "selected-pairing" } else { none }}
     data-verdict={@verdict}
     aria-label="{farm.herd.label(cow)} × {farm.herd.label(bull)}"
-    aria-description="{@calf.text()}, {@verdict.label}"
+    aria-description="{@calf.text()}, {@verdict.label}{@note}"
     aria-pressed={@is_selected}
     tabindex={if @is_selected { 0 } else { -1 }}
     on.click={selection.choose(cow, bull)}
     ...
   >
+    if @is_planned { <Icon name={icons.check}/> }
     {@calf.text()}
   </button>
 }
@@ -114,5 +121,7 @@ view Legend() {
       <li class="figure" data-verdict={verdict}>{verdict.label}</li>
     }
     <li class="figure" data-verdict="uncertain">"? Uncertain"</li>
+    <li class="figure planned"><Icon name={icons.check}/>" Planned"</li>
+    <li class="figure proposed">"Proposed"</li>
   </ul>
 }

@@ -2,16 +2,19 @@
 import fields
 import extra/data_table { FilterOption }
 import ../animal { Animal, Tag }
+import ../proposals
 import ./animal_field { AnimalField }
 import ./farm
 import ./navigation
-import ./parts { AnimalName, NeedsAnimals, Problem }
+import ./parts { AnimalName, LimitField, NeedsAnimals, Problem }
 import ./selection
 import ./stock_panel { StockPanel }
 
-table Stage | label: Str | tone: Literal {
-  planned   | "Planned"  | "primary"
-  open      | "No bull"  | "warning"
+table Stage | label: Str  | tone: Literal {
+  planned   | "Planned"   | "primary"
+  proposed  | "Proposed"  | "proposed"
+  open      | "No bull"   | "warning"
+  too_young | "Too young" | "muted"
 }
 
 data PlanRow { name: Text, cow: Tag, bull: Tag?, stage: Stage }
@@ -26,15 +29,14 @@ live columns = [
   data_table.actions_column("Change", width: 96),
 ]
 
-live rows = farm.cows.map(cow => {
-  bull = farm.plan.matings.get(cow)
-  PlanRow {
-    name: farm.herd.label(cow),
-    cow,
-    bull,
-    stage: if bull is none { :open } else { :planned },
-  }
-})
+live rows = farm.cows.map(cow => row_for(cow))
+
+fn row_for(cow: Str) -> PlanRow {
+  row = PlanRow { name: farm.herd.label(cow), cow, bull: none, stage: :open }
+  if farm.plan.matings.get(cow) is some(bull) { return PlanRow { ..row, bull, stage: :planned } }
+  if farm.proposed.get(cow) is some(bull) { return PlanRow { ..row, bull, stage: :proposed } }
+  if farm.grown_cows.has(cow) { row } else { PlanRow { ..row, stage: :too_young } }
+}
 
 pub view PlanScreen() {
   if farm.cows.is_empty() or farm.bulls.is_empty() {
@@ -42,7 +44,7 @@ pub view PlanScreen() {
   } else {
     <div class="beside">
       <Matings/>
-      <div class="stack side"><StockPanel/></div>
+      <div class="stack"><ProposalPanel/><StockPanel/></div>
     </div>
   }
 }
@@ -69,8 +71,12 @@ view Matings() {
           "name" => <AnimalName tag={row.cow}/>
           "bull" => if row.bull is some(bull) { <AnimalName tag={bull}/> }
           "stage" => <span class="badge {row.stage.tone}">{row.stage.label}</span>
-          "calf" => if row.bull is some(bull) { <Calf cow={row.cow} bull={bull}/> }
-          else => <RowButton row={row}/>
+          "calf" => if row.bull is some(bull) {
+            <Calf cow={row.cow} bull={bull}/>
+          } else {
+            <WhyNoBull row={row}/>
+          }
+          else => if row.bull is some(bull) { <RowButton row={row} bull={bull}/> }
         }
       }
     </data_table.Table>
@@ -130,14 +136,63 @@ view Calf(cow: Str, bull: Str) {
   </span>
 }
 
-view RowButton(row: PlanRow) {
-  if row.stage == :planned {
-    <button
-      class="ghost small"
-      aria-label="Cancel {row.name}'s mating"
-      on.click={farm.cancel_mating(row.cow)}
-    >
-      "Cancel"
-    </button>
+view WhyNoBull(row: PlanRow) {
+  <span class="muted">
+    if row.stage == :too_young {
+      "She's under {animal.mating_age_months} months old"
+    } else {
+      {proposals.obstacle(farm.kinship, farm.policy, row.cow, farm.bulls).label}
+    }
+  </span>
+}
+
+// It's one button for both jobs, so that it keeps the focus when it's pressed.
+view RowButton(row: PlanRow, bull: Str) {
+  live is_planned = row.stage == :planned
+
+  fn press() {
+    if @is_planned { return farm.cancel_mating(row.cow) }
+    farm.mate(row.cow, bull) catch refusal { farm.warn(refusal) }
   }
+
+  <button
+    class="small"
+    class.ghost={@is_planned}
+    aria-label={
+      if @is_planned { "Cancel {row.name}'s mating" } else { "Accept {row.name}'s proposal" }
+    }
+    on.click={press()}
+  >
+    if @is_planned { "Cancel" } else { "Accept" }
+  </button>
+}
+
+view ProposalPanel() {
+  <section class="panel" aria-label="Proposals">
+    <h3>"Proposals"</h3>
+    <p class="muted">
+      "They serve as many of the remaining cows as your limit and doses allow, and keep inbreeding low."
+    </p>
+    <LimitField/>
+    <label>
+      <input
+        type="checkbox"
+        role="switch"
+        checked={farm.policy.allows_uncertain}
+        on.change={farm.allow_uncertain(checked)}
+      />
+      "Use uncertain pairings as a last resort"
+    </label>
+    <button
+      class="primary"
+      disabled={farm.proposed.is_empty()}
+      on.click={farm.accept_all_proposals()}
+    >
+      if farm.proposed.is_empty() {
+        "Nothing to accept"
+      } else {
+        "Accept {farm.proposed.size.with_noun("proposal", "proposals")}"
+      }
+    </button>
+  </section>
 }

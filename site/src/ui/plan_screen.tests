@@ -1,4 +1,5 @@
 import test_tabs { BrowserTab, css, in_row }
+import time
 import ./small_farm { open_farm }
 
 with test_tabs
@@ -70,4 +71,54 @@ test "removing a cow cancels her mating, and says so" {
   type_mating(tab, "Dora", "Ugo")
   for target in ["Herd", "Select D", "Remove 1 animal", "Plan"] { tab.click(target) }
   expect tab.is_visible("That canceled 1 planned mating.") and planned(tab).is_empty()
+}
+
+test "proposals follow the doses, the limit and the switch, and say why a cow is left out" {
+  tab = open_plan()
+  type_mating(tab, "Bella", "Ugo")
+  expect tab.texts(css("tbody tr")) == [
+    "Ada A Nero N Proposed 0% Unrelated Accept",
+    "Bella B Ugo U Planned 0% Unrelated Cancel",
+    "Clara C No bull The bulls that suit her have no doses left",
+    "Dora D No bull The bulls that suit her have no doses left",
+  ]
+  tab.type("Doses of Zeno", "5")
+  tab.type("Inbreeding limit", "12.5")
+  tab.press("enter")
+  expect tab.texts(css("tbody tr"))[2..] == [
+    "Clara C Rocco R Proposed 12.5% Within the limit Accept",
+    "Dora D Zeno Z Proposed ? Uncertain Accept",
+  ]
+  expect tab.texts(css(".use")) == [
+    "0 planned, 1 proposed, 0 spare",
+    "0 planned, 1 proposed, 1 spare",
+    "1 planned, 0 proposed, 0 spare",
+    "0 planned, 1 proposed, 4 spare",
+  ]
+  tab.click("Use uncertain pairings as a last resort")
+  expect tab.texts(css("tbody tr"))[3]
+    == "Dora D No bull Only uncertain pairings are within the limit"
+  expect tab.texts(css(".tally .badge")) == ["Planned: 1", "Proposed: 2", "No bull: 1"]
+}
+
+test "proposals are marked in the grid, and become plans when they're accepted" {
+  tab = open_plan()
+  tab.click("Accept Ada's proposal")
+  tab.click("Mating grid")
+  expect tab.name_of(css(".pairing.planned")) == "Ada × Nero"
+  expect tab.name_of(css(".pairing.proposed")) == "Bella × Ugo"
+  tab.click("Plan")
+  tab.click("Accept 1 proposal")
+  expect planned(tab).size == 2 and tab.is_disabled("Nothing to accept")
+}
+
+test "no bull is proposed for a heifer under 18 months old" {
+  today = time.date(Clock.now())
+  born = [-17, -18].filter_map(months => today.plus_months(months))
+  tab = open_farm(
+    "tag,sex,born,sire,dam,doses\nA,cow,{born[0]},,,\nB,cow,{born[1]},,,\nS,bull,,,,2"
+  )
+  tab.click("Plan")
+  expect tab.texts(css("tbody tr"))
+    == ["A Too young She's under 18 months old", "B S Proposed ? Uncertain Accept"]
 }

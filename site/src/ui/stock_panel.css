@@ -8,4 +8,5 @@ input { width: 100%; min-width: 0 }
 .many span { mask: none }
 
 .planned { background: var(--ring) }
+.proposed { background: color-mix(in srgb, var(--ring) 45%, transparent) }
 .spare { background: var(--accent) }

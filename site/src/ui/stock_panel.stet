@@ -15,15 +15,18 @@ pub view StockPanel() {
 view Stock(bull: Str) {
   live doses = farm.plan.doses(bull)
   live planned = doses_used(farm.plan.matings, bull)
+  live proposed = doses_used(farm.proposed, bull)
+  live spare = @doses - @planned - @proposed
 
   <div class="stock">
     <div>
       <strong><AnimalName tag={bull}/></strong>
       <div class="straws" class.many={@doses > most_straws_drawn} aria-hidden="true">
         <span class="planned" style.--count="{@planned}"></span>
-        <span class="spare" style.--count="{@doses - @planned}"></span>
+        <span class="proposed" style.--count="{@proposed}"></span>
+        <span class="spare" style.--count="{@spare}"></span>
       </div>
-      <div class="tag use">"{@planned} planned, {@doses - @planned} spare"</div>
+      <div class="tag use">"{@planned} planned, {@proposed} proposed, {@spare} spare"</div>
     </div>
     <input
       type="number"
