@@ -16,7 +16,7 @@
   --hatch: repeating-linear-gradient(135deg, light-dark(#0000001c, #ffffff24) 0 1.5px, transparent 1.5px 7px);
 }
 
-body { background: var(--paper) }
+html, body { background: var(--paper) }
 h1, h2, h3 { margin: 0; font-family: var(--font-heading); letter-spacing: 0 }
 h2 { font-size: 1.45rem }
 h3 { font-size: 1.1rem }

@@ -1,6 +1,7 @@
 import widgets/tabs
 import widgets/toasts
 import widgets/tooltips
+import ./ui/bloodlines_screen { BloodlinesScreen }
 import ./ui/herd_table { HerdTable }
 import ./ui/mating_grid { MatingGrid }
 import ./ui/navigation { Screen }
@@ -29,6 +30,7 @@ view Page() {
           :herd => <HerdTable/>
           :grid => <MatingGrid/>
           :plan => <PlanScreen/>
+          :bloodlines => <BloodlinesScreen/>
         }
       </tabs.Panel>
     </main>

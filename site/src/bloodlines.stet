@@ -79,3 +79,8 @@ fn find_cohorts(pedigree: Pedigree) -> List<Cohort> {
 
   by_age.values().sorted_by(cohort => cohort.last_year)
 }
+
+// How much of one animal comes from the line that starts at `head`.
+pub fn share_in(pedigree: Pedigree, head: Str, tag: Str) -> Share {
+  makeup(pedigree, [tag])[pedigree.place_of(head) else return 0]
+}

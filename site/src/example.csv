@@ -43,6 +43,6 @@ IT2238,Tuono,bull,2022-01-30,IT0301,IT1647,no,yes,4,
 IT2239,Mora,cow,2022-04-11,IT1014,IT1623,no,yes,,
 IT2240,Nuvola,cow,2022-08-05,IT1724,IT1827,no,yes,,
 IT2341,Ortensia,cow,2023-05-19,IT2032,IT1828,no,yes,,
-IT2342,Primula,cow,2023-09-27,IT0301,IT1726,no,yes,,IT1724
+IT2342,Primula,cow,2023-09-27,IT1115,IT1726,no,yes,,IT1724
 IT2443,Rugiada,cow,2024-03-14,IT2033,IT1929,no,yes,,
 IT2544,Stella,cow,2025-02-06,IT0301,IT2137,no,yes,,

@@ -3,6 +3,7 @@ pub table Screen | label: Str {
   herd           | "Herd"
   grid           | "Mating grid"
   plan           | "Plan"
+  bloodlines     | "Bloodlines"
 }
 
 pub var screen = Screen.grid

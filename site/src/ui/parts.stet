@@ -26,6 +26,8 @@ pub view LimitField() {
   </label>
 }
 
+pub const ranks_with_a_color = 5
+
 // The color of the ancestor or the bloodline that has this rank.
 pub table color_at(rank: Size) -> Literal {
   0    => "var(--rank-1)"

@@ -1,0 +1,51 @@
+import test_tabs { css }
+import ./small_farm { open_farm }
+
+with test_tabs
+
+// Ada is planned with Son, who's half Nero and half Eva, and Bella is proposed the founder Ugo.
+const farm_with_a_plan = """
+  Tag,Name,Sex,Born,Sire,Dam,Founder,Active,Doses,Planned bull
+  N,Nero,bull,,,,yes,no,,
+  E,Eva,cow,,,,yes,no,,
+  U,Ugo,bull,,,,yes,yes,1,
+  S,Son,bull,,N,E,no,yes,1,
+  A,Ada,cow,2010-01-01,,,yes,yes,,S
+  B,Bella,cow,2016-01-01,N,A,no,yes,,
+  """
+
+test "the table and the chart count planned and proposed calves" {
+  tab = open_farm(farm_with_a_plan)
+  tab.click("Bloodlines")
+  expect tab.texts(css("tbody tr"))
+    == ["Ada 75% 37.5%", "Ugo 0% 25%", "Nero 25% 25%", "Eva 0% 12.5%"]
+  expect tab.texts(css("figcaption"))
+    == ["2008–10 1 cow", "2014–16 1 cow", "Active 2 cows", "Next 2 calves"]
+  expect tab.texts(css(".bands")) == ["100%", "50% 50%", "75% 25%", "37.5% 25% 25% 12.5%"]
+  heights = tab.bounding_boxes(css(".band")).map(box => box.height)
+  expect heights.map(height => (height / heights[0] * 8.0).round())
+    == [8.0, 4.0, 4.0, 6.0, 2.0, 3.0, 2.0, 2.0, 1.0]
+  expect tab.texts(css("h2")) == ["Ada's line is the largest"]
+  expect tab.texts(css(".story")) == [
+    "It makes up 75% of your active cows, and would be 37.5% of the next calves. Ugo's line is growing faster.",
+  ]
+}
+
+test "a line is coming to dominate once it's both the largest and growing" {
+  tab = open_farm()
+  for target in ["Dora × Rocco", "Plan this mating", "Bloodlines"] { tab.click(target) }
+
+  // The calves are Ada × Nero, Bella × Ugo and Dora × Rocco, so Nero has 2.5 parts in 6.
+  expect tab.texts(css("h2")) == ["Nero's line is coming to dominate"]
+  expect tab.texts(css(".story")) == [
+    "It makes up 31.3% of your active cows, and would be 41.7% of the next calves. Among your bulls, it's in Nero (100%) and Rocco (50%).",
+  ]
+  expect tab.texts(css("tbody tr"))[3] == "Dora (gap) 12.5% 8.3%"
+}
+
+test "with no dates and no bulls, the active cows are shown, and a tie is called one" {
+  tab = open_farm("tag,sex,sire,dam\nA,cow,,\nB,cow,,")
+  tab.click("Bloodlines")
+  expect tab.texts(css("h2")) == ["A's line shares the lead with 1 other"]
+  expect tab.texts(css("figure")) == ["50% 50% Active 2 cows"]
+}
