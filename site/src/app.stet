@@ -6,13 +6,15 @@ import ./ui/herd_table { HerdTable }
 import ./ui/mating_grid { MatingGrid }
 import ./ui/navigation { Screen }
 import ./ui/plan_screen { PlanScreen }
+import ./ui/undo_buttons { UndoButtons }
 
 view Page() {
-  <div>
+  <div on.keydown={undo_buttons.hear_key(event)}>
     <header class="masthead">
       <div>
         <img src="/buffalo.svg" alt="" width="40" height="40"/>
         <h1>"Buffalo Herd Mating Grid"</h1>
+        <UndoButtons/>
       </div>
     </header>
     <main>

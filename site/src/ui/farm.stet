@@ -2,6 +2,7 @@
 import locale
 import storage
 import time { Date }
+import extra/undo
 import widgets/toasts
 import ../animal { Sex, Tag }
 import ../births { ImpossibleDate }
@@ -15,7 +16,10 @@ import ../proposals
 import ../refusals { Refusal }
 import ../shares { Percent }
 
-live store = storage.slot("herd-book", herd_file.example())
+pub var history = undo.History<HerdBook>.new(max_steps: 100)
+
+// Undo forgets its steps when another tab saves, or it would erase that tab's work.
+live store = storage.slot("herd-book", herd_file.example(), on.outside_change: @history.clear())
 
 var opened_on = today()
 
@@ -44,7 +48,23 @@ fn change<R: Owned>(
     edit HerdBook,
   ) -> R fails BadEntry | Flaw | HasCalf | ImpossibleDate | NotActive | Shortage,
 ) -> R fails Refusal {
-  @store.change(it => refusals.attempt(edit it, make))
+  @store.read_again()
+  before = copy @book
+  outcome = @store.change(it => refusals.attempt(edit it, make))
+  if @book != before { @history.record(before) }
+  outcome
+}
+
+pub fn undo_change() {
+  @store.read_again()
+  var restored = copy @book
+  if @history.undo(edit restored) { @store.set(restored) }
+}
+
+pub fn redo_change() {
+  @store.read_again()
+  var restored = copy @book
+  if @history.redo(edit restored) { @store.set(restored) }
 }
 
 // For a control that has no place of its own to show a refusal.
