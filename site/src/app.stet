@@ -1,7 +1,9 @@
+import widgets/dialog
 import widgets/tabs
 import widgets/toasts
 import widgets/tooltips
 import ./ui/bloodlines_screen { BloodlinesScreen }
+import ./ui/file_menu { ExampleNotice, FileMenu }
 import ./ui/herd_table { HerdTable }
 import ./ui/mating_grid { MatingGrid }
 import ./ui/navigation { Screen }
@@ -15,6 +17,7 @@ view Page() {
         <img src="/buffalo.svg" alt="" width="40" height="40"/>
         <h1>"Buffalo Herd Mating Grid"</h1>
         <UndoButtons/>
+        <FileMenu/>
       </div>
     </header>
     <main>
@@ -27,6 +30,7 @@ view Page() {
       >
         view label(screen) { {screen.label} }
       </tabs.Tabs>
+      <ExampleNotice/>
       <tabs.Panel id="screens">
         match navigation.screen {
           :herd => <HerdTable/>
@@ -36,6 +40,7 @@ view Page() {
         }
       </tabs.Panel>
     </main>
+    <dialog.ConfirmDialog/>
     <toasts.ToastList/>
     <tooltips.Tooltips/>
   </div>

@@ -16,10 +16,12 @@ import ../proposals
 import ../refusals { Refusal }
 import ../shares { Percent }
 
+live example = herd_file.example()
+
 pub var history = undo.History<HerdBook>.new(max_steps: 100)
 
 // Undo forgets its steps when another tab saves, or it would erase that tab's work.
-live store = storage.slot("herd-book", herd_file.example(), on.outside_change: @history.clear())
+live store = storage.slot("herd-book", @example, on.outside_change: @history.clear())
 
 var opened_on = today()
 
@@ -27,6 +29,8 @@ pub live book = @store.value
 pub live herd = @book.pedigree
 pub live plan = @book.plan
 pub live policy = @book.policy
+pub live is_example = @herd == @example.pedigree
+pub live is_unreadable = @store.is_unreadable
 pub live kinship = Kinship.of(@herd)
 pub live cows = active_by_name(@herd, :cow)
 pub live bulls = active_by_name(@herd, :bull)
@@ -69,6 +73,10 @@ pub fn redo_change() {
 
 // For a control that has no place of its own to show a refusal.
 pub fn warn(refusal: Refusal) { toasts.show(refusal.message, kind: :error) }
+
+pub fn set_book(next: HerdBook) {
+  change(it => it = next) catch refusal { warn(refusal) }
+}
 
 pub fn set_limit(limit: Percent) {
   change(it => it.policy.limit = limit) catch refusal { warn(refusal) }

@@ -1,0 +1,60 @@
+import test_tabs { BrowserTab, css, open_tab }
+import ./small_farm { open_farm }
+
+with test_tabs
+
+fn pick(tab: BrowserTab, item: Str) {
+  tab.click("File")
+  tab.click(item)
+}
+
+fn drop(tab: BrowserTab, contents: [u8]) {
+  tab.add_file("herd.csv", "text/csv", contents)
+  tab.drop_files(css(".drop-zone"), ["herd.csv"])
+}
+
+test "a downloaded herd opens in another browser, with its plan" {
+  tab = open_farm()
+  tab.click("Plan this mating")
+  pick(tab, "Download as CSV")
+  phone = open_tab("/", browser: "phone")
+  pick(phone, "Open a CSV file…")
+  drop(phone, tab.downloads()[0].body)
+  expect phone.texts(css(".census")) == ["4 active cows, 4 active bulls and 0 ancestors"]
+  phone.click("Mating grid")
+  expect phone.name_of(css(".pairing.planned")) == "Ada × Nero"
+}
+
+test "a bad file, or a change of mind, leaves the herd alone" {
+  tab = open_farm()
+  pick(tab, "Open a CSV file…")
+  drop(tab, [0xff, 0xfe, 0xe0])
+  expect tab.has_text(css(".problem"), "That isn't UTF-8 text.")
+  drop(tab, "tag,sex,sire,dam\nA,bull,A,")
+  expect tab.has_text(css(".problem"), "its own ancestor")
+  drop(tab, "tag,sex,sire,dam\nA,bull,,")
+  expect tab.is_visible("Replace your herd of 8 animals?")
+  tab.click("Cancel")
+  expect tab.count(css(".pairing")) == 16
+}
+
+test "a first visit can leave the example for an empty herd, where each screen says what it needs" {
+  tab = open_tab("/")
+  tab.click("Start your own")
+  expect tab.is_visible("No animals yet. Add the first one above.")
+  expect not tab.is_visible("Start your own")
+  for screen in ["Mating grid", "Plan", "Bloodlines"] {
+    tab.click(screen)
+    tab.click("Add animals")
+  }
+
+  pick(tab, "Load the example")
+  expect tab.texts(css(".census")) == ["17 active cows, 6 active bulls and 24 ancestors"]
+}
+
+test "a saved herd that can't be read is reported" {
+  tab = open_tab("/")
+  tab.store(:local, "herd-book", "damaged")
+  tab.reload()
+  expect tab.has_text(css(".problem"), "couldn't be read")
+}
