@@ -59,6 +59,8 @@ pub fn HerdBook.mate(edit self, cow: Str, bull: Str) {
 
 pub fn HerdBook.cancel_mating(edit self, cow: Str) { @plan.cancel(cow) }
 
+pub fn HerdBook.finish_season(edit self) { @plan.finish_season() }
+
 pub fn HerdBook.set_doses(edit self, bull: Str, doses: Doses) {
   if @pedigree.find(bull)?.sex != :bull { fail NotActive { tag: bull, sex: :bull } }
   @plan.set_doses(bull, doses)

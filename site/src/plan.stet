@@ -51,6 +51,16 @@ pub fn Plan.cancel(edit self, cow: Str) {
   @matings.swap_remove(cow)
 }
 
+// Takes the doses of the planned matings out of stock, and leaves nothing planned.
+pub fn Plan.finish_season(edit self) {
+  claim @matings.is_empty()
+  claim every bull: Tag { @doses(bull) == old @doses_left(bull) }
+
+  var stock = Map<Tag, Doses>()
+  for bull, _ in @stock { stock[bull] = @doses_left(bull) }
+  self = Plan { stock }
+}
+
 test "a bull's last dose goes to one cow, until she's given another bull or none" {
   var plan = Plan.empty()
   for bull in ["X", "Y"] { plan.set_doses(bull, 1) }

@@ -112,6 +112,10 @@ pub fn cancel_mating(cow: Str) {
   change(it => it.cancel_mating(cow)) catch refusal { warn(refusal) }
 }
 
+pub fn finish_season() {
+  change(it => it.finish_season()) catch refusal { warn(refusal) }
+}
+
 pub fn today() -> Date { locale.local_date(Clock.now()) else time.date(Clock.now()) }
 
 pub fn enter(typed: [Entry]) fails Refusal {

@@ -122,3 +122,10 @@ test "no bull is proposed for a heifer under 18 months old" {
   expect tab.texts(css("tbody tr"))
     == ["A Too young She's under 18 months old", "B S Proposed ? Uncertain Accept"]
 }
+
+test "finishing the season uses up the planned doses, and not the proposed ones" {
+  tab = open_plan()
+  for target in ["Accept Ada's proposal", "Finish the season…", "Finish"] { tab.click(target) }
+  expect (tab.value("Doses of Nero"), tab.value("Doses of Ugo")) == ("0", "1")
+  expect planned(tab).is_empty() and tab.is_disabled("Finish the season…")
+}

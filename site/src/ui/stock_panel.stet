@@ -1,4 +1,5 @@
 // Each active bull's doses, drawn as straws.
+import widgets/dialog
 import ../plan { doses_used }
 import ./farm
 import ./parts { AnimalName }
@@ -9,7 +10,20 @@ pub view StockPanel() {
   <section class="panel" aria-label="Semen stock">
     <h3>"Doses in the tank"</h3>
     for bull in farm.bulls { <Stock bull={bull}/> }
+    <button disabled={farm.plan.matings.is_empty()} on.click={finish_season()}>
+      "Finish the season…"
+    </button>
   </section>
+}
+
+action finish_season() {
+  skip if running
+
+  doses = farm.plan.matings.size.with_noun("planned dose", "planned doses")
+  detail = "This takes {doses} out of the tank, and clears the plan for next season."
+  if await dialog.confirm("Have the planned matings been done?", detail: detail, accept: "Finish") {
+    farm.finish_season()
+  }
 }
 
 view Stock(bull: Str) {
