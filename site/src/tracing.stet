@@ -12,6 +12,10 @@ pub data Route { from_cow: List<Place>, from_bull: List<Place> }
 // All the routes to some point, of which only the shortest few are kept.
 pub data Routes { shortest: List<Route> = [], has_more: Bool = false }
 
+pub fn Routes.pass_through(self, place: Place) -> Bool {
+  @shortest.any(route => route.from_cow.has(place) or route.from_bull.has(place))
+}
+
 // `share` is this ancestor's part of the calf's inbreeding.
 pub data SharedAncestor { key place: Place, share: Share, routes: Routes }
 

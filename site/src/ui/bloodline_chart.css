@@ -3,6 +3,8 @@
 figure { flex: 1; min-width: 0; max-width: 9rem; margin: 0 }
 figcaption { margin-top: 0.4rem; font-size: clamp(0.58rem, 2.2vw, 0.875rem); text-align: center; white-space: nowrap }
 
+figcaption .tag { font-size: 0.9em }
+
 .bands { display: flex; flex-direction: column-reverse; height: 25rem; overflow: hidden; border-radius: 8px }
 .bands, .others { background: var(--accent) }
 

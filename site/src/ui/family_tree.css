@@ -17,8 +17,8 @@ li li:first-child::after { inset-block: 50% 0 }
 
 /* The connectors that lead to a shared ancestor are bold. */
 .tree li { --line: 1px solid color-mix(in srgb, var(--input) 55%, transparent) }
-.tree li:has(.shared) { --line: 2px solid var(--foreground) }
-.tree ul:not(:has(.shared)) { --line: 1px solid color-mix(in srgb, var(--input) 55%, transparent) }
+.tree li:has(.on-route) { --line: 2px solid var(--foreground) }
+.tree ul:not(:has(.on-route)) { --line: 1px solid color-mix(in srgb, var(--input) 55%, transparent) }
 
 .node {
   display: flex;
@@ -37,6 +37,10 @@ li li:first-child::after { inset-block: 50% 0 }
 
 .tree > li > .node { height: 2rem; font-size: 0.85rem; font-weight: 600 }
 .name { overflow: hidden; text-overflow: ellipsis; white-space: nowrap }
+
+/* A long tag loses its start, which the whole herd shares, and keeps its end. */
+.is-tag { direction: rtl }
+
 .node small { color: inherit; font-size: 0.65rem; opacity: 0.7 }
 .shared { background: var(--color); color: var(--card); font-weight: 600 }
 .missing { border: 1px dashed var(--input); background: var(--hatch); font-style: italic }

@@ -1,13 +1,14 @@
 // The calf's pedigree for four generations, with the shared ancestors in color and the gaps marked.
 import ../animal { Sex }
 import ../pedigree { Place }
+import ../tracing { SharedAncestor }
 import ./farm
 import ./parts { color_at }
 
 const generations = 4
 
 // `shared` is in order of rank, which picks each one's color.
-pub view FamilyTree(cow: Place, bull: Place, shared: [Place]) {
+pub view FamilyTree(cow: Place, bull: Place, shared: [SharedAncestor]) {
   <figure>
     <ul class="tree" aria-label="The calf's pedigree">
       <Branch place={cow} generation={1} shared={shared}/>
@@ -17,18 +18,19 @@ pub view FamilyTree(cow: Place, bull: Place, shared: [Place]) {
   </figure>
 }
 
-view Branch(place: Place, generation: Int, shared: [Place]) {
+view Branch(place: Place, generation: Int, shared: [SharedAncestor]) {
   live animal = farm.herd.animals[place]
-  live rank = shared.find(place)
+  live rank = shared.find_where(ancestor => ancestor.place == place)
 
   <li>
     <span
       class="node"
       class.shared={@rank is not none}
+      class.on-route={shared.any(ancestor => ancestor.routes.pass_through(place))}
       style.--color={color_at(@rank else 0)}
       data-tip="{@animal.name} {@animal.tag}"
     >
-      <span class="name">{@animal.label()}</span>
+      <span class="name" class.is-tag={@animal.name.is_empty()}>{@animal.label()}</span>
       if @animal.is_founder {
         <small>"◆"</small>
       } else if generation == generations {

@@ -1,7 +1,9 @@
-@media screen { .pairings { max-height: max(24rem, 100dvh - 12rem) } }
+@media screen { .pairings { max-height: max(24rem, 100dvh - 18rem) } }
 
 .pairings :global(td:has(.pairing)) { padding: 1.5px }
-.bull { width: 92px; padding: 0.35rem 0.2rem; color: var(--foreground); text-align: center }
+.pairings :global(td:first-child) { padding-block: 0; line-height: 1.2 }
+.pairings :global(td .tag) { display: block }
+.bull { padding: 0.35rem 0.2rem; color: var(--foreground); text-align: center }
 .bull div { overflow: hidden; text-overflow: ellipsis }
 
 .pairing {

@@ -16,16 +16,24 @@ data CowRow { cow: Text, tag: Tag }
 pub CowRow is fields.Fields
 
 // A bull's column is known by his tag. Tags are in capitals, so none of them is "cow".
-live columns = [data_table.column("cow", "Cow", width: 140, also_shows: ["tag"])] + farm.bulls.map(
-  bull => data_table.column(bull, farm.herd.label(bull), width: 92, has_data: false)
+live columns = [data_table.column("cow", "Cow", width: 128, also_shows: ["tag"])] + farm.bulls.map(
+  bull => data_table.column(
+    bull,
+    farm.herd.label(bull),
+    width: width_for(farm.herd.label(bull)),
+    has_data: false,
+  )
 )
 
 live rows = farm.cows.map(tag => CowRow { cow: farm.herd.label(tag), tag })
 
+// A bull with no name goes by his tag, and it's the last digits that tell tags apart.
+fn width_for(label: Str) -> data_table.Width { (9 * label.char_count()).clamp(92, 160) }
+
 pub view MatingGrid() {
   if selection.pairing is some(pairing) {
     <div class="beside">
-      <Pairings/>
+      <Pairings selected={pairing}/>
       <TracePanel cow={pairing.cow} bull={pairing.bull}/>
     </div>
   } else {
@@ -33,16 +41,24 @@ pub view MatingGrid() {
   }
 }
 
-view Pairings() {
+view Pairings(selected: Pairing) {
   live table = data_table.table(@rows, row => row.tag, @columns, is_paged: false)
+  live shown_cows = @table.matching_rows().map(row => row.tag)
+
+  // If a search has hidden the selected cell, the Tab key stops in the first row instead.
+  live tab_stop = if @shown_cows.has(selected.cow) {
+    selected
+  } else {
+    Pairing { ..selected, cow: @shown_cows.first() else selected.cow }
+  }
 
   // The keys move the selection as in a spreadsheet, through the rows as they're sorted and
   // searched.
   fn move_selection(key: KeyEvent) {
     move = cells.move_for(key.key, key.ctrl or key.meta, false) else return
-    from = copy (selection.pairing else return)
-    cows = @table.matching_rows().map(row => row.tag)
-    (some(line), some(column)) = (cows.find(from.cow), farm.bulls.find(from.bull)) else return
+    cows = copy @shown_cows
+    (some(line), some(column)) =
+      (cows.find(selected.cow), farm.bulls.find(selected.bull)) else return
     last = cells.Cell { line: cows.size - 1, column: farm.bulls.size - 1 }
     to = cells.Cell { line, column }.after(move, last, rows_in_a_page)
     key.prevent_default()
@@ -53,7 +69,10 @@ view Pairings() {
 
   <section class="panel">
     <header>
-      <h2>"How inbred would the calf be?"</h2>
+      <div>
+        <h2>"How inbred would the calf be?"</h2>
+        <p class="muted">"Select a cell to trace the ancestors that the pair share."</p>
+      </div>
       <LimitField/>
     </header>
     <div class="row"><data_table.Search table={@table} label="Find a cow"/><Legend/></div>
@@ -75,7 +94,12 @@ view Pairings() {
         if field == "cow" {
           <AnimalName tag={row.tag}/>
         } else {
-          <Cell cow={row.tag} bull={field} on.keydown={move_selection(event)}/>
+          <Cell
+            cow={row.tag}
+            bull={field}
+            is_tab_stop={@tab_stop == Pairing { cow: row.tag, bull: field }}
+            on.keydown={move_selection(event)}
+          />
         }
       }
     </data_table.Table>
@@ -83,19 +107,25 @@ view Pairings() {
 }
 
 view BullHeader(bull: Str) {
-  <th scope="col" class="bull">
+  <th scope="col" class="bull" style.width="{width_for(farm.herd.label(bull))}px">
     <div>{farm.herd.label(bull)}</div>
     <div class="tag">"{farm.plan.doses_left(bull).with_noun("dose", "doses")} left"</div>
   </th>
 }
 
-view Cell(cow: Str, bull: Str, ...button) {
+view Cell(cow: Str, bull: Str, is_tab_stop: Bool, ...button) {
   live calf = farm.kinship.calf_of(cow, bull)
   live verdict = @calf.verdict(farm.policy.limit)
   live is_planned = farm.plan.matings.get(cow) == bull
   live is_proposed = farm.proposed.get(cow) == bull
   live note = if @is_planned { ", planned" } else if @is_proposed { ", proposed" } else { "" }
   live is_selected = selection.pairing == Pairing { cow, bull }
+
+  // In a narrow window, the trace is below the grid and not beside it.
+  fn show_trace() {
+    selection.choose(cow, bull)
+    if Window.matches_media("(max-width: 68rem)") { Window.scroll_into_view("trace") }
+  }
 
   <button
     class="plain pairing"
@@ -106,8 +136,9 @@ view Cell(cow: Str, bull: Str, ...button) {
     aria-label="{farm.herd.label(cow)} × {farm.herd.label(bull)}"
     aria-description="{@calf.text()}, {@verdict.label}{@note}"
     aria-pressed={@is_selected}
-    tabindex={if @is_selected { 0 } else { -1 }}
-    on.click={selection.choose(cow, bull)}
+    tabindex={if is_tab_stop { 0 } else { -1 }}
+    on.focus={selection.choose(cow, bull)}
+    on.click={show_trace()}
     ...
   >
     if @is_planned { <Icon name={icons.check}/> }

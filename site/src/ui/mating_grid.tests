@@ -27,3 +27,11 @@ test "the colors follow the limit, which is kept and can't be nonsense" {
   expect tab.texts(css(".pairing[data-verdict=within_limit]")) == ["12.5%", "12.5%"]
   expect tab.texts(css(".pairing[data-verdict=uncertain_over]")) == ["≥25%?"]
 }
+
+test "a search narrows the rows, and leaves a cell for the Tab key to reach" {
+  tab = open_farm()
+  tab.type("Find a cow", "clar")
+  test_tabs.wait(1s)
+  expect tab.texts(css(".pairing")) == ["12.5%", "12.5%", "25%", "?"]
+  expect tab.name_of(css(".pairing[tabindex='0']")) == "Clara × Nero"
+}

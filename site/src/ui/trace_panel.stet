@@ -77,7 +77,7 @@ view Ancestry(cow: Place, bull: Place) {
       <Icon name={icons.circle_question_mark}/>{describe_gaps(@gaps)}
     </p>
   }
-  <FamilyTree cow={cow} bull={bull} shared={@shared.map(ancestor => ancestor.place)}/>
+  <FamilyTree cow={cow} bull={bull} shared={@shared}/>
   if not @shared.is_empty() {
     <h3>{@shared.size.with_noun("shared ancestor", "shared ancestors")}</h3>
     <ol class="ancestors">
