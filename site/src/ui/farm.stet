@@ -72,7 +72,7 @@ pub fn redo_change() {
 }
 
 // For a control that has no place of its own to show a refusal.
-pub fn warn(refusal: Refusal) { toasts.show(refusal.message, kind: :error) }
+fn warn(refusal: Refusal) { toasts.show(refusal.message, kind: :error) }
 
 pub fn set_book(next: HerdBook) {
   change(it => it = next) catch refusal { warn(refusal) }
@@ -108,8 +108,12 @@ pub fn accept_all_proposals() {
   }
 }
 
-pub fn cancel_mating(cow: Str) {
-  change(it => it.cancel_mating(cow)) catch refusal { warn(refusal) }
+pub fn set_planned(cow: Str, bull: Str, is_planned: Bool) {
+  if is_planned {
+    mate(cow, bull) catch refusal { warn(refusal) }
+  } else {
+    change(it => it.cancel_mating(cow)) catch refusal { warn(refusal) }
+  }
 }
 
 pub fn finish_season() {

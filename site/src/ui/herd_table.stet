@@ -59,7 +59,7 @@ pub view HerdTable() {
 
   <div class="stack">
     <AnimalForm/>
-    <section class="panel">
+    <section class="panel" class.refused={@problem is not none}>
       <header>
         <h2>"The herd book"</h2>
         <p class="muted census">

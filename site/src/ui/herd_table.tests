@@ -107,3 +107,26 @@ test "a parent is removed only along with her calves" {
   tab.click("Remove 2 animals")
   expect tab.texts(css(".census")) == ["2 active cows, 4 active bulls and 0 ancestors"]
 }
+
+test "a paste is kept whole or not at all" {
+  tab = open_herd()
+  tab.click(cell(1, 5))
+  tab.paste(css(":focus"), "Ugo\nClara")
+  expect tab.has_text(css(".problem"), "its own ancestor") and tab.texts(cell(1, 5)) == ["Nero N"]
+  expect not tab.is_visible("Changed 2 cells")
+  tab.paste(css(":focus"), "Ugo\nZeno")
+  expect tab.texts(cell(1, 5)) + tab.texts(cell(2, 5)) == ["Ugo U", "Zeno Z"]
+  expect tab.is_visible("Changed 2 cells")
+}
+
+test "a corrected tag keeps its calves and its plan, and Escape abandons an edit" {
+  tab = open_farm()
+  for target in ["Plan this mating", "Herd"] { tab.click(target) }
+  retype(tab, cell(7, 1), "it 7")
+  tab.double_click(cell(1, 5))
+  tab.press("x")
+  tab.press("escape")
+  expect tab.texts(cell(1, 5)) == ["Nero IT7"]
+  tab.click("Mating grid")
+  expect tab.name_of(css(".pairing.planned")) == "Ada × Nero"
+}

@@ -146,14 +146,10 @@ view WhyNoBull(row: PlanRow) {
   </span>
 }
 
-// It's one button for both jobs, so that it keeps the focus when it's pressed.
+// It's one button for both jobs, so that it keeps the focus when it's pressed. The second half of a
+// double click would undo the first, and so is ignored.
 view RowButton(row: PlanRow, bull: Str) {
   live is_planned = row.stage == :planned
-
-  fn press() {
-    if @is_planned { return farm.cancel_mating(row.cow) }
-    farm.mate(row.cow, bull) catch refusal { farm.warn(refusal) }
-  }
 
   <button
     class="small"
@@ -161,7 +157,7 @@ view RowButton(row: PlanRow, bull: Str) {
     aria-label={
       if @is_planned { "Cancel {row.name}'s mating" } else { "Accept {row.name}'s proposal" }
     }
-    on.click={press()}
+    on.click={if event.click_count < 2 { farm.set_planned(row.cow, bull, not @is_planned) }}
   >
     if @is_planned { "Cancel" } else { "Accept" }
   </button>

@@ -129,3 +129,11 @@ test "finishing the season uses up the planned doses, and not the proposed ones"
   expect (tab.value("Doses of Nero"), tab.value("Doses of Ugo")) == ("0", "1")
   expect planned(tab).is_empty() and tab.is_disabled("Finish the season…")
 }
+
+test "a double click plans a mating, and doesn't cancel it again" {
+  tab = open_farm()
+  tab.double_click("Plan this mating")
+  tab.click("Plan")
+  tab.double_click("Accept Bella's proposal")
+  expect planned(tab).size == 2
+}

@@ -46,23 +46,22 @@ fn summary(calf: Inbreeding, limit: Percent) -> Text {
 view Planning(cow: Str, bull: Str) {
   live planned_bull = farm.plan.matings.get(cow)
   live has_dose = farm.plan.doses_left(bull) > 0
+  live is_planned = @planned_bull == bull
 
-  <div class="row planning">
-    if @planned_bull == bull {
-      <button on.click={farm.cancel_mating(cow)}>"Cancel this mating"</button>
-    } else {
-      <button
-        class="primary"
-        disabled={not @has_dose}
-        on.click={farm.mate(cow, bull) catch refusal { farm.warn(refusal) }}
-      >
-        "Plan this mating"
-      </button>
-      if not @has_dose {
-        <span class="muted">"He has no doses left. Add some under Plan."</span>
-      } else if @planned_bull is some(other) {
-        <span class="muted">"He would replace {farm.herd.label(other)}."</span>
-      }
+  <div class="row">
+    <button
+      class.primary={not @is_planned}
+      disabled={not @is_planned and not @has_dose}
+      on.click={if event.click_count < 2 { farm.set_planned(cow, bull, not @is_planned) }}
+    >
+      if @is_planned { "Cancel this mating" } else { "Plan this mating" }
+    </button>
+    if @is_planned {
+      <span class="badge primary">"Planned"</span>
+    } else if not @has_dose {
+      <span class="muted">"He has no doses left. Add some under Plan."</span>
+    } else if @planned_bull is some(other) {
+      <span class="muted">"He would replace {farm.herd.label(other)}."</span>
     }
   </div>
 }
