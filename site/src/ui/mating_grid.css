@@ -1,5 +1,10 @@
 @media screen { .pairings { max-height: max(24rem, 100dvh - 18rem) } }
 
+/* The grid stays in view beside a long trace. */
+@media screen and (min-width: 68.01rem) { .panel { position: sticky; top: 0.75rem } }
+
+/* With the table's usual padding, cells would show to the left of the pinned column. */
+.pairings { margin-inline: 0; padding-inline: 0 }
 .pairings :global(td:has(.pairing)) { padding: 1.5px }
 .pairings :global(td:first-child) { padding-block: 0; line-height: 1.2 }
 .pairings :global(td .tag) { display: block }
