@@ -1,5 +1,5 @@
 // How inbred the calf of any two animals would be, by the tabular method.
-import ./animal { Sex }
+import ./animal { Animal }
 import ./inbreeding { Inbreeding }
 import ./pedigree { Pedigree, Place }
 import ./shares { Share, average, whole }
@@ -109,6 +109,12 @@ pub fn Kinship.is_complete(self, tag: Str) -> Bool {
 
 // Nothing is known about an animal that isn't in the pedigree, so its calves are uncertain.
 pub fn Kinship.calf_of(self, cow: Str, bull: Str) -> Inbreeding {
+  claim every a, dam in @pedigree.animals {
+    every b, sire in @pedigree.animals {
+      if dam.tag == cow and sire.tag == bull { result == @calf(a, b) }
+    }
+  }
+
   match (@pedigree.place_of(cow), @pedigree.place_of(bull)) {
     (some(dam), some(sire)) => @calf(dam, sire)
     else => Inbreeding { share: 0, is_uncertain: true }
@@ -118,7 +124,8 @@ pub fn Kinship.calf_of(self, cow: Str, bull: Str) -> Inbreeding {
 // A parent that's missing, however far back, makes all of an animal's pairings uncertain.
 pub proof fn no_gap_is_overlooked(pedigree: Pedigree, line: [Place], from: Size) {
   require pedigree.is_ancestry(line) and from < line.size
-  require pedigree.animals[line[line.size - 1]].lacks_a_parent()
+  require pedigree.animals[line[line.size - 1]] is Animal { is_founder: false, sire: none, .. }
+    | Animal { is_founder: false, dam: none, .. }
   claim has_gap(pedigree, line[from])
   decreases line.size - from
 

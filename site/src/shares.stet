@@ -17,7 +17,11 @@ pub fn from_percent(percent: Percent) -> Share {
 }
 
 // This rounds up, so however distant a relationship is, it's never understated or lost.
-pub fn average(a: Share, b: Share) -> Share { (a + b + 1) / 2 }
+pub fn average(a: Share, b: Share) -> Share {
+  claim a + b <= 2 * result <= a + b + 1
+
+  (a + b + 1) / 2
+}
 
 // Gives a share as a number of percent, such as "6.25". Only nothing at all is "0".
 pub fn figure(share: Share, places: Size = 2) -> Text {
