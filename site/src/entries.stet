@@ -29,7 +29,7 @@ pub fn identify(animals: [Animal], typed: Str) -> Tag? fails BadEntry {
 // Makes all of the entries, or none. A parent who isn't in the herd is added as an ancestor, so
 // that rows can be typed in any order. Returns the tags of those.
 pub fn enter(edit book: HerdBook, entries: [Entry], today: Date) -> List<Tag> {
-  renamed = new_tags(entries)
+  var renamed = new_tags(entries)
   var animals = copy book.pedigree.animals
   for entry in entries {
     animal = tidied(entry.typed)
@@ -39,7 +39,8 @@ pub fn enter(edit book: HerdBook, entries: [Entry], today: Date) -> List<Tag> {
       has_gained_parent =
         animals[place].is_founder and (animal.sire is not none or animal.dam is not none)
       animals[place] = Animal { ..animal, is_founder: animal.is_founder and not has_gained_parent }
-    } else if animals.find(bare_ancestor(animal.tag, animal.sex)) is some(place) {
+    } else if find_bare_row(animals, animal) is some(place) {
+      renamed[animals[place].tag] = animal.tag
       animals[place] = animal
     } else {
       animals.push(animal)
@@ -90,6 +91,14 @@ fn unless_unknown(parent: Text?) -> Text? {
 }
 
 fn bare_ancestor(tag: Str, sex: Sex) -> Animal { Animal { tag, sex, is_active: false } }
+
+// Finds the row that was added for this animal when its tag or its name was typed as a parent. With
+// a second row, a bull would seem no relation to his own daughters.
+fn find_bare_row(animals: [Animal], animal: Animal) -> Size? {
+  [animal.tag, tidy_tag(animal.name)]
+    .filter_map(tag => animals.find(bare_ancestor(tag, animal.sex)))
+    .first()
+}
 
 fn link_parents(edit animals: List<Animal>, renamed: Map<Tag, Tag>) -> List<Tag> {
   listed = animals.size

@@ -32,6 +32,13 @@ test "an unlisted parent is added once, and can be filled in later" {
   expect add(edit book, [bull("s")]) fails pedigree.Flaw.repeated_tag("S")
 }
 
+test "a sire who was typed by name before he was added keeps his daughter" {
+  var book = book_of([cow("A", "Nerone")])
+  nerone = Animal { ..bull("IT01"), name: "Nerone" }
+  _ = add(edit book, [nerone])
+  expect book.pedigree.animals == [nerone, cow("A", "IT01")]
+}
+
 test "a word for an unknown parent doesn't become an animal" {
   expect book_of([cow("A", each("?", " ", "0", "ignoto"))]).pedigree.animals == [cow("A")]
 }
