@@ -21,3 +21,29 @@ test "random use never breaks the page" {
   tab.click(each("Herd", "Mating grid", "Plan"))
   tab.run_random_steps(60)
 }
+
+// Ten generations of 20 bulls and 180 cows, of which only the last is active.
+fn large_herd() -> Text {
+  var csv = "tag,sex,sire,dam,founder,active,doses"
+  for age in 0..10 {
+    for n in 0..200 {
+      (sex, doses) = if n < 20 { ("bull", "5") } else { ("cow", "") }
+      parents = "G{age + 1}N{n * n / 7 % 20},G{age + 1}N{20 + n * 7 % 180},no"
+      csv.add("\nG{age}N{n},{sex},{if age == 9 { ",,yes" } else { parents }},{age == 0},{doses}")
+    }
+  }
+
+  csv
+}
+
+test "a herd of 2,000 gets a proposal for every dose, and the keys reach its last cell" {
+  set_time_limit(120s)
+  tab = open_farm(large_herd())
+  tab.click("G0N20 × G0N0")
+  tab.press("ctrl+end")
+  expect tab.is_focused("G0N199 × G0N19")
+  tab.click("Plan")
+  tab.type("Inbreeding limit", "100")
+  tab.press("enter")
+  expect tab.texts(css(".tally .badge")) == ["Proposed: 100", "No bull: 80"]
+}
