@@ -137,3 +137,12 @@ test "a double click plans a mating, and doesn't cancel it again" {
   tab.double_click("Accept Bella's proposal")
   expect planned(tab).size == 2
 }
+
+test "a straw is drawn for each planned, proposed and spare dose" {
+  tab = open_plan()
+  tab.type("Doses of Zeno", "6")
+  tab.type("Doses of Ugo", "0")
+  type_mating(tab, "Bella", "Zeno")
+  widths = tab.bounding_boxes(css(".stock:last-of-type .straws span")).map(box => box.width)
+  expect widths == [9.0, 18.0, 27.0]
+}

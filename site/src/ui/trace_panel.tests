@@ -35,3 +35,20 @@ test "the arrow keys move through the rows as they're shown, and stop at the edg
   for key in ["up", "left", "down", "right"] { tab.press(key) }
   expect tab.texts(css("#trace h2")) == ["Clara × Rocco"] and tab.is_focused("Clara × Rocco")
 }
+
+test "a deep trace lists the largest parts first, and the rest on request" {
+  var csv = "tag,sex,sire,dam,active\nB0,bull,,,no\nC0,cow,,,no"
+  for n in 1..=4 {
+    rest = "B{n - 1},C{n - 1},{n == 4}"
+    csv.add("\nB{n},bull,{rest}\nC{n},cow,{rest}")
+  }
+
+  tab = open_farm(csv)
+  expect tab.texts(css(".total")) == ["≥59.375%?"] and tab.is_visible("8 shared ancestors")
+  expect tab.texts(css(".node small")).join("") == "›".repeat(16)
+  parts = css(".ancestors .number")
+  expect tab.texts(parts) == ["17.1875%", "17.1875%", "7.8125%", "7.8125%", "3.125%", "3.125%"]
+  tab.click("Show all 8")
+  expect tab.texts(parts)[6..] == ["1.5625%", "1.5625%"]
+  expect tab.count(css(".route", text: "and by other routes")) == 4
+}
