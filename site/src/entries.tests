@@ -69,3 +69,72 @@ test "one bad row keeps the others out too" {
   ]) fails births.ImpossibleDate.in_the_future("B")
   expect book == HerdBook.empty()
 }
+
+table Spelling | written: Str {
+  plain        | "Don Ciro"
+  lower        | " don ciro"
+  one_word     | "DONCIRO"
+  wide         | "Don  Ciro"
+}
+
+// What a breeder may do about one parent, whose tag is IT1, and about the row for its name.
+type Step =
+  | add_calf(Spelling)
+  | add_parent(Spelling?, is_sex_wrong: Bool)
+  | name_parent(Spelling)
+  | correct_sex
+  | add_row_for_name
+  | make_row_a_founder
+  | give_row_a_date
+  | give_row_a_dam
+  | make_row_active
+
+fn entry_for(step: Step, book: HerdBook, sex: Sex, calf: Tag) -> Entry? {
+  (parent, row) = (book.pedigree.find("IT1"), book.pedigree.find("DONCIRO"))
+  match step {
+    :add_calf(name) => Entry {
+      typed: if sex == :bull { cow(calf, name.written) } else { cow(calf, dam: name.written) },
+    }
+    :add_parent(name, is_sex_wrong) => {
+      if parent is not none { return none }
+      typed_sex = Sex.all[(Int(sex) + if is_sex_wrong { 1 } else { 0 }) % 2]
+      Entry { typed: Animal { tag: "IT1", name: name?.written else "", sex: typed_sex } }
+    }
+    :name_parent(name) => retyped(Animal { ..try parent, name: name.written })
+    :correct_sex => retyped(Animal { ..try parent, sex })
+    :add_row_for_name => Entry { typed: Animal { tag: "Don Ciro", sex, is_active: false } }
+    :make_row_a_founder => retyped(Animal { ..try row, is_founder: true })
+    :give_row_a_date => retyped(born(try row, "2010-01-01"))
+    :give_row_a_dam => retyped(Animal { ..try row, dam: "M" })
+    :make_row_active => retyped(Animal { ..try row, is_active: true })
+  }
+}
+
+fn retyped(typed: Animal) -> Entry { Entry { typed, was: typed.tag } }
+
+test "a parent who was typed by name has all of its calves, in any order" (
+  sex: Sex,
+  steps: List<Step>,
+) {
+  var book = HerdBook.empty(), calves = List<Tag>()
+  for i, step in steps {
+    entry = entry_for(step, book, sex, "C{i}") else continue
+    before = copy book
+    _ = enter(edit book, [entry], today) catch _ {
+      expect book == before
+
+      // Calves and names are refused only if the parent's sex is wrong or the row is active.
+      if step is :add_calf(_) | :add_parent(_, _) | :name_parent(_) {
+        expect book.pedigree.find("DONCIRO")?.is_active == true
+          or book.pedigree.find("IT1") is some(parent) and parent.sex != sex
+      }
+
+      continue
+    }
+
+    if step is :add_calf(_) { calves.push("C{i}") }
+    if book.pedigree.find("IT1") is some(parent) and parent.sex == sex and parent.name != "" {
+      expect calves.all(calf => book.pedigree.find(calf)?.parent(sex) == "IT1")
+    }
+  }
+}
