@@ -3,12 +3,22 @@ import time { Date }
 import unicode
 import ./animal { Animal, Sex, Tag }
 import ./births
+import ./doubles { Clash }
 import ./herd_book { HerdBook }
+import ./pedigree { Pedigree }
 
 // A row as it was typed, whose parents may be tags or names. `was` is none for a new row.
 pub data Entry { typed: Animal, was: Tag? = none }
 
-pub type BadEntry = no_tag | shared_name(Text) | several_new_tags
+pub type BadEntry =
+  | no_tag
+  | shared_name(Text)
+  | several_new_tags
+  | cant_join(named: Animal, nameless: Tag, clash: Clash)
+
+// What else happened: the parents that were added as ancestors, and the tags of the rows that were
+// joined to others, each with the tag that it has now.
+pub data Outcome { added: List<Tag>, joined: Map<Tag, Tag> }
 
 // Tags are printed in groups, so "it 061 204" and "IT061204" are the same animal.
 pub fn tidy_tag(typed: Str) -> Tag {
@@ -20,35 +30,44 @@ pub fn identify(animals: [Animal], typed: Str) -> Tag? fails BadEntry {
   tag = tidy_tag(typed)
   if tag.is_empty() { return none }
   if animals.any(animal => animal.tag == tag) { return tag }
-  name = unicode.name_key(typed)
-  named = animals.filter(animal => unicode.name_key(animal.name) == name)
+  (name, key) = (unicode.name_key(typed), doubles.label_key(typed))
+  var named = animals.filter(animal => unicode.name_key(animal.name) == name)
+
+  // Spaces count only to tell two names apart.
+  if named.is_empty() {
+    named = animals.filter(animal => doubles.label_key(animal.name) == key)
+  }
+
   if named.size > 1 { fail BadEntry.shared_name(named[0].name) }
   named.first()?.tag
 }
 
 // Makes all of the entries, or none. A parent who isn't in the herd is added as an ancestor, so
-// that rows can be typed in any order. Returns the tags of those.
-pub fn enter(edit book: HerdBook, entries: [Entry], today: Date) -> List<Tag> {
-  var renamed = new_tags(entries)
-  var animals = copy book.pedigree.animals
-  for entry in entries {
-    animal = tidied(entry.typed)
-    births.check_calendar(animal, today)
-    if entry.was is some(tag) and book.pedigree.place_of(tag) is some(place) {
-      // A founder who's given a parent stops being one.
-      has_gained_parent =
-        animals[place].is_founder and (animal.sire is not none or animal.dam is not none)
-      animals[place] = Animal { ..animal, is_founder: animal.is_founder and not has_gained_parent }
-    } else if find_bare_row(animals, animal) is some(place) {
-      renamed[animals[place].tag] = animal.tag
-      animals[place] = animal
-    } else {
-      animals.push(animal)
-    }
-  }
+// that rows can be typed in any order, and is joined to the animal that's later given its name.
+pub fn enter(edit book: HerdBook, entries: [Entry], today: Date) -> Outcome {
+  claim if fails { identical(book, old book) }
 
+  var renamed = new_tags(entries)
+  var animals = rows_after(book.pedigree, entries, today)
   added = link_parents(edit animals, renamed)
+  (before, after) = (book.pedigree.animals, animals)
+  new_doubles = doubles.find(animals).filter(it => {
+    is_new_label(before, after, it.named) or is_new_label(before, after, it.nameless)
+  })
+
+  joined = doubles.join(edit animals, new_doubles)
+  for _, edit tag in renamed { tag = joined.get(tag) else tag }
+  for gone, kept in joined { renamed[gone] = kept }
   book.set_animals(animals, renamed: renamed)
+  Outcome { added, joined }
+}
+
+// Enters a file's rows, and returns the parents that were added. It joins no rows, since a backup
+// has to give back the herd that it was made from, even one that has a double.
+pub fn enter_as_listed(edit book: HerdBook, listed: [Animal], today: Date) -> List<Tag> {
+  var animals = rows_after(book.pedigree, listed.map(typed => Entry { typed }), today)
+  added = link_parents(edit animals, Map())
+  book.set_animals(animals)
   added
 }
 
@@ -73,6 +92,33 @@ fn new_tags(entries: [Entry]) -> Map<Tag, Tag> {
   renamed
 }
 
+// The herd's rows keep their places, and new ones come after them. Parents are still as typed.
+fn rows_after(herd: Pedigree, entries: [Entry], today: Date) -> List<Animal> {
+  var animals = copy herd.animals
+  for entry in entries {
+    animal = tidied(entry.typed)
+    births.check_calendar(animal, today)
+    if entry.was is some(tag) and herd.place_of(tag) is some(place) {
+      // A founder who's given a parent stops being one.
+      has_gained_parent =
+        animals[place].is_founder and (animal.sire is not none or animal.dam is not none)
+      animals[place] = Animal { ..animal, is_founder: animal.is_founder and not has_gained_parent }
+    } else if animals.find(bare_ancestor(animal.tag, animal.sex)) is some(place) {
+      animals[place] = animal
+    } else {
+      animals.push(animal)
+    }
+  }
+
+  animals
+}
+
+// A double that the herd already had doesn't stand in the way of other edits to its rows.
+fn is_new_label(before: [Animal], after: [Animal], place: Size) -> Bool {
+  was = before.get(place) else return true
+  was.label() != after[place].label() or was.sex != after[place].sex
+}
+
 fn tidied(typed: Animal) -> Animal {
   tag = tidy_tag(typed.tag)
   if words_for_unknown.has(tag) { fail BadEntry.no_tag }
@@ -91,14 +137,6 @@ fn unless_unknown(parent: Text?) -> Text? {
 }
 
 fn bare_ancestor(tag: Str, sex: Sex) -> Animal { Animal { tag, sex, is_active: false } }
-
-// Finds the row that was added for this animal when its tag or its name was typed as a parent. With
-// a second row, a bull would seem no relation to his own daughters.
-fn find_bare_row(animals: [Animal], animal: Animal) -> Size? {
-  [animal.tag, tidy_tag(animal.name)]
-    .filter_map(tag => animals.find(bare_ancestor(tag, animal.sex)))
-    .first()
-}
 
 fn link_parents(edit animals: List<Animal>, renamed: Map<Tag, Tag>) -> List<Tag> {
   listed = animals.size

@@ -4,7 +4,7 @@ import ./pedigree
 const today = date("2027-01-08")
 
 fn add(edit book: HerdBook, animals: [Animal]) -> List<Tag> {
-  enter(edit book, animals.map(typed => Entry { typed }), today)
+  enter(edit book, animals.map(typed => Entry { typed }), today).added
 }
 
 fn book_of(animals: [Animal]) -> HerdBook {
@@ -137,4 +137,10 @@ test "a parent who was typed by name has all of its calves, in any order" (
       expect calves.all(calf => book.pedigree.find(calf)?.parent(sex) == "IT1")
     }
   }
+}
+
+test "spaces in a name count only to tell two animals apart" {
+  bulls = [Animal { ..bull("A"), name: "Don Ciro" }, Animal { ..bull("B"), name: "Donciro" }]
+  expect identify(bulls[..1], each("donciro", "Don  Ciro")) == "A"
+  expect identify(bulls, "don ciro") == "A" and identify(bulls, "DONCIRO") == "B"
 }

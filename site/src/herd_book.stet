@@ -3,7 +3,7 @@ import json { Json }
 import ./animal { Animal, Sex, Tag }
 import ./births
 import ./pedigree { Pedigree }
-import ./plan { Doses, Matings, Plan }
+import ./plan { Doses, Matings, Plan, Shortage }
 import ./proposals { Policy }
 
 pub data NotActive { tag: Tag, sex: Sex }
@@ -16,7 +16,8 @@ pub fn HerdBook.empty() -> HerdBook {
 }
 
 // Puts `animals` in place of the herd, or fails and changes nothing. The plan follows any tags that
-// were `renamed`, and loses the matings of animals that are no longer active.
+// were `renamed`, and loses the matings of animals that are no longer active. Two bulls that now
+// have one tag pool their doses.
 pub fn HerdBook.set_animals(edit self, animals: [Animal], renamed: Map<Tag, Tag> = Map()) {
   claim if fails { identical(self, old self) }
 
@@ -24,7 +25,9 @@ pub fn HerdBook.set_animals(edit self, animals: [Animal], renamed: Map<Tag, Tag>
   births.check_generations(next.pedigree)
   for tag, doses in @plan.stock {
     bull = renamed.get(tag) else tag
-    if next.pedigree.find(bull)?.sex == :bull { next.set_doses(bull, doses) }
+    if next.pedigree.find(bull)?.sex != :bull { continue }
+    pooled = Doses.of(next.plan.doses(bull) + doses) else fail Shortage.too_many_doses(bull)
+    next.set_doses(bull, pooled)
   }
 
   for dam, sire in @plan.matings {

@@ -2,7 +2,7 @@
 import csv
 import time { Date }
 import ./animal { Animal, Sex, Tag }
-import ./entries { Entry }
+import ./entries
 import ./herd_book { HerdBook }
 import ./plan { Doses }
 import ./refusals { Refusal }
@@ -58,7 +58,7 @@ pub fn parse(text: Str, today: Date) -> HerdBook fails Refusal {
 }
 
 fn enter_rows(edit book: HerdBook, rows: [Row], today: Date) {
-  _ = entries.enter(edit book, rows.map(row => Entry { typed: row.animal }), today)
+  _ = entries.enter_as_listed(edit book, rows.map(row => row.animal), today)
   for row in rows {
     book.set_doses(entries.tidy_tag(row.animal.tag), row.doses else continue)
   }

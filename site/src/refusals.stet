@@ -35,7 +35,7 @@ pub fn attempt<R: Owned>(
 // The month is a word, so that nobody has to wonder whether the day comes first.
 pub fn date_text(date: Date) -> Text { zone.format("%-d %b %Y", date.start_of_day()) }
 
-fn named(herd: Pedigree, tag: Str) -> Text {
+pub fn named(herd: Pedigree, tag: Str) -> Text {
   if herd.label(tag) == tag { tag } else { "{herd.label(tag)} ({tag})" }
 }
 
@@ -44,6 +44,7 @@ fn explain_entry(entry: BadEntry) -> Text {
     :no_tag => "Every animal needs a tag."
     :shared_name(name) => "More than one animal is called {name}. Type the tag instead."
     :several_new_tags => "Change one tag at a time, so that each animal keeps its own calves."
+    :cant_join(row, nameless, clash) => "{row.name} ({row.tag}) and {nameless} look like one animal, but {clash.label}. If they're two, give {nameless} a name first."
   }
 }
 
@@ -75,6 +76,7 @@ fn explain_shortage(shortage: Shortage, herd: Pedigree) -> Text {
   match shortage {
     :no_doses_left(bull) => "{herd.label(bull)} has no doses left."
     :already_planned(bull, doses) => "{herd.label(bull)} is planned for {doses.with_noun("cow", "cows")}. Cancel a mating before you lower his stock."
+    :too_many_doses(bull) => "{named(herd, bull)} would have more doses than a stock can hold."
   }
 }
 

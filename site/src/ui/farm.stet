@@ -6,7 +6,7 @@ import extra/undo
 import widgets/toasts
 import ../animal { Sex, Tag }
 import ../births { ImpossibleDate }
-import ../entries { BadEntry, Entry }
+import ../entries { BadEntry, Entry, Outcome }
 import ../herd_book { HasCalf, HerdBook, NotActive }
 import ../herd_file
 import ../kinship { Kinship }
@@ -124,12 +124,24 @@ pub fn today() -> Date { locale.local_date(Clock.now()) else time.date(Clock.now
 
 pub fn enter(typed: [Entry]) fails Refusal {
   (day, planned) = (today(), @plan.matings.size)
-  added = change(it => entries.enter(edit it, typed, day))
+  Outcome { added, joined } = change(it => entries.enter(edit it, typed, day))
+  if not joined.is_empty() {
+    pairs = joined.map((gone, kept) => "{gone} to {refusals.named(@herd, kept)}")
+    toasts.show("Joined {first_few(pairs)}, {if pairs.size > 1 { "each " } else { "" }}as one animal.")
+  }
+
   if not added.is_empty() {
     toasts.show("Also added as an ancestor, with no parents on record: {locale.list(added)}.")
   }
 
   mention_lost_matings(planned)
+}
+
+const most_named = 5
+
+pub fn first_few(items: [Text]) -> Text {
+  if items.size <= most_named { return locale.list(items) }
+  locale.list(items[..most_named] + ["{(items.size - most_named).with_commas()} more"])
 }
 
 pub fn remove(tags: [Tag]) fails Refusal {

@@ -1,0 +1,130 @@
+// A parent who's typed by name before it's listed gets a row with that name as its tag. If the
+// animal itself then kept a second row, a bull would seem no relation to his own daughters.
+import unicode
+import ./animal { Animal, Sex, Tag }
+import ./births { ImpossibleDate }
+import ./entries { BadEntry, tidy_tag }
+import ./pedigree { Flaw, Pedigree }
+
+// Two rows of the same sex, by position. One has no name, and its tag is the other's name.
+pub data Double { named: Size, nameless: Size }
+
+// Why two such rows can't become one.
+pub table Clash   | label: Str {
+  active          | "the one with no name is active"
+  birth_dates     | "their birth dates differ"
+  parents         | "their parents differ"
+  ancestry_loop   | "it would be its own ancestor"
+  impossible_date | "that would make a birth date impossible"
+  shared_name     | "another animal has that name too"
+}
+
+// This is the same for a name and for the tag that's made from it.
+pub fn label_key(label: Str) -> Text { unicode.name_key(tidy_tag(label)) }
+
+pub fn find(animals: [Animal]) -> List<Double> {
+  var nameless = Map<(Sex, Text), Size>(), found = List<Double>()
+  for place, row in animals {
+    if row.name.is_empty() { nameless[(row.sex, label_key(row.tag))] = place }
+  }
+
+  for place, row in animals {
+    if not row.name.is_empty() and nameless.get((row.sex, label_key(row.name))) is some(other) {
+      found.push(Double { named: place, nameless: other })
+    }
+  }
+
+  found
+}
+
+// Makes one row of each double. Returns the tags that are gone, each with the one that replaces it.
+pub fn join(edit animals: List<Animal>, doubles: [Double]) -> Map<Tag, Tag> fails BadEntry | Flaw {
+  if doubles.is_empty() { return Map() }
+  kept = kept_tags(animals, doubles)
+  for double in doubles {
+    check_tag_is_its_own(animals, double)
+    if doubles.count(it => it.nameless == double.nameless) > 1 {
+      fail refusal(animals, double, :shared_name)
+    }
+
+    (named, nameless) = (animals[double.named], animals[double.nameless])
+    if disagreement(relinked(named, kept), relinked(nameless, kept)) is some(clash) {
+      fail refusal(animals, double, clash)
+    }
+  }
+
+  next = joined(animals, doubles)
+
+  // A herd that's impossible anyway is left for the herd book to refuse, in its own words.
+  if impossibility(next) is some(clash) and impossibility(animals) is none {
+    counts = List.filled_by(doubles.size, i => i + 1)
+    first = counts.partition_point(n => impossibility(joined(animals, doubles[..n])) is none)
+    fail refusal(
+      animals,
+      doubles[first],
+      impossibility(joined(animals, doubles[..=first])) else clash,
+    )
+  }
+
+  animals = next
+  kept
+}
+
+fn refusal(animals: [Animal], double: Double, clash: Clash) -> BadEntry {
+  :cant_join(animals[double.named], animals[double.nameless].tag, clash)
+}
+
+// The join would hide a repeated tag, and take the calves of the third row that has it.
+fn check_tag_is_its_own(animals: [Animal], double: Double) fails Flaw {
+  tag = animals[double.nameless].tag
+  if tag != animals[double.named].tag and animals.count(row => row.tag == tag) > 1 {
+    fail Flaw.repeated_tag(tag)
+  }
+}
+
+fn disagreement(named: Animal, nameless: Animal) -> Clash? {
+  if nameless.is_active { return :active }
+  if differ(named.born, nameless.born) { return :birth_dates }
+  if differ(named.sire, nameless.sire) or differ(named.dam, nameless.dam) { return :parents }
+  none
+}
+
+fn differ<T: Equal>(a: T?, b: T?) -> Bool { a is not none and b is not none and a != b }
+
+fn impossibility(animals: [Animal]) -> Clash? {
+  births.check_generations(Pedigree.of(animals)) catch problem {
+    return match problem {
+      Flaw(flaw) => if flaw is :ancestry_loop(_) { :ancestry_loop } else { none }
+      ImpossibleDate(_) => :impossible_date
+    }
+  }
+
+  none
+}
+
+fn kept_tags(animals: [Animal], doubles: [Double]) -> Map<Tag, Tag> {
+  Map.of(doubles, it => (animals[it.nameless].tag, animals[it.named].tag))
+}
+
+fn joined(animals: [Animal], doubles: [Double]) -> List<Animal> {
+  kept = kept_tags(animals, doubles)
+  var rows = animals.map(row => some(row))
+  for it in doubles {
+    rows[it.named] = merged(animals[it.named], animals[it.nameless])
+    rows[it.nameless] = none
+  }
+
+  rows.filter_map(row => relinked(try row, kept))
+}
+
+fn merged(named: Animal, nameless: Animal) -> Animal {
+  (sire, dam) = (named.sire else nameless.sire, named.dam else nameless.dam)
+  is_founder = (named.is_founder or nameless.is_founder) and sire is none and dam is none
+  Animal { ..named, born: named.born else nameless.born, sire, dam, is_founder }
+}
+
+fn relinked(calf: Animal, kept: Map<Tag, Tag>) -> Animal {
+  sire = calf.sire.map(tag => kept.get(tag) else tag)
+  dam = calf.dam.map(tag => kept.get(tag) else tag)
+  Animal { ..calf, sire, dam }
+}
