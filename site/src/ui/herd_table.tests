@@ -211,3 +211,13 @@ test "a bull can't take the name that was typed for his own grandsire" {
   ]
   expect rows(tab) == before
 }
+
+test "a saved herd that has two rows for a bull opens with both, and says how to join them" {
+  tab = open_farm(
+    "Tag,Name,Sex,Born,Sire,Dam,Active\nNERONE,,bull,,,,no\nA,,cow,2020-01-01,NERONE,,yes\nIT2,Nerone,bull,,,,yes"
+  )
+  tab.click("Herd")
+  expect rows(tab).size == 3 and tab.has_text(css(".doubles"), "NERONE may be Nerone (IT2).")
+  for name in ["", "Nerone"] { retype(tab, cell(3, 2), name) }
+  expect tab.texts(cell(1, 5)) == ["Nerone IT2"] and tab.count(css(".doubles")) == 0
+}
