@@ -58,3 +58,48 @@ test "a saved herd that can't be read is reported" {
   tab.reload()
   expect tab.has_text(css(".problem"), "couldn't be read")
 }
+
+const uncertain_switch = "Use uncertain pairings as a last resort"
+
+fn open_file(tab: BrowserTab, contents: [u8]) {
+  pick(tab, "Open a CSV file…")
+  drop(tab, contents)
+}
+
+// The example, with a limit of 2% and no uncertain pairings.
+fn open_strict_example() -> BrowserTab {
+  tab = open_tab("/")
+  tab.click("Plan")
+  tab.type("Inbreeding limit", "2")
+  tab.press("enter")
+  tab.click(uncertain_switch)
+  tab
+}
+
+fn settings(tab: BrowserTab) -> (Text, Bool) {
+  tab.click("Plan")
+  (tab.value("Inbreeding limit"), tab.is_checked(uncertain_switch))
+}
+
+fn proposals(tab: BrowserTab) -> List<Text> {
+  tab.texts(css("tbody tr")).filter(row => row.contains("Proposed"))
+}
+
+test "a download brings its limit and its switch to another browser, which says so" {
+  tab = open_strict_example()
+  pick(tab, "Download as CSV")
+  phone = open_tab("/", browser: "phone")
+  open_file(phone, tab.downloads()[0].body)
+  expect settings(phone) == ("2.00", false)
+  expect phone.is_visible("The file changed your inbreeding limit from 6.25% to 2%.")
+  expect phone.is_visible("The file turned uncertain pairings off.")
+  expect proposals(phone).size == 5 and proposals(phone) == proposals(tab)
+  expect not proposals(phone).any(row => row.contains("?") or row.contains("Over"))
+}
+
+test "a file with no settings leaves the page's alone" {
+  tab = open_strict_example()
+  open_file(tab, "Tag,Sex,Sire,Dam,Doses\nA,cow,,,\nB,bull,,,1")
+  expect settings(tab) == ("2.00", false) and not tab.screen().contains("The file")
+  expect tab.texts(css("tbody tr")) == ["A No bull Only uncertain pairings are within the limit"]
+}
