@@ -1,4 +1,5 @@
-import ./herds { born, bull, cow, date }
+import ./herds { Birth, born, bull, cow, date }
+import ./proposals { Policy }
 
 const today = date("2027-01-08")
 
@@ -39,4 +40,62 @@ test "a bad file is refused with the reason" {
   expect parse("A,cow\n", today) fails Refusal {
     message: "The first row has to name the columns, and has no “tag”.",
   }
+}
+
+// These are awkward in a cell, or as a parent, or when one is a tag and also a name.
+const odd_words: List<Text> = [
+  "Nerone", "ND", "000", "--", "007", "'x", "=1;2", "a,\"b\"\nc", "Niccolò",
+]
+
+data Details {
+  odd_tag: u8?,
+  odd_name: u8?,
+  name: Text,
+  age_days: u16?,
+  is_active: Bool,
+  doses: Doses?,
+}
+
+fn drawn_book(drawn: [(Birth, Details)], matings: [(u8, u8)], policy: Policy) -> HerdBook {
+  var book = HerdBook.empty()
+  book.policy = policy
+  if drawn.is_empty() { return book }
+  book.set_animals(herds.bred(drawn.map(it => it.0)))
+  rows = copy book.pedigree.animals
+  for i, row in rows {
+    details = drawn[i % drawn.size].1
+    if details.doses is some(doses) and row.sex == :bull { book.set_doses(row.tag, doses) }
+    typed = Animal {
+      ..book.pedigree.find(row.tag) else continue,
+      tag: if details.odd_tag is some(n) { odd_words[n % odd_words.size] } else { row.tag },
+      name: if details.odd_name is some(n) { odd_words[n % odd_words.size] } else { details.name },
+      born: today.plus_days(-Int(details.age_days else 0)),
+      is_active: details.is_active,
+    }
+
+    // Whatever the page would refuse is left out.
+    for tried in [typed, Animal { ..typed, born: none }] {
+      _ = entries.enter(edit book, [entries.Entry { typed: tried, was: row.tag }], today) catch _ {
+        continue
+      }
+
+      break
+    }
+  }
+
+  tags = book.pedigree.animals.map(animal => animal.tag)
+  for (dam, sire) in matings {
+    book.mate(tags[dam % tags.size], tags[sire % tags.size]) catch _ { continue }
+  }
+
+  book
+}
+
+test "every part of any book comes back from its download" (
+  drawn: List<(Birth, Details)>,
+  matings: List<(u8, u8)>,
+  policy: Policy,
+) {
+  book = drawn_book(drawn, matings, policy)
+  expect parse(write(book), today) == book
 }
