@@ -1,27 +1,34 @@
-// The herd, its stock and its planned matings as a CSV file, for a spreadsheet or a backup.
+// The herd, its stock, its plan and its settings as a CSV file, for a spreadsheet or a backup.
 import csv
 import time { Date }
 import ./animal { Animal, Sex, Tag }
 import ./entries
 import ./herd_book { HerdBook }
 import ./plan { Doses }
+import ./proposals { Policy }
 import ./refusals { Refusal }
+import ./shares { Hundredths, Percent }
 
-const columns: List<Text> = [
+const animal_columns: List<Text> = [
   "Tag", "Name", "Sex", "Born", "Sire", "Dam", "Founder", "Active", "Doses", "Planned bull",
 ]
+
+const setting_columns: List<Text> = ["Inbreeding limit", "Uncertain pairings"]
 
 // Without this at the start, Excel gets accents wrong.
 const byte_order_mark = "\u{feff}"
 
 pub fn write(book: HerdBook) -> Text {
-  var out = csv.Writer.for_people(',', columns.map(column => if column == "Born" {
-    csv.ColumnFormat.general
-  } else {
-    :words
-  }))
+  formats = animal_columns.map(it => if it == "Born" { csv.ColumnFormat.general } else { :words })
+  var out = csv.Writer.for_people(',', formats)
+  out.write_row(animal_columns + setting_columns)
 
-  out.write_row(columns)
+  // Every row has the settings, so that they outlast sorting or deleting rows in a spreadsheet.
+  (limit, uncertain) = (book.policy.limit_text(), yes_or_no(book.policy.allows_uncertain))
+  if book.pedigree.animals.is_empty() {
+    out.write_row(animal_columns.map(_ => "") + [limit, uncertain])
+  }
+
   for animal in book.pedigree.animals {
     out.write_row([
       animal.tag,
@@ -30,31 +37,53 @@ pub fn write(book: HerdBook) -> Text {
       animal.born?.text() else "",
       animal.sire else "",
       animal.dam else "",
-      if animal.is_founder { "yes" } else { "no" },
-      if animal.is_active { "yes" } else { "no" },
+      yes_or_no(animal.is_founder),
+      yes_or_no(animal.is_active),
       if book.plan.stock.get(animal.tag) is some(doses) { "{doses}" } else { "" },
       book.plan.matings.get(animal.tag) else "",
+      limit,
+      uncertain,
     ])
   }
 
   "{byte_order_mark}{out.take_text()}"
 }
 
+fn yes_or_no(is_so: Bool) -> Text {
+  if is_so { "yes" } else { "no" }
+}
+
 type Row { animal: Animal, doses: Doses?, planned_bull: Text }
 
+// Each is none if the file doesn't give it.
+type Settings { limit: Percent? = none, allows_uncertain: Bool? = none }
+
+// What a file holds. It becomes a book only when it's given the settings to fall back on.
+pub type Contents { entered: HerdBook, settings: Settings }
+
+pub fn Contents.book(self, on_page: Policy) -> HerdBook {
+  var book = copy @entered
+  book.policy = Policy {
+    limit: @settings.limit else on_page.limit,
+    allows_uncertain: @settings.allows_uncertain else on_page.allows_uncertain,
+  }
+
+  book
+}
+
 // A file has to pass every check that a typed row does.
-pub fn parse(text: Str, today: Date) -> HerdBook fails Refusal {
-  rows = read_rows(text) catch csv.ParseError(problem) {
+pub fn parse(text: Str, today: Date) -> Contents fails Refusal {
+  (rows, settings) = read_rows(text) catch csv.ParseError(problem) {
     fail Refusal { message: "Line {problem.line} isn't a row of a CSV table." }
   }
 
-  if rows.is_empty() {
+  if rows.is_empty() and settings.limit is none and settings.allows_uncertain is none {
     fail Refusal { message: "There are no animals in that file." }
   }
 
   var book = HerdBook.empty()
   refusals.attempt(edit book, it => enter_rows(edit it, rows, today))
-  book
+  Contents { entered: book, settings }
 }
 
 fn enter_rows(edit book: HerdBook, rows: [Row], today: Date) {
@@ -68,7 +97,7 @@ fn enter_rows(edit book: HerdBook, rows: [Row], today: Date) {
   }
 }
 
-fn read_rows(text: Str) -> List<Row> {
+fn read_rows(text: Str) -> (List<Row>, Settings) {
   separator = csv.guess_separator(text)
   repaired = csv.repair(text, separator)
   var reader = csv.named_reader(repaired, separator), rows = List<Row>()
@@ -79,11 +108,47 @@ fn read_rows(text: Str) -> List<Row> {
     }
   }
 
+  var settings = Settings {}
   while reader.next() {
-    if not reader.row.all(cell => cell.is_blank()) { rows.push(read_row(reader)) }
+    read_setting(
+      edit settings.limit,
+      reader,
+      "inbreeding limit",
+      "a number from 0 to 100, with at most two decimals",
+      read_limit,
+    )
+    read_setting(
+      edit settings.allows_uncertain,
+      reader,
+      "uncertain pairings",
+      "yes or no",
+      read_yes_or_no,
+    )
+    if has_animal(reader) { rows.push(read_row(reader)) }
   }
 
-  rows
+  (rows, settings)
+}
+
+fn has_animal(reader: csv.Reader) -> Bool {
+  filled = reader.row.count(text => not text.is_blank())
+  filled > setting_columns.count(column => not cell(reader, column.lower_ascii()).is_empty())
+}
+
+// Any number of rows may give a setting, so long as they agree.
+fn read_setting<T: Owned + Equal>(
+  edit setting: T?,
+  reader: csv.Reader,
+  column: Str,
+  wanted: Str,
+  convert: fn(Str) -> T?,
+) {
+  given = optional(reader, column, wanted, convert) else return
+  if setting is some(above) and above != given {
+    fail bad_cell(reader, column, "the same as in the rows above, or blank")
+  }
+
+  setting = given
 }
 
 fn in_english(column: Str) -> Text {
@@ -143,6 +208,9 @@ table read_yes_or_no(text: Str) -> Bool? {
   else                                   => none
 }
 
+// An Italian spreadsheet saves 6.25 as 6,25.
+fn read_limit(text: Str) -> Percent? { Percent.of(try Hundredths.read(text.replace(",", "."))) }
+
 // Reads 2020-12-31, or 31/12/2020 as it's written in Italy.
 pub fn read_date(text: Str) -> Date? {
   [day, month, year] = text.split('/').list() else return Date.parse(text)
@@ -154,7 +222,7 @@ const example_text: Str = embed "example.csv"
 
 // A made-up farm, for a first visit.
 pub fn example() -> HerdBook {
-  parse(example_text, Date { year: 2026, month: 1, day: 1 }) catch _ {
+  parse(example_text, Date { year: 2026, month: 1, day: 1 }).book(Policy {}) catch _ {
     panic("the example is valid")
   }
 }

@@ -3,6 +3,8 @@ import ./proposals { Policy }
 
 const today = date("2027-01-08")
 
+fn open(text: Str, on_page: Policy = Policy {}) -> HerdBook { parse(text, today).book(on_page) }
+
 fn refusal(rows: Str) -> Text {
   _ = parse("tag,sex,born,sire,dam,doses,planned bull\n{rows}", today) catch it {
     return it.message
@@ -14,18 +16,17 @@ fn refusal(rows: Str) -> Text {
 test "the example reads back with its stock and its plan" {
   book = example()
   expect book.pedigree.animals.size == 47 and book.plan.matings.size == 3
-  expect parse(write(book), today) == book
+  expect open(write(book)) == book
 }
 
 test "tags and names that a spreadsheet would change read back too" {
   var book = HerdBook.empty()
   book.set_animals([Animal { ..bull("007"), name: `=Ciro, "o' re"` }, cow("1E5", "007")])
-  expect parse(write(book), today) == book
+  expect open(write(book)) == book
 }
 
 test "an Italian spreadsheet is read, day first" {
-  book =
-    parse("Matricola;Sesso;Nascita;Padre;Madre\r\na;F;3/4/2020;b;\r\n;;;;\r\nb;M;;;\r\n", today)
+  book = open("Matricola;Sesso;Nascita;Padre;Madre\r\na;F;3/4/2020;b;\r\n;;;;\r\nb;M;;;\r\n")
   expect book.pedigree.animals == [bull("B"), born(cow("A", "B"), "2020-04-03")]
 }
 
@@ -40,6 +41,50 @@ test "a bad file is refused with the reason" {
   expect parse("A,cow\n", today) fails Refusal {
     message: "The first row has to name the columns, and has no “tag”.",
   }
+}
+
+const strict = Policy { limit: 2, allows_uncertain: false }
+
+// Each argument is one row's limit and switch.
+fn policy_from(first: Str, second: Str) -> Policy {
+  header = "Tag;Sex;Sire;Dam;Inbreeding limit;Uncertain pairings"
+  open("{header}\nA;cow;;;{first}\nB;bull;;;{second}", on_page: strict).policy
+}
+
+test "a setting may be in any of the rows, and one that's in none stays as it is" {
+  expect policy_from(";", ";") == strict
+  expect policy_from(";", "3,5;") == Policy { ..strict, limit: 3.5 }
+  expect policy_from(";Sì", ";") == Policy { ..strict, allows_uncertain: true }
+  expect policy_from("0;yes", "0.00;TRUE") == Policy { limit: 0, allows_uncertain: true }
+}
+
+test "a setting that the page wouldn't take, or that has two values, is refused" {
+  expect policy_from("{each("100.01", "-1", "2.555", "two")};", ";") fails Refusal {
+    message: "On line 2, “inbreeding limit” has to be a number from 0 to 100, with at most two decimals.",
+  }
+
+  expect policy_from(";", ";maybe") fails Refusal {
+    message: "On line 3, “uncertain pairings” has to be yes or no.",
+  }
+
+  expect policy_from("2;no", "3;no") fails Refusal {
+    message: "On line 3, “inbreeding limit” has to be the same as in the rows above, or blank.",
+  }
+
+  expect policy_from("2;no", "2;yes") fails Refusal {
+    message: "On line 3, “uncertain pairings” has to be the same as in the rows above, or blank.",
+  }
+}
+
+test "a download is one table, and one from before it had settings still opens" {
+  header = "\u{feff}Tag,Name,Sex,Born,Sire,Dam,Founder,Active,Doses,Planned bull"
+  rows = [
+    "NERONE,,bull,2010-01-01,,,yes,no,,", "IT2,Nerone,bull,2012-01-01,,,no,yes,2,",
+    "A,,cow,,NERONE,,no,yes,,IT2",
+  ]
+  book = open("{header}\r\n{rows.join("\r\n")}\r\n", on_page: strict)
+  expect write(book)
+    == "{header},Inbreeding limit,Uncertain pairings\r\n{rows.join(",2,no\r\n")},2,no\r\n"
 }
 
 // These are awkward in a cell, or as a parent, or when one is a tag and also a name.
@@ -95,7 +140,8 @@ test "every part of any book comes back from its download" (
   drawn: List<(Birth, Details)>,
   matings: List<(u8, u8)>,
   policy: Policy,
+  on_page: Policy,
 ) {
   book = drawn_book(drawn, matings, policy)
-  expect parse(write(book), today) == book
+  expect open(write(book), on_page) == book
 }

@@ -15,6 +15,9 @@ pub data Policy {
 
 pub Policy is Json
 
+// As in "2" or "6.25".
+pub fn Policy.limit_text(self) -> Text { shares.figure(shares.from_percent(@limit)) }
+
 fn Policy.allows(self, calf: Inbreeding) -> Bool {
   not calf.is_over(@limit) and (@allows_uncertain or not calf.is_uncertain)
 }

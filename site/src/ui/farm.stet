@@ -8,7 +8,7 @@ import ../animal { Sex, Tag }
 import ../births { ImpossibleDate }
 import ../entries { BadEntry, Entry, Outcome }
 import ../herd_book { HasCalf, HerdBook, NotActive }
-import ../herd_file
+import ../herd_file { Contents }
 import ../kinship { Kinship }
 import ../pedigree { Flaw, Pedigree }
 import ../plan { Doses, Shortage }
@@ -76,6 +76,30 @@ fn warn(refusal: Refusal) { toasts.show(refusal.message, kind: :error) }
 
 pub fn set_book(next: HerdBook) {
   change(it => it = next) catch refusal { warn(refusal) }
+}
+
+// A file's news is left up long enough to be read beside a whole new herd.
+const file_news_time = 20s
+
+pub fn open(file: Contents) {
+  before = change(it => {
+    was = copy it.policy
+    it = file.book(was)
+    was
+  }) catch refusal {
+    warn(refusal)
+    return
+  }
+
+  if @policy.limit != before.limit {
+    limits = "from {before.limit_text()}% to {@policy.limit_text()}%"
+    toasts.show("The file changed your inbreeding limit {limits}.", kind: :warning, duration: file_news_time)
+  }
+
+  if @policy.allows_uncertain != before.allows_uncertain {
+    state = if @policy.allows_uncertain { "on" } else { "off" }
+    toasts.show("The file turned uncertain pairings {state}.", kind: :warning, duration: file_news_time)
+  }
 }
 
 pub fn set_limit(limit: Percent) {

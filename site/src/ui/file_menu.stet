@@ -5,7 +5,7 @@ import uploads
 import widgets/dialog
 import widgets/menus
 import ../herd_book { HerdBook }
-import ../herd_file
+import ../herd_file { Contents }
 import ./farm
 import ./navigation
 import ./parts { Problem }
@@ -43,19 +43,27 @@ fn download() {
   Files.download(File([herd_file.write(farm.book)], "herd-{farm.today()}.csv"))
 }
 
+fn may_replace_herd() -> Bool {
+  animals = farm.herd.animals.size
+  if animals == 0 or farm.is_example { return true }
+  question = "Replace your herd of {animals.with_noun("animal", "animals")}?"
+  detail = "Undo can bring it back only until you leave this page. To keep it, download it first."
+  await dialog.confirm(question, detail: detail, accept: "Replace", is_destructive: true)
+}
+
 action replace_book(book: HerdBook) {
   skip if running
 
-  animals = farm.herd.animals.size
-  if animals > 0 and not farm.is_example {
-    question = "Replace your herd of {animals.with_noun("animal", "animals")}?"
-    detail = "Undo can bring it back only until you leave this page. To keep it, download it first."
-    if not await dialog.confirm(question, detail: detail, accept: "Replace", is_destructive: true) {
-      return
-    }
-  }
-
+  if not await may_replace_herd() { return }
   farm.set_book(book)
+  navigation.go_to(:herd)
+}
+
+action replace_with_file(contents: Contents) {
+  skip if running
+
+  if not await may_replace_herd() { return }
+  farm.open(contents)
   navigation.go_to(:herd)
 }
 
@@ -70,13 +78,13 @@ view OpenDialog() {
       return
     }
 
-    book = herd_file.parse(text, farm.today()) catch refusal {
+    contents = herd_file.parse(text, farm.today()) catch refusal {
       @problem = refusal.message
       return
     }
 
     @is_opening = false
-    replace_book(book)
+    replace_with_file(contents)
   }
 
   <dialog.Dialog aria-label="Open a CSV file" on.close={@is_opening = false}>
@@ -84,7 +92,7 @@ view OpenDialog() {
       <h2>"Open a CSV file"</h2>
       <p>
         "Its first row names the columns. It needs Tag, Sex, Sire and Dam, or Matricola, Sesso, Padre and Madre. "
-        "It may also have Name, Born, Founder, Active, Doses and Planned bull."
+        "It may also have Name, Born, Founder, Active, Doses, Planned bull, Inbreeding limit and Uncertain pairings."
       </p>
       <uploads.DropZone class="empty" on.files={for file in value { open(file) }}>
         <p>"Drop the file here, or"</p>

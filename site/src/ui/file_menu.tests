@@ -103,3 +103,32 @@ test "a file with no settings leaves the page's alone" {
   expect settings(tab) == ("2.00", false) and not tab.screen().contains("The file")
   expect tab.texts(css("tbody tr")) == ["A No bull Only uncertain pairings are within the limit"]
 }
+
+test "a file changes no setting until it's accepted, and one Undo takes it all back" {
+  tab = open_farm()
+  file = "Tag,Sex,Sire,Dam,Inbreeding limit\nA,cow,,,12.5\nB,bull,,,"
+  open_file(tab, file)
+  tab.click("Cancel")
+  expect settings(tab) == ("6.25", true) and not tab.screen().contains("The file")
+  open_file(tab, file)
+  tab.click("Replace")
+  expect tab.is_visible("The file changed your inbreeding limit from 6.25% to 12.5%.")
+  expect settings(tab) == ("12.50", true) and not tab.screen().contains("The file turned")
+  tab.click("Undo")
+  expect settings(tab) == ("6.25", true) and tab.count(css("tbody tr")) == 4
+}
+
+test "a setting that another tab changes while a file is being opened is kept" {
+  tab = open_farm()
+  open_file(tab, "Tag,Sex,Sire,Dam\nA,cow,,\nB,bull,,")
+  other = open_tab("/")
+  for target in ["Plan", uncertain_switch] { other.click(target) }
+  tab.click("Replace")
+  expect settings(tab) == ("6.25", false) and tab.count(css("tbody tr")) == 1
+}
+
+test "loading the example goes back to the usual settings" {
+  tab = open_strict_example()
+  pick(tab, "Load the example")
+  expect settings(tab) == ("6.25", true)
+}

@@ -9,6 +9,7 @@ import json
 import test_tabs { BrowserTab, open_blank_tab }
 import ../herd_file
 import ../herds { date }
+import ../proposals { Policy }
 
 pub const small_farm = """
   Tag,Name,Sex,Born,Sire,Dam,Founder,Doses
@@ -26,7 +27,7 @@ pub fn open_farm(csv: Str = small_farm, language: Str = "en-US") -> BrowserTab {
   tab = open_blank_tab()
   tab.set_language(language)
   tab.visit("/")
-  tab.store(:local, "herd-book", json.encode(herd_file.parse(csv, date("2100-01-01"))))
+  tab.store(:local, "herd-book", json.encode(herd_file.parse(csv, date("2100-01-01")).book(Policy {})))
   tab.reload()
   tab
 }
