@@ -1,6 +1,7 @@
 // The herd, its stock, its plan and its settings as a CSV file, for a spreadsheet or a backup.
 import csv
 import time { Date }
+import unicode
 import ./animal { Animal, Sex, Tag }
 import ./entries
 import ./herd_book { HerdBook }
@@ -98,7 +99,8 @@ fn enter_rows(edit book: HerdBook, rows: [Row], today: Date) {
 }
 
 fn read_rows(text: Str) -> (List<Row>, Settings) {
-  separator = csv.guess_separator(text)
+  // A download needs no guess, which odd names could mislead.
+  separator = if unicode.trim(text).starts_with("Tag,") { ',' } else { csv.guess_separator(text) }
   repaired = csv.repair(text, separator)
   var reader = csv.named_reader(repaired, separator), rows = List<Row>()
   reader.rename_columns(name => in_english(name.trim().lower_ascii()))

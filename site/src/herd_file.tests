@@ -25,6 +25,12 @@ test "tags and names that a spreadsheet would change read back too" {
   expect open(write(book)) == book
 }
 
+test "names with tabs and line breaks aren't taken for another kind of table" {
+  var book = HerdBook.empty()
+  book.set_animals(List.filled_by(5, i => Animal { ..cow("A{i}"), name: "a\t\n\ta" }))
+  expect open(write(book)) == book
+}
+
 test "an Italian spreadsheet is read, day first" {
   book = open("Matricola;Sesso;Nascita;Padre;Madre\r\na;F;3/4/2020;b;\r\n;;;;\r\nb;M;;;\r\n")
   expect book.pedigree.animals == [bull("B"), born(cow("A", "B"), "2020-04-03")]
