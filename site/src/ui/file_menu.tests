@@ -132,3 +132,36 @@ test "loading the example goes back to the usual settings" {
   pick(tab, "Load the example")
   expect settings(tab) == ("6.25", true)
 }
+
+fn parents_and_pairing(tab: BrowserTab) -> (List<Text>, List<Text>) {
+  rows = tab.texts(css("tbody tr[aria-rowindex]")).sorted()
+  tab.click("Mating grid")
+  (rows, tab.texts("A × B"))
+}
+
+test "an unknown sire doesn't become a bull, and the ancestors that a file adds are named" {
+  set_time_limit(120s)
+  unknown = each("ND", "n/d", "N.N.", "000000", "--", "??", "non noto")
+  tab = open_tab("/")
+  open_file(tab, "Matricola;Sesso;Padre;Madre\nA;F;{unknown};M1\nB;M;{unknown};M2")
+  (rows, pairing) = parents_and_pairing(tab)
+  expect pairing == ["?"]
+  expect rows == [
+    "A Cow Unknown Missing M1 No Yes No sire on record",
+    "B Bull Unknown Missing M2 No Yes No sire on record",
+    "M1 Cow Unknown Missing Missing No No No parents on record",
+    "M2 Cow Unknown Missing Missing No No No parents on record",
+  ]
+  expect tab.is_visible("Added 2 ancestors that the file gives only as parents: M1 and M2.")
+}
+
+test "a bull who's listed as ND is still a sire" {
+  tab = open_tab("/")
+  open_file(tab, "Matricola;Sesso;Padre;Madre\nA;F;ND;M1\nB;M;ND;M2\nND;M;;")
+  (rows, pairing) = parents_and_pairing(tab)
+  expect rows.size == 5 and pairing == ["≥12.5%?"]
+  expect rows[..2] == [
+    "A Cow Unknown ND M1 No Yes A gap further back",
+    "B Bull Unknown ND M2 No Yes A gap further back",
+  ]
+}
