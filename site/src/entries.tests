@@ -144,3 +144,40 @@ test "spaces in a name count only to tell two animals apart" {
   expect identify(bulls[..1], each("donciro", "Don  Ciro")) == "A"
   expect identify(bulls, "don ciro") == "A" and identify(bulls, "DONCIRO") == "B"
 }
+
+const ways_to_say_unknown: List<Text> = [
+  "", "0", "000000", "nd", "nn", "na", "nonnoto", "nonnota", "unknown", "missing", "ignoto",
+  "ignota", "sconosciuto", "sconosciuta",
+]
+
+const marks: List<Text> = ["", " ", "\u{a0}", "\t", ".", "/", "-", "–", "—", "?"]
+
+// Puts a drawn mark before each letter and at the end, and draws each letter's case.
+fn dressed(word: Str, draws: [u8]) -> Text {
+  var text = ""
+  for i in 0..=word.size {
+    draw = draws.get(i) else 0
+    letter = word[i..min(i + 1, word.size)]
+    text.add(
+      marks[draw / 2 % marks.size] + if draw % 2 == 0 { copy letter } else { letter.upper_ascii() }
+    )
+  }
+
+  text
+}
+
+test "a word for an unknown parent is missing however it's written" (word: u8, draws: List<u8>) {
+  unknown = dressed(ways_to_say_unknown[word % ways_to_say_unknown.size], draws)
+  var typed = book_of([cow("A", unknown, unknown), founder("B", :cow)])
+  _ = enter(edit typed, [retyped(Animal { ..founder("B", :cow), sire: unknown })], today)
+  expect typed.pedigree.animals == [cow("A"), founder("B", :cow)]
+  var listed = HerdBook.empty()
+  expect enter_as_listed(edit listed, [cow("A", unknown, unknown)], today).is_empty()
+  expect listed.pedigree.animals == [cow("A")]
+}
+
+test "a parent with anything more to it is an animal" (word: u8, draws: List<u8>) {
+  extra = each("1", "x")
+  parent = dressed(ways_to_say_unknown[word % ways_to_say_unknown.size] + extra, draws)
+  expect book_of([cow("A", parent)]).pedigree.animals.size == 2
+}
