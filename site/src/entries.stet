@@ -95,8 +95,9 @@ fn new_tags(entries: [Entry]) -> Map<Tag, Tag> {
 // The herd's rows keep their places, and new ones come after them. Parents are still as typed.
 fn rows_after(herd: Pedigree, entries: [Entry], today: Date) -> List<Animal> {
   var animals = copy herd.animals
+  listed = Set.of(herd.animals.map(it => it.tag) + entries.map(it => tidy_tag(it.typed.tag)))
   for entry in entries {
-    animal = tidied(entry.typed)
+    animal = tidied(entry.typed, listed)
     births.check_calendar(animal, today)
     if entry.was is some(tag) and herd.place_of(tag) is some(place) {
       // A founder who's given a parent stops being one.
@@ -119,21 +120,39 @@ fn is_new_label(before: [Animal], after: [Animal], place: Size) -> Bool {
   was.label() != after[place].label() or was.sex != after[place].sex
 }
 
-fn tidied(typed: Animal) -> Animal {
+fn tidied(typed: Animal, listed: Set<Tag>) -> Animal {
   tag = tidy_tag(typed.tag)
-  if words_for_unknown.has(tag) { fail BadEntry.no_tag }
-  (sire, dam) = (unless_unknown(typed.sire), unless_unknown(typed.dam))
+  if not_tags.has(tag) { fail BadEntry.no_tag }
+  (sire, dam) = (unless_unknown(typed.sire, listed), unless_unknown(typed.dam, listed))
   Animal { ..typed, tag, name: unicode.trim(typed.name), sire, dam }
 }
 
-// If "?" were taken for a tag, every calf of an unknown sire would become a half sibling.
-const words_for_unknown: List<Tag> = [
+const not_tags: List<Tag> = [
   "", "?", "-", "–", "—", "0", "N/A", "N.D.", "UNKNOWN", "MISSING", "IGNOTO", "IGNOTA",
   "SCONOSCIUTO", "SCONOSCIUTA",
 ]
 
-fn unless_unknown(parent: Text?) -> Text? {
-  if words_for_unknown.has(tidy_tag(try parent)) { none } else { parent }
+// If "ND" were taken for a tag, every calf of an unknown sire would become a half sibling.
+fn unless_unknown(parent: Text?, listed: Set<Tag>) -> Text? {
+  tag = tidy_tag(try parent)
+  if means_unknown(tag) and not listed.has(tag) { none } else { parent }
+}
+
+const words_for_unknown: List<Text> = [
+  "ND", "NN", "NA", "NONNOTO", "NONNOTA", "UNKNOWN", "MISSING", "IGNOTO", "IGNOTA", "SCONOSCIUTO",
+  "SCONOSCIUTA",
+]
+
+// A spreadsheet may turn three dots into one mark, or a hyphen into a longer dash.
+const ignored_marks = ".…/\\-‐‑‒–—―−?"
+
+fn means_unknown(tag: Str) -> Bool {
+  var word = ""
+  for char in tag.chars {
+    if not char.is_space() and not ignored_marks.contains("{char}") { word.push_char(char) }
+  }
+
+  word.bytes.all(byte => byte == '0') or words_for_unknown.has(word)
 }
 
 fn bare_ancestor(tag: Str, sex: Sex) -> Animal { Animal { tag, sex, is_active: false } }
@@ -152,7 +171,7 @@ fn link_parents(edit animals: List<Animal>, renamed: Map<Tag, Tag>) -> List<Tag>
 
 fn link(edit animals: List<Animal>, parent: Text?, sex: Sex, renamed: Map<Tag, Tag>) -> Tag? {
   typed = try parent
-  if renamed.get(typed) is some(tag) { return tag }
+  if renamed.get(tidy_tag(typed)) is some(tag) { return tag }
   if identify(animals, typed) is some(tag) { return tag }
   animals.push(bare_ancestor(tidy_tag(typed), sex))
   tidy_tag(typed)

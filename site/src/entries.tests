@@ -181,3 +181,13 @@ test "a parent with anything more to it is an animal" (word: u8, draws: List<u8>
   parent = dressed(ways_to_say_unknown[word % ways_to_say_unknown.size] + extra, draws)
   expect book_of([cow("A", parent)]).pedigree.animals.size == 2
 }
+
+test "an animal whose tag is a word for unknown is found by that tag alone" {
+  var book = book_of([cow("A", " nd"), cow("B", "N/D"), Animal { ..bull("ND"), name: "NN" }])
+  _ = add(edit book, [cow("C", "Nd"), cow("D", "nn")])
+  expect ["A", "B", "C", "D"].map(tag => book.pedigree.find(tag)?.sire else "")
+    == ["ND", "", "ND", ""]
+  _ = enter(edit book, [Entry { typed: bull("S"), was: "ND" }, retyped(cow("B", "nd"))], today)
+  expect book.pedigree.animals.filter(it => it.sire == "S").size == 3
+  expect book.pedigree.find("ND") is none
+}

@@ -60,7 +60,12 @@ type Row { animal: Animal, doses: Doses?, planned_bull: Text }
 type Settings { limit: Percent? = none, allows_uncertain: Bool? = none }
 
 // What a file holds. It becomes a book only when it's given the settings to fall back on.
-pub type Contents { entered: HerdBook, settings: Settings }
+pub type Contents {
+  entered: HerdBook,
+  settings: Settings,
+  // The parents that have no row of their own, and so were added as ancestors.
+  pub readonly added: List<Tag>,
+}
 
 pub fn Contents.book(self, on_page: Policy) -> HerdBook {
   var book = copy @entered
@@ -83,12 +88,12 @@ pub fn parse(text: Str, today: Date) -> Contents fails Refusal {
   }
 
   var book = HerdBook.empty()
-  refusals.attempt(edit book, it => enter_rows(edit it, rows, today))
-  Contents { entered: book, settings }
+  added = refusals.attempt(edit book, it => enter_rows(edit it, rows, today))
+  Contents { entered: book, settings, added }
 }
 
-fn enter_rows(edit book: HerdBook, rows: [Row], today: Date) {
-  _ = entries.enter_as_listed(edit book, rows.map(row => row.animal), today)
+fn enter_rows(edit book: HerdBook, rows: [Row], today: Date) -> List<Tag> {
+  added = entries.enter_as_listed(edit book, rows.map(row => row.animal), today)
   for row in rows {
     book.set_doses(entries.tidy_tag(row.animal.tag), row.doses else continue)
   }
@@ -96,6 +101,8 @@ fn enter_rows(edit book: HerdBook, rows: [Row], today: Date) {
   for row in rows {
     if not row.planned_bull.is_empty() { entries.mate(edit book, row.animal.tag, row.planned_bull) }
   }
+
+  added
 }
 
 fn read_rows(text: Str) -> (List<Row>, Settings) {

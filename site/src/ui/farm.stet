@@ -91,6 +91,12 @@ pub fn open(file: Contents) {
     return
   }
 
+  // No list of words for an unknown parent is complete, so the breeder gets to see what was added.
+  if not file.added.is_empty() {
+    ancestors = file.added.size.with_noun("ancestor", "ancestors")
+    toasts.show("Added {ancestors} with no row in the file: {first_few(file.added)}.", duration: file_news_time)
+  }
+
   if @policy.limit != before.limit {
     limits = "from {before.limit_text()}% to {@policy.limit_text()}%"
     toasts.show("The file changed your inbreeding limit {limits}.", kind: :warning, duration: file_news_time)

@@ -152,7 +152,7 @@ test "an unknown sire doesn't become a bull, and the ancestors that a file adds 
     "M1 Cow Unknown Missing Missing No No No parents on record",
     "M2 Cow Unknown Missing Missing No No No parents on record",
   ]
-  expect tab.is_visible("Added 2 ancestors that the file gives only as parents: M1 and M2.")
+  expect tab.is_visible("Added 2 ancestors with no row in the file: M1 and M2.")
 }
 
 test "a bull who's listed as ND is still a sire" {
@@ -164,4 +164,12 @@ test "a bull who's listed as ND is still a sire" {
     "A Cow Unknown ND M1 No Yes A gap further back",
     "B Bull Unknown ND M2 No Yes A gap further back",
   ]
+}
+
+test "of many ancestors that a file adds, the first five are named" {
+  tab = open_tab("/")
+  open_file(tab, "Tag,Sex,Sire,Dam\nA,cow,boh,M1\nB,cow,S2,M2\nC,cow,S3,M3\nD,cow,S4,A")
+  expect tab.is_visible(
+    "Added 7 ancestors with no row in the file: BOH, M1, S2, M2, S3 and 2 more."
+  )
 }
