@@ -221,3 +221,12 @@ test "a saved herd that has two rows for a bull opens with both, and says how to
   for name in ["", "Nerone"] { retype(tab, cell(3, 2), name) }
   expect tab.texts(cell(1, 5)) == ["Nerone IT2"] and tab.count(css(".doubles")) == 0
 }
+
+test "at 1280 pixels every header is whole, and the table fits" {
+  tab = open_herd()
+  tab.resize(1280, 900)
+  expect tab.texts(css("thead th button > :first-child"))
+    == ["Tag", "Name", "Sex", "Born", "Sire", "Dam", "Founder", "Active"]
+  expect not tab.overflows_horizontally(css("thead th button > :first-child"))
+  expect not tab.overflows_horizontally(css("thead th, .herd"))
+}
