@@ -15,14 +15,14 @@ import ./parts { AnimalName, Problem }
 const sexes = Sex.all.map(sex => FilterOption { value: sex.name, label: sex.label })
 
 live columns = [
-  data_table.column("tag", "Tag", width: 150),
+  data_table.column("tag", "Tag", width: 142),
   data_table.column("name", "Name", width: 110),
-  data_table.column("sex", "Sex", options: sexes, width: 66),
+  data_table.column("sex", "Sex", options: sexes, width: 70),
   data_table.column("born", "Born", width: 134),
-  data_table.column("sire", "Sire", width: 170),
-  data_table.column("dam", "Dam", width: 170),
-  data_table.column("is_founder", "Founder", filter: true, width: 88),
-  data_table.column("is_active", "Active", filter: true, width: 76),
+  data_table.column("sire", "Sire", width: 164),
+  data_table.column("dam", "Dam", width: 164),
+  data_table.column("is_founder", "Founder", filter: true, width: 100),
+  data_table.column("is_active", "Active", filter: true, width: 88),
   data_table.column("records", "Records", width: 180, has_data: false),
 ]
 
