@@ -159,20 +159,31 @@ fn bare_ancestor(tag: Str, sex: Sex) -> Animal { Animal { tag, sex, is_active: f
 
 fn link_parents(edit animals: List<Animal>, renamed: Map<Tag, Tag>) -> List<Tag> {
   listed = animals.size
+
+  // A file can have a thousand parents that aren't listed, and this saves a search for each.
+  names = Set.of(animals.map(animal => doubles.label_key(animal.name)))
   for i in 0..listed {
     calf = copy animals[i]
-    sire = link(edit animals, calf.sire, :bull, renamed)
-    dam = link(edit animals, calf.dam, :cow, renamed)
+    sire = link(edit animals, calf.sire, :bull, renamed, names)
+    dam = link(edit animals, calf.dam, :cow, renamed, names)
     animals[i] = Animal { ..calf, sire, dam }
   }
 
   animals[listed..].map(animal => animal.tag)
 }
 
-fn link(edit animals: List<Animal>, parent: Text?, sex: Sex, renamed: Map<Tag, Tag>) -> Tag? {
+fn link(
+  edit animals: List<Animal>,
+  parent: Text?,
+  sex: Sex,
+  renamed: Map<Tag, Tag>,
+  names: Set<Text>,
+) -> Tag? {
   typed = try parent
-  if renamed.get(tidy_tag(typed)) is some(tag) { return tag }
-  if identify(animals, typed) is some(tag) { return tag }
-  animals.push(bare_ancestor(tidy_tag(typed), sex))
-  tidy_tag(typed)
+  tag = tidy_tag(typed)
+  if renamed.get(tag) is some(new_tag) { return new_tag }
+  if animals.any(animal => animal.tag == tag) { return tag }
+  if names.has(doubles.label_key(typed)) { return identify(animals, typed) }
+  animals.push(bare_ancestor(tag, sex))
+  tag
 }
