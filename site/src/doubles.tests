@@ -99,6 +99,12 @@ test "correcting a misspelled row's tag joins it, with its doses" {
   expect book.pedigree.animals == [nerone, cow("A", "IT2")] and book.plan.doses("IT2") == 3
 }
 
+test "clearing a name that only repeated the tag joins the row" {
+  var book = book_of([Animal { ..row, name: "NERONE" }, daughter, nerone])
+  paste(edit book, [row])
+  expect book.pedigree.animals == [nerone, Animal { ..daughter, sire: "IT2" }]
+}
+
 test "a join doesn't hide a repeated tag" {
   var book = book_of([Animal { ..row, name: "Primo" }, daughter, nerone])
   expect add(edit book, row) fails Flaw.repeated_tag("NERONE")

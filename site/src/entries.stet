@@ -117,7 +117,8 @@ fn rows_after(herd: Pedigree, entries: [Entry], today: Date) -> List<Animal> {
 // A double that the herd already had doesn't stand in the way of other edits to its rows.
 fn is_new_label(before: [Animal], after: [Animal], place: Size) -> Bool {
   was = before.get(place) else return true
-  was.label() != after[place].label() or was.sex != after[place].sex
+  now = after[place]
+  was.name != now.name or was.label() != now.label() or was.sex != now.sex
 }
 
 fn tidied(typed: Animal, listed: Set<Tag>) -> Animal {

@@ -77,7 +77,7 @@ pub fn Contents.book(self, on_page: Policy) -> HerdBook {
   book
 }
 
-// A file has to pass every check that a typed row does.
+// A file has to pass every check that a typed row does, except that it may list a double.
 pub fn parse(text: Str, today: Date) -> Contents fails Refusal {
   (rows, settings) = read_rows(text) catch csv.ParseError(problem) {
     fail Refusal { message: "Line {problem.line} isn't a row of a CSV table." }
