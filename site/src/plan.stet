@@ -6,7 +6,10 @@ pub type Doses = Int where 0 <= it <= 99_999, "must be a whole number from 0 to 
 // Each cow's bull.
 pub type Matings = Map<Tag, Tag>
 
-pub type Shortage = no_doses_left(Tag) | already_planned(bull: Tag, doses: Int) | too_many_doses(Tag)
+pub type Shortage =
+  | no_doses_left(Tag)
+  | already_planned(bull: Tag, doses: Int)
+  | too_many_doses(Tag)
 
 pub type Plan { pub readonly stock: Map<Tag, Doses> = Map(), pub readonly matings: Matings = Map() }
   // No bull is ever planned for more cows than he has doses.

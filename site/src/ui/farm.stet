@@ -94,17 +94,28 @@ pub fn open(file: Contents) {
   // No list of words for an unknown parent is complete, so the breeder gets to see what was added.
   if not file.added.is_empty() {
     ancestors = file.added.size.with_noun("ancestor", "ancestors")
-    toasts.show("Added {ancestors} with no row in the file: {first_few(file.added)}.", duration: file_news_time)
+    toasts.show(
+      "Added {ancestors} with no row in the file: {first_few(file.added)}.",
+      duration: file_news_time,
+    )
   }
 
   if @policy.limit != before.limit {
     limits = "from {before.limit_text()}% to {@policy.limit_text()}%"
-    toasts.show("The file changed your inbreeding limit {limits}.", kind: :warning, duration: file_news_time)
+    toasts.show(
+      "The file changed your inbreeding limit {limits}.",
+      kind: :warning,
+      duration: file_news_time,
+    )
   }
 
   if @policy.allows_uncertain != before.allows_uncertain {
     state = if @policy.allows_uncertain { "on" } else { "off" }
-    toasts.show("The file turned uncertain pairings {state}.", kind: :warning, duration: file_news_time)
+    toasts.show(
+      "The file turned uncertain pairings {state}.",
+      kind: :warning,
+      duration: file_news_time,
+    )
   }
 }
 
@@ -157,7 +168,9 @@ pub fn enter(typed: [Entry]) fails Refusal {
   Outcome { added, joined } = change(it => entries.enter(edit it, typed, day))
   if not joined.is_empty() {
     pairs = joined.map((gone, kept) => "{gone} to {refusals.named(@herd, kept)}")
-    toasts.show("Joined {first_few(pairs)}, {if pairs.size > 1 { "each " } else { "" }}as one animal.")
+    toasts.show(
+      "Joined {first_few(pairs)}, {if pairs.size > 1 { "each " } else { "" }}as one animal."
+    )
   }
 
   if not added.is_empty() {

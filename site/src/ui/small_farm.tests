@@ -27,7 +27,11 @@ pub fn open_farm(csv: Str = small_farm, language: Str = "en-US") -> BrowserTab {
   tab = open_blank_tab()
   tab.set_language(language)
   tab.visit("/")
-  tab.store(:local, "herd-book", json.encode(herd_file.parse(csv, date("2100-01-01")).book(Policy {})))
+  tab.store(
+    :local,
+    "herd-book",
+    json.encode(herd_file.parse(csv, date("2100-01-01")).book(Policy {})),
+  )
   tab.reload()
   tab
 }
