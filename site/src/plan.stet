@@ -15,17 +15,31 @@ pub type Plan { pub readonly stock: Map<Tag, Doses> = Map(), pub readonly mating
   // No bull is ever planned for more cows than he has doses.
   claim every bull: Tag { doses_used(@matings, bull) <= (@stock.get(bull) else 0) }
 
-pub fn doses_used(matings: Matings, bull: Str) -> Int { matings.values().count(it => it == bull) }
+pub fn doses_used(matings: Matings, bull: Str) -> Int {
+  // Every rule about doses counts them by this, so it's tied to the cows.
+  claim result == matings.entry_list().count(mating => mating.value == bull)
+
+  matings.values().count(it => it == bull)
+}
 
 pub fn Plan.empty() -> Plan { Plan {} }
 
 pub fn Plan.doses(self, bull: Str) -> Doses { @stock.get(bull) else 0 }
 
-pub fn Plan.doses_left(self, bull: Str) -> Int { @doses(bull) - doses_used(@matings, bull) }
+pub fn Plan.doses_left(self, bull: Str) -> Int {
+  claim result >= 0 and result + doses_used(@matings, bull) == @doses(bull)
+
+  @doses(bull) - doses_used(@matings, bull)
+}
 
 pub fn Plan.set_doses(edit self, bull: Str, doses: Doses) fails Shortage {
   claim fails == (doses < doses_used(old @matings, bull))
   claim if fails { identical(self, old self) } else { @doses(bull) == doses }
+  claim if succeeds { @stock.get(bull) == doses }
+  claim every other: Tag {
+    other == bull or @stock.get(other) == (old @stock).get(other)
+  }
+
   claim identical(@matings, old @matings)
 
   planned = doses_used(@matings, bull)
@@ -50,6 +64,16 @@ pub fn Plan.mate(edit self, cow: Str, bull: Str) fails Shortage {
 
 pub fn Plan.cancel(edit self, cow: Str) {
   claim not @matings.has(cow)
+  claim every other: Tag {
+    other == cow or @matings.get(other) == (old @matings).get(other)
+  }
+
+  claim identical(@stock, old @stock)
+
+  // Her bull gets his dose back, and no other bull gains or loses one.
+  claim every bull: Tag {
+    @doses_left(bull) == old @doses_left(bull) + if (old @matings).get(cow) == bull { 1 } else { 0 }
+  }
 
   @matings.swap_remove(cow)
 }
@@ -58,6 +82,7 @@ pub fn Plan.cancel(edit self, cow: Str) {
 pub fn Plan.finish_season(edit self) {
   claim @matings.is_empty()
   claim every bull: Tag { @doses(bull) == old @doses_left(bull) }
+  claim every bull: Tag { @stock.has(bull) == (old @stock).has(bull) }
 
   var stock = Map<Tag, Doses>()
   for bull, _ in @stock { stock[bull] = @doses_left(bull) }
