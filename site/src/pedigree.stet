@@ -1,6 +1,6 @@
 // A family tree in which no animal can be its own ancestor.
 import ./animal { Animal, Sex, Tag }
-import ./parents_first { parents_first }
+import ./parents_first { has_parents_first, parents_first }
 
 // A position in a Pedigree's `animals`. It can change whenever the herd does.
 pub type Place = Size
@@ -12,6 +12,30 @@ pub type Flaw =
   | founder_with_parent(Tag)
   // Each of these is a calf of the next, and the last is the first again.
   | ancestry_loop(List<Tag>)
+
+// Whether these records, in whatever order, really have the flaw.
+pub spec fn Flaw.is_in(self, animals: [Animal]) -> Bool {
+  match self {
+    :repeated_tag(tag) => any j in 0..animals.size {
+      any i in 0..j { animals[i].tag == tag and animals[j].tag == tag }
+    }
+    :unlisted_parent(calf, parent) => names_parent(animals, calf, parent)
+      and every it in animals { it.tag != parent }
+    :wrong_sex(calf, parent, needed) => (any it in animals {
+      it.tag == calf and it.parent(needed) == parent
+    }) and any it in animals { it.tag == parent and it.sex != needed }
+    :founder_with_parent(tag) => any it in animals {
+      it.tag == tag and it.is_founder and (it.sire is not none or it.dam is not none)
+    }
+    :ancestry_loop(tags) => tags.size > 1
+      and tags.first() == tags.last()
+      and every i in 1..tags.size { names_parent(animals, tags[i - 1], tags[i]) }
+  }
+}
+
+pub spec fn names_parent(animals: [Animal], calf: Str, parent: Str) -> Bool {
+  any it in animals { it.tag == calf and it.is_calf_of(parent) }
+}
 
 pub type Pedigree { pub readonly animals: List<Animal> = [], places: Map<Tag, Place> = Map() }
   // Each tag belongs to just one animal.
@@ -34,6 +58,16 @@ pub fn Pedigree.empty() -> Pedigree { Pedigree {} }
 
 // The animals may come in any order.
 pub fn Pedigree.of(animals: [Animal]) -> Pedigree fails Flaw {
+  // Every animal is kept just as it was given, with its parents, and none is added.
+  claim if succeeds { is_permutation(result.animals, animals) }
+
+  // A herd is refused only for a flaw that it really has.
+  claim if fails flaw { flaw.is_in(animals) }
+  claim terminates
+
+  // A saved herd comes back in the order that it had.
+  claim if succeeds and has_parents_first(animals) { result.animals == animals }
+
   var pedigree = Pedigree {}
   for animal in parents_first(animals) { pedigree.add(animal) }
 
@@ -102,4 +136,22 @@ pub proof fn no_animal_is_its_own_ancestor(pedigree: Pedigree, line: [Place], st
   claim pedigree.animals[line[steps]].tag != pedigree.animals[line[0]].tag
 
   if steps > 1 { no_animal_is_its_own_ancestor(pedigree, line, steps - 1) }
+}
+
+// A herd that's a pedigree in some order has no flaw in any order, so `Pedigree.of` takes it.
+pub proof fn no_sound_herd_is_refused(pedigree: Pedigree, animals: [Animal], flaw: Flaw) {
+  require is_permutation(animals, pedigree.animals)
+  claim not flaw.is_in(animals)
+
+  if flaw is :ancestry_loop(tags) and flaw.is_in(animals) {
+    prove every i in 1..tags.size {
+      pedigree.place_of(tags[i]) is some(parent)
+        and pedigree.place_of(tags[i - 1]) is some(calf)
+        and parent < calf
+    }
+
+    prove every i in 1..tags.size {
+      (pedigree.place_of(tags[i]) else 0) < (pedigree.place_of(tags[0]) else 0)
+    }
+  }
 }
