@@ -26,14 +26,66 @@ pub fn check_calendar(animal: Animal, today: Date) fails ImpossibleDate {
   if born.year < earliest_year { fail ImpossibleDate.too_long_ago(animal.tag) }
 }
 
+// Whether `ancestor` is that many generations behind `place`, by some line of parents.
+pub spec fn is_behind(pedigree: Pedigree, place: Place, ancestor: Place, generations: Int) -> Bool {
+  claim if result {
+    0 <= generations <= place - ancestor and place < pedigree.animals.size
+  }
+
+  decreases place
+
+  if place >= pedigree.animals.size { return false }
+  if generations == 0 { return place == ancestor }
+  (pedigree.parent(place, :bull) is some(sire)
+      and is_behind(pedigree, sire, ancestor, generations - 1))
+    or (pedigree.parent(place, :cow) is some(dam)
+      and is_behind(pedigree, dam, ancestor, generations - 1))
+}
+
+// The 540 is the README's, and is written out so that a slip in the constant is noticed.
+pub spec fn is_born_too_soon(
+  pedigree: Pedigree,
+  calf: Place,
+  ancestor: Place,
+  generations: Int,
+) -> Bool {
+  is_behind(pedigree, calf, ancestor, generations)
+    and pedigree.animals[calf].born is some(born)
+    and pedigree.animals[ancestor].born is some(ancestor_born)
+    and born.day_number() - ancestor_born.day_number() < 540 * generations
+}
+
+pub spec fn has_possible_dates(pedigree: Pedigree) -> Bool {
+  every calf: Place, ancestor: Place, generations: Int {
+    not is_born_too_soon(pedigree, calf, ancestor, generations)
+  }
+}
+
 // The first day on which an animal can have been born, and the dated animal that this follows from.
 type Earliest { day: Int, ancestor: Tag, ancestor_born: Date }
 
 // Each animal has to be born a generation after its parents. Where a parent has no date, that's two
 // generations after its grandparents, and so on.
 pub fn check_generations(pedigree: Pedigree) fails ImpossibleDate {
+  claim succeeds == has_possible_dates(pedigree)
+
+  // A refusal names two animals whose dates really clash.
+  claim if fails problem {
+    problem is :too_soon(calf, born, ancestor, ancestor_born)
+      and pedigree.place_of(calf) is some(younger)
+      and pedigree.animals[younger].born == born
+      and pedigree.place_of(ancestor) is some(elder)
+      and pedigree.animals[elder].born == ancestor_born
+      and any generations: Int { is_born_too_soon(pedigree, younger, elder, generations) }
+  }
+
   var earliest = List<Earliest?>()
   for place, animal in pedigree.animals {
+    invariant earliest.size == place and are_earliest(pedigree, earliest)
+    invariant every calf: Place, ancestor: Place, generations: Int {
+      calf >= place or not is_born_too_soon(pedigree, calf, ancestor, generations)
+    }
+
     bound = after_parents(pedigree, place, earliest)
     if animal.born is some(born) {
       if bound is some(first) and born.day_number() < first.day {
@@ -47,7 +99,37 @@ pub fn check_generations(pedigree: Pedigree) fails ImpossibleDate {
   }
 }
 
+spec fn are_earliest(pedigree: Pedigree, earliest: [Earliest?]) -> Bool {
+  every place, bound in earliest { is_earliest(pedigree, place, bound, 0) }
+}
+
+// Of the dated animals that are at least `nearest` generations behind, `bound` follows from one,
+// and leaves enough time for them all.
+spec fn is_earliest(pedigree: Pedigree, place: Place, bound: Earliest?, nearest: Int) -> Bool {
+  (if bound is some(first) { follows_from_ancestor(pedigree, place, first) } else { true })
+    and every ancestor: Place, generations: Int {
+      if generations >= nearest
+          and is_behind(pedigree, place, ancestor, generations)
+          and pedigree.animals[ancestor].born is some(born) {
+        bound is some(first) and first.day >= born.day_number() + min_generation_days * generations
+      }
+    }
+}
+
+spec fn follows_from_ancestor(pedigree: Pedigree, place: Place, first: Earliest) -> Bool {
+  ancestor = pedigree.place_of(first.ancestor) else return false
+  days = first.day - first.ancestor_born.day_number()
+  pedigree.animals[ancestor].born == first.ancestor_born
+    and days % min_generation_days == 0
+    and is_behind(pedigree, place, ancestor, days / min_generation_days)
+}
+
 fn after_parents(pedigree: Pedigree, calf: Place, earliest: [Earliest?]) -> Earliest? {
+  proved require calf == earliest.size
+    and calf < pedigree.animals.size
+    and are_earliest(pedigree, earliest)
+  claim is_earliest(pedigree, calf, result, 1)
+
   parents = pedigree.parents(calf).filter_map(parent => earliest[parent])
   younger = try parents.max_by(parent => parent.day)
   Earliest { ..younger, day: younger.day + min_generation_days }
