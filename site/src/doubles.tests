@@ -92,6 +92,18 @@ test "he has both rows' calves and doses, and keeps his matings" {
   expect book.plan.matings.get("B") == "IT2"
 }
 
+test "a cow keeps her own mating when a planned row is made inactive and joined to her" {
+  var book = book_of([cow("BRUNA"), cow("IT5"), bull("X"), bull("Y")])
+  for tag in ["X", "Y"] { book.set_doses(tag, 1) }
+  matings: List<(Tag, Tag)> = [("IT5", "X"), ("BRUNA", "Y")]
+  for (dam, sire) in each(matings, matings.reversed()) { book.mate(dam, sire) }
+  paste(edit book, [
+    Animal { ..cow("BRUNA"), is_active: false },
+    Animal { ..cow("IT5"), name: "Bruna" },
+  ])
+  expect book.plan.matings == Map.of_pairs(matings[..1])
+}
+
 test "correcting a misspelled row's tag joins it, with its doses" {
   var book = book_of([nerone, cow("A", "Neron")])
   book.set_doses("NERON", 3)

@@ -17,7 +17,7 @@ pub fn HerdBook.empty() -> HerdBook {
 
 // Puts `animals` in place of the herd, or fails and changes nothing. The plan follows any tags that
 // were `renamed`, and loses the matings of animals that are no longer active. Two bulls that now
-// have one tag pool their doses.
+// have one tag pool their doses, and of two such cows, the one who had that tag keeps her mating.
 pub fn HerdBook.set_animals(edit self, animals: [Animal], renamed: Map<Tag, Tag> = Map()) {
   claim if fails { identical(self, old self) }
 
@@ -32,6 +32,7 @@ pub fn HerdBook.set_animals(edit self, animals: [Animal], renamed: Map<Tag, Tag>
 
   for dam, sire in @plan.matings {
     (cow, bull) = (renamed.get(dam) else dam, renamed.get(sire) else sire)
+    if cow != dam and next.plan.matings.has(cow) { continue }
     if next.is_active(cow, :cow) and next.is_active(bull, :bull) { next.mate(cow, bull) }
   }
 
