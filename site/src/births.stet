@@ -61,6 +61,15 @@ pub spec fn has_possible_dates(pedigree: Pedigree) -> Bool {
   }
 }
 
+pub proof fn dates_depend_only_on_the_animals(a: Pedigree, b: Pedigree) {
+  require a.animals == b.animals
+  claim has_possible_dates(a) == has_possible_dates(b)
+
+  prove every place: Place, ancestor: Place, generations: Int {
+    is_behind(a, place, ancestor, generations) == is_behind(b, place, ancestor, generations)
+  }
+}
+
 // The first day on which an animal can have been born, and the dated animal that this follows from.
 type Earliest { day: Int, ancestor: Tag, ancestor_born: Date }
 

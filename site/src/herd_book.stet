@@ -2,14 +2,29 @@
 import json { Json }
 import ./animal { Animal, Sex, Tag }
 import ./births
-import ./pedigree { Pedigree }
-import ./plan { Doses, Matings, Plan, Shortage }
+import ./parents_first { has_parents_first }
+import ./pedigree { Flaw, Pedigree }
+import ./plan { Doses, Matings, Plan, Shortage, doses_used }
 import ./proposals { Policy }
+import ./renaming { Renamed, are_all_from, can_pool, new_tag, pooled_doses }
 
 pub data NotActive { tag: Tag, sex: Sex }
 pub data HasCalf { parent: Tag, calf: Tag }
 
 pub type HerdBook { pub readonly pedigree: Pedigree, pub readonly plan: Plan, pub policy: Policy }
+  // A saved book loads only if these hold, so a change that broke one would lose the whole herd.
+  claim births.has_possible_dates(@pedigree)
+  claim every bull, _ in @plan.stock { is_bull(@pedigree.animals, bull) }
+  claim every cow, bull in @plan.matings { can_mate(@pedigree.animals, cow, bull) }
+
+pub spec fn is_bull(herd: [Animal], tag: Str) -> Bool {
+  any it in herd { it.tag == tag and it.sex == :bull }
+}
+
+pub spec fn can_mate(herd: [Animal], cow: Str, bull: Str) -> Bool {
+  (any it in herd { it.tag == cow and it.sex == :cow and it.is_active })
+    and any it in herd { it.tag == bull and it.sex == :bull and it.is_active }
+}
 
 pub fn HerdBook.empty() -> HerdBook {
   HerdBook { pedigree: Pedigree.empty(), plan: Plan.empty(), policy: Policy {} }
@@ -18,20 +33,47 @@ pub fn HerdBook.empty() -> HerdBook {
 // Puts `animals` in place of the herd, or fails and changes nothing. The plan follows any tags that
 // were `renamed`, and loses the matings of animals that are no longer active. Two bulls that now
 // have one tag pool their doses, and of two such cows, the one who had that tag keeps her mating.
-pub fn HerdBook.set_animals(edit self, animals: [Animal], renamed: Map<Tag, Tag> = Map()) {
-  claim if fails { identical(self, old self) }
+pub fn HerdBook.set_animals(edit self, animals: [Animal], renamed: Renamed = Map()) {
+  claim if fails { identical(self, old self) } else { is_permutation(@pedigree.animals, animals) }
+  claim if succeeds and has_parents_first(animals) { @pedigree.animals == animals }
+  claim @policy == old @policy
+  claim if succeeds { @has_doses_of(old @plan.stock.entry_list(), renamed) }
+  claim if succeeds { @has_matings_of(old @plan.matings.entry_list(), renamed) }
+  claim if succeeds { are_all_from(@plan.matings, old @plan.matings, renamed) }
+  claim if (old @plan).stock.is_empty() { @plan.stock.is_empty() }
 
-  var next = HerdBook { pedigree: Pedigree.of(animals), plan: Plan.empty(), policy: @policy }
-  births.check_generations(next.pedigree)
-  for tag, doses in @plan.stock {
+  // It's refused only for the herd's own faults, or for pooling too many doses.
+  claim if not is_sound(animals) { fails }
+  claim if is_sound(animals) and can_pool(old @plan, renamed) { succeeds }
+
+  pedigree = Pedigree.of(animals)
+  births.check_generations(pedigree)
+  spec herd = pedigree
+  var next = HerdBook { pedigree, plan: Plan.empty(), policy: @policy }
+  (stock, matings) = (@plan.stock.entry_list(), @plan.matings.entry_list())
+  for at, MapEntry { key: tag, value: doses } in stock {
+    invariant identical(next.pedigree, herd) and next.policy == @policy
+    invariant next.has_doses_of(stock[..at], renamed) and next.plan.matings.is_empty()
+
     bull = renamed.get(tag) else tag
     if next.pedigree.find(bull)?.sex != :bull { continue }
     pooled = Doses.of(next.plan.doses(bull) + doses) else fail Shortage.too_many_doses(bull)
     next.set_doses(bull, pooled)
   }
 
-  for dam, sire in @plan.matings {
+  for at, MapEntry { key: dam, value: sire } in matings {
+    invariant identical(next.pedigree, herd) and next.policy == @policy
+    invariant next.has_doses_of(stock, renamed)
+    invariant next.has_matings_of(matings[..at], renamed)
+    invariant are_all_from(next.plan.matings, @plan.matings, renamed)
+    invariant every bull: Tag {
+      doses_used(next.plan.matings, bull)
+        <= matings[..at].count(it => new_tag(renamed, it.value) == bull)
+    }
+
     (cow, bull) = (renamed.get(dam) else dam, renamed.get(sire) else sire)
+    proof renaming.pooled_doses_suffice(@plan, renamed, bull, at + 1)
+    prove doses_used(next.plan.matings, bull) < pooled_doses(stock, renamed, bull)
     if cow != dam and next.plan.matings.has(cow) { continue }
     if next.is_active(cow, :cow) and next.is_active(bull, :bull) { next.mate(cow, bull) }
   }
@@ -39,8 +81,34 @@ pub fn HerdBook.set_animals(edit self, animals: [Animal], renamed: Map<Tag, Tag>
   self = next
 }
 
+spec fn is_sound(animals: [Animal]) -> Bool {
+  births.has_possible_dates(Pedigree.of(animals)) catch _ { false }
+}
+
+// Each bull has just the doses that he had, under whatever tags.
+spec fn HerdBook.has_doses_of(self, stock: [MapEntry<Tag, Doses>], renamed: Renamed) -> Bool {
+  every bull: Tag {
+    if is_bull(@pedigree.animals, bull) { @plan.doses(bull) == pooled_doses(stock, renamed, bull) }
+  }
+}
+
+// A cow loses her mating only if she or her bull is no longer active.
+spec fn HerdBook.has_matings_of(self, matings: [MapEntry<Tag, Tag>], renamed: Renamed) -> Bool {
+  every it in matings {
+    (cow, bull) = (new_tag(renamed, it.key), new_tag(renamed, it.value))
+    if can_mate(@pedigree.animals, cow, bull) {
+      @plan.matings.has(cow) and (cow != it.key or @plan.matings.get(cow) == bull)
+    }
+  }
+}
+
 // A parent can't be removed, since its calves would then seem less related than they are.
 pub fn HerdBook.remove(edit self, tags: [Tag]) {
+  claim if fails { identical(self, old self) }
+  claim if succeeds {
+    is_permutation(@pedigree.animals, (old @pedigree).animals.filter(it => not tags.has(it.tag)))
+  }
+
   kept = @pedigree.animals.filter(animal => not tags.has(animal.tag))
   for parent in tags {
     if kept.first_where(animal => animal.is_calf_of(parent)) is some(calf) {
@@ -56,6 +124,23 @@ fn HerdBook.is_active(self, tag: Str, sex: Sex) -> Bool {
 }
 
 pub fn HerdBook.mate(edit self, cow: Str, bull: Str) {
+  claim succeeds
+    == (can_mate(old @pedigree.animals, cow, bull)
+      and ((old @plan).doses_left(bull) > 0 or (old @plan).matings.get(cow) == bull))
+  claim if fails { identical(self, old self) } else { @plan.matings.get(cow) == bull }
+  claim every other: Tag {
+    other == cow or @plan.matings.get(other) == (old @plan).matings.get(other)
+  }
+
+  // It takes one dose at most, and only of this bull's.
+  claim every tag: Tag {
+    doses_used(@plan.matings, tag)
+      <= doses_used((old @plan).matings, tag) + if tag == bull { 1 } else { 0 }
+  }
+
+  claim identical(@pedigree, old @pedigree) and identical(@plan.stock, (old @plan).stock)
+  claim @policy == old @policy
+
   if not @is_active(cow, :cow) { fail NotActive { tag: cow, sex: :cow } }
   if not @is_active(bull, :bull) { fail NotActive { tag: bull, sex: :bull } }
   @plan.mate(cow, bull)
@@ -66,6 +151,16 @@ pub fn HerdBook.cancel_mating(edit self, cow: Str) { @plan.cancel(cow) }
 pub fn HerdBook.finish_season(edit self) { @plan.finish_season() }
 
 pub fn HerdBook.set_doses(edit self, bull: Str, doses: Doses) {
+  claim succeeds
+    == (is_bull(old @pedigree.animals, bull) and doses >= doses_used((old @plan).matings, bull))
+  claim if fails { identical(self, old self) } else { @plan.stock.get(bull) == doses }
+  claim every other: Tag {
+    other == bull or @plan.stock.get(other) == (old @plan).stock.get(other)
+  }
+
+  claim identical(@pedigree, old @pedigree) and identical(@plan.matings, (old @plan).matings)
+  claim @policy == old @policy
+
   if @pedigree.find(bull)?.sex != :bull { fail NotActive { tag: bull, sex: :bull } }
   @plan.set_doses(bull, doses)
 }
@@ -96,10 +191,71 @@ pub HerdBook is StandIn {
 }
 
 fn load(saved: SavedBook) -> HerdBook {
+  claim if succeeds and has_parents_first(saved.animals) {
+    result.pedigree.animals == saved.animals
+  }
+
+  claim if is_sound(saved.animals)
+      and (every bull, _ in saved.stock { is_bull(saved.animals, bull) })
+      and (every cow, bull in saved.matings { can_mate(saved.animals, cow, bull) })
+      and (every bull: Tag {
+        doses_used(saved.matings, bull) <= (saved.stock.get(bull) else 0)
+      }) {
+    succeeds
+  }
+
+  claim if succeeds {
+    is_permutation(result.pedigree.animals, saved.animals)
+      and result.policy == saved.policy
+      and every tag: Tag {
+        result.plan.stock.get(tag) == saved.stock.get(tag)
+          and result.plan.matings.get(tag) == saved.matings.get(tag)
+      }
+  }
+
   var book = HerdBook { ..HerdBook.empty(), policy: saved.policy }
   book.set_animals(saved.animals)
   for bull, doses in saved.stock { book.set_doses(bull, doses) }
-  for cow, bull in saved.matings { book.mate(cow, bull) }
+  matings = saved.matings.entry_list()
+  for at, MapEntry { key: cow, value: bull } in matings {
+    invariant every it in matings[..at] { book.plan.matings.get(it.key) == it.value }
+    invariant every tag, sire in book.plan.matings { saved.matings.get(tag) == sire }
+    invariant every tag: Tag {
+      doses_used(book.plan.matings, tag) <= matings[..at].count(it => it.value == tag)
+    }
+
+    book.mate(cow, bull)
+  }
 
   book
+}
+
+// Whatever she has entered is there when she opens the page again.
+pub proof fn a_saved_book_always_loads(book: HerdBook) {
+  claim if Pedigree.of(book.pedigree.animals) fails _ { false }
+
+  // By the claim above, this condition leaves out only running out of memory.
+  claim if Pedigree.of(book.pedigree.animals) returns _ {
+    HerdBook.from_stand_in(book.stand_in()) is some(loaded)
+      and loaded.pedigree.animals == book.pedigree.animals
+      and loaded.policy == book.policy
+      and every tag: Tag {
+        loaded.plan.stock.get(tag) == book.plan.stock.get(tag)
+          and loaded.plan.matings.get(tag) == book.plan.matings.get(tag)
+      }
+  }
+
+  animals = book.pedigree.animals
+  prove has_parents_first(animals)
+  prove every flaw: Flaw { not flaw.is_in(animals) } by {
+    pedigree.no_sound_herd_is_refused(book.pedigree, animals, flaw)
+  }
+
+  prove every other: Pedigree {
+    if other.animals == animals { births.has_possible_dates(other) }
+  } by {
+    if other.animals == animals {
+      births.dates_depend_only_on_the_animals(book.pedigree, other)
+    }
+  }
 }

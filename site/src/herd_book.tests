@@ -35,3 +35,20 @@ test "a saved book reads back, unless it has been changed to break a rule" {
   expect json.try_decode<HerdBook>(text.replace(`"B":2`, `"B":0`)) is none
   expect json.try_decode<HerdBook>(text.replace(`"sire":"B"`, `"dam":"C"`)) is none
 }
+
+test "a book that an earlier version saved reads back" {
+  bull_row = `{"tag":"B","name":"","sex":"bull","is_founder":false,"is_active":true}`
+  cow_start = `{"tag":"C","name":"","sex":"cow","born":"2020-02-29","sire":"B",`
+  cow_end = `"is_founder":false,"is_active":true}`
+  rest = `],"stock":{"B":2},"matings":{"C":"B"},"policy":{"limit":3.50,"allows_uncertain":true}}`
+  text = [`{"animals":[`, bull_row, ",", cow_start, cow_end, rest].join("")
+  expect json.try_decode<HerdBook>(text) == planned()
+}
+
+test "only a bull has doses, and one who turns out to be a cow loses them" {
+  var book = planned()
+  expect book.set_doses("C", 1) fails NotActive { tag: "C", sex: :bull }
+  expect book.set_doses("NOBODY", 1) fails NotActive { tag: "NOBODY", sex: :bull }
+  book.set_animals([cow("B"), cow("C")])
+  expect book.plan == Plan.empty()
+}

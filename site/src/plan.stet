@@ -57,6 +57,11 @@ pub fn Plan.mate(edit self, cow: Str, bull: Str) fails Shortage {
 
   claim identical(@stock, old @stock)
 
+  // It takes one dose at most, and only of this bull's.
+  claim every tag: Tag {
+    doses_used(@matings, tag) <= doses_used(old @matings, tag) + if tag == bull { 1 } else { 0 }
+  }
+
   if @matings.get(cow) == bull { return }
   if @doses_left(bull) <= 0 { fail Shortage.no_doses_left(bull) }
   @matings[cow] = bull
