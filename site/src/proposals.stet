@@ -22,11 +22,20 @@ fn Policy.allows(self, calf: Inbreeding) -> Bool {
   not calf.is_over(@limit) and (@allows_uncertain or not calf.is_uncertain)
 }
 
+// The claims use these two in place of `allows`, so that a slip in it would be noticed. A Percent
+// counts in ten thousandths of the whole.
+pub spec fn is_within_limit(kinship: Kinship, policy: Policy, cow: Str, bull: Str) -> Bool {
+  kinship.calf_of(cow, bull).share * 10_000 <= policy.limit.units * whole
+}
+
+pub spec fn suits(kinship: Kinship, policy: Policy, cow: Str, bull: Str) -> Bool {
+  is_within_limit(kinship, policy, cow, bull)
+    and (policy.allows_uncertain or not kinship.calf_of(cow, bull).is_uncertain)
+}
+
 pub fn propose(kinship: Kinship, plan: Plan, policy: Policy, cows: [Tag], bulls: [Tag]) -> Matings {
-  // No proposal is over the limit. A Percent counts in ten thousandths of the whole.
-  claim every cow, bull in result {
-    kinship.calf_of(cow, bull).share * 10_000 <= policy.limit.units * whole
-  }
+  // No proposal is over the limit.
+  claim every cow, bull in result { is_within_limit(kinship, policy, cow, bull) }
 
   // Together with what's planned, they never take more of a bull's doses than there are.
   claim every bull: Tag {
@@ -41,14 +50,88 @@ pub fn propose(kinship: Kinship, plan: Plan, policy: Policy, cows: [Tag], bulls:
     policy.allows_uncertain or not kinship.calf_of(cow, bull).is_uncertain
   }
 
+  // A cow goes without only if each bull who suits her has all of his doses planned or proposed.
+  claim every cow in cows {
+    plan.matings.has(cow) or result.has(cow) or every bull in bulls {
+      if suits(kinship, policy, cow, bull) { doses_used(result, bull) == plan.doses_left(bull) }
+    }
+  }
+
+  decide(kinship, plan, policy, cows, bulls, suggest(kinship, plan, policy, cows, bulls))
+}
+
+// Keeps the suggestions that are allowed, and then hands out any doses that they left unused. With
+// a search that's right, it drops none and adds none.
+fn decide(
+  kinship: Kinship,
+  plan: Plan,
+  policy: Policy,
+  cows: [Tag],
+  bulls: [Tag],
+  suggested: Matings,
+) -> Matings {
   var accepted = Matings()
-  for cow, bull in suggest(kinship, plan, policy, cows, bulls) {
+  for cow, bull in suggested {
+    invariant every sire: Tag { doses_used(accepted, sire) <= plan.doses_left(sire) }
+
     if plan.matings.has(cow) or not cows.has(cow) or not bulls.has(bull) { continue }
     has_dose = doses_used(accepted, bull) < plan.doses_left(bull)
     if has_dose and policy.allows(kinship.calf_of(cow, bull)) { accepted[cow] = bull }
   }
 
+  for at, bull in bulls {
+    invariant every sire: Tag { doses_used(accepted, sire) <= plan.doses_left(sire) }
+    invariant every sire in bulls[..at] {
+      doses_used(accepted, sire) == plan.doses_left(sire)
+        or are_served(kinship, plan, policy, cows, sire, accepted)
+    }
+
+    hand_out_spare_doses(kinship, plan, policy, cows, bull, edit accepted)
+  }
+
   accepted
+}
+
+fn hand_out_spare_doses(
+  kinship: Kinship,
+  plan: Plan,
+  policy: Policy,
+  cows: [Tag],
+  bull: Str,
+  edit accepted: Matings,
+) {
+  proved require doses_used(accepted, bull) <= plan.doses_left(bull)
+
+  var spare = plan.doses_left(bull) - doses_used(accepted, bull)
+  for done, cow in cows {
+    invariant 0 <= spare == plan.doses_left(bull) - doses_used(accepted, bull)
+    invariant every sire: Tag {
+      sire == bull or doses_used(accepted, sire) == doses_used(old accepted, sire)
+    }
+
+    invariant every dam, _ in old accepted { accepted.has(dam) }
+    invariant are_served(kinship, plan, policy, cows[..done], bull, accepted)
+
+    if spare == 0 { break }
+    if plan.matings.has(cow) or accepted.has(cow) { continue }
+    if not policy.allows(kinship.calf_of(cow, bull)) { continue }
+    accepted[cow] = bull
+    spare -= 1
+  }
+}
+
+// Whether each of these cows whom the bull suits already has one.
+spec fn are_served(
+  kinship: Kinship,
+  plan: Plan,
+  policy: Policy,
+  cows: [Tag],
+  bull: Str,
+  accepted: Matings,
+) -> Bool {
+  every cow in cows {
+    plan.matings.has(cow) or accepted.has(cow) or not suits(kinship, policy, cow, bull)
+  }
 }
 
 // Serves as many cows as it can, with as few uncertain pairings, and then the least inbreeding.
@@ -93,6 +176,18 @@ pub table Obstacle | label: Str {
 
 // Why a cow got no proposal.
 pub fn obstacle(kinship: Kinship, policy: Policy, cow: Str, bulls: [Tag]) -> Obstacle {
+  claim (result == :no_bulls) == bulls.is_empty()
+  claim (result is :no_bulls | :too_related)
+    == every bull in bulls { not is_within_limit(kinship, policy, cow, bull) }
+
+  // If `propose` left her out, then by its last claim these bulls have no doses to spare.
+  claim (result == :out_of_doses) == any bull in bulls { suits(kinship, policy, cow, bull) }
+  claim if result == :only_uncertain {
+    not policy.allows_uncertain and every bull in bulls {
+      if is_within_limit(kinship, policy, cow, bull) { kinship.calf_of(cow, bull).is_uncertain }
+    }
+  }
+
   calves = bulls.map(bull => kinship.calf_of(cow, bull))
   if calves.is_empty() { return :no_bulls }
   if calves.all(calf => calf.is_over(policy.limit)) { return :too_related }

@@ -68,3 +68,15 @@ test "accepting one of the example's proposals leaves the others as they were" {
     expect propose(kinship, book.plan, book.policy, dams, sires) == remaining
   }
 }
+
+test "whatever the search suggests, the rules are kept and no dose is wasted" {
+  plan = stocked([1, 1, 0])
+  cows: List<Tag> = ["X1", "Y2", "XY"]
+  by_the_rules = Map.of(["Y2", "X1"], dam => (Tag(dam), Tag(if dam == "Y2" { "X" } else { "Y" })))
+  for wrong in ["X", "Y", "BOUGHT", "NOBODY"] {
+    suggested = Map.of(cows + ["F"], dam => (dam, Tag(wrong)))
+    expect decide(herd(), plan, Policy {}, cows, bulls, suggested) == by_the_rules
+  }
+
+  expect decide(herd(), plan, Policy {}, cows, bulls, Map()) == by_the_rules
+}
