@@ -1,5 +1,5 @@
 import ./herd_file
-import ./herds { bull, cow, founder }
+import ./herds { Birth, bred, bull, cow, founder }
 import ./pedigree { Pedigree }
 
 const bulls: List<Tag> = ["X", "Y", "BOUGHT"]
@@ -79,4 +79,64 @@ test "whatever the search suggests, the rules are kept and no dose is wasted" {
   }
 
   expect decide(herd(), plan, Policy {}, cows, bulls, Map()) == by_the_rules
+}
+
+type Few = Int where 0 <= it <= 3
+
+// How good a set of proposals is. Less is better, in the order of the fields.
+type Score = (Int, Int, Int)
+
+fn with_calf(score: Score, calf: Inbreeding) -> Score {
+  (score.0, score.1 + Int(calf.is_uncertain), score.2 + calf.share)
+}
+
+// Tries everything, for the fewest cows left out, then uncertain pairings, then total inbreeding.
+fn best_score(kinship: Kinship, policy: Policy, dams: [Tag], doses: Map<Tag, Int>) -> Score {
+  dam = dams.first() else return (0, 0, 0)
+  without = best_score(kinship, policy, dams[1..], doses)
+  var best = (without.0 + 1, without.1, without.2)
+  for sire, left in doses {
+    calf = kinship.calf_of(dam, sire)
+    is_over = i128(calf.share) * 10_000 > i128(policy.limit.units) * whole
+    if left == 0 or is_over or (calf.is_uncertain and not policy.allows_uncertain) { continue }
+    var rest = copy doses
+    rest[sire] = left - 1
+    best = min(best, with_calf(best_score(kinship, policy, dams[1..], rest), calf))
+  }
+
+  best
+}
+
+fn youngest(tags: [Tag], most: Int) -> List<Tag> { tags[max(0, tags.size - most)..] }
+
+const limits: List<Percent> = [0, 6.25, 12.5, 18.75, 25, 100]
+
+test "no other proposals serve more cows, with fewer uncertain pairings, or less inbreeding" (
+  births: [Birth; 12],
+  stock: [Few; 3],
+  limit: u8,
+  allows_uncertain: Bool,
+  is_one_planned: Bool,
+) {
+  pedigree = Pedigree.of(bred(births))
+  kinship = Kinship.of(pedigree)
+  (dams, sires) = (youngest(pedigree.active(:cow), 5), youngest(pedigree.active(:bull), 3))
+  policy = Policy { limit: limits[limit % limits.size], allows_uncertain }
+  var plan = Plan.empty()
+  for i, sire in sires { plan.set_doses(sire, stock[i]) }
+  if is_one_planned and stock[0] > 0 { plan.mate(dams[0], sires[0]) }
+
+  chosen = propose(kinship, plan, policy, dams, sires)
+  waiting = dams.filter(dam => not plan.matings.has(dam))
+  var score: Score = (waiting.size - chosen.size, 0, 0)
+  for dam, sire in chosen { score = with_calf(score, kinship.calf_of(dam, sire)) }
+  best = best_score(kinship, policy, waiting, Map.of(sires, it => (it, plan.doses_left(it))))
+  expect (score.0, score.1) == (best.0, best.1)
+
+  // The README allows 0.001% a cow.
+  expect 0 <= score.2 - best.2 <= chosen.size * (whole / 100_000)
+
+  // The search found these by itself, and they can all be accepted.
+  expect chosen == suggest(kinship, plan, policy, dams, sires)
+  for dam, sire in chosen { plan.mate(dam, sire) }
 }
