@@ -1,5 +1,5 @@
 // What can be said about a calf's inbreeding, and the words that the page uses for it.
-import ./shares { Percent, Share }
+import ./shares { Percent, Share, whole }
 
 pub data Inbreeding {
   // Wright's coefficient, from the ancestors that are on record.
@@ -16,7 +16,12 @@ pub table Verdict | label: Str {
   uncertain_over  | "Uncertain, and over the limit"
 }
 
-pub fn Inbreeding.is_over(self, limit: Percent) -> Bool { @share > shares.from_percent(limit) }
+pub fn Inbreeding.is_over(self, limit: Percent) -> Bool {
+  // A Percent counts in ten thousandths of the whole.
+  claim result == (@share * 10_000 > limit.units * whole)
+
+  @share > shares.from_percent(limit)
+}
 
 pub fn Inbreeding.verdict(self, limit: Percent) -> Verdict {
   claim (result is :uncertain | :uncertain_over) == @is_uncertain
@@ -36,6 +41,7 @@ pub fn Inbreeding.text(self, places: Size = 2) -> Text {
   require 1 <= places <= 4
   claim result.ends_with("?") == @is_uncertain
   claim if @is_uncertain and @share == 0 { result == "?" }
+  claim if result == "0%" { @share == 0 and not @is_uncertain }
 
   if not @is_uncertain { return "{shares.figure(@share, places)}%" }
   if @share == 0 { "?" } else { "≥{shares.figure(@share, places)}%?" }

@@ -104,6 +104,9 @@ pub fn Kinship.calf(self, cow: Place, bull: Place) -> Inbreeding {
 
 // Whether every line of an animal's pedigree goes back to a founder.
 pub fn Kinship.is_complete(self, tag: Str) -> Bool {
+  claim result
+    == any place, it in @pedigree.animals { it.tag == tag and not has_gap(@pedigree, place) }
+
   @pedigree.place_of(tag) is some(place) and not @gaps[place]
 }
 
@@ -113,6 +116,11 @@ pub fn Kinship.calf_of(self, cow: Str, bull: Str) -> Inbreeding {
     every b, sire in @pedigree.animals {
       if dam.tag == cow and sire.tag == bull { result == @calf(a, b) }
     }
+  }
+
+  claim if (every it in @pedigree.animals { it.tag != cow })
+      or every it in @pedigree.animals { it.tag != bull } {
+    result.is_uncertain
   }
 
   match (@pedigree.place_of(cow), @pedigree.place_of(bull)) {
@@ -158,4 +166,31 @@ pub spec fn descends_from(pedigree: Pedigree, place: Place, ancestor: Place) -> 
   place == ancestor
     or (pedigree.parent(place, :bull) is some(sire) and descends_from(pedigree, sire, ancestor))
     or (pedigree.parent(place, :cow) is some(dam) and descends_from(pedigree, dam, ancestor))
+}
+
+// The textbook's figures for close kin are the least that they get, whatever else the herd holds.
+pub proof fn a_parent_and_its_calf_get_a_quarter(pedigree: Pedigree, calf: Place, parent: Place) {
+  require calf < pedigree.animals.size and parent < pedigree.animals.size
+  require pedigree.animals[calf].is_calf_of(pedigree.animals[parent].tag)
+  claim coancestry(pedigree, calf, parent) * 4 >= whole
+  claim coancestry(pedigree, parent, calf) * 4 >= whole
+}
+
+// That's an eighth for half siblings, and a quarter for full ones.
+pub proof fn siblings_get_an_eighth_for_each_shared_parent(pedigree: Pedigree, a: Place, b: Place) {
+  require a < pedigree.animals.size and b < pedigree.animals.size
+  claim coancestry(pedigree, a, b) * 8
+    >= whole * shared_parents(pedigree.animals[a], pedigree.animals[b])
+
+  if pedigree.parent(min(a, b), :bull) is some(sire) {
+    a_parent_and_its_calf_get_a_quarter(pedigree, min(a, b), sire)
+  }
+
+  if pedigree.parent(min(a, b), :cow) is some(dam) {
+    a_parent_and_its_calf_get_a_quarter(pedigree, min(a, b), dam)
+  }
+}
+
+pub spec fn shared_parents(a: Animal, b: Animal) -> Int {
+  Int(a.sire is not none and a.sire == b.sire) + Int(a.dam is not none and a.dam == b.dam)
 }

@@ -1,4 +1,4 @@
-import ./herds { bull, cow, founder }
+import ./herds { Birth, bred, bull, cow, founder }
 
 fn family() -> Kinship {
   Kinship.of(Pedigree.of([
@@ -50,4 +50,22 @@ test "an ancestor who's sixty generations back still counts" {
 
   calf = Kinship.of(Pedigree.of(animals)).calf_of("C60", "B0")
   expect calf.text() == "<0.01%" and calf.verdict(0) == :over_limit
+}
+
+test "a lost record leaves a figure as it was, or makes it uncertain and no higher" (
+  births: [Birth; 12],
+  which: u8,
+  is_sire: Bool,
+) {
+  var animals = bred(births)
+  truth = Kinship.of(Pedigree.of(animals))
+  calf = which % animals.size
+  if is_sire { animals[calf].sire = none } else { animals[calf].dam = none }
+  on_record = Kinship.of(Pedigree.of(animals.reversed()))
+  for dam in truth.pedigree.active(:cow) {
+    for sire in truth.pedigree.active(:bull) {
+      (shown, real) = (on_record.calf_of(dam, sire), truth.calf_of(dam, sire))
+      expect shown == real or (shown.is_uncertain and shown.share <= real.share)
+    }
+  }
 }

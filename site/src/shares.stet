@@ -26,6 +26,7 @@ pub fn average(a: Share, b: Share) -> Share {
 // Gives a share as a number of percent, such as "6.25". Only nothing at all is "0".
 pub fn figure(share: Share, places: Size = 2) -> Text {
   require 1 <= places <= 4
+  claim if result == "0" { share == 0 }
 
   scale = Int(10).pow(places)
   units = Int((i128(share) * 100 * scale + whole / 2) / whole)
