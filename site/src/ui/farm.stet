@@ -11,7 +11,7 @@ import ../herd_book { HasCalf, HerdBook, NotActive }
 import ../herd_file { Contents }
 import ../kinship { Kinship }
 import ../pedigree { Flaw, Pedigree }
-import ../plan { Doses, Shortage }
+import ../plan { Doses, Matings, Shortage }
 import ../proposals
 import ../refusals { Refusal }
 import ../shares { Percent }
@@ -140,10 +140,20 @@ pub fn mate(typed_cow: Str, typed_bull: Str) fails Refusal {
   }
 }
 
-pub fn accept_all_proposals() {
-  matings = copy @proposed
+pub fn accept_all_proposals() { accept(copy @proposed) }
+
+pub fn accept_proposal(cow: Str, bull: Str) { accept(Map.of([cow], it => (it, bull))) }
+
+// Another tab may have changed the limit or the plan since these were shown.
+fn accept(take shown: Matings) {
+  @store.read_again()
+  if shown.keys().any(cow => @proposed.get(cow) != shown.get(cow)) {
+    toasts.show("Another tab has changed the proposals. Look them over, and accept again.", kind: :warning)
+    return
+  }
+
   change(it => {
-    for cow, bull in matings { it.mate(cow, bull) }
+    for cow, bull in shown { it.mate(cow, bull) }
   }) catch refusal {
     warn(refusal)
   }

@@ -151,13 +151,21 @@ view WhyNoBull(row: PlanRow) {
 view RowButton(row: PlanRow, bull: Str) {
   live is_planned = row.stage == :planned
 
+  fn press() {
+    if @is_planned {
+      farm.set_planned(row.cow, bull, false)
+    } else {
+      farm.accept_proposal(row.cow, bull)
+    }
+  }
+
   <button
     class="small"
     class.ghost={@is_planned}
     aria-label={
       if @is_planned { "Cancel {row.name}'s mating" } else { "Accept {row.name}'s proposal" }
     }
-    on.click={if event.click_count < 2 { farm.set_planned(row.cow, bull, not @is_planned) }}
+    on.click={if event.click_count < 2 { press() }}
   >
     if @is_planned { "Cancel" } else { "Accept" }
   </button>

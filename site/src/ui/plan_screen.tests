@@ -146,3 +146,28 @@ test "a straw is drawn for each planned, proposed and spare dose" {
   widths = tab.bounding_boxes(css(".stock:last-of-type .straws span")).map(box => box.width)
   expect widths == [9.0, 18.0, 27.0]
 }
+
+fn change_unheard(tab: BrowserTab, from: Str, to: Str) {
+  saved = tab.stored(:local, "herd-book") else panic("the farm is saved")
+  expect saved.contains(from)
+  tab.store(:local, "herd-book", saved.replace(from, to), is_heard: false)
+}
+
+test "proposals aren't accepted over a limit that another tab has just lowered" {
+  tab = open_plan()
+  tab.type("Inbreeding limit", "12.5")
+  tab.press("enter")
+  change_unheard(tab, `"limit":12.50`, `"limit":0`)
+  tab.click("Accept 4 proposals")
+  expect planned(tab) == []
+  expect tab.is_visible("Another tab has changed the proposals. Look them over, and accept again.")
+  tab.click("Accept 2 proposals")
+  expect planned(tab).map(row => row.contains("Unrelated")) == [true, true]
+}
+
+test "proposals don't replace a mating that another tab has just planned" {
+  tab = open_plan()
+  change_unheard(tab, `"matings":{}`, `"matings":{"A":"R"}`)
+  tab.click(each("Accept 2 proposals", "Accept Ada's proposal"))
+  expect planned(tab) == ["Ada A Rocco R Planned 25% Over the limit Cancel"]
+}
