@@ -4,14 +4,14 @@ import storage
 import time { Date }
 import extra/undo
 import widgets/toasts
-import ../animal { Sex, Tag }
+import ../animal { Animal, Sex, Tag }
 import ../births { ImpossibleDate }
 import ../entries { BadEntry, Entry, Outcome }
 import ../herd_book { HasCalf, HerdBook, NotActive }
 import ../herd_file { Contents }
 import ../kinship { Kinship }
 import ../pedigree { Flaw, Pedigree }
-import ../plan { Doses, Matings, Shortage }
+import ../plan { Doses, Matings, Shortage, doses_used }
 import ../proposals
 import ../refusals { Refusal }
 import ../shares { Percent }
@@ -39,6 +39,20 @@ pub live grown_cows =
   @cows.filter(cow => @herd.find(cow)?.is_too_young_to_mate(@opened_on) == false)
 
 pub live proposed = proposals.propose(@kinship, @plan, @policy, @grown_cows, @bulls)
+
+// The proofs are about the arguments of `propose`. These tie what's shown to the saved book, after
+// every event of every page test.
+tested claim @kinship.pedigree.animals == @book.pedigree.animals
+
+tested claim every cow, bull in @proposed {
+  calf = @kinship.calf_of(cow, bull)
+  not calf.is_over(@book.policy.limit)
+    and (@book.policy.allows_uncertain or not calf.is_uncertain)
+    and @book.pedigree.find(cow) is some(Animal { sex: :cow, is_active: true, .. })
+    and @book.pedigree.find(bull) is some(Animal { sex: :bull, is_active: true, .. })
+    and not @book.plan.matings.has(cow)
+    and doses_used(@proposed, bull) <= @book.plan.doses_left(bull)
+}
 
 fn active_by_name(pedigree: Pedigree, sex: Sex) -> List<Tag> {
   var tags = pedigree.active(sex)
@@ -148,7 +162,10 @@ pub fn accept_proposal(cow: Str, bull: Str) { accept(Map.of([cow], it => (it, bu
 fn accept(take shown: Matings) {
   @store.read_again()
   if shown.keys().any(cow => @proposed.get(cow) != shown.get(cow)) {
-    toasts.show("Another tab has changed the proposals. Look them over, and accept again.", kind: :warning)
+    toasts.show(
+      "Another tab has changed the proposals. Look them over, and accept again.",
+      kind: :warning,
+    )
     return
   }
 
