@@ -18,8 +18,13 @@ pub type ImpossibleDate =
   | too_long_ago(Tag)
   | too_soon(calf: Tag, born: Date, ancestor: Tag, ancestor_born: Date)
 
+// The 1900 is the README's, and is written out so that a slip in the constant is noticed.
+pub spec fn is_off_the_calendar(animal: Animal, today: Date) -> Bool {
+  animal.born is some(born) and (born > today or born.year < 1900)
+}
+
 pub fn check_calendar(animal: Animal, today: Date) fails ImpossibleDate {
-  claim fails == (animal.born is some(born) and (born > today or born.year < earliest_year))
+  claim fails == is_off_the_calendar(animal, today)
 
   born = animal.born else return
   if born > today { fail ImpossibleDate.in_the_future(animal.tag) }

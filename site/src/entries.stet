@@ -46,6 +46,8 @@ pub fn identify(animals: [Animal], typed: Str) -> Tag? fails BadEntry {
 // that rows can be typed in any order, and is joined to the animal that's later given its name.
 pub fn enter(edit book: HerdBook, entries: [Entry], today: Date) -> Outcome {
   claim if fails { identical(book, old book) }
+  claim book.policy == old book.policy
+  claim if any it in entries { births.is_off_the_calendar(it.typed, today) } { fails }
 
   var renamed = new_tags(entries)
   var animals = rows_after(book.pedigree, entries, today)
@@ -65,6 +67,8 @@ pub fn enter(edit book: HerdBook, entries: [Entry], today: Date) -> Outcome {
 // Enters a file's rows, and returns the parents that were added. It joins no rows, since a backup
 // has to give back the herd that it was made from, even one that has a double.
 pub fn enter_as_listed(edit book: HerdBook, listed: [Animal], today: Date) -> List<Tag> {
+  claim if any it in listed { births.is_off_the_calendar(it, today) } { fails }
+
   var animals = rows_after(book.pedigree, listed.map(typed => Entry { typed }), today)
   added = link_parents(edit animals, Map())
   book.set_animals(animals)
@@ -94,6 +98,8 @@ fn new_tags(entries: [Entry]) -> Map<Tag, Tag> {
 
 // The herd's rows keep their places, and new ones come after them. Parents are still as typed.
 fn rows_after(herd: Pedigree, entries: [Entry], today: Date) -> List<Animal> {
+  claim if any it in entries { births.is_off_the_calendar(it.typed, today) } { fails }
+
   var animals = copy herd.animals
   listed = Set.of(herd.animals.map(it => it.tag) + entries.map(it => tidy_tag(it.typed.tag)))
   for entry in entries {
