@@ -72,6 +72,7 @@ fn decide(
 ) -> Matings {
   var accepted = Matings()
   for cow, bull in suggested {
+    invariant every dam, sire in accepted { suits(kinship, policy, dam, sire) }
     invariant every sire: Tag { doses_used(accepted, sire) <= plan.doses_left(sire) }
 
     if plan.matings.has(cow) or not cows.has(cow) or not bulls.has(bull) { continue }
@@ -80,6 +81,7 @@ fn decide(
   }
 
   for at, bull in bulls {
+    invariant every dam, sire in accepted { suits(kinship, policy, dam, sire) }
     invariant every sire: Tag { doses_used(accepted, sire) <= plan.doses_left(sire) }
     invariant every sire in bulls[..at] {
       doses_used(accepted, sire) == plan.doses_left(sire)
@@ -101,6 +103,7 @@ fn hand_out_spare_doses(
   edit accepted: Matings,
 ) {
   proved require doses_used(accepted, bull) <= plan.doses_left(bull)
+  proved require every dam, sire in accepted { suits(kinship, policy, dam, sire) }
 
   var spare = plan.doses_left(bull) - doses_used(accepted, bull)
   for done, cow in cows {
@@ -110,6 +113,7 @@ fn hand_out_spare_doses(
     }
 
     invariant every dam, _ in old accepted { accepted.has(dam) }
+    invariant every dam, sire in accepted { suits(kinship, policy, dam, sire) }
     invariant are_served(kinship, plan, policy, cows[..done], bull, accepted)
 
     if spare == 0 { break }
