@@ -36,7 +36,16 @@ test "an Italian spreadsheet is read, day first" {
   expect book.pedigree.animals == [bull("B"), born(cow("A", "B"), "2020-04-03")]
 }
 
+test "an Italian spreadsheet's names and doses are read" {
+  book = open("Matricola;Nome;Sesso;Data di nascita;Padre;Madre;Dosi\nb;Ciro;toro;1/2/2020;;;7")
+  expect book.pedigree.animals == [Animal { ..born(bull("B"), "2020-02-01"), name: "Ciro" }]
+  expect book.plan.doses("B") == 7
+}
+
 test "a bad file is refused with the reason" {
+  expect refusal(",cow,,,,,") == "On line 2, “tag” has to be filled in."
+  expect refusal("A,cow,1/2/20,,,,") == "On line 2, “born” has to be a date such as 31/12/2020."
+  expect refusal("A,cow,,,,3,") == "A isn't one of your active bulls."
   expect refusal("") == "There are no animals in that file."
   expect refusal("A,goat,,,,,") == "On line 2, “sex” has to be cow or bull."
   expect refusal("A,cow,30/02/2020,,,,") == "On line 2, “born” has to be a date such as 31/12/2020."
