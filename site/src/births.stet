@@ -96,6 +96,8 @@ pub fn check_generations(pedigree: Pedigree) fails ImpossibleDate {
   var earliest = List<Earliest?>()
   for place, animal in pedigree.animals {
     invariant earliest.size == place and are_earliest(pedigree, earliest)
+
+    // No animal so far was born too soon.
     invariant every calf: Place, ancestor: Place, generations: Int {
       calf >= place or not is_born_too_soon(pedigree, calf, ancestor, generations)
     }

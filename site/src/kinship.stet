@@ -181,14 +181,6 @@ pub proof fn siblings_get_an_eighth_for_each_shared_parent(pedigree: Pedigree, a
   require a < pedigree.animals.size and b < pedigree.animals.size
   claim coancestry(pedigree, a, b) * 8
     >= whole * shared_parents(pedigree.animals[a], pedigree.animals[b])
-
-  if pedigree.parent(min(a, b), :bull) is some(sire) {
-    a_parent_and_its_calf_get_a_quarter(pedigree, min(a, b), sire)
-  }
-
-  if pedigree.parent(min(a, b), :cow) is some(dam) {
-    a_parent_and_its_calf_get_a_quarter(pedigree, min(a, b), dam)
-  }
 }
 
 pub spec fn shared_parents(a: Animal, b: Animal) -> Int {

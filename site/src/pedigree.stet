@@ -144,6 +144,7 @@ pub proof fn no_sound_herd_is_refused(pedigree: Pedigree, animals: [Animal], fla
   claim not flaw.is_in(animals)
 
   if flaw is :ancestry_loop(tags) and flaw.is_in(animals) {
+    // Each step of the loop goes to an earlier place, so it can't come back to the first.
     prove every i in 1..tags.size {
       pedigree.place_of(tags[i]) is some(parent)
         and pedigree.place_of(tags[i - 1]) is some(calf)

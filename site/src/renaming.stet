@@ -34,10 +34,6 @@ pub proof fn pooled_doses_suffice(plan: Plan, renamed: Renamed, bull: Tag, cows:
     <= pooled_doses(plan.stock.entry_list(), renamed, bull)
 
   (matings, stock) = (plan.matings.entry_list(), plan.stock.entry_list())
-  prove every it in matings { plan.stock.has(it.value) } by {
-    prove doses_used(plan.matings, it.value) > 0
-  }
-
   first_doses_suffice(plan, renamed, bull, stock.size)
   count_same(
     matings,
@@ -45,7 +41,6 @@ pub proof fn pooled_doses_suffice(plan: Plan, renamed: Renamed, bull: Tag, cows:
     it => new_tag(renamed, it.value) == bull
       and any held in stock[..stock.size] { held.key == it.value },
   )
-  count_join(matings[..cows], matings[cows..], it => new_tag(renamed, it.value) == bull)
 }
 
 // The same, for just the first few bulls in the stock.
