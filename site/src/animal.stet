@@ -40,7 +40,12 @@ pub fn Animal.parent(self, sex: Sex) -> Tag? {
 
 pub fn Animal.is_calf_of(self, tag: Str) -> Bool { @sire == tag or @dam == tag }
 
-pub fn Animal.lacks_a_parent(self) -> Bool { not @is_founder and (@sire is none or @dam is none) }
+pub fn Animal.lacks_a_parent(self) -> Bool {
+  // The claims about uncertain pairings share this, and would hold if it made them all uncertain.
+  claim if @is_founder or (@sire is not none and @dam is not none) { not result }
+
+  not @is_founder and (@sire is none or @dam is none)
+}
 
 // For an animal that lacks a parent, the word for what it lacks.
 pub fn Animal.missing_parents(self) -> Text {
