@@ -1,4 +1,4 @@
-import test_tabs { BrowserTab, css }
+import test_tabs { BrowserTab, css, open_tab }
 import ./small_farm { open_farm }
 
 with test_tabs
@@ -8,9 +8,13 @@ fn cell(row: Int, column: Int) -> Text {
   css("tr[aria-rowindex='{row + 1}'] > :nth-child({column + 1})")
 }
 
-fn retype(tab: BrowserTab, target: Str, text: Str) {
+fn begin_edit(tab: BrowserTab, target: Str, text: Str) {
   tab.double_click(target)
   tab.type(css("tbody :is(input:not([type=checkbox]), select)"), text)
+}
+
+fn retype(tab: BrowserTab, target: Str, text: Str) {
+  begin_edit(tab, target, text)
   tab.press("enter")
 }
 
@@ -129,6 +133,16 @@ test "a corrected tag keeps its calves and its plan, and Escape abandons an edit
   expect tab.texts(cell(1, 5)) == ["Nero IT7"]
   tab.click("Mating grid")
   expect tab.name_of(css(".pairing.planned")) == "Ada × Nero"
+}
+
+test "a name that's being typed doesn't erase the dam that another tab has filled in" {
+  tab = open_herd()
+  begin_edit(tab, cell(1, 2), "Dorina")
+  other = open_tab("/")
+  other.click("Herd")
+  retype(other, cell(1, 6), "Ada")
+  tab.press("enter")
+  expect rows(tab)[0] == "D Dorina Cow 1 Jun 2016 Nero N Ada A No Yes Complete"
 }
 
 // The rows are A, M and then NERONE, who was added when A's sire was typed.
