@@ -145,6 +145,34 @@ test "a name that's being typed doesn't erase the dam that another tab has fille
   expect rows(tab)[0] == "D Dorina Cow 1 Jun 2016 Nero N Ada A No Yes Complete"
 }
 
+fn saved(tab: BrowserTab) -> Text { tab.stored(:local, "herd-book") else panic("it's saved") }
+
+// Something new for each column of K's row.
+const corrections: List<Text> = ["K2", "Kira", "bull", "2021-01-01", "N", "A", "Yes", "No"]
+
+test "an edit that's open while another tab saves ends as if it had been begun afterward" {
+  set_time_limit(120s)
+  tab = open_farm("Tag,Sex,Born,Sire,Dam\nK,cow,2020-01-01,,\nN,bull,,,\nA,cow,,,")
+  tab.click("Herd")
+  (at_first, mine) = (saved(tab), each(1..=8))
+
+  // A change to the tag closes the open cell.
+  for theirs in 2..=8 {
+    retype(tab, cell(1, theirs), corrections[theirs - 1])
+    from_other_tab = saved(tab)
+    expect from_other_tab != at_first
+    retype(tab, cell(1, mine), corrections[mine - 1])
+    in_turn = saved(tab)
+
+    tab.store(:local, "herd-book", at_first)
+    begin_edit(tab, cell(1, mine), corrections[mine - 1])
+    tab.store(:local, "herd-book", from_other_tab)
+    tab.press("enter")
+    expect saved(tab) == in_turn
+    tab.store(:local, "herd-book", at_first)
+  }
+}
+
 // The rows are A, M and then NERONE, who was added when A's sire was typed.
 fn open_with_sire_by_name() -> BrowserTab {
   tab = open_farm(
