@@ -10,8 +10,12 @@ import ./pedigree { Pedigree }
 // A row as it was typed, whose parents may be tags or names. `was` is none for a new row.
 pub data Entry { typed: Animal, was: Tag? = none }
 
+// A row as it was when its cell was opened, and as it was left.
+pub data Correction { seen: Animal, typed: Animal }
+
 pub type BadEntry =
   | no_tag
+  | row_is_gone(Tag)
   | shared_name(Text)
   | several_new_tags
   | cant_join(named: Animal, nameless: Tag, clash: Clash)
@@ -62,6 +66,34 @@ pub fn enter(edit book: HerdBook, entries: [Entry], today: Date) -> Outcome {
   for gone, kept in joined { renamed[gone] = kept }
   book.set_animals(animals, renamed: renamed)
   Outcome { added, joined }
+}
+
+// Another tab may have changed these rows since they were seen, so only what was typed is entered.
+pub fn correct(edit book: HerdBook, corrections: [Correction], today: Date) -> Outcome {
+  claim if fails { identical(book, old book) }
+
+  rows = corrections.map(it => it.entry(book.pedigree))
+  enter(edit book, rows, today)
+}
+
+fn Correction.entry(self, herd: Pedigree) -> Entry {
+  now = herd.find(@seen.tag) else fail BadEntry.row_is_gone(@seen.tag)
+  typed = Animal {
+    tag: @typed.tag,
+    name: newest(@seen.name, @typed.name, now.name),
+    sex: newest(@seen.sex, @typed.sex, now.sex),
+    born: newest(@seen.born, @typed.born, now.born),
+    sire: newest(@seen.sire, @typed.sire, now.sire),
+    dam: newest(@seen.dam, @typed.dam, now.dam),
+    is_founder: newest(@seen.is_founder, @typed.is_founder, now.is_founder),
+    is_active: newest(@seen.is_active, @typed.is_active, now.is_active),
+  }
+
+  Entry { typed, was: now.tag }
+}
+
+fn newest<T: Equal + Copy + Owned>(seen: T, typed: T, now: T) -> T {
+  if typed == seen { now } else { typed }
 }
 
 // Enters a file's rows, and returns the parents that were added. It joins no rows, since a backup

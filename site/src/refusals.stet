@@ -42,6 +42,7 @@ pub fn named(herd: Pedigree, tag: Str) -> Text {
 fn explain_entry(entry: BadEntry) -> Text {
   match entry {
     :no_tag => "Every animal needs a tag."
+    :row_is_gone(tag) => "Another tab has just removed {tag}, or changed its tag."
     :shared_name(name) => "More than one animal is called {name}. Type the tag instead."
     :several_new_tags => "Change one tag at a time, so that each animal keeps its own calves."
     :cant_join(row, nameless, clash) => "{row.name} ({row.tag}) and {nameless} look like one animal, but {clash.label}. If they're two, give {nameless} a name first."

@@ -53,3 +53,11 @@ test "a refused edit says why" {
   expect refusal([Entry { typed: Animal { ..bull("N"), name: "Ugo" }, was: "N" }])
     == "Nerone (N) would have more doses than a stock can hold."
 }
+
+test "a correction doesn't bring back a row that's gone" {
+  var book = farm()
+  corrections = [entries.Correction { seen: cow("X"), typed: cow("X", "N") }]
+  expect attempt(edit book, it => entries.correct(edit it, corrections, today)) fails Refusal {
+    message: "Another tab has just removed X, or changed its tag.",
+  }
+}

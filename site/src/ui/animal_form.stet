@@ -2,7 +2,7 @@
 import time { Date }
 import widgets/toasts
 import ../animal { Animal, Sex }
-import ../entries { Entry }
+import ../entries
 import ./animal_field { AnimalField }
 import ./farm
 import ./parts { Problem }
@@ -23,7 +23,7 @@ var draft = Draft {}
 
 fn add() {
   Draft { tag, name, sex, born, sire, dam, is_founder, is_active } = copy @draft
-  farm.enter([Entry { typed: Animal { tag, name, sex, born, sire, dam, is_founder, is_active } }])
+  farm.add(Animal { tag, name, sex, born, sire, dam, is_founder, is_active })
   toasts.show("Added {farm.herd.label(entries.tidy_tag(tag))}.", kind: :success)
   @draft = Draft {}
   Window.focus("new-tag")

@@ -6,7 +6,7 @@ import extra/undo
 import widgets/toasts
 import ../animal { Animal, Sex, Tag }
 import ../births { ImpossibleDate }
-import ../entries { BadEntry, Entry, Outcome }
+import ../entries { BadEntry, Correction, Entry, Outcome }
 import ../herd_book { HasCalf, HerdBook, NotActive }
 import ../herd_file { Contents }
 import ../kinship { Kinship }
@@ -190,9 +190,19 @@ pub fn finish_season() {
 
 pub fn today() -> Date { locale.local_date(Clock.now()) else time.date(Clock.now()) }
 
-pub fn enter(typed: [Entry]) fails Refusal {
+pub fn add(typed: Animal) fails Refusal {
+  day = today()
+  mention(change(it => entries.enter(edit it, [Entry { typed }], day)))
+}
+
+pub fn correct(corrections: [Correction]) fails Refusal {
   (day, planned) = (today(), @plan.matings.size)
-  Outcome { added, joined } = change(it => entries.enter(edit it, typed, day))
+  mention(change(it => entries.correct(edit it, corrections, day)))
+  mention_lost_matings(planned)
+}
+
+fn mention(outcome: Outcome) {
+  Outcome { added, joined } = outcome
   if not joined.is_empty() {
     pairs = joined.map((gone, kept) => "{gone} to {refusals.named(@herd, kept)}")
     toasts.show(
@@ -203,8 +213,6 @@ pub fn enter(typed: [Entry]) fails Refusal {
   if not added.is_empty() {
     toasts.show("Also added as an ancestor, with no parents on record: {locale.list(added)}.")
   }
-
-  mention_lost_matings(planned)
 }
 
 const most_named = 5

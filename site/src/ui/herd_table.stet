@@ -5,7 +5,7 @@ import extra/data_table/grid
 import ../animal { Animal, Sex }
 import ../births { Doubt }
 import ../doubles
-import ../entries { Entry }
+import ../entries { Correction }
 import ../pedigree { Pedigree }
 import ../refusals
 import ./animal_form { AnimalForm }
@@ -43,7 +43,7 @@ pub view HerdTable() {
 
   fn save(edits: [grid.Edit<Animal>]) {
     @problem = none
-    farm.enter(edits.map(it => Entry { typed: it.after, was: it.before.tag })) catch refusal {
+    farm.correct(edits.map(it => Correction { seen: it.before, typed: it.after })) catch refusal {
       @problem = refusal.message
     }
   }
