@@ -1,4 +1,4 @@
-import test_tabs { BrowserTab, css, in_row }
+import test_tabs { BrowserTab, css, in_row, open_tab }
 import time
 import ./small_farm { open_farm }
 
@@ -128,6 +128,16 @@ test "finishing the season uses up the planned doses, and not the proposed ones"
   for target in ["Accept Ada's proposal", "Finish the season…", "Finish"] { tab.click(target) }
   expect (tab.value("Doses of Nero"), tab.value("Doses of Ugo")) == ("0", "1")
   expect planned(tab).is_empty() and tab.is_disabled("Finish the season…")
+}
+
+test "finishing the season doesn't use a dose that was planned after the question was asked" {
+  tab = open_plan()
+  for target in ["Accept Ada's proposal", "Finish the season…"] { tab.click(target) }
+  other = open_tab("/")
+  for target in ["Plan", "Accept Bella's proposal"] { other.click(target) }
+  expect tab.has_text(css("dialog"), "This takes 1 planned dose out of the tank")
+  tab.click("Finish")
+  expect tab.value("Doses of Ugo") == "1" and planned(tab).size == 2
 }
 
 test "a double click plans a mating, and doesn't cancel it again" {
