@@ -1,0 +1,56 @@
+// The page asks before it destroys anything, and another tab may save while it waits for an answer.
+import json
+import test_tabs { BrowserTab, css }
+import ../herd_book { HerdBook }
+import ../herds { cow }
+import ./small_farm { open_farm }
+
+with test_tabs
+
+table Question | steps: List<Text>               | answer: Str {
+  finish       | ["Plan", "Finish the season…"]  | "Finish"
+  empty_herd   | ["File", "Start an empty herd"] | "Replace"
+  example      | ["File", "Load the example"]    | "Replace"
+  file         | ["File", "Open a CSV file…"]    | "Replace"
+}
+
+fn ask(tab: BrowserTab, question: Question) {
+  for target in question.steps { tab.click(target) }
+  if question == :file {
+    tab.add_file("herd.csv", "text/csv", "Tag,Sex,Sire,Dam\nX,cow,,")
+    tab.drop_files(css(".drop-zone"), ["herd.csv"])
+  }
+}
+
+type Change = plan_another | change_bull | cancel | add_animal | add_doses
+
+fn make(change: Change, edit book: HerdBook) {
+  match change {
+    :plan_another => book.mate("B", "U")
+    :change_bull => book.mate("A", "U")
+    :cancel => book.cancel_mating("A")
+    :add_animal => book.set_animals(book.pedigree.animals + [cow("E")])
+    :add_doses => book.set_doses("Z", 9)
+  }
+}
+
+fn saved(tab: BrowserTab) -> HerdBook {
+  json.decode<HerdBook>(tab.stored(:local, "herd-book") else "")
+}
+
+test "an answer never destroys what another tab saved after the question was asked" {
+  (question, change) = (Question.all[each(0..4)], Change.all[each(0..5)])
+  tab = open_farm()
+  tab.click("Plan this mating")
+  ask(tab, question)
+  var book = saved(tab)
+  make(change, edit book)
+  tab.store(:local, "herd-book", json.encode(book))
+  tab.click(question.answer)
+
+  // Finishing destroys only the matings, and so other changes don't stand in its way.
+  goes_ahead = question == :finish and change is :add_animal | :add_doses
+  if goes_ahead { book.finish_season() }
+  expect saved(tab) == book
+  expect tab.screen().contains("Another tab has changed") == not goes_ahead
+}
