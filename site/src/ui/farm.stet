@@ -88,6 +88,17 @@ pub fn redo_change() {
 // For a control that has no place of its own to show a refusal.
 fn warn(refusal: Refusal) { toasts.show(refusal.message, kind: :error) }
 
+// Whether her answer about replacing this book still stands. If it doesn't, she's told why.
+pub fn may_still_replace(asked_about: HerdBook) -> Bool {
+  @store.read_again()
+  if @herd == asked_about.pedigree and @plan == asked_about.plan { return true }
+  toasts.show(
+    "Another tab has changed your herd or its plan, so it wasn't replaced.",
+    kind: :warning,
+  )
+  false
+}
+
 pub fn set_book(next: HerdBook) {
   change(it => it = next) catch refusal { warn(refusal) }
 }
@@ -184,7 +195,14 @@ pub fn set_planned(cow: Str, bull: Str, is_planned: Bool) {
   }
 }
 
-pub fn finish_season() {
+// Another tab may have changed the plan while she was being asked.
+pub fn finish_season(asked_about: Matings) {
+  @store.read_again()
+  if @plan.matings != asked_about {
+    toasts.show("Another tab has changed the plan. Look it over, and finish again.", kind: :warning)
+    return
+  }
+
   change(it => it.finish_season()) catch refusal { warn(refusal) }
 }
 

@@ -44,11 +44,13 @@ fn download() {
 }
 
 fn may_replace_herd() -> Bool {
-  animals = farm.herd.animals.size
-  if animals == 0 or farm.is_example { return true }
+  book = copy farm.book
+  animals = book.pedigree.animals.size
+  if animals == 0 or farm.is_example { return farm.may_still_replace(book) }
   question = "Replace your herd of {animals.with_noun("animal", "animals")}?"
   detail = "Undo can bring it back only until you leave this page. To keep it, download it first."
-  await dialog.confirm(question, detail: detail, accept: "Replace", is_destructive: true)
+  agrees = await dialog.confirm(question, detail: detail, accept: "Replace", is_destructive: true)
+  agrees and farm.may_still_replace(book)
 }
 
 action replace_book(book: HerdBook) {

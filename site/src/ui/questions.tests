@@ -39,6 +39,7 @@ fn saved(tab: BrowserTab) -> HerdBook {
 }
 
 test "an answer never destroys what another tab saved after the question was asked" {
+  set_time_limit(120s)
   (question, change) = (Question.all[each(0..4)], Change.all[each(0..5)])
   tab = open_farm()
   tab.click("Plan this mating")

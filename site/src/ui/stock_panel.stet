@@ -19,10 +19,11 @@ pub view StockPanel() {
 action finish_season() {
   skip if running
 
-  doses = farm.plan.matings.size.with_noun("planned dose", "planned doses")
+  matings = copy farm.plan.matings
+  doses = matings.size.with_noun("planned dose", "planned doses")
   detail = "This takes {doses} out of the tank, and clears the plan for next season."
   if await dialog.confirm("Have the planned matings been done?", detail: detail, accept: "Finish") {
-    farm.finish_season()
+    farm.finish_season(matings)
   }
 }
 
