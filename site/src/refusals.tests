@@ -47,6 +47,15 @@ test "a date is refused from the first day that's impossible" {
     == "C, born 15 Dec 2012, can't descend from Nerone (N), born 1 Jan 2010. Each generation takes at least 18 months."
 }
 
+test "a sire can't be given a date that leaves no time for his undated daughter to be born" {
+  nerone = Animal { ..bull("N"), name: "Nerone" }
+
+  // These are 540 and 539 days ago.
+  expect refusal([Entry { typed: born(nerone, "2025-07-18"), was: "N" }]) == "accepted"
+  expect refusal([Entry { typed: born(nerone, "2025-07-19"), was: "N" }])
+    == "Bianca (A) can't descend from Nerone (N), born 19 Jul 2025, and be born already. Each generation takes at least 18 months."
+}
+
 test "a refused edit says why" {
   expect refusal([Entry { typed: cow("X"), was: "A" }, Entry { typed: cow("Y"), was: "B" }])
     == "Change one tag at a time, so that each animal keeps its own calves."

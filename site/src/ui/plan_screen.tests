@@ -123,6 +123,14 @@ test "no bull is proposed for a heifer under 18 months old" {
     == ["A Too young She's under 18 months old", "B S Proposed ? Uncertain Accept"]
 }
 
+test "no bull is proposed for an undated heifer whose dam is only 30 months old" {
+  born = time.date(Clock.now()).plus_months(-30) else panic("it's a real date")
+  tab = open_farm("tag,sex,born,sire,dam,doses\nA,cow,{born},,,\nB,cow,,,A,\nS,bull,,,,2")
+  tab.click("Plan")
+  expect tab.texts(css("tbody tr"))
+    == ["A S Proposed ? Uncertain Accept", "B Too young She's under 18 months old"]
+}
+
 test "finishing the season uses up the planned doses, and not the proposed ones" {
   tab = open_plan()
   for target in ["Accept Ada's proposal", "Finish the season…", "Finish"] { tab.click(target) }
