@@ -66,6 +66,16 @@ pub spec fn has_possible_dates(pedigree: Pedigree) -> Bool {
   }
 }
 
+// Whether every animal, with a date or without one, can have been born by that day.
+pub spec fn can_all_be_born_by(pedigree: Pedigree, today: Date) -> Bool {
+  every calf: Place, ancestor: Place, generations: Int {
+    if is_behind(pedigree, calf, ancestor, generations)
+        and pedigree.animals[ancestor].born is some(born) {
+      born.day_number() + 540 * generations <= today.day_number()
+    }
+  }
+}
+
 pub proof fn dates_depend_only_on_the_animals(a: Pedigree, b: Pedigree) {
   require a.animals == b.animals
   claim has_possible_dates(a) == has_possible_dates(b)

@@ -52,6 +52,9 @@ pub fn enter(edit book: HerdBook, entries: [Entry], today: Date) -> Outcome {
   claim if fails { identical(book, old book) }
   claim book.policy == old book.policy
   claim if any it in entries { births.is_off_the_calendar(it.typed, today) } { fails }
+  claim if succeeds and births.can_all_be_born_by(old book.pedigree, today) {
+    births.can_all_be_born_by(book.pedigree, today)
+  }
 
   var renamed = new_tags(entries)
   var animals = rows_after(book.pedigree, entries, today)
@@ -100,6 +103,9 @@ fn newest<T: Equal + Copy + Owned>(seen: T, typed: T, now: T) -> T {
 // has to give back the herd that it was made from, even one that has a double.
 pub fn enter_as_listed(edit book: HerdBook, listed: [Animal], today: Date) -> List<Tag> {
   claim if any it in listed { births.is_off_the_calendar(it, today) } { fails }
+  claim if succeeds and births.can_all_be_born_by(old book.pedigree, today) {
+    births.can_all_be_born_by(book.pedigree, today)
+  }
 
   var animals = rows_after(book.pedigree, listed.map(typed => Entry { typed }), today)
   added = link_parents(edit animals, Map())
