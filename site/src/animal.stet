@@ -3,8 +3,6 @@ import fields
 import json { Json }
 import time { Date }
 
-pub const mating_age_months = 18
-
 // An ear tag, which is how everything else refers to an animal.
 pub type Tag = Text
 
@@ -50,11 +48,6 @@ pub fn Animal.lacks_a_parent(self) -> Bool {
 // For an animal that lacks a parent, the word for what it lacks.
 pub fn Animal.missing_parents(self) -> Text {
   if @sire is not none { "dam" } else if @dam is not none { "sire" } else { "parents" }
-}
-
-// An animal with no birth date is taken to be grown.
-pub fn Animal.is_too_young_to_mate(self, today: Date) -> Bool {
-  @born is some(born) and born.months_until(today) < mating_age_months
 }
 
 // What the page calls the animal.

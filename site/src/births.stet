@@ -1,4 +1,4 @@
-// Which birth dates are impossible, and which are only unlikely.
+// Which birth dates are impossible, which are only unlikely, and who is too young to mate.
 import time { Date }
 import ./animal { Animal, Tag }
 import ./pedigree { Pedigree, Place }
@@ -10,6 +10,7 @@ const min_generation_days = 540
 const min_calving_gap_days = 280
 const max_twin_gap_days = 1
 
+pub const mating_age_months = 18
 pub const max_dam_age_years = 30
 pub const earliest_year = 1900
 
@@ -17,6 +18,7 @@ pub type ImpossibleDate =
   | in_the_future(Tag)
   | too_long_ago(Tag)
   | too_soon(calf: Tag, born: Date, ancestor: Tag, ancestor_born: Date)
+  | not_born_yet(calf: Tag, ancestor: Tag, ancestor_born: Date)
 
 // The 1900 is the README's, and is written out so that a slip in the constant is noticed.
 pub spec fn is_off_the_calendar(animal: Animal, today: Date) -> Bool {
@@ -103,26 +105,62 @@ pub fn check_generations(pedigree: Pedigree) fails ImpossibleDate {
       and any generations: Int { is_born_too_soon(pedigree, younger, elder, generations) }
   }
 
-  var earliest = List<Earliest?>()
+  earliest = earliest_births(pedigree)
   for place, animal in pedigree.animals {
-    invariant earliest.size == place and are_earliest(pedigree, earliest)
-
     // No animal so far was born too soon.
     invariant every calf: Place, ancestor: Place, generations: Int {
       calf >= place or not is_born_too_soon(pedigree, calf, ancestor, generations)
     }
 
-    bound = after_parents(pedigree, place, earliest)
-    if animal.born is some(born) {
-      if bound is some(first) and born.day_number() < first.day {
-        fail ImpossibleDate.too_soon(animal.tag, born, first.ancestor, first.ancestor_born)
-      }
+    if animal.born is some(born)
+        and earliest[place] is some(first)
+        and born.day_number() < first.day {
+      fail ImpossibleDate.too_soon(animal.tag, born, first.ancestor, first.ancestor_born)
+    }
+  }
+}
 
+// An animal with no date still has to have been born by today.
+pub fn find_unborn(pedigree: Pedigree, today: Date) -> ImpossibleDate? {
+  claim (result is none) == can_all_be_born_by(pedigree, today)
+
+  for place, bound in earliest_births(pedigree) {
+    if bound is some(first) and first.day > today.day_number() {
+      return :not_born_yet(pedigree.animals[place].tag, first.ancestor, first.ancestor_born)
+    }
+  }
+
+  none
+}
+
+// An animal with no birth date is taken to be as old as its ancestors' dates allow.
+pub fn too_young_to_mate(pedigree: Pedigree, today: Date) -> Set<Tag> {
+  var young = Set<Tag>()
+  for place, bound in earliest_births(pedigree) {
+    first = bound else continue
+    born = Date.from_day_number(min(first.day, today.day_number()))
+    if born.months_until(today) < mating_age_months { young.add(pedigree.animals[place].tag) }
+  }
+
+  young
+}
+
+fn earliest_births(pedigree: Pedigree) -> List<Earliest?> {
+  claim result.size == pedigree.animals.size and are_earliest(pedigree, result)
+
+  var earliest = List<Earliest?>()
+  for place, animal in pedigree.animals {
+    invariant earliest.size == place and are_earliest(pedigree, earliest)
+
+    bound = after_parents(pedigree, place, earliest)
+    if animal.born is some(born) and not (bound is some(first) and born.day_number() < first.day) {
       earliest.push(Earliest { day: born.day_number(), ancestor: animal.tag, ancestor_born: born })
     } else {
       earliest.push(bound)
     }
   }
+
+  earliest
 }
 
 spec fn are_earliest(pedigree: Pedigree, earliest: [Earliest?]) -> Bool {

@@ -65,6 +65,20 @@ test "dates are refused just if some line of descent is too quick" (
   expect clashes(animals).is_empty()
 }
 
+test "an animal is too young just if its own date or an ancestor's shows that it's under 18 months" (
+  births: List<Birth>,
+  days_off: [DaysOff?; 16],
+  days_later: u16,
+) {
+  animals = with_tight_dates(bred(births), days_off)
+  today = date("2000-01-01").plus_days(days_later % 3000) else panic("it's a real date")
+  young = animals.filter(calf => ([(calf, 0)] + ancestors(animals, calf)).any(((elder, steps)) => {
+    elder.born?.plus_days(540 * steps) is some(first) and first.months_until(today) < 18
+  }))
+
+  expect too_young_to_mate(Pedigree.of(animals), today) == Set.of(young.map(it => it.tag))
+}
+
 test "calves of one dam are in doubt if they're months apart, but twins aren't" {
   pedigree = Pedigree.of([
     cow("D"),

@@ -67,7 +67,7 @@ pub fn enter(edit book: HerdBook, entries: [Entry], today: Date) -> Outcome {
   joined = doubles.join(edit animals, new_doubles)
   for _, edit tag in renamed { tag = joined.get(tag) else tag }
   for gone, kept in joined { renamed[gone] = kept }
-  book.set_animals(animals, renamed: renamed)
+  replace_herd(edit book, animals, renamed, today)
   Outcome { added, joined }
 }
 
@@ -109,8 +109,20 @@ pub fn enter_as_listed(edit book: HerdBook, listed: [Animal], today: Date) -> Li
 
   var animals = rows_after(book.pedigree, listed.map(typed => Entry { typed }), today)
   added = link_parents(edit animals, Map())
-  book.set_animals(animals)
+  replace_herd(edit book, animals, Map(), today)
   added
+}
+
+// A saved herd may have calves that can't be born yet, and has to be correctable a row at a time.
+fn replace_herd(edit book: HerdBook, animals: [Animal], renamed: Map<Tag, Tag>, today: Date) {
+  var next = copy book
+  next.set_animals(animals, renamed: renamed)
+  if births.find_unborn(next.pedigree, today) is some(problem)
+      and births.find_unborn(book.pedigree, today) is none {
+    fail problem
+  }
+
+  book = next
 }
 
 // Plans a mating between two animals that were typed by tag or by name, and returns their tags.

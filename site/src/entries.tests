@@ -191,3 +191,18 @@ test "an animal whose tag is a word for unknown is found by that tag alone" {
   expect book.pedigree.animals.filter(it => it.sire == "S").size == 3
   expect book.pedigree.find("ND") is none
 }
+
+test "a saved herd with two calves that can't be born yet is corrected a row at a time" {
+  var book = HerdBook.empty()
+  dams = ["M", "N"].map(tag => born(cow(tag), "2026-06-01"))
+  book.set_animals(dams + [cow("A", dam: "M"), cow("B", dam: "N")])
+  for dam in dams {
+    _ = enter(edit book, [retyped(born(dam, "2016-06-01"))], today)
+  }
+
+  expect enter(edit book, [retyped(dams[0])], today) fails births.ImpossibleDate.not_born_yet(
+    "A",
+    "M",
+    _,
+  )
+}

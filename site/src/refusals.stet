@@ -70,6 +70,10 @@ fn explain_date(problem: ImpossibleDate, herd: Pedigree) -> Text {
       elder = "{named(herd, ancestor)}, born {date_text(ancestor_born)}"
       "{younger}, can't descend from {elder}. Each generation takes at least 18 months."
     }
+    :not_born_yet(calf, ancestor, ancestor_born) => {
+      elder = "{named(herd, ancestor)}, born {date_text(ancestor_born)}"
+      "{named(herd, calf)} can't descend from {elder}, and be born already. Each generation takes at least 18 months."
+    }
   }
 }
 

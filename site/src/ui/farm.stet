@@ -35,8 +35,8 @@ pub live kinship = Kinship.of(@herd)
 pub live cows = active_by_name(@herd, :cow)
 pub live bulls = active_by_name(@herd, :bull)
 
-pub live grown_cows =
-  @cows.filter(cow => @herd.find(cow)?.is_too_young_to_mate(@opened_on) == false)
+live too_young = births.too_young_to_mate(@herd, @opened_on)
+pub live grown_cows = @cows.filter(cow => not @too_young.has(cow))
 
 pub live proposed = proposals.propose(@kinship, @plan, @policy, @grown_cows, @bulls)
 

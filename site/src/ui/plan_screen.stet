@@ -2,6 +2,7 @@
 import fields
 import extra/data_table { FilterOption }
 import ../animal { Animal, Tag }
+import ../births
 import ../proposals
 import ./animal_field { AnimalField }
 import ./farm
@@ -139,7 +140,7 @@ view Calf(cow: Str, bull: Str) {
 view WhyNoBull(row: PlanRow) {
   <span class="muted">
     if row.stage == :too_young {
-      "She's under {animal.mating_age_months} months old"
+      "She's under {births.mating_age_months} months old"
     } else {
       {proposals.obstacle(farm.kinship, farm.policy, row.cow, farm.bulls).label}
     }
