@@ -1,4 +1,4 @@
-import test_tabs { BrowserTab, css, in_row, open_tab }
+import test_tabs { BrowserTab, css, in_row, open_tab, wait }
 import time
 import ./small_farm { open_farm }
 
@@ -121,6 +121,15 @@ test "no bull is proposed for a heifer under 18 months old" {
   tab.click("Plan")
   expect tab.texts(css("tbody tr"))
     == ["A Too young She's under 18 months old", "B S Proposed ? Uncertain Accept"]
+}
+
+test "a heifer gets a proposal once she turns 18 months old, in a tab that was left open" {
+  // A test's clock starts on 1 March 2027.
+  tab = open_farm("tag,sex,born,sire,dam,doses\nA,cow,2025-09-02,,,\nS,bull,,,,1")
+  tab.click("Plan")
+  expect tab.texts(css("tbody tr")) == ["A Too young She's under 18 months old"]
+  wait(24h)
+  expect tab.texts(css("tbody tr")) == ["A S Proposed ? Uncertain Accept"]
 }
 
 test "no bull is proposed for an undated heifer whose dam is only 30 months old" {
