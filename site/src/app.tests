@@ -15,6 +15,20 @@ test "every screen fits a phone, where selecting a cell brings its trace into vi
   }
 }
 
+test "each screen that's left open overnight shows what it would after a reload" {
+  set_time_limit(120s)
+
+  // A test's clock starts on 1 March 2027, the day before B is 18 months old.
+  tab = open_farm("tag,sex,born,sire,dam,doses\nA,cow,,,,\nB,cow,2025-09-02,,,\nS,bull,,,,2")
+  screen = Screen.all[each(0..Screen.all.size)]
+  tab.click(screen.label)
+  wait(16h)
+  left_open = (tab.screen(), tab.count(css(".proposed")))
+  tab.reload()
+  tab.click(screen.label)
+  expect left_open == (tab.screen(), tab.count(css(".proposed")))
+}
+
 test "random use never breaks the page" {
   set_time_limit(120s)
   tab = open_farm()
