@@ -23,7 +23,15 @@ pub var history = undo.History<HerdBook>.new(max_steps: 100)
 // Undo forgets its steps when another tab saves, or it would erase that tab's work.
 live store = storage.slot("herd-book", @example, on.outside_change: @history.clear())
 
-var opened_on = today()
+var shown_day = today()
+
+// A timer for midnight would stand still while the computer slept.
+task follow_the_day {
+  loop {
+    await sleep(1m)
+    if today() != @shown_day { @shown_day = today() }
+  }
+}
 
 pub live book = @store.value
 pub live herd = @book.pedigree
@@ -35,7 +43,7 @@ pub live kinship = Kinship.of(@herd)
 pub live cows = active_by_name(@herd, :cow)
 pub live bulls = active_by_name(@herd, :bull)
 
-live too_young = births.too_young_to_mate(@herd, @opened_on)
+live too_young = births.too_young_to_mate(@herd, @shown_day)
 pub live grown_cows = @cows.filter(cow => not @too_young.has(cow))
 
 pub live proposed = proposals.propose(@kinship, @plan, @policy, @grown_cows, @bulls)
