@@ -44,5 +44,5 @@ pub fn Inbreeding.text(self, places: Size = 2) -> Text {
   claim if result == "0%" { @share == 0 and not @is_uncertain }
 
   if not @is_uncertain { return "{shares.figure(@share, places)}%" }
-  if @share == 0 { "?" } else { "≥{shares.figure(@share, places)}%?" }
+  if @share == 0 { "?" } else { "{shares.lower_bound(@share, places)}%?" }
 }

@@ -28,9 +28,24 @@ pub fn figure(share: Share, places: Size = 2) -> Text {
   require 1 <= places <= 4
   claim if result == "0" { share == 0 }
 
-  scale = Int(10).pow(places)
-  units = Int((i128(share) * 100 * scale + whole / 2) / whole)
+  units = Int((i128(share) * 100 * Int(10).pow(places) + whole / 2) / whole)
   if units == 0 and share > 0 { return "<0.{Int(1).zero_pad(places)}" }
+  with_point(units, places)
+}
+
+// The most that can be said of a share that may be higher, such as "≥3.12". It rounds down.
+pub fn lower_bound(share: Share, places: Size) -> Text {
+  require share > 0 and 1 <= places <= 4
+
+  units = Int(i128(share) * 100 * Int(10).pow(places) / whole)
+  if units == 0 { ">0" } else { "≥{with_point(units, places)}" }
+}
+
+fn with_point(units: Int, places: Size) -> Text {
+  require units >= 0 and 1 <= places <= 4
+  claim if result == "0" { units == 0 }
+
+  scale = Int(10).pow(places)
   var decimals = (units % scale).zero_pad(places)
   while decimals.ends_with("0") { decimals.truncate(decimals.size - 1) }
   if decimals.is_empty() { "{units / scale}" } else { "{units / scale}.{decimals}" }
