@@ -36,14 +36,21 @@ test "random use never breaks the page" {
   tab.run_random_steps(60)
 }
 
-// Ten generations of 20 bulls and 180 cows, of which only the last is active.
-fn large_herd() -> Text {
+// Ten generations of 20 bulls and 180 cows, of which the last few are active. Only the youngest
+// bulls have doses.
+fn large_herd(active_generations: Int = 1) -> Text {
   var csv = "tag,sex,sire,dam,founder,active,doses"
   for age in 0..10 {
     for n in 0..200 {
-      (sex, doses) = if n < 20 { ("bull", "5") } else { ("cow", "") }
+      (sex, doses) = if n < 20 {
+        ("bull", if age == 0 { "5" } else { "" })
+      } else {
+        ("cow", "")
+      }
+
+      is_active = age < active_generations
       parents = "G{age + 1}N{n * n / 7 % 20},G{age + 1}N{20 + n * 7 % 180},no"
-      csv.add("\nG{age}N{n},{sex},{if age == 9 { ",,yes" } else { parents }},{age == 0},{doses}")
+      csv.add("\nG{age}N{n},{sex},{if age == 9 { ",,yes" } else { parents }},{is_active},{doses}")
     }
   }
 
@@ -60,4 +67,17 @@ test "a herd of 2,000 gets a proposal for every dose, and the keys reach its las
   tab.type("Inbreeding limit", "100")
   tab.press("enter")
   expect tab.texts(css(".tally .badge")) == ["Proposed: 100", "No bull: 80"]
+}
+
+// That's how a file with no Active column opens.
+test "a herd of 2,000 that are all active is planned again in good time after each change" {
+  set_time_limit(60s)
+  tab = open_farm(large_herd(active_generations: 10))
+  tab.click("Plan")
+  for limit in ["12.5", "25", "50", "100"] {
+    tab.type("Inbreeding limit", limit)
+    tab.press("enter")
+  }
+
+  expect tab.texts(css(".tally .badge")) == ["Proposed: 100", "No bull: 1700"]
 }
