@@ -140,6 +140,12 @@ spec fn are_served(
 
 // Serves as many cows as it can, with as few uncertain pairings, and then the least inbreeding.
 fn suggest(kinship: Kinship, plan: Plan, policy: Policy, cows: [Tag], bulls: [Tag]) -> Matings {
+  // The search takes time for each bull that it's given, and a herd's bulls may be mostly
+  // ancestors.
+  claim before assignment.cheapest(_, doses) {
+    every left in doses { left > 0 }
+  }
+
   waiting = cows.filter(cow => not plan.matings.has(cow))
   cost_of_uncertainty = (waiting.size + 1) * max_cost
   costs = waiting.map(cow => bulls.map(bull => {
