@@ -147,8 +147,9 @@ fn suggest(kinship: Kinship, plan: Plan, policy: Policy, cows: [Tag], bulls: [Ta
   }
 
   waiting = cows.filter(cow => not plan.matings.has(cow))
+  stocked = bulls.filter(bull => plan.doses_left(bull) > 0)
   cost_of_uncertainty = (waiting.size + 1) * max_cost
-  costs = waiting.map(cow => bulls.map(bull => {
+  costs = waiting.map(cow => stocked.map(bull => {
     calf = kinship.calf_of(cow, bull)
     if not policy.allows(calf) { return none }
     cost = calf.share / cost_unit + tie_breaker(cow, bull)
@@ -156,8 +157,8 @@ fn suggest(kinship: Kinship, plan: Plan, policy: Policy, cows: [Tag], bulls: [Ta
   }))
 
   var suggested = Matings()
-  for row, column in assignment.cheapest(costs, bulls.map(bull => plan.doses_left(bull))) {
-    suggested[waiting[row]] = bulls[column else continue]
+  for row, column in assignment.cheapest(costs, stocked.map(bull => plan.doses_left(bull))) {
+    suggested[waiting[row]] = stocked[column else continue]
   }
 
   suggested
