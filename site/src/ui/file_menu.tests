@@ -173,3 +173,9 @@ test "of many ancestors that a file adds, the first five are named" {
     "Added 7 ancestors with no row in the file: BOH, M1, S2, M2, S3 and 2 more."
   )
 }
+
+test "birth dates under a heading that the page doesn't know aren't dropped without a word" {
+  tab = open_tab("/")
+  open_file(tab, "Matricola;Sesso;Data nascita;Padre;Madre;Note\nA;F;1/1/2010;;B;\nB;F;1/1/2020;;;")
+  expect tab.is_visible("Left out 1 column that the page doesn't know: “Data nascita”.")
+}
