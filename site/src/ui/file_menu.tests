@@ -179,3 +179,26 @@ test "birth dates under a heading that the page doesn't know aren't dropped with
   open_file(tab, "Matricola;Sesso;Data nascita;Padre;Madre;Note\nA;F;1/1/2010;;B;\nB;F;1/1/2020;;;")
   expect tab.is_visible("Left out 1 column that the page doesn't know: “Data nascita”.")
 }
+
+const headings: List<Text> = [
+  "Name", "Born", "Founder", "Active", "Doses", "Planned bull", "Inbreeding limit",
+  "Uncertain pairings",
+]
+
+test "each column that has something in it is either read or named" {
+  set_time_limit(120s)
+  rows = "A,cow,,,Ada,2020-01-01,yes,,,C,2,no\nB,bull,,,,,,no,3,,,\nC,bull,,,,,,,1,,,"
+  tab = open_tab("/")
+  open_file(tab, "Tag,Sex,Sire,Dam,{headings.join(",")}\n{rows}")
+  expect not tab.screen().contains("Left out")
+  for at, heading in headings {
+    // The planned mating can't do without its dose.
+    if heading == "Doses" { continue }
+    changed = headings[..at] + [if at == 0 { "" } else { "My {heading}" }] + headings[at + 1..]
+    open_file(tab, "Tag,Sex,Sire,Dam,{changed.join(",")}\n{rows}")
+    tab.click("Replace")
+    name = if at == 0 { "number 5" } else { "“My {heading}”" }
+    expect tab.is_visible("Left out 1 column that the page doesn't know: {name}.")
+    tab.reload()
+  }
+}
