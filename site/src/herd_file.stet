@@ -59,12 +59,16 @@ type Row { animal: Animal, doses: Doses?, planned_bull: Text }
 // Each is none if the file doesn't give it.
 type Settings { limit: Percent? = none, allows_uncertain: Bool? = none }
 
+type Sheet { rows: List<Row>, settings: Settings, unread: List<Text> }
+
 // What a file holds. It becomes a book only when it's given the settings to fall back on.
 pub type Contents {
   entered: HerdBook,
   settings: Settings,
   // The parents that have no row of their own, and so were added as ancestors.
   pub readonly added: List<Tag>,
+  // The columns that have something in them and weren't read, each by its heading or its number.
+  pub readonly unread: List<Text>,
 }
 
 pub fn Contents.book(self, on_page: Policy) -> HerdBook {
@@ -79,7 +83,7 @@ pub fn Contents.book(self, on_page: Policy) -> HerdBook {
 
 // A file has to pass every check that a typed row does, except that it may list a double.
 pub fn parse(text: Str, today: Date) -> Contents fails Refusal {
-  (rows, settings) = read_rows(text) catch csv.ParseError(problem) {
+  Sheet { rows, settings, unread } = read_sheet(text) catch csv.ParseError(problem) {
     fail Refusal { message: "Line {problem.line} isn't a row of a CSV table." }
   }
 
@@ -89,7 +93,7 @@ pub fn parse(text: Str, today: Date) -> Contents fails Refusal {
 
   var book = HerdBook.empty()
   added = refusals.attempt(edit book, it => enter_rows(edit it, rows, today))
-  Contents { entered: book, settings, added }
+  Contents { entered: book, settings, added, unread }
 }
 
 fn enter_rows(edit book: HerdBook, rows: [Row], today: Date) -> List<Tag> {
@@ -105,11 +109,12 @@ fn enter_rows(edit book: HerdBook, rows: [Row], today: Date) -> List<Tag> {
   added
 }
 
-fn read_rows(text: Str) -> (List<Row>, Settings) {
+fn read_sheet(text: Str) -> Sheet {
   // A download needs no guess, which odd names could mislead.
   separator = if unicode.trim(text).starts_with("Tag,") { ',' } else { csv.guess_separator(text) }
   repaired = csv.repair(text, separator)
   var reader = csv.named_reader(repaired, separator), rows = List<Row>()
+  headings = copy reader.names
   reader.rename_columns(name => in_english(name.trim().lower_ascii()))
   for needed in ["tag", "sex", "sire", "dam"] {
     if not reader.names.has(needed) {
@@ -117,8 +122,12 @@ fn read_rows(text: Str) -> (List<Row>, Settings) {
     }
   }
 
-  var settings = Settings {}
+  var settings = Settings {}, filled = Set<Size>()
   while reader.next() {
+    for at, written in reader.row {
+      if not written.is_blank() { filled.add(at) }
+    }
+
     read_setting(
       edit settings.limit,
       reader,
@@ -136,7 +145,17 @@ fn read_rows(text: Str) -> (List<Row>, Settings) {
     if has_animal(reader) { rows.push(read_row(reader)) }
   }
 
-  (rows, settings)
+  var unread = List<Text>()
+  for at, heading in headings {
+    if not filled.has(at) or is_known(reader.names[at]) { continue }
+    unread.push(if heading.is_blank() { "number {at + 1}" } else { "“{heading.trim()}”" })
+  }
+
+  Sheet { rows, settings, unread }
+}
+
+fn is_known(column: Str) -> Bool {
+  (animal_columns + setting_columns).any(known => known.lower_ascii() == column)
 }
 
 fn has_animal(reader: csv.Reader) -> Bool {

@@ -133,6 +133,15 @@ pub fn open(file: Contents) {
     )
   }
 
+  if not file.unread.is_empty() {
+    columns = file.unread.size.with_noun("column", "columns")
+    toasts.show(
+      "Left out {columns} that the page doesn't know: {locale.list(file.unread)}.",
+      kind: :warning,
+      duration: file_news_time,
+    )
+  }
+
   if @policy.limit != before.limit {
     limits = "from {before.limit_text()}% to {@policy.limit_text()}%"
     toasts.show(
