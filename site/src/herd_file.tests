@@ -58,6 +58,15 @@ test "a bad file is refused with the reason" {
   }
 }
 
+test "a file that isn't a proper table is refused with what's wrong" {
+  expect refusal("A,cow,,\"B,,,") == "Line 2 can't be read: a quote isn't closed."
+  expect refusal("A,cow,,B")
+    == "Line 2 can't be read: a row has a different number of cells than the header."
+  expect parse("Matricola;Nome;Sesso;Padre;Nome;Madre\nA;Ada;F;B;Ciro;C", today) fails Refusal {
+    message: "Line 1 can't be read: two columns have the same name.",
+  }
+}
+
 const strict = Policy { limit: 2, allows_uncertain: false }
 
 // Each argument is one row's limit and switch.
