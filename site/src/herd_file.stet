@@ -84,7 +84,7 @@ pub fn Contents.book(self, on_page: Policy) -> HerdBook {
 // A file has to pass every check that a typed row does, except that it may list a double.
 pub fn parse(text: Str, today: Date) -> Contents fails Refusal {
   Sheet { rows, settings, unread } = read_sheet(text) catch csv.ParseError(problem) {
-    fail Refusal { message: "Line {problem.line} isn't a row of a CSV table." }
+    fail Refusal { message: "Line {problem.line} can't be read: {problem.kind.message()}." }
   }
 
   if rows.is_empty() and settings.limit is none and settings.allows_uncertain is none {
