@@ -42,6 +42,11 @@ test "an Italian spreadsheet's names and doses are read" {
   expect book.plan.doses("B") == 7
 }
 
+test "a file in capitals, or with no-break spaces round its cells, is read" {
+  book = open("TAG;SEX\u{a0};SIRE;DAM;BORN;FOUNDER\nA;F\u{a0};;;\u{a0};SÌ\n\u{a0};;;;;")
+  expect book.pedigree.animals == [herds.founder("A", :cow)]
+}
+
 test "a bad file is refused with the reason" {
   expect refusal(",cow,,,,,") == "On line 2, “tag” has to be filled in."
   expect refusal("A,cow,1/2/20,,,,") == "On line 2, “born” has to be a date such as 31/12/2020."
