@@ -115,7 +115,7 @@ fn read_sheet(text: Str) -> Sheet {
   repaired = csv.repair(text, separator)
   var reader = csv.named_reader(repaired, separator), rows = List<Row>()
   headings = copy reader.names
-  reader.rename_columns(name => in_english(name.trim().lower_ascii()))
+  reader.rename_columns(name => in_english(unicode.lower(unicode.trim(name))))
   for needed in ["tag", "sex", "sire", "dam"] {
     if not reader.names.has(needed) {
       fail Refusal { message: "The first row has to name the columns, and has no “{needed}”." }
@@ -125,7 +125,7 @@ fn read_sheet(text: Str) -> Sheet {
   var settings = Settings {}, filled = Set<Size>()
   while reader.next() {
     for at, written in reader.row {
-      if not written.is_blank() { filled.add(at) }
+      if not is_blank(written) { filled.add(at) }
     }
 
     read_setting(
@@ -148,7 +148,7 @@ fn read_sheet(text: Str) -> Sheet {
   var unread = List<Text>()
   for at, heading in headings {
     if not filled.has(at) or is_known(reader.names[at]) { continue }
-    unread.push(if heading.is_blank() { "number {at + 1}" } else { "“{heading.trim()}”" })
+    unread.push(if is_blank(heading) { "number {at + 1}" } else { "“{unicode.trim(heading)}”" })
   }
 
   Sheet { rows, settings, unread }
@@ -159,7 +159,7 @@ fn is_known(column: Str) -> Bool {
 }
 
 fn has_animal(reader: csv.Reader) -> Bool {
-  filled = reader.row.count(text => not text.is_blank())
+  filled = reader.row.count(text => not is_blank(text))
   filled > setting_columns.count(column => not cell(reader, column.lower_ascii()).is_empty())
 }
 
@@ -196,7 +196,7 @@ fn read_row(reader: csv.Reader) -> Row {
   animal = Animal {
     tag: cell(reader, "tag"),
     name: cell(reader, "name"),
-    sex: read_sex(cell(reader, "sex").lower_ascii())
+    sex: read_sex(unicode.lower(cell(reader, "sex")))
       else fail bad_cell(reader, "sex", "cow or bull"),
     born: optional(reader, "born", "a date such as 31/12/2020", read_date),
     sire: cell(reader, "sire"),
@@ -211,11 +211,13 @@ fn read_row(reader: csv.Reader) -> Row {
 }
 
 fn cell(reader: csv.Reader, column: Str) -> Text {
-  csv.unescape_formula((reader.get(column) else "").trim())
+  csv.unescape_formula(unicode.trim(reader.get(column) else ""))
 }
 
+fn is_blank(text: Str) -> Bool { unicode.trim(text).is_empty() }
+
 fn optional<T: Owned>(reader: csv.Reader, column: Str, wanted: Str, convert: fn(Str) -> T?) -> T? {
-  text = cell(reader, column).lower_ascii()
+  text = unicode.lower(cell(reader, column))
   if text.is_empty() { return none }
   some(convert(text) else fail bad_cell(reader, column, wanted))
 }
