@@ -78,6 +78,13 @@ test "an edit that makes a loop or an impossible date changes nothing" {
   expect rows(tab) == before
 }
 
+test "an edit that's refused as she leaves for another screen is reported there" {
+  tab = open_herd()
+  begin_edit(tab, cell(1, 6), "Ugo")
+  tab.click("Mating grid")
+  expect tab.is_visible("An edit wasn't kept. Ugo (U) has to be a cow to be the dam of Dora (D).")
+}
+
 test "filling in a parent settles the grid, and points out a doubtful date" {
   tab = open_herd()
   retype(tab, cell(1, 6), "Bella")
