@@ -20,6 +20,8 @@ fn retype(tab: BrowserTab, target: Str, text: Str) {
 
 fn rows(tab: BrowserTab) -> List<Text> { tab.texts(css("tbody tr[aria-rowindex]")) }
 
+fn saved(tab: BrowserTab) -> Text { tab.stored(:local, "herd-book") else panic("it's saved") }
+
 fn open_herd() -> BrowserTab {
   tab = open_farm()
   tab.click("Herd")
@@ -83,6 +85,24 @@ test "an edit that's refused as she leaves for another screen is reported there"
   begin_edit(tab, cell(1, 6), "Ugo")
   tab.click("Mating grid")
   expect tab.is_visible("An edit wasn't kept. Ugo (U) has to be a cow to be the dam of Dora (D).")
+}
+
+test "an edit that's left open for another screen is either kept, or reported as not kept" {
+  set_time_limit(120s)
+  edits: List<(Int, Text, Bool)> = [
+    (1, "B", false), (1, "D2", true), (4, "31/02/2020", false), (4, "1/1/2099", false),
+    (4, "2016-07-01", true), (5, "Ada", false), (6, "Ada", true), (7, "Yes", false),
+  ]
+  tab = open_farm()
+  for (column, text, is_kept) in edits {
+    before = saved(tab)
+    tab.click("Herd")
+    begin_edit(tab, cell(1, column), text)
+    tab.click("Plan")
+    expect (saved(tab) != before) == is_kept
+    expect tab.screen().contains("An edit wasn't kept.") == not is_kept
+    tab.reload()
+  }
 }
 
 test "filling in a parent settles the grid, and points out a doubtful date" {
@@ -151,8 +171,6 @@ test "a name that's being typed doesn't erase the dam that another tab has fille
   tab.press("enter")
   expect rows(tab)[0] == "D Dorina Cow 1 Jun 2016 Nero N Ada A No Yes Complete"
 }
-
-fn saved(tab: BrowserTab) -> Text { tab.stored(:local, "herd-book") else panic("it's saved") }
 
 // Something new for each column of K's row.
 const corrections: List<Text> = ["K2", "Kira", "bull", "2021-01-01", "N", "A", "Yes", "No"]
