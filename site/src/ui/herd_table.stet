@@ -2,6 +2,7 @@
 import icons { Icon }
 import extra/data_table { FilterOption }
 import extra/data_table/grid
+import widgets/toasts
 import ../animal { Animal, Sex }
 import ../births { Doubt }
 import ../doubles
@@ -10,6 +11,7 @@ import ../pedigree { Pedigree }
 import ../refusals
 import ./animal_form { AnimalForm }
 import ./farm
+import ./navigation
 import ./parts { AnimalName, Problem }
 
 const sexes = Sex.all.map(sex => FilterOption { value: sex.name, label: sex.label })
@@ -28,6 +30,16 @@ live columns = [
 
 live doubts = births.doubts(farm.herd)
 
+// A click on another screen ends an open edit, and would take its refusal out of sight.
+var last_refusal: Text? = none
+
+task report_on_leaving {
+  restart on navigation.screen
+
+  reason = @last_refusal.take() else return
+  toasts.show("An edit wasn't kept. {reason}", kind: :error)
+}
+
 pub view HerdTable() {
   var problem: Text? = none
   live table = data_table.table(
@@ -40,6 +52,12 @@ pub view HerdTable() {
   )
   live cursor =
     grid.cursor(@table, can_edit: (_, field) => field != "records", on.edit: save(value))
+
+  task note_refusal {
+    restart on @cursor.editing?.problem, @problem
+
+    @last_refusal = @cursor.editing?.problem else @problem
+  }
 
   fn save(edits: [grid.Edit<Animal>]) {
     @problem = none
