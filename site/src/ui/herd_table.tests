@@ -150,6 +150,14 @@ test "a paste is kept whole or not at all" {
   expect tab.is_visible("Changed 2 cells")
 }
 
+test "a paste that the table itself refuses says why, even after another refusal" {
+  tab = open_herd()
+  retype(tab, cell(1, 6), "Ugo")
+  tab.click(cell(8, 2))
+  tab.paste(css(":focus"), "Ciro\nPippo")
+  expect tab.is_visible("Nothing was pasted, since it doesn't fit here.")
+}
+
 test "a corrected tag keeps its calves and its plan, and Escape abandons an edit" {
   tab = open_farm()
   for target in ["Plan this mating", "Herd"] { tab.click(target) }
