@@ -78,7 +78,10 @@ pub view HerdTable() {
 
   <div class="stack">
     <AnimalForm/>
-    <section class="panel" class.refused={@problem is not none}>
+    <section
+      class="panel"
+      class.refused={@problem is not none and @cursor.news.starts_with("Changed")}
+    >
       <header>
         <h2>"The herd book"</h2>
         <p class="muted census">
