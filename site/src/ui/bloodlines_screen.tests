@@ -1,4 +1,4 @@
-import test_tabs { css }
+import test_tabs { css, open_tab, wait }
 import ./small_farm { open_farm }
 
 with test_tabs
@@ -48,4 +48,17 @@ test "with no dates and no bulls, the active cows are shown, and a tie is called
   tab.click("Bloodlines")
   expect tab.texts(css("h2")) == ["A's line shares the lead with 1 other"]
   expect tab.texts(css("figure")) == ["50% 50% Active 2 cows"]
+}
+
+test "the keys alone can show the figure of a band that's too thin for one" {
+  tab = open_tab("/")
+  tab.click("Bloodlines")
+  var tips = List<Text>()
+  for _ in 0..3 {
+    tab.press("tab")
+    wait(1s)
+    tips += tab.texts(css("[role=tooltip]"))
+  }
+
+  expect tips.has("Nerone: 3.6%")
 }

@@ -114,6 +114,16 @@ test "filling in a parent settles the grid, and points out a doubtful date" {
   expect tab.texts("Dora × Nero") == ["37.5%"] and tab.texts("Dora × Ugo") == ["0%"]
 }
 
+test "the keys alone can show why a date is in doubt" {
+  tab = open_herd()
+  retype(tab, cell(1, 6), "Bella")
+  reason = "Dora: The same dam had Clara less than a pregnancy before. Check the date, unless it was an embryo transfer."
+  tab.press("ctrl+home")
+  expect tab.is_visible(reason)
+  tab.press("down")
+  expect not tab.is_visible(reason)
+}
+
 test "a founder who's unticked makes pairings uncertain, and an ancestor leaves the grid" {
   tab = open_herd()
   retype(tab, cell(6, 7), "No")
