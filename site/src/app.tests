@@ -29,6 +29,14 @@ test "each screen that's left open overnight shows what it would after a reload"
   expect left_open == (tab.screen(), tab.count(css(".proposed")))
 }
 
+test "a tooltip on something that has no words of its own can be reached by the keys" {
+  tab = open_tab("/")
+  for screen in Screen.all {
+    tab.click(screen.label)
+    expect tab.texts(css("[data-tip]:not(button, [tabindex='0'])")).all(it => not it.is_blank())
+  }
+}
+
 test "random use never breaks the page" {
   set_time_limit(120s)
   tab = open_farm()
