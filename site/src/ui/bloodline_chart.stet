@@ -4,7 +4,7 @@ import ../shares { Share, whole }
 import ./farm
 import ./parts { color_at, ranks_with_a_color }
 
-// A thinner band has no room for its figure.
+// A thinner band has no room for its figure, and so takes the focus, which shows its tooltip.
 const least_labeled_share = whole / 22
 
 pub view BloodlineChart(found: Bloodlines, calves: Int) {
@@ -42,16 +42,18 @@ view Column(lines: [Bloodline], parts: [Share], children: view()) {
     <div class="bands">
       for rank, line in lines if parts[rank] > 0 {
         percent = "{shares.figure(parts[rank], places: 1)}%"
+        has_room = parts[rank] >= least_labeled_share
         label = "{farm.herd.label(line.head)}: {percent}"
         <div
           class="band"
           role="img"
           aria-label={label}
           data-tip={label}
+          tabindex={if has_room { none } else { 0 }}
           style.height="{F64(parts[rank]) / F64(whole) * 100.0}%"
           style.background-color={color_at(rank)}
         >
-          if parts[rank] >= least_labeled_share { {percent} }
+          if has_room { {percent} }
         </div>
       }
     </div>

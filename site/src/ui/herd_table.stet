@@ -53,6 +53,13 @@ pub view HerdTable() {
   live cursor =
     grid.cursor(@table, can_edit: (_, field) => field != "records", on.edit: save(value))
 
+  // A doubt's tooltip needs a pointer, so the current row's is written under the grid too.
+  live current = animal_at(@cursor.cell?.line)
+
+  fn animal_at(line: Size?) -> Animal? {
+    @table.row_at(try @cursor.lines.get(try line)?.position())?.record
+  }
+
   task note_refusal {
     restart on @cursor.editing?.problem, @problem
 
@@ -116,6 +123,9 @@ pub view HerdTable() {
           }
         }
       </grid.Grid>
+      if @current is some(animal) and @doubts.get(animal.tag) is some(doubt) {
+        <p class="warning">"{animal.label()}: {describe(doubt, farm.herd)}"</p>
+      }
       <p class="muted">
         "Double-click a cell, or press Enter in it, to change it. Only active animals are in the mating grid."
       </p>
