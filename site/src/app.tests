@@ -37,6 +37,14 @@ test "a tooltip on something that has no words of its own can be reached by the 
   }
 }
 
+test "every screen warns of an animal that may have two rows" {
+  tab = open_farm("Tag,Name,Sex,Sire,Dam\nNERONE,,bull,,\nIT2,Nerone,bull,,\nA,,cow,NERONE,")
+  for screen in Screen.all {
+    tab.click(screen.label)
+    expect tab.has_text(css(".doubles"), "NERONE may be Nerone (IT2).")
+  }
+}
+
 test "random use never breaks the page" {
   set_time_limit(120s)
   tab = open_farm()
