@@ -3,6 +3,7 @@ import widgets/tabs
 import widgets/toasts
 import widgets/tooltips
 import ./ui/bloodlines_screen { BloodlinesScreen }
+import ./ui/doubles_notice { DoublesNotice }
 import ./ui/file_menu { ExampleNotice, FileMenu }
 import ./ui/herd_table { HerdTable }
 import ./ui/mating_grid { MatingGrid }
@@ -31,6 +32,7 @@ view Page() {
         view label(screen) { {screen.label} }
       </tabs.Tabs>
       <ExampleNotice/>
+      <DoublesNotice/>
       <tabs.Panel id="screens">
         match navigation.screen {
           :herd => <HerdTable/>

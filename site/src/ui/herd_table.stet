@@ -5,7 +5,6 @@ import extra/data_table/grid
 import widgets/toasts
 import ../animal { Animal, Sex }
 import ../births { Doubt }
-import ../doubles
 import ../entries { Correction }
 import ../pedigree { Pedigree }
 import ../refusals
@@ -95,7 +94,6 @@ pub view HerdTable() {
           {census(farm.herd.animals.size, farm.cows.size, farm.bulls.size)}
         </p>
       </header>
-      <DoublesNotice/>
       <data_table.Toolbar table={@table}>
         if not @table.selected.is_empty() {
           <button class="danger" on.click={remove_ticked()}>
@@ -131,21 +129,6 @@ pub view HerdTable() {
       </p>
     </section>
   </div>
-}
-
-// No entry can make a double, but a file or a saved herd may have one.
-view DoublesNotice() {
-  live pairs = doubles.find(farm.herd.animals).map(it => {
-    (named, nameless) = (farm.herd.animals[it.named], farm.herd.animals[it.nameless])
-    "{nameless.tag} may be {refusals.named(farm.herd, named.tag)}"
-  })
-
-  if not @pairs.is_empty() {
-    <p class="alert warning doubles">
-      "{farm.first_few(@pairs)}. An animal with two rows seems no relation to its own calves. "
-      "To join the rows, clear its name and type it again. If they're two animals, name the other too."
-    </p>
-  }
 }
 
 fn census(animals: Int, cows: Int, bulls: Int) -> Text {
