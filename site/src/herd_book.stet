@@ -109,6 +109,11 @@ pub fn HerdBook.remove(edit self, tags: [Tag]) {
     is_permutation(@pedigree.animals, (old @pedigree).animals.filter(it => not tags.has(it.tag)))
   }
 
+  // The animals that stay keep their doses and their matings with each other.
+  claim if succeeds { @has_doses_of(old @plan.stock.entry_list(), Map()) }
+  claim if succeeds { @has_matings_of(old @plan.matings.entry_list(), Map()) }
+  claim @policy == old @policy
+
   kept = @pedigree.animals.filter(animal => not tags.has(animal.tag))
   for parent in tags {
     if kept.first_where(animal => animal.is_calf_of(parent)) is some(calf) {
@@ -146,9 +151,25 @@ pub fn HerdBook.mate(edit self, cow: Str, bull: Str) {
   @plan.mate(cow, bull)
 }
 
-pub fn HerdBook.cancel_mating(edit self, cow: Str) { @plan.cancel(cow) }
+pub fn HerdBook.cancel_mating(edit self, cow: Str) {
+  claim not @plan.matings.has(cow)
+  claim every other: Tag {
+    other == cow or @plan.matings.get(other) == (old @plan).matings.get(other)
+  }
 
-pub fn HerdBook.finish_season(edit self) { @plan.finish_season() }
+  claim identical(@pedigree, old @pedigree) and identical(@plan.stock, (old @plan).stock)
+  claim @policy == old @policy
+
+  @plan.cancel(cow)
+}
+
+pub fn HerdBook.finish_season(edit self) {
+  claim @plan.matings.is_empty()
+  claim every bull: Tag { @plan.doses(bull) == (old @plan).doses_left(bull) }
+  claim identical(@pedigree, old @pedigree) and @policy == old @policy
+
+  @plan.finish_season()
+}
 
 pub fn HerdBook.set_doses(edit self, bull: Str, doses: Doses) {
   claim succeeds
