@@ -36,3 +36,39 @@ test "there may be no cows or no bulls" {
   expect cheapest([], [1]).is_empty()
   expect cheapest([[]], []) == [none]
 }
+
+// That's too many to try everything, but a plan is the best just if no ring of swaps improves it.
+test "no ring of swaps improves the plan for 40 cows" (rows: [[Price?; 6]; 40], stock: [u8; 6]) {
+  costs = rows.map(row => row.map(price => price.map(it => Int(it))))
+  doses = stock.map(it => Int(it % 12))
+  chosen = cheapest(costs, doses)
+
+  // Besides the bulls, a ring may pass through going without, and through the spare doses.
+  (nobody, spare, impossible) = (6, 7, 1_000_000_000)
+  var step = List.filled(8, List.filled(8, impossible))
+  for cow, bull in chosen {
+    prices = costs[cow] + [some(10_000)]
+    held = bull else nobody
+    paid = prices[held] else panic("it's forbidden")
+    for other, price in prices {
+      step[held][other] = min(step[held][other], (price else continue) - paid)
+    }
+  }
+
+  for bull in 0..=nobody {
+    step[spare][bull] = 0
+    left = if bull == nobody { 1 } else { doses[bull] - chosen.count(it => it == bull) }
+    expect left >= 0
+    if left > 0 { step[bull][spare] = 0 }
+  }
+
+  for by_way_of in 0..8 {
+    for from in 0..8 {
+      for to in 0..8 {
+        step[from][to] = min(step[from][to], step[from][by_way_of] + step[by_way_of][to])
+      }
+    }
+  }
+
+  for bull in 0..8 { expect step[bull][bull] >= 0 }
+}

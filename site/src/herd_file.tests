@@ -1,3 +1,4 @@
+import json
 import ./herds { Birth, born, bull, cow, date }
 import ./proposals { Policy }
 
@@ -165,7 +166,7 @@ fn drawn_book(drawn: [(Birth, Details)], matings: [(u8, u8)], policy: Policy) ->
   book
 }
 
-test "every part of any book comes back from its download" (
+test "every part of any book comes back from its download, and from its JSON" (
   drawn: List<(Birth, Details)>,
   matings: List<(u8, u8)>,
   policy: Policy,
@@ -173,4 +174,21 @@ test "every part of any book comes back from its download" (
 ) {
   book = drawn_book(drawn, matings, policy)
   expect open(write(book), on_page) == book
+  expect json.try_decode<HerdBook>(json.encode(book)) == book
+}
+
+test "a damaged file is refused, or opens as a book that comes back from its own download" (
+  at: u16,
+  removed: u8,
+  inserted: Text,
+) {
+  bytes = write(example()).into_bytes()
+  from = at % bytes.size
+  text = concat([bytes[..from], inserted, bytes[min(from + removed, bytes.size)..]]).utf8_lossy()
+  book = open(text) catch refused {
+    expect not refused.message.is_empty()
+    return
+  }
+
+  expect open(write(book)) == book
 }

@@ -70,3 +70,11 @@ test "a correction doesn't bring back a row that's gone" {
     message: "Another tab has just removed X, or changed its tag.",
   }
 }
+
+// No entry gets this far, since a parent who isn't listed is added.
+test "records with an unlisted parent are refused by name" {
+  var book = farm()
+  expect attempt(edit book, it => it.set_animals([cow("A", "N")])) fails Refusal {
+    message: "N, a parent of Bianca (A), isn't in the herd.",
+  }
+}
