@@ -74,6 +74,14 @@ pub fn enter(edit book: HerdBook, entries: [Entry], today: Date) -> Outcome {
 // Another tab may have changed these rows since they were seen, so only what was typed is entered.
 pub fn correct(edit book: HerdBook, corrections: [Correction], today: Date) -> Outcome {
   claim if fails { identical(book, old book) }
+  claim book.policy == old book.policy
+  claim if succeeds and births.can_all_be_born_by(old book.pedigree, today) {
+    births.can_all_be_born_by(book.pedigree, today)
+  }
+
+  claim every it in corrections {
+    if it.typed.born != it.seen.born and births.is_off_the_calendar(it.typed, today) { fails }
+  }
 
   rows = corrections.map(it => it.entry(book.pedigree))
   enter(edit book, rows, today)
