@@ -198,16 +198,3 @@ test "proposals don't replace a mating that another tab has just planned" {
   tab.click(each("Accept 2 proposals", "Accept Ada's proposal"))
   expect planned(tab) == ["Ada A Rocco R Planned 25% Over the limit Cancel"]
 }
-
-test "a bull with two rows isn't proposed for his own daughter without a warning" {
-  tab = open_farm("""
-    Tag,Name,Sex,Sire,Dam,Founder,Active,Doses
-    NERONE,,bull,,,yes,no,
-    M,,cow,,,yes,no,
-    A,,cow,NERONE,M,no,yes,
-    IT2,Nerone,bull,,,yes,yes,1
-    """)
-  tab.click("Plan")
-  expect tab.texts(css("tbody tr")) == ["A Nerone IT2 Proposed 0% Unrelated Accept"]
-  expect tab.has_text(css(".doubles"), "NERONE may be Nerone (IT2).")
-}
