@@ -1,5 +1,6 @@
 // How inbred the calf of any two animals would be, by the tabular method.
 import ./animal { Animal }
+import ./doubles
 import ./inbreeding { Inbreeding }
 import ./pedigree { Pedigree, Place }
 import ./shares { Share, average, whole }
@@ -30,6 +31,19 @@ pub spec fn has_gap(pedigree: Pedigree, place: Place) -> Bool {
   pedigree.animals[place].lacks_a_parent()
     or (pedigree.parent(place, :bull) is some(sire) and has_gap(pedigree, sire))
     or (pedigree.parent(place, :cow) is some(dam) and has_gap(pedigree, dam))
+}
+
+// Whether an animal or any of its ancestors is one of two rows that may be one animal.
+pub spec fn has_double(pedigree: Pedigree, place: Place) -> Bool {
+  any it in doubles.find(pedigree.animals) {
+    descends_from(pedigree, place, it.named) or descends_from(pedigree, place, it.nameless)
+  }
+}
+
+pub spec fn is_held(pedigree: Pedigree, cow: Str, bull: Str) -> Bool {
+  pedigree.place_of(cow) is some(dam)
+    and pedigree.place_of(bull) is some(sire)
+    and (has_double(pedigree, dam) or has_double(pedigree, sire))
 }
 
 // A row has an animal's coancestry with each one before it, and then with itself.
@@ -118,6 +132,7 @@ pub fn Kinship.calf_of(self, cow: Str, bull: Str) -> Inbreeding {
     }
   }
 
+  claim if is_held(@pedigree, cow, bull) { result.is_uncertain }
   claim if (every it in @pedigree.animals { it.tag != cow })
       or every it in @pedigree.animals { it.tag != bull } {
     result.is_uncertain

@@ -3,7 +3,7 @@ import json { Json }
 import ./animal { Tag }
 import ./assignment
 import ./inbreeding { Inbreeding }
-import ./kinship { Kinship }
+import ./kinship { Kinship, is_held }
 import ./plan { Matings, Plan, doses_used }
 import ./shares { Percent, whole }
 
@@ -36,6 +36,9 @@ pub spec fn suits(kinship: Kinship, policy: Policy, cow: Str, bull: Str) -> Bool
 pub fn propose(kinship: Kinship, plan: Plan, policy: Policy, cows: [Tag], bulls: [Tag]) -> Matings {
   // No proposal is over the limit.
   claim every cow, bull in result { is_within_limit(kinship, policy, cow, bull) }
+
+  // None rests on two rows that may be one animal, whatever the policy says.
+  claim every cow, bull in result { not is_held(kinship.pedigree, cow, bull) }
 
   // Together with what's planned, they never take more of a bull's doses than there are.
   claim every bull: Tag {

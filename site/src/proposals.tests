@@ -1,3 +1,4 @@
+import ./animal { Animal }
 import ./herd_file
 import ./herds { Birth, bred, bull, cow, founder }
 import ./pedigree { Pedigree }
@@ -139,4 +140,39 @@ test "no other proposals serve more cows, with fewer uncertain pairings, or less
   // The search found these by itself, and they can all be accepted.
   expect chosen == suggest(kinship, plan, policy, dams, sires)
   for dam, sire in chosen { plan.mate(dam, sire) }
+}
+
+// Gives one animal a name, and a second row under that name, which takes some of its calves.
+fn with_second_row(animals: [Animal], place: Size, is_moved: [Bool]) -> List<Animal> {
+  twin = animals[place]
+  var rows = animals + [Animal { ..founder("TWIN", twin.sex), is_active: false }]
+  rows[place].name = "Twin"
+  for i, calf in animals {
+    if is_moved[i] and calf.sire == twin.tag { rows[i].sire = "TWIN" }
+    if is_moved[i] and calf.dam == twin.tag { rows[i].dam = "TWIN" }
+  }
+
+  rows
+}
+
+test "an animal's second row never gets a wrong figure trusted or proposed" (
+  births: [Birth; 12],
+  which: u8,
+  is_moved: [Bool; 16],
+  policy: Policy,
+) {
+  animals = bred(births)
+  truth = Kinship.of(Pedigree.of(animals))
+  on_record = Kinship.of(Pedigree.of(with_second_row(animals, which % animals.size, is_moved)))
+  for sire in truth.pedigree.active(:bull) {
+    var plan = Plan.empty()
+    plan.set_doses(sire, 16)
+    dams = truth.pedigree.active(:cow)
+    chosen = propose(on_record, plan, policy, dams, [sire])
+    for dam in dams {
+      (shown, real) = (on_record.calf_of(dam, sire), truth.calf_of(dam, sire))
+      expect shown == real
+        or (shown.is_uncertain and shown.share <= real.share and not chosen.has(dam))
+    }
+  }
 }
