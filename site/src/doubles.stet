@@ -22,9 +22,38 @@ pub table Clash   | label: Str {
 // This is the same for a name and for the tag that's made from it.
 pub fn label_key(label: Str) -> Text { unicode.name_key(tidy_tag(label)) }
 
+spec fn may_be_one(named: Animal, nameless: Animal) -> Bool {
+  named.sex == nameless.sex
+    and not named.name.is_empty()
+    and nameless.name.is_empty()
+    and label_key(named.name) == label_key(nameless.tag)
+}
+
 pub fn find(animals: [Animal]) -> List<Double> {
+  claim every it in result {
+    it.named < animals.size
+      and it.nameless < animals.size
+      and may_be_one(animals[it.named], animals[it.nameless])
+  }
+
+  claim every place, row in animals {
+    if any other in animals { may_be_one(row, other) } {
+      any it in result { it.named == place }
+    }
+  }
+
   var nameless = Map<(Sex, Text), Size>(), found = List<Double>()
   for place, row in animals {
+    invariant every key, at in nameless {
+      at < animals.size
+        and animals[at].name.is_empty()
+        and key == (animals[at].sex, label_key(animals[at].tag))
+    }
+
+    invariant every it in animals[..place] {
+      if it.name.is_empty() { nameless.has((it.sex, label_key(it.tag))) }
+    }
+
     if row.name.is_empty() { nameless[(row.sex, label_key(row.tag))] = place }
   }
 

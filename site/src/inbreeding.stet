@@ -4,9 +4,11 @@ import ./shares { Percent, Share, whole }
 pub data Inbreeding {
   // Wright's coefficient, from the ancestors that are on record.
   share: Share,
-  // Some ancestors are missing, so the real figure may be higher.
+  // Some ancestors are missing or may have two rows, so the real figure may be higher.
   is_uncertain: Bool,
-}
+  // One of the pair, or an ancestor, may have two rows.
+  is_held: Bool = false,
+} where is_uncertain or not is_held
 
 pub table Verdict | label: Str {
   unrelated       | "Unrelated"

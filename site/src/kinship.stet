@@ -1,6 +1,6 @@
 // How inbred the calf of any two animals would be, by the tabular method.
 import ./animal { Animal }
-import ./doubles
+import ./doubles { Double }
 import ./inbreeding { Inbreeding }
 import ./pedigree { Pedigree, Place }
 import ./shares { Share, average, whole }
@@ -34,16 +34,10 @@ pub spec fn has_gap(pedigree: Pedigree, place: Place) -> Bool {
 }
 
 // Whether an animal or any of its ancestors is one of two rows that may be one animal.
-pub spec fn has_double(pedigree: Pedigree, place: Place) -> Bool {
-  any it in doubles.find(pedigree.animals) {
+pub spec fn has_double(pedigree: Pedigree, found: [Double], place: Place) -> Bool {
+  any it in found {
     descends_from(pedigree, place, it.named) or descends_from(pedigree, place, it.nameless)
   }
-}
-
-pub spec fn is_held(pedigree: Pedigree, cow: Str, bull: Str) -> Bool {
-  pedigree.place_of(cow) is some(dam)
-    and pedigree.place_of(bull) is some(sire)
-    and (has_double(pedigree, dam) or has_double(pedigree, sire))
 }
 
 // A row has an animal's coancestry with each one before it, and then with itself.
@@ -55,13 +49,28 @@ spec fn is_table_of(rows: [List<Share>], pedigree: Pedigree) -> Bool {
   }
 }
 
-pub type Kinship { pub readonly pedigree: Pedigree, rows: Rows, gaps: List<Bool> }
+pub type Kinship {
+  pub readonly pedigree: Pedigree,
+  pub readonly doubles: List<Double>,
+  rows: Rows,
+  gaps: List<Bool>,
+  holds: List<Bool>,
+}
   claim @rows.size == @pedigree.animals.size and is_table_of(@rows, @pedigree)
   claim @gaps.size == @pedigree.animals.size
   claim every place, gap in @gaps { gap == has_gap(@pedigree, place) }
+  claim @holds.size == @pedigree.animals.size
+  claim every place, hold in @holds { hold == has_double(@pedigree, @doubles, place) }
+
+pub spec fn Kinship.is_held(self, cow: Str, bull: Str) -> Bool {
+  @pedigree.place_of(cow) is some(dam)
+    and @pedigree.place_of(bull) is some(sire)
+    and (has_double(@pedigree, @doubles, dam) or has_double(@pedigree, @doubles, sire))
+}
 
 pub fn Kinship.of(pedigree: Pedigree) -> Kinship {
   claim identical(result.pedigree, pedigree)
+  claim result.doubles == doubles.find(pedigree.animals)
 
   var rows = Rows()
   for place in 0..pedigree.animals.size {
@@ -70,7 +79,14 @@ pub fn Kinship.of(pedigree: Pedigree) -> Kinship {
     rows.push(next_row(pedigree, rows))
   }
 
-  Kinship { pedigree, rows, gaps: find_gaps(pedigree) }
+  found = doubles.find(pedigree.animals)
+  Kinship {
+    pedigree,
+    doubles: found,
+    rows,
+    gaps: find_gaps(pedigree),
+    holds: find_holds(pedigree, found),
+  }
 }
 
 fn next_row(pedigree: Pedigree, rows: [List<Share>]) -> List<Share> {
@@ -108,12 +124,32 @@ fn find_gaps(pedigree: Pedigree) -> List<Bool> {
   gaps
 }
 
+fn find_holds(pedigree: Pedigree, found: [Double]) -> List<Bool> {
+  claim result.size == pedigree.animals.size
+  claim every place, hold in result { hold == has_double(pedigree, found, place) }
+
+  var holds = List<Bool>()
+  for place in 0..pedigree.animals.size {
+    behind_sire = pedigree.parent(place, :bull) is some(sire) and holds[sire]
+    behind_dam = pedigree.parent(place, :cow) is some(dam) and holds[dam]
+    is_double = found.any(it => it.named == place or it.nameless == place)
+    holds.push(is_double or behind_sire or behind_dam)
+  }
+
+  holds
+}
+
 pub fn Kinship.calf(self, cow: Place, bull: Place) -> Inbreeding {
   require cow < @pedigree.animals.size and bull < @pedigree.animals.size
   claim result.share == coancestry(@pedigree, cow, bull)
-  claim result.is_uncertain == (has_gap(@pedigree, cow) or has_gap(@pedigree, bull))
+  claim result.is_held
+    == (has_double(@pedigree, @doubles, cow) or has_double(@pedigree, @doubles, bull))
+  claim result.is_uncertain
+    == (has_gap(@pedigree, cow) or has_gap(@pedigree, bull) or result.is_held)
 
-  Inbreeding { share: look_up(@rows, cow, bull), is_uncertain: @gaps[cow] or @gaps[bull] }
+  is_held = @holds[cow] or @holds[bull]
+  is_uncertain = @gaps[cow] or @gaps[bull] or is_held
+  Inbreeding { share: look_up(@rows, cow, bull), is_uncertain, is_held }
 }
 
 // Whether every line of an animal's pedigree goes back to a founder.
@@ -132,7 +168,8 @@ pub fn Kinship.calf_of(self, cow: Str, bull: Str) -> Inbreeding {
     }
   }
 
-  claim if is_held(@pedigree, cow, bull) { result.is_uncertain }
+  claim result.is_held == @is_held(cow, bull)
+  claim if @is_held(cow, bull) { result.is_uncertain }
   claim if (every it in @pedigree.animals { it.tag != cow })
       or every it in @pedigree.animals { it.tag != bull } {
     result.is_uncertain

@@ -3,7 +3,7 @@ import json { Json }
 import ./animal { Tag }
 import ./assignment
 import ./inbreeding { Inbreeding }
-import ./kinship { Kinship, is_held }
+import ./kinship { Kinship }
 import ./plan { Matings, Plan, doses_used }
 import ./shares { Percent, whole }
 
@@ -19,7 +19,7 @@ pub Policy is Json
 pub fn Policy.limit_text(self) -> Text { shares.figure(shares.from_percent(@limit)) }
 
 fn Policy.allows(self, calf: Inbreeding) -> Bool {
-  not calf.is_over(@limit) and (@allows_uncertain or not calf.is_uncertain)
+  not calf.is_held and not calf.is_over(@limit) and (@allows_uncertain or not calf.is_uncertain)
 }
 
 // The claims use these two in place of `allows`, so that a slip in it would be noticed. A Percent
@@ -30,6 +30,7 @@ pub spec fn is_within_limit(kinship: Kinship, policy: Policy, cow: Str, bull: St
 
 pub spec fn suits(kinship: Kinship, policy: Policy, cow: Str, bull: Str) -> Bool {
   is_within_limit(kinship, policy, cow, bull)
+    and not kinship.is_held(cow, bull)
     and (policy.allows_uncertain or not kinship.calf_of(cow, bull).is_uncertain)
 }
 
@@ -38,7 +39,7 @@ pub fn propose(kinship: Kinship, plan: Plan, policy: Policy, cows: [Tag], bulls:
   claim every cow, bull in result { is_within_limit(kinship, policy, cow, bull) }
 
   // None rests on two rows that may be one animal, whatever the policy says.
-  claim every cow, bull in result { not is_held(kinship.pedigree, cow, bull) }
+  claim every cow, bull in result { not kinship.is_held(cow, bull) }
 
   // Together with what's planned, they never take more of a bull's doses than there are.
   claim every bull: Tag {
@@ -183,6 +184,7 @@ fn tie_breaker(cow: Str, bull: Str) -> Int {
 
 pub table Obstacle | label: Str {
   no_bulls         | "There's no active bull"
+  held             | "Held"
   too_related      | "Every bull is over the limit"
   only_uncertain   | "Only uncertain pairings are within the limit"
   out_of_doses     | "The bulls that suit her have no doses left"
@@ -190,12 +192,15 @@ pub table Obstacle | label: Str {
 
 // Why a cow got no proposal.
 pub fn obstacle(kinship: Kinship, policy: Policy, cow: Str, bulls: [Tag]) -> Obstacle {
+  spec has_held = any bull in bulls { kinship.is_held(cow, bull) }
   claim (result == :no_bulls) == bulls.is_empty()
+  claim (result == :held) == has_held
   claim (result is :no_bulls | :too_related)
-    == every bull in bulls { not is_within_limit(kinship, policy, cow, bull) }
+    == (not has_held and every bull in bulls { not is_within_limit(kinship, policy, cow, bull) })
 
   // If `propose` left her out, then by its last claim these bulls have no doses to spare.
-  claim (result == :out_of_doses) == any bull in bulls { suits(kinship, policy, cow, bull) }
+  claim (result == :out_of_doses)
+    == (not has_held and any bull in bulls { suits(kinship, policy, cow, bull) })
   claim if result == :only_uncertain {
     not policy.allows_uncertain and every bull in bulls {
       if is_within_limit(kinship, policy, cow, bull) { kinship.calf_of(cow, bull).is_uncertain }
@@ -204,6 +209,7 @@ pub fn obstacle(kinship: Kinship, policy: Policy, cow: Str, bulls: [Tag]) -> Obs
 
   calves = bulls.map(bull => kinship.calf_of(cow, bull))
   if calves.is_empty() { return :no_bulls }
+  if calves.any(calf => calf.is_held) { return :held }
   if calves.all(calf => calf.is_over(policy.limit)) { return :too_related }
   if calves.any(calf => policy.allows(calf)) { :out_of_doses } else { :only_uncertain }
 }

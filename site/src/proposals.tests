@@ -2,6 +2,7 @@ import ./animal { Animal }
 import ./herd_file
 import ./herds { Birth, bred, bull, cow, founder }
 import ./pedigree { Pedigree }
+import ./tracing
 
 const bulls: List<Tag> = ["X", "Y", "BOUGHT"]
 
@@ -173,6 +174,37 @@ test "an animal's second row never gets a wrong figure trusted or proposed" (
       (shown, real) = (on_record.calf_of(dam, sire), truth.calf_of(dam, sire))
       expect shown == real
         or (shown.is_uncertain and shown.share <= real.share and not chosen.has(dam))
+    }
+  }
+}
+
+fn comes_from(animals: [Animal], tag: Str, ancestor: Str) -> Bool {
+  tag == ancestor or animals.any(it => {
+    (animals.first_where(calf => calf.tag == tag)?.is_calf_of(it.tag) else false)
+      and comes_from(animals, it.tag, ancestor)
+  })
+}
+
+test "two rows hold just their own and their descendants' pairings, and are given as the reason" (
+  births: [Birth; 12],
+  which: u8,
+  is_moved: [Bool; 16],
+) {
+  rows = with_second_row(bred(births), which % 16, is_moved)
+  kinship = Kinship.of(Pedigree.of(rows.reversed()))
+  held = rows
+    .map(it => it.tag)
+    .filter(tag => comes_from(rows, tag, "TWIN") or comes_from(rows, tag, "A{which % 16}"))
+  for sire in kinship.pedigree.active(:bull) {
+    var plan = Plan.empty()
+    plan.set_doses(sire, 16)
+    dams = kinship.pedigree.active(:cow)
+    chosen = propose(kinship, plan, Policy { limit: 100 }, dams, [sire])
+    for dam in dams {
+      is_on_hold = held.has(dam) or held.has(sire)
+      expect chosen.has(dam) == not is_on_hold
+      expect (obstacle(kinship, Policy {}, dam, [sire]) == :held) == is_on_hold
+      expect tracing.holding(kinship, dam, [sire]).size == Int(is_on_hold)
     }
   }
 }

@@ -1,4 +1,6 @@
 // Explains a pairing's figure: which ancestors cause it, by which routes, and where records stop.
+import ./animal { Tag }
+import ./doubles { Double }
 import ./kinship { Kinship }
 import ./pedigree { Pedigree, Place }
 import ./shares { Share, whole }
@@ -82,12 +84,24 @@ fn Climb.meet_at(self, place: Place, kinship: Kinship) -> SharedAncestor {
 
 // The animals on either side of a pairing that lack a parent, nearest first.
 pub fn gaps(pedigree: Pedigree, cow: Place, bull: Place) -> List<Place> {
+  with_ancestors(pedigree, [cow, bull]).filter(place => pedigree.animals[place].lacks_a_parent())
+}
+
+// The doubles that hold a pairing of this cow with any of these bulls.
+pub fn holding(kinship: Kinship, cow: Str, bulls: [Tag]) -> List<Double> {
+  places = ([Tag(cow)] + bulls).filter_map(tag => kinship.pedigree.place_of(tag))
+  behind = Set.of(with_ancestors(kinship.pedigree, places))
+  kinship.doubles.filter(it => behind.has(it.named) or behind.has(it.nameless))
+}
+
+// These animals and all of their ancestors, nearest first.
+fn with_ancestors(pedigree: Pedigree, places: [Place]) -> List<Place> {
   var waiting = Deque<Place>(), seen = Set<Place>(), found = List<Place>()
-  for place in [cow, bull] { waiting.push_back(place) }
+  for place in places { waiting.push_back(place) }
   while waiting.pop_front() is some(place) {
     if seen.has(place) { continue }
     seen.add(place)
-    if pedigree.animals[place].lacks_a_parent() { found.push(place) }
+    found.push(place)
     for parent in pedigree.parents(place) { waiting.push_back(parent) }
   }
 

@@ -54,7 +54,8 @@ tested claim @kinship.pedigree.animals == @book.pedigree.animals
 
 tested claim every cow, bull in @proposed {
   calf = @kinship.calf_of(cow, bull)
-  not calf.is_over(@book.policy.limit)
+  not calf.is_held
+    and not calf.is_over(@book.policy.limit)
     and (@book.policy.allows_uncertain or not calf.is_uncertain)
     and @book.pedigree.find(cow) is some(Animal { sex: :cow, is_active: true, .. })
     and @book.pedigree.find(bull) is some(Animal { sex: :bull, is_active: true, .. })

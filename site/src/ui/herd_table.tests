@@ -1,23 +1,9 @@
 import test_tabs { BrowserTab, css, open_tab }
-import ./small_farm { open_farm }
+import ./small_farm { begin_edit, cell, open_farm, retype }
 
 with test_tabs
 
 // The rows are youngest first: Dora, Clara, Rocco, Bella, Ada, Ugo, Nero and then Zeno.
-fn cell(row: Int, column: Int) -> Text {
-  css("tr[aria-rowindex='{row + 1}'] > :nth-child({column + 1})")
-}
-
-fn begin_edit(tab: BrowserTab, target: Str, text: Str) {
-  tab.double_click(target)
-  tab.type(css("tbody :is(input:not([type=checkbox]), select)"), text)
-}
-
-fn retype(tab: BrowserTab, target: Str, text: Str) {
-  begin_edit(tab, target, text)
-  tab.press("enter")
-}
-
 fn rows(tab: BrowserTab) -> List<Text> { tab.texts(css("tbody tr[aria-rowindex]")) }
 
 fn saved(tab: BrowserTab) -> Text { tab.stored(:local, "herd-book") else panic("it's saved") }

@@ -4,7 +4,9 @@ import extra/data_table { FilterOption }
 import ../animal { Animal, Tag }
 import ../births
 import ../proposals
+import ../tracing
 import ./animal_field { AnimalField }
+import ./doubles_notice { describe_double }
 import ./farm
 import ./navigation
 import ./parts { AnimalName, LimitField, NeedsAnimals, Problem }
@@ -142,9 +144,16 @@ view WhyNoBull(row: PlanRow) {
     if row.stage == :too_young {
       "She's under {births.mating_age_months} months old"
     } else {
-      {proposals.obstacle(farm.kinship, farm.policy, row.cow, farm.bulls).label}
+      {describe_obstacle(row.cow)}
     }
   </span>
+}
+
+fn describe_obstacle(cow: Str) -> Text {
+  obstacle = proposals.obstacle(farm.kinship, farm.policy, cow, farm.bulls)
+  if obstacle != :held { return obstacle.label }
+  pairs = tracing.holding(farm.kinship, cow, farm.bulls).map(it => describe_double(it))
+  "{obstacle.label} while {farm.first_few(pairs)}"
 }
 
 // It's one button for both jobs, so that it keeps the focus when it's pressed. The second half of a

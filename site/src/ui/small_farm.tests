@@ -6,7 +6,7 @@
 //   Clara   12.5   12.5    25    ?       Clara is a calf of Ugo and Bella.
 //   Dora    25+?   12.5+?  ?     ?       Dora is a calf of Nero, and her dam is missing.
 import json
-import test_tabs { BrowserTab, open_blank_tab }
+import test_tabs { BrowserTab, css, open_blank_tab }
 import ../herd_file
 import ../herds { date }
 import ../proposals { Policy }
@@ -34,4 +34,19 @@ pub fn open_farm(csv: Str = small_farm, language: Str = "en-US") -> BrowserTab {
   )
   tab.reload()
   tab
+}
+
+// A cell of the herd's table.
+pub fn cell(row: Int, column: Int) -> Text {
+  css("tr[aria-rowindex='{row + 1}'] > :nth-child({column + 1})")
+}
+
+pub fn begin_edit(tab: BrowserTab, target: Str, text: Str) {
+  tab.double_click(target)
+  tab.type(css("tbody :is(input:not([type=checkbox]), select)"), text)
+}
+
+pub fn retype(tab: BrowserTab, target: Str, text: Str) {
+  begin_edit(tab, target, text)
+  tab.press("enter")
 }

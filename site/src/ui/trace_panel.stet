@@ -1,11 +1,12 @@
 // Shows why a pairing has its figure.
 import icons { Icon }
 import locale
-import ../animal { Animal }
+import ../animal { Animal, Tag }
 import ../inbreeding { Inbreeding }
 import ../pedigree { Place }
 import ../shares { Percent }
 import ../tracing { Route, SharedAncestor }
+import ./doubles_notice { describe_double }
 import ./family_tree { FamilyTree }
 import ./farm
 import ./parts { AnimalName, color_at }
@@ -25,6 +26,7 @@ pub view TracePanel(cow: Str, bull: Str) {
     </header>
     <p class="summary">{summary(@calf, farm.policy.limit)}</p>
     <Planning cow={cow} bull={bull}/>
+    if @calf.is_held { <Hold cow={cow} bull={bull}/> }
     if farm.herd.place_of(cow) is some(dam) and farm.herd.place_of(bull) is some(sire) {
       <Ancestry cow={dam} bull={sire} key={(dam, sire)}/>
     }
@@ -38,6 +40,8 @@ fn summary(calf: Inbreeding, limit: Percent) -> Text {
     :within_limit => "Within {your_limit}. Both pedigrees go back to founders."
     :over_limit => "Over {your_limit}."
     :uncertain_over => "Uncertain, and already over {your_limit}."
+    :uncertain if calf.share == 0 and calf.is_held =>
+      "Uncertain. They may be related through an animal with two rows."
     :uncertain if calf.share == 0 => "Uncertain. They may be related through missing ancestors."
     :uncertain => "Uncertain. It's at least this much, and may be over {your_limit}."
   }
@@ -64,6 +68,15 @@ view Planning(cow: Str, bull: Str) {
       <span class="muted">"He would replace {farm.herd.label(other)}."</span>
     }
   </div>
+}
+
+view Hold(cow: Str, bull: Str) {
+  live pairs = tracing.holding(farm.kinship, cow, [Tag(bull)]).map(it => describe_double(it))
+
+  <p class="alert warning hold">
+    <Icon name={icons.circle_question_mark}/>
+    "This pairing isn't proposed while {locale.list(@pairs)}."
+  </p>
 }
 
 view Ancestry(cow: Place, bull: Place) {
