@@ -1,0 +1,55 @@
+import test_tabs { BrowserTab, css }
+import ./small_farm { open_farm }
+
+with test_tabs
+
+// A and S are half siblings, so their calf is 12.5% inbred.
+const half_siblings = """
+  Tag,Sex,Sire,Dam,Founder,Active,Doses,Inbreeding limit
+  P,bull,,,yes,no,,20
+  M,cow,,,yes,no,,20
+  N,cow,,,yes,no,,20
+  A,cow,P,M,no,yes,,20
+  S,bull,P,N,no,yes,2,20
+  """
+
+const field = "Inbreeding limit"
+const proposed = "A S Proposed 12.5% Within the limit Accept"
+const planned = "A S Planned 12.5% Within the limit Cancel"
+const left_out = "A No bull Every bull is over the limit"
+
+const refusal =
+  "A limit is a number from 0 to 100, with at most two decimals. Your limit of 20% still applies."
+
+fn open_plan(language: Str = "en-US") -> BrowserTab {
+  tab = open_farm(half_siblings, language: language)
+  tab.click("Plan")
+  tab
+}
+
+// The limit that's shown, and A's row.
+fn state(tab: BrowserTab) -> (Text, Text) { (tab.value(field), tab.texts(css("tbody tr"))[0]) }
+
+test "a limit that's typed with a percent sign is used, even if she goes straight to Accept" {
+  tab = open_plan()
+  tab.type(field, "10%")
+  tab.click("Accept 1 proposal")
+  expect state(tab) == ("10.00", left_out)
+  tab.type(field, "12,49")
+  tab.press("enter")
+  expect state(tab) == ("12.49", left_out)
+  tab.type(field, "12,5 %")
+  tab.press("enter")
+  expect state(tab) == ("12.50", proposed)
+}
+
+test "going straight from text that isn't a limit to Accept accepts nothing, until she's been told" {
+  set_time_limit(120s)
+  button = each("Accept 1 proposal", "Accept A's proposal")
+  tab = open_plan()
+  tab.type(field, each("ten", "101", "3.125", ""))
+  tab.click(button)
+  expect state(tab) == ("20.00", proposed) and tab.is_visible(refusal)
+  tab.click(button)
+  expect state(tab) == ("20.00", planned)
+}
