@@ -88,8 +88,26 @@ test "a setting may be in any of the rows, and one that's in none stays as it is
   expect policy_from("0;yes", "0.00;TRUE") == Policy { limit: 0, allows_uncertain: true }
 }
 
+const spaces: List<Text> = ["", " ", "  ", "\u{a0}", "\u{202f}"]
+
+test "any limit is read, with a point or a comma, a percent sign and spaces" (
+  limit: Percent,
+  has_comma: Bool,
+  has_sign: Bool,
+  gaps: [u8; 3],
+) {
+  number =
+    each("{limit}", Policy { limit }.limit_text()).replace(".", if has_comma { "," } else { "." })
+  (before, between, after) = (spaces[gaps[0] % 5], spaces[gaps[1] % 5], spaces[gaps[2] % 5])
+  typed = "{before}{number}{between}{if has_sign { "%" } else { "" }}{after}"
+  expect policy_from("{typed};", ";").limit == limit
+}
+
 test "a setting that the page wouldn't take, or that has two values, is refused" {
-  expect policy_from("{each("100.01", "-1", "2.555", "two")};", ";") fails Refusal {
+  expect policy_from(
+    "{each("100.01", "-1", "2.555", "two", "%", "%2", "2%%", "1 0", "1,000", "1e1", "1.2,5", ",")};",
+    ";",
+  ) fails Refusal {
     message: "On line 2, “inbreeding limit” has to be a number from 0 to 100, with at most two decimals.",
   }
 

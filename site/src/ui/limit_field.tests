@@ -53,3 +53,48 @@ test "going straight from text that isn't a limit to Accept accepts nothing, unt
   tab.click(button)
   expect state(tab) == ("20.00", planned)
 }
+
+// `bare_click` leaves the focus in the field, as a tap does on some phones.
+type Press = click | double_click | tap | keys | bare_click
+
+fn press(tab: BrowserTab, button: Str, how: Press) {
+  match how {
+    :click => tab.click(button)
+    :double_click => tab.double_click(button)
+    :tap => tab.tap(button)
+    :keys => tab.press_in(button, "enter")
+    :bare_click => tab.fire_event(button, "click")
+  }
+}
+
+test "however she accepts, a mating is planned just when what she typed is a limit that allows it" {
+  set_time_limit(120s)
+  how = Press.all[each(0..Press.all.size)]
+  tab = open_plan()
+  for button in ["Accept 1 proposal", "Accept A's proposal"] {
+    for (typed, limit, row) in [
+      (" 12,49 % ", "12.49", left_out),
+      ("1o", "20.00", proposed),
+      ("12.5%", "12.50", planned),
+    ] {
+      tab.type(field, typed)
+      press(tab, button, how)
+      expect state(tab) == (limit, row)
+      while tab.is_enabled("Undo") { tab.click("Undo") }
+    }
+  }
+}
+
+test "both screens read a limit alike in any language, and say when they can't" {
+  set_time_limit(120s)
+  tab = open_plan(language: each("en-US", "it-IT"))
+  tab.click(each("Plan", "Mating grid"))
+  for (typed, limit) in [("1,5", "1.50"), ("2.5%", "2.50"), ("20 %", "20.00"), ("1,000", "20.00")] {
+    expect not tab.is_visible(refusal)
+    tab.type(field, typed)
+    tab.press("enter")
+    expect tab.value(field) == limit
+  }
+
+  expect tab.is_visible(refusal)
+}
