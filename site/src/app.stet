@@ -4,15 +4,26 @@ import widgets/toasts
 import widgets/tooltips
 import ./ui/bloodlines_screen { BloodlinesScreen }
 import ./ui/doubles_notice { DoublesNotice }
+import ./ui/farm
 import ./ui/file_menu { ExampleNotice, FileMenu }
 import ./ui/herd_table { HerdTable }
+import ./ui/limit_field
 import ./ui/mating_grid { MatingGrid }
 import ./ui/navigation { Screen }
 import ./ui/plan_screen { PlanScreen }
 import ./ui/undo_buttons { UndoButtons }
 
+// A limit that she types is either used or refused before any proposal is accepted.
+claim before farm.accept_all_proposals() { limit_field.lets_her_accept() returned true }
+claim before farm.accept_proposal(_, _) { limit_field.lets_her_accept() returned true }
+
 view Page() {
-  <div on.keydown={undo_buttons.hear_key(event)}>
+  <div
+    role="presentation"
+    on.keydown={undo_buttons.hear_key(event)}
+    on.pointerdown={limit_field.move_on()}
+    on.click={limit_field.move_on()}
+  >
     <header class="masthead">
       <div>
         <img src="/buffalo.svg" alt="" width="40" height="40"/>

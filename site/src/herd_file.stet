@@ -8,7 +8,7 @@ import ./herd_book { HerdBook }
 import ./plan { Doses }
 import ./proposals { Policy }
 import ./refusals { Refusal }
-import ./shares { Hundredths, Percent }
+import ./shares { Percent }
 
 const animal_columns: List<Text> = [
   "Tag", "Name", "Sex", "Born", "Sire", "Dam", "Founder", "Active", "Doses", "Planned bull",
@@ -132,8 +132,8 @@ fn read_sheet(text: Str) -> Sheet {
       edit settings.limit,
       reader,
       "inbreeding limit",
-      "a number from 0 to 100, with at most two decimals",
-      read_limit,
+      shares.percent_form,
+      shares.read_percent,
     )
     read_setting(
       edit settings.allows_uncertain,
@@ -237,9 +237,6 @@ table read_yes_or_no(text: Str) -> Bool? {
   "no" or "false" or "0"                 => false
   else                                   => none
 }
-
-// An Italian spreadsheet saves 6.25 as 6,25.
-fn read_limit(text: Str) -> Percent? { Percent.of(try Hundredths.read(text.replace(",", "."))) }
 
 // Reads 2020-12-31, or 31/12/2020 as it's written in Italy.
 pub fn read_date(text: Str) -> Date? {

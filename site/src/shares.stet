@@ -1,5 +1,6 @@
 // Fractions of an animal's genes. They're whole numbers, so that 6.25% is exactly at a limit of
 // 6.25%.
+import unicode
 
 // This can be halved 42 times with no remainder, which covers 20 generations behind each parent.
 pub const whole = 10_000 * hundredth_of_a_percent
@@ -9,6 +10,19 @@ pub type Share = Int where 0 <= it <= whole
 
 pub type Hundredths = Decimal(2)
 pub type Percent = Hundredths where 0 <= it <= 100, "must be from 0 to 100"
+
+pub const percent_form = "a number from 0 to 100, with at most two decimals"
+
+// Reads "6.25", or "6,25 %" as it's written in Italy.
+pub fn read_percent(typed: Str) -> Percent? {
+  text = unicode.trim(typed)
+  number = unicode.trim(text.strip_suffix("%") else text).replace(",", ".")
+
+  // A Decimal would also read "1e1", and "1,000" as 1.
+  if not number.bytes.all(byte => byte.is_digit() or byte == '.') { return none }
+  if number.cut('.').1 is some(decimals) and decimals.size > 2 { return none }
+  Percent.of(try Hundredths.read(number))
+}
 
 pub fn from_percent(percent: Percent) -> Share {
   claim result * 10_000 == percent.units * whole

@@ -98,3 +98,43 @@ test "both screens read a limit alike in any language, and say when they can't" 
 
   expect tab.is_visible(refusal)
 }
+
+test "once she's been told, the first press accepts under the limit that's shown" {
+  set_time_limit(120s)
+  tab = open_plan()
+  tab.type(field, "ten")
+  match each("enter", "tab", "elsewhere", "another screen") {
+    "elsewhere" => tab.click(css("h2"))
+    "another screen" => for screen in ["Bloodlines", "Plan"] { tab.click(screen) }
+    key => tab.press(key)
+  }
+
+  expect state(tab) == ("20.00", proposed) and tab.is_visible(refusal)
+  tab.click("Accept 1 proposal")
+  expect state(tab) == ("20.00", planned)
+}
+
+test "the keys alone go from text that isn't a limit to Accept, which takes a second press" {
+  tab = open_plan()
+  tab.type(field, "ten")
+  for key in ["tab", "tab", "enter"] { tab.press(key) }
+  expect state(tab) == ("20.00", proposed)
+  expect tab.is_visible("Nothing was accepted. Check the limit, and accept again.")
+  tab.press("enter")
+  expect state(tab) == ("20.00", planned)
+}
+
+test "a limit that's typed after a refusal is used at the first press" {
+  tab = open_plan()
+  tab.type(field, "ten")
+  for key in ["tab", "shift+tab"] { tab.press(key) }
+  tab.type(field, "15")
+  for key in ["tab", "tab", "enter"] { tab.press(key) }
+  expect state(tab) == ("15.00", planned)
+}
+
+test "a file's limit may have a percent sign" {
+  tab = open_farm(half_siblings.replace("20", "10%"))
+  tab.click("Plan")
+  expect state(tab) == ("10.00", left_out)
+}

@@ -6,7 +6,8 @@ import extra/data_table/cells
 import ../animal { Tag }
 import ../inbreeding { Verdict }
 import ./farm
-import ./parts { AnimalName, LimitField, NeedsAnimals }
+import ./limit_field { LimitField }
+import ./parts { AnimalName, NeedsAnimals }
 import ./selection { Pairing }
 import ./trace_panel { TracePanel }
 

@@ -11,21 +11,6 @@ pub view AnimalName(tag: Str) {
   </span>
 }
 
-pub view LimitField() {
-  <label class="limit">
-    "Inbreeding limit"
-    <span class="input">
-      <input
-        aria-label="Inbreeding limit"
-        inputmode="decimal"
-        value={farm.policy.limit}
-        on.change={farm.set_limit(value)}
-      />
-      "%"
-    </span>
-  </label>
-}
-
 pub const ranks_with_a_color = 5
 
 // The color of the ancestor or the bloodline that has this rank.

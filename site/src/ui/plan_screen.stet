@@ -8,8 +8,9 @@ import ../tracing
 import ./animal_field { AnimalField }
 import ./doubles_notice { describe_double }
 import ./farm
+import ./limit_field { LimitField }
 import ./navigation
-import ./parts { AnimalName, LimitField, NeedsAnimals, Problem }
+import ./parts { AnimalName, NeedsAnimals, Problem }
 import ./selection
 import ./stock_panel { StockPanel }
 
@@ -164,7 +165,7 @@ view RowButton(row: PlanRow, bull: Str) {
   fn press() {
     if @is_planned {
       farm.set_planned(row.cow, bull, false)
-    } else {
+    } else if limit_field.lets_her_accept() {
       farm.accept_proposal(row.cow, bull)
     }
   }
@@ -181,6 +182,8 @@ view RowButton(row: PlanRow, bull: Str) {
   </button>
 }
 
+// The second half of a double click is ignored here too, or it would accept what the first was
+// refused.
 view ProposalPanel() {
   <section class="panel" aria-label="Proposals">
     <h3>"Proposals"</h3>
@@ -200,7 +203,9 @@ view ProposalPanel() {
     <button
       class="primary"
       disabled={farm.proposed.is_empty()}
-      on.click={farm.accept_all_proposals()}
+      on.click={
+        if event.click_count < 2 and limit_field.lets_her_accept() { farm.accept_all_proposals() }
+      }
     >
       if farm.proposed.is_empty() {
         "Nothing to accept"
