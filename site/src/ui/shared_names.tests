@@ -1,4 +1,5 @@
 import test_tabs { css }
+import unicode
 import ./small_farm { open_farm }
 
 with test_tabs
@@ -21,4 +22,36 @@ test "two bulls with one name are told apart in the grid, the trace and the bloo
   tab.click("Bloodlines")
   expect tab.texts(css("tbody tr"))
     == ["Nerone (IT2) 0% 50%", "Nerone (IT1) 50% 25%", "Rosa 50% 25%"]
+}
+
+// Two bulls share a name, and so do two cows. Rosa shares hers with an ancestor of the other sex.
+const namesakes = """
+  Tag,Name,Sex,Sire,Dam,Founder,Active,Doses,Planned bull
+  IT1,Niccolò,bull,,,yes,yes,2,
+  IT2,NICCOLÒ,bull,,,yes,yes,2,
+  IT3,bianca,cow,IT1,IT5,no,yes,,IT2
+  IT4,Bianca,cow,,,yes,yes,,
+  IT5,Rosa,cow,,,yes,yes,,
+  IT6,Rosa,bull,,,yes,no,,
+  """
+
+// The names in this text that aren't followed by a tag.
+fn bare_names(text: Str) -> Int {
+  lower = unicode.lower(text)
+  ["niccolò", "bianca", "rosa"].sum(name => {
+    lower.split_text(name)
+      .list()[1..]
+      .count(after => not after.trim().replace("(", "").starts_with("it"))
+  })
+}
+
+test "outside the trace's drawings, no screen has a shared name without its tag" {
+  tab = open_farm(namesakes)
+  expect bare_names(tab.screen()) == bare_names(tab.texts(css(".tree, .route")).join(" "))
+  expect tab.has_text(css("#trace"), "He would replace")
+  tab.click("Plan this mating")
+  for screen in ["Plan", "Bloodlines"] {
+    tab.click(screen)
+    expect tab.screen().contains("Niccolò") and bare_names(tab.screen()) == 0
+  }
 }
