@@ -10,6 +10,7 @@ import ../entries { BadEntry, Correction, Entry, Outcome }
 import ../herd_book { HasCalf, HerdBook, NotActive }
 import ../herd_file { Contents }
 import ../kinship { Kinship }
+import ../names
 import ../pedigree { Flaw, Pedigree }
 import ../plan { Doses, Matings, Shortage, doses_used }
 import ../proposals
@@ -42,6 +43,13 @@ pub live is_unreadable = @store.is_unreadable
 pub live kinship = Kinship.of(@herd)
 pub live cows = active_by_name(@herd, :cow)
 pub live bulls = active_by_name(@herd, :bull)
+
+live namesakes = names.namesakes(@herd.animals)
+
+// What to call an animal where its tag isn't beside it.
+pub fn label(tag: Str) -> Text {
+  if @namesakes.has(tag) { refusals.named(@herd, tag) } else { @herd.label(tag) }
+}
 
 live too_young = births.too_young_to_mate(@herd, @shown_day)
 pub live grown_cows = @cows.filter(cow => not @too_young.has(cow))
@@ -178,7 +186,7 @@ pub fn set_doses(bull: Str, doses: Doses) {
 pub fn mate(typed_cow: Str, typed_bull: Str) fails Refusal {
   (cow, bull) = change(it => entries.mate(edit it, typed_cow, typed_bull))
   if @kinship.calf_of(cow, bull).is_over(@policy.limit) {
-    pairing = "{@herd.label(cow)} × {@herd.label(bull)}"
+    pairing = "{label(cow)} × {label(bull)}"
     toasts.show("{pairing} is planned, but it's over your limit.", kind: :warning)
   }
 }

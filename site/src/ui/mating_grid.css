@@ -10,6 +10,7 @@
 .pairings :global(td .tag) { display: block }
 .bull { padding: 0.35rem 0.2rem; color: var(--foreground); text-align: center }
 .bull div { overflow: hidden; text-overflow: ellipsis }
+.bull .his-tag { font-size: 0.8rem; white-space: normal; overflow-wrap: anywhere }
 
 .pairing {
   display: flex;

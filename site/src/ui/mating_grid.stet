@@ -18,18 +18,21 @@ pub CowRow is fields.Fields
 
 // A bull's column is known by his tag. Tags are in capitals, so none of them is "cow".
 live columns = [data_table.column("cow", "Cow", width: 128, also_shows: ["tag"])] + farm.bulls.map(
-  bull => data_table.column(
-    bull,
-    farm.herd.label(bull),
-    width: width_for(farm.herd.label(bull)),
-    has_data: false,
-  )
+  bull => data_table.column(bull, farm.label(bull), width: width_for(bull), has_data: false)
 )
 
 live rows = farm.cows.map(tag => CowRow { cow: farm.herd.label(tag), tag })
 
-// A bull with no name goes by his tag, and it's the last digits that tell tags apart.
-fn width_for(label: Str) -> data_table.Width { (9 * label.char_count()).clamp(92, 160) }
+// A bull who shares his name has his tag under it.
+fn heading(bull: Str) -> List<Text> {
+  name = farm.herd.label(bull)
+  if farm.label(bull) == name { [name] } else { [name, bull] }
+}
+
+// A heading may have a tag, and it's the last digits that tell tags apart.
+fn width_for(bull: Str) -> data_table.Width {
+  (9 * (heading(bull).map(line => line.char_count()).max() else 0)).clamp(92, 160)
+}
 
 pub view MatingGrid() {
   if selection.pairing is some(pairing) {
@@ -108,8 +111,8 @@ view Pairings(selected: Pairing) {
 }
 
 view BullHeader(bull: Str) {
-  <th scope="col" class="bull" style.width="{width_for(farm.herd.label(bull))}px">
-    <div>{farm.herd.label(bull)}</div>
+  <th scope="col" class="bull" style.width="{width_for(bull)}px">
+    for i, line in heading(bull) key i { <div class.his-tag={i > 0}>{line}</div> }
     <div class="tag">"{farm.plan.doses_left(bull).with_noun("dose", "doses")} left"</div>
   </th>
 }
@@ -134,7 +137,7 @@ view Cell(cow: Str, bull: Str, is_tab_stop: Bool, ...button) {
     class.proposed={@is_proposed}
     id={if @is_selected { "selected-pairing" } else { none }}
     data-verdict={@verdict}
-    aria-label="{farm.herd.label(cow)} × {farm.herd.label(bull)}"
+    aria-label="{farm.label(cow)} × {farm.label(bull)}"
     aria-description="{@calf.text()}, {@verdict.label}{@note}"
     aria-pressed={@is_selected}
     tabindex={if is_tab_stop { 0 } else { -1 }}

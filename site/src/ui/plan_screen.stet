@@ -36,7 +36,7 @@ live columns = [
 live rows = farm.cows.map(cow => row_for(cow))
 
 fn row_for(cow: Str) -> PlanRow {
-  row = PlanRow { name: farm.herd.label(cow), cow, bull: none, stage: :open }
+  row = PlanRow { name: farm.label(cow), cow, bull: none, stage: :open }
   if farm.plan.matings.get(cow) is some(bull) { return PlanRow { ..row, bull, stage: :planned } }
   if farm.proposed.get(cow) is some(bull) { return PlanRow { ..row, bull, stage: :proposed } }
   if farm.grown_cows.has(cow) { row } else { PlanRow { ..row, stage: :too_young } }

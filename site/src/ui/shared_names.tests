@@ -55,3 +55,16 @@ test "outside the trace's drawings, no screen has a shared name without its tag"
     expect tab.screen().contains("Niccolò") and bare_names(tab.screen()) == 0
   }
 }
+
+test "a long tag isn't cut off in the grid's header, and goes once the name is the bull's alone" {
+  tab = open_farm(
+    two_nerones.replace("IT1", "IT061990123451").replace("IT2", "IT06199012345200000000002")
+  )
+  expect tab.count(css(".his-tag")) == 2 and not tab.overflows_horizontally(css(".his-tag"))
+  for target in ["Herd", "Select IT06199012345200000000002", "Remove 1 animal", "Mating grid"] {
+    tab.click(target)
+  }
+
+  expect tab.texts(css("th.bull")) == ["Nerone 2 doses left"]
+    and tab.texts("Bianca × Nerone") == ["25%"]
+}

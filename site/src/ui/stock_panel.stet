@@ -46,7 +46,7 @@ view Stock(bull: Str) {
     <input
       type="number"
       min="0"
-      aria-label="Doses of {farm.herd.label(bull)}"
+      aria-label="Doses of {farm.label(bull)}"
       value={@doses}
       on.change={farm.set_doses(bull, value)}
     />

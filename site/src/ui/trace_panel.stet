@@ -19,7 +19,7 @@ pub view TracePanel(cow: Str, bull: Str) {
 
   <section class="panel" id="trace" aria-label="Selected pairing">
     <header>
-      <h2>"{farm.herd.label(cow)} × {farm.herd.label(bull)}"</h2>
+      <h2>"{farm.label(cow)} × {farm.label(bull)}"</h2>
       <strong class="figure total" data-verdict={@calf.verdict(farm.policy.limit)}>
         {@calf.text(places: 4)}
       </strong>
@@ -65,7 +65,7 @@ view Planning(cow: Str, bull: Str) {
     } else if not @has_dose {
       <span class="muted">"He has no doses left. Add some under Plan."</span>
     } else if @planned_bull is some(other) {
-      <span class="muted">"He would replace {farm.herd.label(other)}."</span>
+      <span class="muted">"He would replace {farm.label(other)}."</span>
     }
   </div>
 }
