@@ -62,3 +62,22 @@ test "the keys alone can show the figure of a band that's too thin for one" {
 
   expect tips.has("Nerone: 3.6%")
 }
+
+test "a bull who was just bought doesn't get the headline, but is named as growing faster" {
+  tab = open_farm("""
+    Tag,Sex,Sire,Dam,Founder,Active,Doses
+    OLD,bull,,,yes,no,
+    M,cow,,,yes,no,
+    N,cow,,,yes,no,
+    A,cow,OLD,M,no,yes,
+    B,cow,OLD,N,no,yes,
+    NEW,bull,,,yes,yes,2
+    """)
+  tab.click("Bloodlines")
+  expect tab.texts(css("h2")) == ["OLD's line is the largest old line"]
+  expect tab.texts(css(".story")) == [
+    "It makes up 50% of your active cows, and would be 25% of the next calves. NEW's line is growing faster.",
+  ]
+  expect tab.texts(css("tbody tr")) == ["NEW 0% 50%", "OLD 50% 25%", "M 25% 12.5%", "N 25% 12.5%"]
+  expect tab.texts(css(".key")) == ["NEW OLD M N Other lines"]
+}
