@@ -27,6 +27,23 @@ pub fn Bloodline.latest(self) -> Share { @in_calves else @in_active_cows }
 
 pub fn Bloodline.growth(self) -> Int { @latest() - @in_active_cows }
 
+// The lines that the headline is about, in their order. There are several if they're level.
+pub fn Bloodlines.leaders(self) -> List<Bloodline> {
+  // Only a line that the active cows carry is old, and can lead.
+  claim every line in result { line.in_active_cows > 0 and @lines.has(line) }
+  claim every line in @lines {
+    if line.in_active_cows > 0 {
+      not result.is_empty()
+        and every leader in result {
+          line.latest() < leader.latest() or (line.latest() == leader.latest() and result.has(line))
+        }
+    }
+  }
+
+  most = @lines.map(line => line.latest()).max()
+  @lines.filter(line => line.latest() == most)
+}
+
 pub fn Bloodlines.of(pedigree: Pedigree, matings: Matings) -> Bloodlines {
   cohorts = find_cohorts(pedigree)
   in_cohorts = cohorts.map(cohort => makeup(pedigree, cohort.cows))

@@ -13,9 +13,10 @@ live matings =
   Map.of(farm.plan.matings.entry_list() + farm.proposed.entry_list(), it => (it.key, it.value))
 
 live found = Bloodlines.of(farm.herd, @matings)
+live leaders = @found.leaders()
 
 pub view BloodlinesScreen() {
-  if @found.lines.first() is some(leader) {
+  if @leaders.first() is some(leader) {
     <div class="beside">
       <section class="panel">
         <h2>{headline(leader)}</h2>
@@ -36,7 +37,7 @@ fn percent(share: Share) -> Text { "{shares.figure(share, places: 1)}%" }
 
 fn headline(leader: Bloodline) -> Text {
   name = farm.label(leader.head)
-  level = @found.lines.count(line => line.latest() == leader.latest())
+  level = @leaders.size
   if level > 1 {
     return "{name}'s line shares the lead with {(level - 1).with_noun("other", "others")}"
   }
