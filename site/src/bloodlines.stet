@@ -40,8 +40,9 @@ pub fn Bloodlines.leaders(self) -> List<Bloodline> {
     }
   }
 
-  most = @lines.map(line => line.latest()).max()
-  @lines.filter(line => line.latest() == most)
+  old_lines = @lines.filter(line => line.in_active_cows > 0)
+  most = old_lines.map(line => line.latest()).max()
+  old_lines.filter(line => line.latest() == most)
 }
 
 pub fn Bloodlines.of(pedigree: Pedigree, matings: Matings) -> Bloodlines {

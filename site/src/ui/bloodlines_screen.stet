@@ -45,7 +45,7 @@ fn headline(leader: Bloodline) -> Text {
   if leader.growth() > 0 {
     "{name}'s line is coming to dominate"
   } else {
-    "{name}'s line is the largest"
+    "{name}'s line is the largest old line"
   }
 }
 

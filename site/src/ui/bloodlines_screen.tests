@@ -25,7 +25,7 @@ test "the table and the chart count planned and proposed calves" {
   heights = tab.bounding_boxes(css(".band")).map(box => box.height)
   expect heights.map(height => (height / heights[0] * 8.0).round())
     == [8.0, 4.0, 4.0, 6.0, 2.0, 3.0, 2.0, 2.0, 1.0]
-  expect tab.texts(css("h2")) == ["Ada's line is the largest"]
+  expect tab.texts(css("h2")) == ["Ada's line is the largest old line"]
   expect tab.texts(css(".story")) == [
     "It makes up 75% of your active cows, and would be 37.5% of the next calves. Ugo's line is growing faster.",
   ]
@@ -80,4 +80,11 @@ test "a bull who was just bought doesn't get the headline, but is named as growi
   ]
   expect tab.texts(css("tbody tr")) == ["NEW 0% 50%", "OLD 50% 25%", "M 25% 12.5%", "N 25% 12.5%"]
   expect tab.texts(css(".key")) == ["NEW OLD M N Other lines"]
+}
+
+test "a new line that's level with an old one doesn't share its lead" {
+  tab = open_farm("tag,sex,sire,dam,founder,doses\nA,cow,,,yes,\nNEW,bull,,,yes,1")
+  tab.click("Bloodlines")
+  expect tab.texts(css("tbody tr")) == ["NEW 0% 50%", "A 100% 50%"]
+  expect tab.texts(css("h2")) == ["A's line is the largest old line"]
 }

@@ -20,6 +20,7 @@ test "two bulls with one name are told apart in the grid, the trace and the bloo
   tab.click(css(".pairing", text: "25%"))
   expect tab.texts(css("#trace h2")) == ["Bianca × Nerone (IT1)"]
   tab.click("Bloodlines")
+  expect tab.texts(css("h2")) == ["Nerone (IT1)'s line shares the lead with 1 other"]
   expect tab.texts(css("tbody tr"))
     == ["Nerone (IT2) 0% 50%", "Nerone (IT1) 50% 25%", "Rosa 50% 25%"]
 }
