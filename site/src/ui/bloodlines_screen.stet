@@ -77,7 +77,7 @@ data LineRow { rank: Size, head: Tag, name: Text, is_founder: Bool, cows: Share,
 pub LineRow is fields.Fields
 
 live columns = [
-  data_table.column("name", "Line"),
+  data_table.column("name", "Line", cell_class: "wrap"),
   data_table.column("cows", "Active cows"),
   data_table.column("calves", "Next calves"),
 ]
@@ -104,7 +104,7 @@ view Ranking() {
         match field {
           "name" => {
             <Swatch rank={row.rank}/>
-            {row.name}
+            <span class="line-name">{row.name}</span>
             if not row.is_founder { " " <span class="tag">"(gap)"</span> }
           }
           "cows" => "{percent(row.cows)}"

@@ -24,7 +24,7 @@
   font-size: 0.85rem;
   cursor: pointer;
   /* This keeps it clear of the pinned row and column when the keys move to it. */
-  scroll-margin: 4rem 0 0 150px;
+  scroll-margin: 5rem 0 0 150px;
 }
 
 .pairing:hover { border-color: color-mix(in srgb, var(--ink) 40%, transparent) }

@@ -69,3 +69,14 @@ test "a long tag isn't cut off in the grid's header, and goes once the name is t
   expect tab.texts(css("th.bull")) == ["Nerone 2 doses left"]
     and tab.texts("Bianca × Nerone") == ["25%"]
 }
+
+test "the bloodlines' table and the plan have room for the last digits of a real tag" {
+  tab = open_farm(two_nerones.replace("IT", "IT06199012345"))
+  for width in [1280, 390] {
+    tab.resize(width, 800)
+    for screen in ["Bloodlines", "Plan"] {
+      tab.click(screen)
+      expect not tab.overflows_horizontally(css("tbody td"))
+    }
+  }
+}
