@@ -97,3 +97,31 @@ test "a herd of 2,000 that are all active is planned again in good time after ea
 
   expect tab.texts(css(".tally .badge")) == ["Proposed: 100", "No bull: 1700"]
 }
+
+test "a herd of 2,000 with 200 doubles, and the other names shared, is held in good time" {
+  set_time_limit(120s)
+  csv = large_herd(active_generations: 10).lines().map(row => {
+    tag = row.cut(',').0
+    name = if tag == "tag" {
+      "name"
+    } else if tag.starts_with("G9") {
+      ""
+    } else if tag.starts_with("G0") {
+      tag.replace("G0", "G9")
+    } else {
+      tag[2..]
+    }
+
+    "{row},{name}"
+  })
+
+  tab = open_farm(csv.join("\n"))
+  expect tab.texts(css(".pairing")).all(it => it.ends_with("?")) and tab.count(css(".hold")) == 1
+  tab.click("Plan")
+  tab.type("Inbreeding limit", "100")
+  tab.press("enter")
+  expect tab.texts(css(".tally .badge")) == ["No bull: 1800"]
+  expect tab.texts(css("tbody tr"))[0].ends_with("more")
+  tab.click("Bloodlines")
+  expect tab.has_text(css("h2"), "'s line")
+}
