@@ -33,10 +33,9 @@ pub fn Bloodlines.leaders(self) -> List<Bloodline> {
   claim every line in result { line.in_active_cows > 0 and @lines.has(line) }
   claim every line in @lines {
     if line.in_active_cows > 0 {
-      not result.is_empty()
-        and every leader in result {
-          line.latest() < leader.latest() or (line.latest() == leader.latest() and result.has(line))
-        }
+      not result.is_empty() and every leader in result {
+        line.latest() < leader.latest() or (line.latest() == leader.latest() and result.has(line))
+      }
     }
   }
 
