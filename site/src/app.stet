@@ -3,6 +3,7 @@ import widgets/tabs
 import widgets/toasts
 import widgets/tooltips
 import ./ui/bloodlines_screen { BloodlinesScreen }
+import ./ui/doses_field
 import ./ui/doubles_notice { DoublesNotice }
 import ./ui/farm
 import ./ui/file_menu { ExampleNotice, FileMenu }
@@ -17,12 +18,21 @@ import ./ui/undo_buttons { UndoButtons }
 claim before farm.accept_all_proposals() { limit_field.lets_her_accept() returned true }
 claim before farm.accept_proposal(_, _) { limit_field.lets_her_accept() returned true }
 
+// So are a bull's doses.
+claim before farm.accept_all_proposals() { doses_field.lets_her_accept() returned true }
+claim before farm.accept_proposal(_, _) { doses_field.lets_her_accept() returned true }
+
+fn move_on() {
+  limit_field.move_on()
+  doses_field.move_on()
+}
+
 view Page() {
   <div
     role="presentation"
     on.keydown={undo_buttons.hear_key(event)}
-    on.pointerdown={limit_field.move_on()}
-    on.click={limit_field.move_on()}
+    on.pointerdown={move_on()}
+    on.click={move_on()}
   >
     <header class="masthead">
       <div>

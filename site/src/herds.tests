@@ -40,3 +40,13 @@ fn pick(animals: [Animal], sex: Sex, number: Int) -> Tag? {
 pub fn date(text: Str) -> Date { Date.parse(text) else panic("the test gives a real date") }
 
 pub fn born(animal: Animal, day: Str) -> Animal { Animal { ..animal, born: date(day) } }
+
+// S and T are unrelated, and A is S's daughter. The page proposes T for A, and S for B.
+pub const two_cows = """
+  Tag,Sex,Born,Sire,Dam,Founder,Active,Doses
+  M,cow,2015-01-01,,,yes,no,
+  S,bull,2015-01-01,,,yes,yes,2
+  T,bull,2015-01-01,,,yes,yes,1
+  A,cow,2020-01-01,S,M,no,yes,
+  B,cow,2023-01-01,,,yes,yes,
+  """

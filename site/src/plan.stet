@@ -3,6 +3,10 @@ import ./animal { Tag }
 
 pub type Doses = Int where 0 <= it <= 99_999, "must be a whole number from 0 to 99,999"
 
+pub const doses_form = "a whole number from 0 to 99,999"
+
+pub fn read_doses(text: Str) -> Doses? { Doses.of(try text.to_int()) }
+
 // Each cow's bull.
 pub type Matings = Map<Tag, Tag>
 

@@ -1,5 +1,5 @@
 import test_tabs { BrowserTab, css }
-import ./small_farm { open_farm }
+import ./small_farm { Press, open_farm, press }
 
 with test_tabs
 
@@ -52,19 +52,6 @@ test "going straight from text that isn't a limit to Accept accepts nothing, unt
   expect state(tab) == ("20.00", proposed) and tab.is_visible(refusal)
   tab.click(button)
   expect state(tab) == ("20.00", planned)
-}
-
-// `bare_click` leaves the focus in the field, as a tap does on some phones.
-type Press = click | double_click | tap | keys | bare_click
-
-fn press(tab: BrowserTab, button: Str, how: Press) {
-  match how {
-    :click => tab.click(button)
-    :double_click => tab.double_click(button)
-    :tap => tab.tap(button)
-    :keys => tab.press_in(button, "enter")
-    :bare_click => tab.fire_event(button, "click")
-  }
 }
 
 test "however she accepts, a mating is planned just when what she typed is a limit that allows it" {

@@ -6,6 +6,7 @@ import ../births
 import ../proposals
 import ../tracing
 import ./animal_field { AnimalField }
+import ./doses_field
 import ./doubles_notice { describe_double }
 import ./farm
 import ./limit_field { LimitField }
@@ -157,6 +158,10 @@ fn describe_obstacle(cow: Str) -> Text {
   "{obstacle.label} while {farm.first_few(pairs)}"
 }
 
+fn may_accept() -> Bool {
+  limit_field.lets_her_accept() and doses_field.lets_her_accept()
+}
+
 // It's one button for both jobs, so that it keeps the focus when it's pressed. The second half of a
 // double click would undo the first, and so is ignored.
 view RowButton(row: PlanRow, bull: Str) {
@@ -165,7 +170,7 @@ view RowButton(row: PlanRow, bull: Str) {
   fn press() {
     if @is_planned {
       farm.set_planned(row.cow, bull, false)
-    } else if limit_field.lets_her_accept() {
+    } else if may_accept() {
       farm.accept_proposal(row.cow, bull)
     }
   }
@@ -203,9 +208,7 @@ view ProposalPanel() {
     <button
       class="primary"
       disabled={farm.proposed.is_empty()}
-      on.click={
-        if event.click_count < 2 and limit_field.lets_her_accept() { farm.accept_all_proposals() }
-      }
+      on.click={if event.click_count < 2 and may_accept() { farm.accept_all_proposals() }}
     >
       if farm.proposed.is_empty() {
         "Nothing to accept"

@@ -50,3 +50,16 @@ pub fn retype(tab: BrowserTab, target: Str, text: Str) {
   begin_edit(tab, target, text)
   tab.press("enter")
 }
+
+// `bare_click` leaves the focus in the field, as a tap does on some phones.
+pub type Press = click | double_click | tap | keys | bare_click
+
+pub fn press(tab: BrowserTab, button: Str, how: Press) {
+  match how {
+    :click => tab.click(button)
+    :double_click => tab.double_click(button)
+    :tap => tab.tap(button)
+    :keys => tab.press_in(button, "enter")
+    :bare_click => tab.fire_event(button, "click")
+  }
+}

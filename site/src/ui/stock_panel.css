@@ -1,5 +1,4 @@
 .stock { display: grid; grid-template-columns: minmax(0, 1fr) 5rem; gap: 0.75rem; align-items: center }
-input { width: 100%; min-width: 0 }
 
 .straws { display: flex; margin-block: 0.2rem; print-color-adjust: exact }
 .straws span { flex: 0 1 calc(var(--count) * 9px); height: 1.1rem; mask: linear-gradient(90deg, #000 6px, transparent 0) 0 0 / 9px }

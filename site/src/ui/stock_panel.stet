@@ -1,6 +1,7 @@
 // Each active bull's doses, drawn as straws.
 import widgets/dialog
 import ../plan { doses_used }
+import ./doses_field { DosesField }
 import ./farm
 import ./parts { AnimalName }
 
@@ -43,12 +44,6 @@ view Stock(bull: Str) {
       </div>
       <div class="tag use">"{@planned} planned, {@proposed} proposed, {@spare} spare"</div>
     </div>
-    <input
-      type="number"
-      min="0"
-      aria-label="Doses of {farm.label(bull)}"
-      value={@doses}
-      on.change={farm.set_doses(bull, value)}
-    />
+    <DosesField bull={bull}/>
   </div>
 }

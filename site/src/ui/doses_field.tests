@@ -1,0 +1,80 @@
+import test_tabs { BrowserTab, css }
+import ../herds { two_cows }
+import ./small_farm { Press, open_farm, press }
+
+with test_tabs
+
+const field = "Doses of T"
+const refusal = "Doses are a whole number from 0 to 99,999. T still has 1."
+
+fn open_plan() -> BrowserTab {
+  tab = open_farm(two_cows)
+  tab.click("Plan")
+  tab
+}
+
+// The doses that are shown, and how many cows are at each stage.
+fn state(tab: BrowserTab) -> (Text, Text) {
+  (tab.value(field), tab.texts(css(".tally .badge")).join(", "))
+}
+
+test "going straight from doses that can't be read to Accept accepts nothing, until she's been told" {
+  set_time_limit(120s)
+  tab = open_plan()
+  tab.type(field, each("", "2.5", "-1", "100000"))
+  tab.click("Accept 2 proposals")
+  expect state(tab) == ("1", "Proposed: 2") and tab.is_visible(refusal)
+  tab.click("Accept 2 proposals")
+  expect state(tab) == ("1", "Planned: 2")
+}
+
+test "however she accepts, she's stopped just when the doses can't be read" {
+  set_time_limit(120s)
+  how = Press.all[each(0..Press.all.size)]
+  tab = open_plan()
+  for (button, accepted) in [
+    ("Accept 2 proposals", "Planned: 2"),
+    ("Accept A's proposal", "Planned: 1, Proposed: 1"),
+  ] {
+    for (typed, doses, stages) in [("", "1", "Proposed: 2"), ("7", "7", accepted)] {
+      tab.type(field, typed)
+      press(tab, button, how)
+      expect state(tab) == (doses, stages)
+      while tab.is_enabled("Undo") { tab.click("Undo") }
+    }
+  }
+}
+
+test "once she's been told of the doses, the first press accepts" {
+  set_time_limit(120s)
+  tab = open_plan()
+  tab.type(field, "")
+  tab.press(each("enter", "tab"))
+  expect state(tab) == ("1", "Proposed: 2") and tab.is_visible(refusal)
+  tab.click("Accept 2 proposals")
+  expect state(tab) == ("1", "Planned: 2")
+}
+
+test "the keys alone go from a blank, past another bull's doses, to an Accept that takes two presses" {
+  tab = open_plan()
+  tab.type(field, "")
+  for key in ["shift+tab", "up", "shift+tab", "enter"] { tab.press(key) }
+  expect state(tab) == ("1", "Proposed: 2") and tab.value("Doses of S") == "3"
+  expect tab.is_visible("Nothing was accepted. Check the doses, and accept again.")
+  tab.press("enter")
+  expect state(tab) == ("1", "Planned: 2")
+}
+
+test "doses that are fewer than are planned stop an Accept too" {
+  tab = open_plan()
+  tab.click("Accept A's proposal")
+  tab.type(field, "0")
+  tab.click("Accept 1 proposal")
+  expect state(tab) == ("1", "Planned: 1, Proposed: 1")
+}
+
+test "the field's arrows change the stock at once" {
+  tab = open_plan()
+  tab.press_in(field, "down")
+  expect state(tab) == ("0", "Proposed: 1, No bull: 1") and tab.is_focused(field)
+}
