@@ -1,5 +1,6 @@
 // Everything that the breeder has entered, as the one value that's saved and undone.
 import json { Json }
+import time { Date }
 import ./animal { Animal, Sex, Tag }
 import ./births
 import ./parents_first { has_parents_first }
@@ -7,15 +8,25 @@ import ./pedigree { Flaw, Pedigree }
 import ./plan { Doses, Matings, Plan, Shortage, doses_used }
 import ./proposals { Policy }
 import ./renaming { Renamed, are_all_from, can_pool, new_tag, pooled_doses }
+import ./services { BadService, Service, is_taken }
 
 pub data NotActive { tag: Tag, sex: Sex }
 pub data HasCalf { parent: Tag, calf: Tag }
 
-pub type HerdBook { pub readonly pedigree: Pedigree, pub readonly plan: Plan, pub policy: Policy }
+pub type HerdBook {
+  pub readonly pedigree: Pedigree,
+  pub readonly plan: Plan,
+  // In the order that they were recorded.
+  pub readonly services: List<Service>,
+  pub policy: Policy,
+}
   // A saved book loads only if these hold, so a change that broke one would lose the whole herd.
   claim births.has_possible_dates(@pedigree)
   claim every bull, _ in @plan.stock { is_bull(@pedigree.animals, bull) }
   claim every cow, bull in @plan.matings { can_mate(@pedigree.animals, cow, bull) }
+  claim every it in @services { it.fits(@pedigree.animals) }
+  // A cow with an open service is never planned.
+  claim every cow, _ in @plan.matings { not is_taken(@services, cow) }
 
 pub spec fn is_bull(herd: [Animal], tag: Str) -> Bool {
   any it in herd { it.tag == tag and it.sex == :bull }
@@ -27,12 +38,13 @@ pub spec fn can_mate(herd: [Animal], cow: Str, bull: Str) -> Bool {
 }
 
 pub fn HerdBook.empty() -> HerdBook {
-  HerdBook { pedigree: Pedigree.empty(), plan: Plan.empty(), policy: Policy {} }
+  HerdBook { pedigree: Pedigree.empty(), plan: Plan.empty(), services: [], policy: Policy {} }
 }
 
-// Puts `animals` in place of the herd, or fails and changes nothing. The plan follows any tags that
-// were `renamed`, and loses the matings of animals that are no longer active. Two bulls that now
-// have one tag pool their doses, and of two such cows, the one who had that tag keeps her mating.
+// Puts `animals` in place of the herd, or fails and changes nothing. The plan and the services
+// follow any tags that were `renamed`, and the plan loses the matings of animals that are no longer
+// active. Two bulls that now have one tag pool their doses. Of two such cows, the one who had that
+// tag keeps her mating, unless either has an open service.
 pub fn HerdBook.set_animals(edit self, animals: [Animal], renamed: Renamed = Map()) {
   claim if fails { identical(self, old self) } else { is_permutation(@pedigree.animals, animals) }
   claim if succeeds and has_parents_first(animals) { @pedigree.animals == animals }
@@ -41,18 +53,24 @@ pub fn HerdBook.set_animals(edit self, animals: [Animal], renamed: Renamed = Map
   claim if succeeds { @has_matings_of(old @plan.matings.entry_list(), renamed) }
   claim if succeeds { are_all_from(@plan.matings, old @plan.matings, renamed) }
   claim if (old @plan).stock.is_empty() { @plan.stock.is_empty() }
+  claim if succeeds { @services == (old @services).map(it => it.retagged(renamed)) }
 
-  // It's refused only for the herd's own faults, or for pooling too many doses.
-  claim if not is_sound(animals) { fails }
-  claim if is_sound(animals) and can_pool(old @plan, renamed) { succeeds }
+  // It's refused only for the herd's own faults, for a service that no longer fits, or for pooling
+  // too many doses.
+  spec do_services_fit = every it in old @services { it.retagged(renamed).fits(animals) }
+  claim if not is_sound(animals) or not do_services_fit { fails }
+  claim if is_sound(animals) and do_services_fit and can_pool(old @plan, renamed) { succeeds }
 
   pedigree = Pedigree.of(animals)
   births.check_generations(pedigree)
   spec herd = pedigree
-  var next = HerdBook { pedigree, plan: Plan.empty(), policy: @policy }
+  retagged = @services.map(it => it.retagged(renamed))
+  services.check_all_fit(retagged, pedigree)
+  var next = HerdBook { pedigree, plan: Plan.empty(), services: retagged, policy: @policy }
   (stock, matings) = (@plan.stock.entry_list(), @plan.matings.entry_list())
   for at, MapEntry { key: tag, value: doses } in stock {
     invariant identical(next.pedigree, herd) and next.policy == @policy
+    invariant next.services == @services.map(it => it.retagged(renamed))
     invariant next.has_doses_of(stock[..at], renamed) and next.plan.matings.is_empty()
 
     bull = renamed.get(tag) else tag
@@ -63,6 +81,7 @@ pub fn HerdBook.set_animals(edit self, animals: [Animal], renamed: Renamed = Map
 
   for at, MapEntry { key: dam, value: sire } in matings {
     invariant identical(next.pedigree, herd) and next.policy == @policy
+    invariant next.services == @services.map(it => it.retagged(renamed))
     invariant next.has_doses_of(stock, renamed)
     invariant next.has_matings_of(matings[..at], renamed)
     invariant are_all_from(next.plan.matings, @plan.matings, renamed)
@@ -75,6 +94,7 @@ pub fn HerdBook.set_animals(edit self, animals: [Animal], renamed: Renamed = Map
     proof renaming.pooled_doses_suffice(@plan, renamed, bull, at + 1)
     prove doses_used(next.plan.matings, bull) < pooled_doses(stock, renamed, bull)
     if cow != dam and next.plan.matings.has(cow) { continue }
+    if services.has_open(next.services, cow) { continue }
     if next.is_active(cow, :cow) and next.is_active(bull, :bull) { next.mate(cow, bull) }
   }
 
@@ -92,11 +112,11 @@ spec fn HerdBook.has_doses_of(self, stock: [MapEntry<Tag, Doses>], renamed: Rena
   }
 }
 
-// A cow loses her mating only if she or her bull is no longer active.
+// A cow loses her mating only if she or her bull is no longer active, or she has an open service.
 spec fn HerdBook.has_matings_of(self, matings: [MapEntry<Tag, Tag>], renamed: Renamed) -> Bool {
   every it in matings {
     (cow, bull) = (new_tag(renamed, it.key), new_tag(renamed, it.value))
-    if can_mate(@pedigree.animals, cow, bull) {
+    if can_mate(@pedigree.animals, cow, bull) and not is_taken(@services, cow) {
       @plan.matings.has(cow) and (cow != it.key or @plan.matings.get(cow) == bull)
     }
   }
@@ -112,13 +132,17 @@ pub fn HerdBook.remove(edit self, tags: [Tag]) {
   // The animals that stay keep their doses and their matings with each other.
   claim if succeeds { @has_doses_of(old @plan.stock.entry_list(), Map()) }
   claim if succeeds { @has_matings_of(old @plan.matings.entry_list(), Map()) }
-  claim @policy == old @policy
+  claim @policy == old @policy and @services == old @services
 
   kept = @pedigree.animals.filter(animal => not tags.has(animal.tag))
   for parent in tags {
     if kept.first_where(animal => animal.is_calf_of(parent)) is some(calf) {
       fail HasCalf { parent, calf: calf.tag }
     }
+  }
+
+  for tag in tags {
+    if @services.any(it => it.cow == tag or it.bull == tag) { fail BadService.keeps_in_herd(tag) }
   }
 
   @set_animals(kept)
@@ -131,6 +155,7 @@ fn HerdBook.is_active(self, tag: Str, sex: Sex) -> Bool {
 pub fn HerdBook.mate(edit self, cow: Str, bull: Str) {
   claim succeeds
     == (can_mate(old @pedigree.animals, cow, bull)
+      and not is_taken(old @services, cow)
       and ((old @plan).doses_left(bull) > 0 or (old @plan).matings.get(cow) == bull))
   claim if fails { identical(self, old self) } else { @plan.matings.get(cow) == bull }
   claim every other: Tag {
@@ -144,11 +169,16 @@ pub fn HerdBook.mate(edit self, cow: Str, bull: Str) {
   }
 
   claim identical(@pedigree, old @pedigree) and identical(@plan.stock, (old @plan).stock)
-  claim @policy == old @policy
+  claim @policy == old @policy and @services == old @services
 
+  @check_active(cow, bull)
+  if services.has_open(@services, cow) { fail BadService.still_open(cow) }
+  @plan.mate(cow, bull)
+}
+
+fn HerdBook.check_active(self, cow: Str, bull: Str) fails NotActive {
   if not @is_active(cow, :cow) { fail NotActive { tag: cow, sex: :cow } }
   if not @is_active(bull, :bull) { fail NotActive { tag: bull, sex: :bull } }
-  @plan.mate(cow, bull)
 }
 
 pub fn HerdBook.cancel_mating(edit self, cow: Str) {
@@ -158,9 +188,55 @@ pub fn HerdBook.cancel_mating(edit self, cow: Str) {
   }
 
   claim identical(@pedigree, old @pedigree) and identical(@plan.stock, (old @plan).stock)
-  claim @policy == old @policy
+  claim @policy == old @policy and @services == old @services
 
   @plan.cancel(cow)
+}
+
+// Whether the service is allowed, apart from its dose.
+spec fn HerdBook.allows(self, service: Service, today: Date) -> Bool {
+  can_mate(@pedigree.animals, service.cow, service.bull)
+    and service.fits(@pedigree.animals)
+    and service.date <= today
+    and service.may_follow(@services)
+}
+
+pub fn HerdBook.serve(edit self, cow: Str, bull: Str, date: Date, takes_dose: Bool, today: Date) {
+  spec wanted = Service { cow, bull, date, takes_dose, progress: :served }
+  claim succeeds
+    == ((old self).allows(wanted, today)
+      and (not takes_dose or (old @plan).has_dose_for(cow, bull)))
+  claim if fails { identical(self, old self) } else { @services == old @services + [wanted] }
+  claim if succeeds { @plan.follows_service(old @plan, cow, bull, takes_dose) }
+  claim identical(@pedigree, old @pedigree) and @policy == old @policy
+
+  // No other cow loses her mating, and by the claim on Plan, each still has her dose.
+  claim every other, planned in (old @plan).matings {
+    other == cow or @plan.matings.get(other) == planned
+  }
+
+  service = Service { cow, bull, date, takes_dose }
+  @check_active(cow, bull)
+  service.check_new(@services, @pedigree, today)
+  if not @plan.serve(cow, bull, takes_dose) { fail BadService.no_dose(cow, bull) }
+  @services.push(service)
+}
+
+// Puts back the services of a saved book or a file, whose doses have been taken already.
+pub fn HerdBook.restore_services(edit self, saved: [Service]) {
+  claim succeeds
+    == ((every it in saved { it.fits(old @pedigree.animals) })
+      and every cow, _ in (old @plan).matings { not is_taken(saved, cow) })
+  claim if fails { identical(self, old self) } else { @services == saved }
+  claim identical(@pedigree, old @pedigree) and identical(@plan, old @plan)
+  claim @policy == old @policy
+
+  services.check_all_fit(saved, @pedigree)
+  for cow, _ in @plan.matings {
+    if services.has_open(saved, cow) { fail BadService.still_open(cow) }
+  }
+
+  @services = saved
 }
 
 pub fn HerdBook.finish_season(edit self) {
@@ -180,7 +256,7 @@ pub fn HerdBook.set_doses(edit self, bull: Str, doses: Doses) {
   }
 
   claim identical(@pedigree, old @pedigree) and identical(@plan.matings, (old @plan).matings)
-  claim @policy == old @policy
+  claim @policy == old @policy and @services == old @services
 
   if @pedigree.find(bull)?.sex != :bull { fail NotActive { tag: bull, sex: :bull } }
   @plan.set_doses(bull, doses)
@@ -190,6 +266,7 @@ pub data SavedBook {
   animals: List<Animal>,
   stock: Map<Tag, Doses>,
   matings: Matings,
+  services: List<Service> = [],
   policy: Policy,
 }
 
@@ -202,6 +279,7 @@ pub HerdBook is StandIn {
       animals: @pedigree.animals,
       stock: @plan.stock,
       matings: @plan.matings,
+      services: @services,
       policy: @policy,
     }
   }
@@ -219,6 +297,8 @@ fn load(saved: SavedBook) -> HerdBook {
   claim if is_sound(saved.animals)
       and (every bull, _ in saved.stock { is_bull(saved.animals, bull) })
       and (every cow, bull in saved.matings { can_mate(saved.animals, cow, bull) })
+      and (every it in saved.services { it.fits(saved.animals) })
+      and (every cow, _ in saved.matings { not is_taken(saved.services, cow) })
       and (every bull: Tag {
         doses_used(saved.matings, bull) <= (saved.stock.get(bull) else 0)
       }) {
@@ -228,6 +308,7 @@ fn load(saved: SavedBook) -> HerdBook {
   claim if succeeds {
     is_permutation(result.pedigree.animals, saved.animals)
       and result.policy == saved.policy
+      and result.services == saved.services
       and every tag: Tag {
         result.plan.stock.get(tag) == saved.stock.get(tag)
           and result.plan.matings.get(tag) == saved.matings.get(tag)
@@ -248,6 +329,7 @@ fn load(saved: SavedBook) -> HerdBook {
     book.mate(cow, bull)
   }
 
+  book.restore_services(saved.services)
   book
 }
 
@@ -260,6 +342,7 @@ pub proof fn a_saved_book_always_loads(book: HerdBook) {
     HerdBook.from_stand_in(book.stand_in()) is some(loaded)
       and loaded.pedigree.animals == book.pedigree.animals
       and loaded.policy == book.policy
+      and loaded.services == book.services
       and every tag: Tag {
         loaded.plan.stock.get(tag) == book.plan.stock.get(tag)
           and loaded.plan.matings.get(tag) == book.plan.matings.get(tag)

@@ -87,6 +87,34 @@ pub fn Plan.cancel(edit self, cow: Str) {
   @matings.swap_remove(cow)
 }
 
+// Ends the cow's planned mating, and takes one of this bull's doses if the service needs it. Returns
+// false, and changes nothing, if he has none beyond those that are planned for other cows.
+pub fn Plan.serve(edit self, cow: Str, bull: Str, takes_dose: Bool) -> Bool {
+  claim result == (not takes_dose or (old self).has_dose_for(cow, bull))
+  claim if result { self.follows_service(old self, cow, bull, takes_dose) } else {
+    identical(self, old self)
+  }
+
+  claim every tag: Tag { @stock.has(tag) == (old @stock).has(tag) }
+
+  if takes_dose and @doses_left(bull) <= 0 and @matings.get(cow) != bull { return false }
+  @cancel(cow)
+  if takes_dose { @stock[bull] = @doses(bull) - 1 }
+  true
+}
+
+pub spec fn Plan.has_dose_for(self, cow: Str, bull: Str) -> Bool {
+  @doses(bull) > @matings.entry_list().count(it => it.value == bull and it.key != cow)
+}
+
+// Only her mating is gone, and only his stock is lower.
+pub spec fn Plan.follows_service(self, before: Plan, cow: Str, bull: Str, takes_dose: Bool) -> Bool {
+  every tag: Tag {
+    @matings.get(tag) == (if tag == cow { none } else { before.matings.get(tag) })
+      and @doses(tag) == before.doses(tag) - if takes_dose and tag == bull { 1 } else { 0 }
+  }
+}
+
 // Takes the doses of the planned matings out of stock, and leaves nothing planned.
 pub fn Plan.finish_season(edit self) {
   claim @matings.is_empty()

@@ -6,6 +6,7 @@ import ./entries { BadEntry }
 import ./herd_book { HasCalf, HerdBook, NotActive }
 import ./pedigree { Flaw, Pedigree }
 import ./plan { Shortage }
+import ./services { BadService }
 import ./animal
 
 pub data Refusal { message: Text }
@@ -15,12 +16,13 @@ pub fn attempt<R: Owned>(
   edit book: HerdBook,
   change: fn(
     edit HerdBook,
-  ) -> R fails BadEntry | Flaw | HasCalf | ImpossibleDate | NotActive | Shortage,
+  ) -> R fails BadEntry | BadService | Flaw | HasCalf | ImpossibleDate | NotActive | Shortage,
 ) -> R fails Refusal {
   change(edit book) catch problem {
     herd = book.pedigree
     message = match problem {
       BadEntry(entry) => explain_entry(entry)
+      BadService(bad) => explain_service(bad, herd)
       Flaw(flaw) => explain_flaw(flaw, herd)
       ImpossibleDate(date) => explain_date(date, herd)
       Shortage(shortage) => explain_shortage(shortage, herd)
@@ -82,6 +84,27 @@ fn explain_shortage(shortage: Shortage, herd: Pedigree) -> Text {
     :no_doses_left(bull) => "{herd.label(bull)} has no doses left."
     :already_planned(bull, doses) => "{herd.label(bull)} is planned for {doses.with_noun("cow", "cows")}. Cancel a mating before you lower his stock."
     :too_many_doses(bull) => "{named(herd, bull)} would have more doses than a stock can hold."
+  }
+}
+
+fn explain_service(problem: BadService, herd: Pedigree) -> Text {
+  match problem {
+    :pregnant(cow) => "{named(herd, cow)} is marked Pregnant, and so can't be served."
+    :no_dose(cow, bull) => "{named(herd, bull)} has no dose for {named(herd, cow)}, beyond any that are planned for other cows. For a natural mating or an old straw, tick “No dose”."
+    :in_the_future(cow) => "{named(herd, cow)} can't be served in the future."
+    :before_birth(it, young) => "{named(herd, it.cow)} can't be served on {date_text(it.date)}, before {named(herd, young)} was born."
+    :not_after(date, last) => {
+      event = if last.progress is :calved(_) { "calving" } else { "service" }
+      "{named(herd, last.cow)} can't be served on {date_text(date)}. It has to be after her last {event}, on {date_text(last.last_event())}."
+    }
+    :still_open(cow) => "{named(herd, cow)} has an open service, and so can't be planned until she calves or is marked Empty."
+    :unlisted(tag) => "{tag} has a service, but isn't in the herd."
+    :other_sex(tag, needed) =>
+      "{named(herd, tag)} has a service as a {needed.name}, and so has to be one."
+    :born_after(tag, date) =>
+      "{named(herd, tag)} has a service on {date_text(date)}, and so can't be born after that."
+    :keeps_in_herd(tag) =>
+      "{named(herd, tag)} has a service, and so can't be removed. Set Active to No instead."
   }
 }
 

@@ -15,6 +15,7 @@ import ../pedigree { Flaw, Pedigree }
 import ../plan { Doses, Matings, Shortage, doses_used }
 import ../proposals
 import ../refusals { Refusal }
+import ../services { BadService }
 import ../shares { Percent }
 
 live example = herd_file.example()
@@ -81,7 +82,7 @@ fn active_by_name(pedigree: Pedigree, sex: Sex) -> List<Tag> {
 fn change<R: Owned>(
   make: pure fn(
     edit HerdBook,
-  ) -> R fails BadEntry | Flaw | HasCalf | ImpossibleDate | NotActive | Shortage,
+  ) -> R fails BadEntry | BadService | Flaw | HasCalf | ImpossibleDate | NotActive | Shortage,
 ) -> R fails Refusal {
   @store.read_again()
   before = copy @book

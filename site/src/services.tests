@@ -1,0 +1,87 @@
+import json
+import ./entries { Entry }
+import ./herd_book { HerdBook }
+import ./herd_file
+import ./herds { born, date, two_cows }
+import ./proposals { Policy }
+import ./refusals
+
+const today = date("2027-03-01")
+
+fn farm(csv: Str = two_cows) -> HerdBook { herd_file.parse(csv, today).book(Policy {}) }
+
+// Each of these returns the refusal, or "" if there's none.
+fn serve(edit book: HerdBook, cow: Str, bull: Str, day: Str, takes_dose: Bool = true) -> Text {
+  refusals.attempt(edit book, it => it.serve(cow, bull, date(day), takes_dose, today)) catch it {
+    return it.message
+  }
+
+  ""
+}
+
+fn retype(edit book: HerdBook, tag: Str, change: fn(Animal) -> Animal) -> Text {
+  typed = change(book.pedigree.find(tag) else panic("the test's herd has this tag"))
+  _ = refusals.attempt(
+    edit book,
+    it => entries.enter(edit it, [Entry { typed, was: tag }], today),
+  ) catch it {
+    return it.message
+  }
+
+  ""
+}
+
+fn stock(book: HerdBook) -> (Int, Int) { (book.plan.doses("S"), book.plan.doses("T")) }
+
+test "a service takes a dose that isn't another cow's, and ends her mating with whichever bull" {
+  var book = farm()
+  book.mate("A", "T")
+  expect serve(edit book, "B", "T", "2027-03-01").starts_with("T has no dose for B,")
+  expect serve(edit book, "B", "T", "2027-03-01", takes_dose: false) == ""
+  expect stock(book) == (2, 1) and book.plan.matings.get("A") == "T"
+  expect serve(edit book, "A", "S", "2027-03-01") == ""
+  expect stock(book) == (1, 1) and book.plan.matings.is_empty()
+  expect book.mate("A", "T") fails :still_open("A")
+  expect json.try_decode<HerdBook>(json.encode(book)) == book
+}
+
+test "a service is refused from the first day that's impossible, or for an inactive animal" {
+  var book = farm(two_cows.replace("T,bull,2015", "T,bull,2024"))
+  expect serve(edit book, "M", "S", "2026-04-04") == "M isn't one of your active cows."
+  expect serve(edit book, "B", "S", "2022-12-31")
+    == "B can't be served on 31 Dec 2022, before B was born."
+  expect serve(edit book, "B", "T", "2023-12-31")
+    == "B can't be served on 31 Dec 2023, before T was born."
+  expect serve(edit book, "B", "S", "2027-03-02") == "B can't be served in the future."
+  expect serve(edit book, "B", "S", "2023-01-01") == ""
+  expect serve(edit book, "B", "S", each("2023-01-01", "2022-12-31")) != ""
+  expect serve(edit book, "B", "T", "2026-04-04") == ""
+  expect serve(edit book, "B", "S", "2026-04-03")
+    == "B can't be served on 3 Apr 2026. It has to be after her last service, on 4 Apr 2026."
+  expect stock(book) == (1, 0) and book.services.size == 2
+}
+
+test "an animal with a service keeps its row, its sex and a birth date that isn't after it" {
+  var book = farm()
+  _ = serve(edit book, "B", "T", "2024-04-20")
+  expect book.remove([each("B", "T")]) fails :keeps_in_herd(_)
+  expect retype(edit book, "T", it => Animal { ..it, sex: :cow })
+    == "T has a service as a bull, and so has to be one."
+  expect retype(edit book, "B", it => Animal { ..it, sex: :bull })
+    == "B has a service as a cow, and so has to be one."
+  expect retype(edit book, "B", it => born(it, "2024-04-21"))
+    == "B has a service on 20 Apr 2024, and so can't be born after that."
+  expect retype(edit book, "B", it => Animal { ..born(it, "2024-04-20"), tag: "B2" }) == ""
+  expect retype(edit book, "T", it => Animal { ..it, tag: "T2", is_active: false }) == ""
+  expect book.services == [Service { cow: "B2", bull: "T2", date: date("2024-04-20") }]
+}
+
+test "a cow who's joined to a row with an open service loses her planned mating" {
+  var book = farm("Tag,Sex,Sire,Dam,Doses\nS,bull,,,3\nROSA,cow,,,\nIT1,cow,,,")
+  _ = serve(edit book, "ROSA", "S", "2027-01-01")
+  book.mate("IT1", "S")
+  expect retype(edit book, "ROSA", it => Animal { ..it, is_active: false }) == ""
+  expect retype(edit book, "IT1", it => Animal { ..it, name: "Rosa" }) == ""
+  expect book.services.map(it => it.cow) == ["IT1"]
+  expect book.plan.matings.is_empty() and book.plan.doses("S") == 2
+}
