@@ -3,12 +3,13 @@ import json { Json }
 import time { Date }
 import ./animal { Animal, Sex, Tag }
 import ./births
+import ./kinship { Kinship }
 import ./parents_first { has_parents_first }
 import ./pedigree { Flaw, Pedigree }
 import ./plan { Doses, Matings, Plan, Shortage, doses_used }
 import ./proposals { Policy }
 import ./renaming { Renamed, are_all_from, can_pool, new_tag, pooled_doses }
-import ./services { BadService, Service, is_taken }
+import ./services { BadService, Progress, Service, is_taken }
 
 pub data NotActive { tag: Tag, sex: Sex }
 pub data HasCalf { parent: Tag, calf: Tag }
@@ -220,6 +221,85 @@ pub fn HerdBook.serve(edit self, cow: Str, bull: Str, date: Date, takes_dose: Bo
   service.check_new(@services, @pedigree, today)
   if not @plan.serve(cow, bull, takes_dose) { fail BadService.no_dose(cow, bull) }
   @services.push(service)
+}
+
+// Proposes bulls for those of the cows who have no open service.
+pub fn HerdBook.propose(self, kinship: Kinship, cows: [Tag], bulls: [Tag]) -> Matings {
+  claim every cow, _ in result { not is_taken(@services, cow) }
+
+  // No other cow is held back.
+  claim every cow in cows {
+    is_taken(@services, cow) or @plan.matings.has(cow) or result.has(cow) or every bull in bulls {
+      if proposals.suits(kinship, @policy, cow, bull) {
+        doses_used(result, bull) == @plan.doses_left(bull)
+      }
+    }
+  }
+
+  taken = services.latest_open(@services)
+  proposals.propose(kinship, @plan, @policy, cows.filter(cow => not taken.has(cow)), bulls)
+}
+
+pub fn HerdBook.mark_pregnant(edit self, cow: Str) {
+  claim every tag: Tag { is_taken(@services, tag) == is_taken(old @services, tag) }
+  claim every it in @services {
+    if it.cow == cow { it.progress != :served }
+  }
+
+  @mark(cow, :pregnant)
+}
+
+pub fn HerdBook.mark_empty(edit self, cow: Str) {
+  claim every tag: Tag {
+    is_taken(@services, tag) == (tag != cow and is_taken(old @services, tag))
+  }
+
+  @mark(cow, :empty)
+}
+
+// Gives this result to the cow's open services, or just to those that are dated `before` a day.
+fn HerdBook.mark(edit self, cow: Str, progress: Progress, before: Date? = none) {
+  claim @services.size == (old @services).size
+  claim every at, was in old @services {
+    is_marked = was.cow == cow and was.is_open() and not (before is some(day) and was.date >= day)
+    @services[at] == if is_marked { Service { ..was, progress } } else { was }
+  }
+
+  claim identical(@pedigree, old @pedigree) and identical(@plan, old @plan)
+  claim @policy == old @policy
+
+  @services = @services.map(it => {
+    is_in_time = not (before is some(day) and it.date >= day)
+    if it.cow == cow and it.is_open() and is_in_time { Service { ..it, progress } } else { it }
+  })
+}
+
+// It's refused if the service is no longer as it was shown.
+pub fn HerdBook.delete_service(edit self, shown: Service) {
+  claim succeeds
+    == ((old @services).has(shown)
+      and not (shown.takes_dose and (old @plan).doses(shown.bull) == 99_999))
+  claim if fails {
+    identical(self, old self)
+  } else {
+    any at, it in old @services {
+      it == shown and @services == (old @services)[..at] + (old @services)[at + 1..]
+    }
+  }
+
+  claim if succeeds {
+    every bull: Tag {
+      @plan.doses(bull)
+        == (old @plan).doses(bull) + if shown.takes_dose and bull == shown.bull { 1 } else { 0 }
+    }
+  }
+
+  claim identical(@pedigree, old @pedigree) and identical(@plan.matings, (old @plan).matings)
+  claim @policy == old @policy
+
+  at = @services.find(shown) else fail BadService.has_changed
+  if shown.takes_dose { @plan.return_dose(shown.bull) }
+  @services.remove(at)
 }
 
 // Puts back the services of a saved book or a file, whose doses have been taken already.

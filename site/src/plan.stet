@@ -87,11 +87,13 @@ pub fn Plan.cancel(edit self, cow: Str) {
   @matings.swap_remove(cow)
 }
 
-// Ends the cow's planned mating, and takes one of this bull's doses if the service needs it. Returns
-// false, and changes nothing, if he has none beyond those that are planned for other cows.
+// Ends the cow's planned mating, and takes one of this bull's doses if the service needs it.
+// Returns false, and changes nothing, if he has none beyond those that are planned for other cows.
 pub fn Plan.serve(edit self, cow: Str, bull: Str, takes_dose: Bool) -> Bool {
   claim result == (not takes_dose or (old self).has_dose_for(cow, bull))
-  claim if result { self.follows_service(old self, cow, bull, takes_dose) } else {
+  claim if result {
+    @follows_service(old self, cow, bull, takes_dose)
+  } else {
     identical(self, old self)
   }
 
@@ -108,11 +110,21 @@ pub spec fn Plan.has_dose_for(self, cow: Str, bull: Str) -> Bool {
 }
 
 // Only her mating is gone, and only his stock is lower.
-pub spec fn Plan.follows_service(self, before: Plan, cow: Str, bull: Str, takes_dose: Bool) -> Bool {
+pub spec fn Plan.follows_service(
+  self,
+  before: Plan,
+  cow: Str,
+  bull: Str,
+  takes_dose: Bool,
+) -> Bool {
   every tag: Tag {
     @matings.get(tag) == (if tag == cow { none } else { before.matings.get(tag) })
       and @doses(tag) == before.doses(tag) - if takes_dose and tag == bull { 1 } else { 0 }
   }
+}
+
+pub fn Plan.return_dose(edit self, bull: Str) fails Shortage {
+  @set_doses(bull, Doses.of(@doses(bull) + 1) else fail Shortage.too_many_doses(bull))
 }
 
 // Takes the doses of the planned matings out of stock, and leaves nothing planned.

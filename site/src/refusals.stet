@@ -98,6 +98,7 @@ fn explain_service(problem: BadService, herd: Pedigree) -> Text {
       "{named(herd, last.cow)} can't be served on {date_text(date)}. It has to be after her last {event}, on {date_text(last.last_event())}."
     }
     :still_open(cow) => "{named(herd, cow)} has an open service, and so can't be planned until she calves or is marked Empty."
+    :has_changed => "Another tab has changed her services. Look them over, and try again."
     :unlisted(tag) => "{tag} has a service, but isn't in the herd."
     :other_sex(tag, needed) =>
       "{named(herd, tag)} has a service as a {needed.name}, and so has to be one."

@@ -4,6 +4,9 @@ import time { Date }
 import ./animal { Animal, Sex, Tag }
 import ./pedigree { Pedigree }
 
+const pregnancy_days = 310
+pub const longest_pregnancy_days = 330
+
 pub type Progress = served | pregnant | empty | calved(Date)
 
 pub data Service {
@@ -29,8 +32,16 @@ pub type BadService =
   | other_sex(animal: Tag, needed: Sex)
   | born_after(animal: Tag, served: Date)
   | keeps_in_herd(Tag)
+  | has_changed
 
 pub fn Service.is_open(self) -> Bool { @progress is :served | :pregnant }
+
+// It's none only at the end of the calendar.
+pub fn Service.due(self) -> Date? { @date.plus_days(pregnancy_days) }
+
+pub fn Service.is_overdue(self, today: Date) -> Bool {
+  time.days_between(@date, today) > longest_pregnancy_days
+}
 
 // The claims use this in place of `is_open`, so that a slip in that would be noticed.
 pub spec fn is_taken(services: [Service], cow: Str) -> Bool {

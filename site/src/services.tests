@@ -3,6 +3,7 @@ import ./entries { Entry }
 import ./herd_book { HerdBook }
 import ./herd_file
 import ./herds { born, date, two_cows }
+import ./kinship { Kinship }
 import ./proposals { Policy }
 import ./refusals
 
@@ -84,4 +85,46 @@ test "a cow who's joined to a row with an open service loses her planned mating"
   expect retype(edit book, "IT1", it => Animal { ..it, name: "Rosa" }) == ""
   expect book.services.map(it => it.cow) == ["IT1"]
   expect book.plan.matings.is_empty() and book.plan.doses("S") == 2
+}
+
+fn proposed(book: HerdBook) -> Text {
+  book.propose(Kinship.of(book.pedigree), ["A", "B"], ["S", "T"]).map((a, b) => "{a}:{b}").join(" ")
+}
+
+test "a served cow isn't proposed until she's marked Empty, and only deleting gives her dose back" {
+  var book = farm()
+  _ = serve(edit book, "A", "T", "2027-03-01")
+  expect proposed(book) == "B:S" and book.services[0].due() == date("2028-01-05")
+  seen = copy book.services[0]
+  book.mark_empty("A")
+  expect proposed(book) == "B:S" and stock(book) == (2, 0)
+  expect book.delete_service(seen) fails :has_changed
+  book.delete_service(Service { ..seen, progress: :empty })
+  expect proposed(book) == "A:T B:S" and stock(book) == (2, 1)
+}
+
+test "a Pregnant cow can't be served, even once her latest service is deleted" {
+  var book = farm()
+  for day in ["2026-04-01", "2026-04-22"] { _ = serve(edit book, "B", "S", day, takes_dose: false) }
+  book.mark_pregnant("B")
+  book.delete_service(copy book.services[1])
+  expect stock(book) == (2, 1)
+  expect serve(edit book, "B", "S", "2026-06-01") == "B is marked Pregnant, and so can't be served."
+  book.mark_empty("B")
+  expect serve(edit book, "B", "S", "2026-04-01") != ""
+  expect serve(edit book, "B", "S", "2026-04-02") == ""
+  book.mark_pregnant("B")
+  expect book.services.map(it => it.progress) == [:empty, :pregnant]
+}
+
+test "a dose isn't given back to a stock that's full" {
+  var book = farm()
+  _ = serve(edit book, "B", "S", "2026-04-01")
+  book.set_doses("S", 99_999)
+  expect book.delete_service(copy book.services[0]) fails :too_many_doses("S")
+}
+
+test "a cow is overdue once more than 330 days have passed" {
+  service = Service { cow: "B", bull: "S", date: date("2026-04-04") }
+  expect service.is_overdue(today) and not service.is_overdue(date("2027-02-28"))
 }

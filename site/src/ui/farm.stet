@@ -13,7 +13,6 @@ import ../kinship { Kinship }
 import ../names
 import ../pedigree { Flaw, Pedigree }
 import ../plan { Doses, Matings, Shortage, doses_used }
-import ../proposals
 import ../refusals { Refusal }
 import ../services { BadService }
 import ../shares { Percent }
@@ -55,7 +54,7 @@ pub fn label(tag: Str) -> Text {
 live too_young = births.too_young_to_mate(@herd, @shown_day)
 pub live grown_cows = @cows.filter(cow => not @too_young.has(cow))
 
-pub live proposed = proposals.propose(@kinship, @plan, @policy, @grown_cows, @bulls)
+pub live proposed = @book.propose(@kinship, @grown_cows, @bulls)
 
 // The proofs are about the arguments of `propose`. These tie what's shown to the saved book, after
 // every event of every page test.
@@ -69,6 +68,7 @@ tested claim every cow, bull in @proposed {
     and @book.pedigree.find(cow) is some(Animal { sex: :cow, is_active: true, .. })
     and @book.pedigree.find(bull) is some(Animal { sex: :bull, is_active: true, .. })
     and not @book.plan.matings.has(cow)
+    and not services.has_open(@book.services, cow)
     and doses_used(@proposed, bull) <= @book.plan.doses_left(bull)
 }
 
