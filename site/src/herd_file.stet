@@ -1,4 +1,4 @@
-// The herd, its stock, its plan and its settings as a CSV file, for a spreadsheet or a backup.
+// The herd, its stock, plan, services and settings as a CSV file, for a spreadsheet or a backup.
 import csv
 import time { Date }
 import unicode
@@ -8,6 +8,7 @@ import ./herd_book { HerdBook }
 import ./plan { Doses }
 import ./proposals { Policy }
 import ./refusals { Refusal }
+import ./services { Progress, Service }
 import ./shares { Percent }
 
 const animal_columns: List<Text> = [
@@ -16,22 +17,34 @@ const animal_columns: List<Text> = [
 
 const setting_columns: List<Text> = ["Inbreeding limit", "Uncertain pairings"]
 
+// Each service has a row of its own, after the animals.
+const service_columns: List<Text> = [
+  "Service cow", "Service bull", "Service date", "Service dose", "Service result", "Calving date",
+]
+
+// A spreadsheet may read these as dates or numbers, and has to leave the others as they are.
+const figure_columns: List<Text> = ["Born", "Inbreeding limit", "Service date", "Calving date"]
+
+const date_form = "a date such as 31/12/2020"
+
 // Without this at the start, Excel gets accents wrong.
 const byte_order_mark = "\u{feff}"
 
 pub fn write(book: HerdBook) -> Text {
-  formats = animal_columns.map(it => if it == "Born" { csv.ColumnFormat.general } else { :words })
+  for_services = if book.services.is_empty() { [] } else { service_columns }
+  columns = animal_columns + setting_columns + for_services
+  formats =
+    columns.map(it => if figure_columns.has(it) { csv.ColumnFormat.general } else { :words })
   var out = csv.Writer.for_people(',', formats)
-  out.write_row(animal_columns + setting_columns)
+  out.write_row(columns)
 
   // Every row has the settings, so that they outlast sorting or deleting rows in a spreadsheet.
   (limit, uncertain) = (book.policy.limit_text(), yes_or_no(book.policy.allows_uncertain))
-  if book.pedigree.animals.is_empty() {
-    out.write_row(animal_columns.map(_ => "") + [limit, uncertain])
-  }
+  no_animal: List<Text> = animal_columns.map(_ => "") + [limit, uncertain]
+  if book.pedigree.animals.is_empty() { out.write_row(no_animal) }
 
   for animal in book.pedigree.animals {
-    out.write_row([
+    cells: List<Text> = [
       animal.tag,
       animal.name,
       animal.sex.name,
@@ -44,10 +57,19 @@ pub fn write(book: HerdBook) -> Text {
       book.plan.matings.get(animal.tag) else "",
       limit,
       uncertain,
-    ])
+    ]
+    out.write_row(cells + for_services.map(_ => ""))
   }
 
+  for service in book.services { out.write_row((copy no_animal) + service_cells(service)) }
+
   "{byte_order_mark}{out.take_text()}"
+}
+
+fn service_cells(service: Service) -> List<Text> {
+  Service { cow, bull, date, takes_dose, progress } = service
+  calving = if progress is :calved(day) { day.text() } else { "" }
+  [cow, bull, date.text(), yes_or_no(takes_dose), progress.label().lower_ascii(), calving]
 }
 
 fn yes_or_no(is_so: Bool) -> Text {
@@ -59,7 +81,7 @@ type Row { animal: Animal, doses: Doses?, planned_bull: Text }
 // Each is none if the file doesn't give it.
 type Settings { limit: Percent? = none, allows_uncertain: Bool? = none }
 
-type Sheet { rows: List<Row>, settings: Settings, unread: List<Text> }
+type Sheet { rows: List<Row>, served: List<Service>, settings: Settings, unread: List<Text> }
 
 // What a file holds. It becomes a book only when it's given the settings to fall back on.
 pub type Contents {
@@ -83,7 +105,7 @@ pub fn Contents.book(self, on_page: Policy) -> HerdBook {
 
 // A file has to pass every check that a typed row does, except that it may list a double.
 pub fn parse(text: Str, today: Date) -> Contents fails Refusal {
-  Sheet { rows, settings, unread } = read_sheet(text) catch csv.ParseError(problem) {
+  Sheet { rows, served, settings, unread } = read_sheet(text, today) catch csv.ParseError(problem) {
     fail Refusal { message: "Line {problem.line} can't be read: {problem.kind.message()}." }
   }
 
@@ -93,6 +115,7 @@ pub fn parse(text: Str, today: Date) -> Contents fails Refusal {
 
   var book = HerdBook.empty()
   added = refusals.attempt(edit book, it => enter_rows(edit it, rows, today))
+  refusals.attempt(edit book, it => it.restore_services(served))
   Contents { entered: book, settings, added, unread }
 }
 
@@ -109,7 +132,7 @@ fn enter_rows(edit book: HerdBook, rows: [Row], today: Date) -> List<Tag> {
   added
 }
 
-fn read_sheet(text: Str) -> Sheet {
+fn read_sheet(text: Str, today: Date) -> Sheet {
   // A download needs no guess, which odd names could mislead.
   separator = if unicode.trim(text).starts_with("Tag,") { ',' } else { csv.guess_separator(text) }
   repaired = csv.repair(text, separator)
@@ -122,7 +145,10 @@ fn read_sheet(text: Str) -> Sheet {
     }
   }
 
-  var settings = Settings {}, filled = Set<Size>()
+  // A breeder's own sheet may well have a "Calving date" that means something else.
+  for_services = if reader.names.has("service cow") { service_columns } else { [] }
+  other_columns = setting_columns + for_services
+  var settings = Settings {}, served = List<Service>(), filled = Set<Size>()
   while reader.next() {
     for at, written in reader.row {
       if not is_blank(written) { filled.add(at) }
@@ -142,25 +168,26 @@ fn read_sheet(text: Str) -> Sheet {
       "yes or no",
       read_yes_or_no,
     )
-    if has_animal(reader) { rows.push(read_row(reader)) }
+    if has_more_than(reader, other_columns) { rows.push(read_row(reader)) }
+    if count_filled(reader, for_services) > 0 { served.push(read_service(reader, today)) }
   }
 
+  known = (animal_columns + other_columns).map(it => it.lower_ascii())
   var unread = List<Text>()
   for at, heading in headings {
-    if not filled.has(at) or is_known(reader.names[at]) { continue }
+    if not filled.has(at) or known.has(reader.names[at]) { continue }
     unread.push(if is_blank(heading) { "number {at + 1}" } else { "“{unicode.trim(heading)}”" })
   }
 
-  Sheet { rows, settings, unread }
+  Sheet { rows, served, settings, unread }
 }
 
-fn is_known(column: Str) -> Bool {
-  (animal_columns + setting_columns).any(known => known.lower_ascii() == column)
+fn has_more_than(reader: csv.Reader, columns: [Text]) -> Bool {
+  reader.row.count(text => not is_blank(text)) > count_filled(reader, columns)
 }
 
-fn has_animal(reader: csv.Reader) -> Bool {
-  filled = reader.row.count(text => not is_blank(text))
-  filled > setting_columns.count(column => not cell(reader, column.lower_ascii()).is_empty())
+fn count_filled(reader: csv.Reader, columns: [Text]) -> Int {
+  columns.count(column => not cell(reader, column.lower_ascii()).is_empty())
 }
 
 // Any number of rows may give a setting, so long as they agree.
@@ -198,7 +225,7 @@ fn read_row(reader: csv.Reader) -> Row {
     name: cell(reader, "name"),
     sex: read_sex(unicode.lower(cell(reader, "sex")))
       else fail bad_cell(reader, "sex", "cow or bull"),
-    born: optional(reader, "born", "a date such as 31/12/2020", read_date),
+    born: optional(reader, "born", date_form, read_date),
     sire: cell(reader, "sire"),
     dam: cell(reader, "dam"),
     is_founder: optional(reader, "founder", "yes or no", read_yes_or_no) else false,
@@ -208,6 +235,41 @@ fn read_row(reader: csv.Reader) -> Row {
   if animal.tag.is_empty() { fail bad_cell(reader, "tag", "filled in") }
   doses = optional(reader, "doses", "a whole number", plan.read_doses)
   Row { animal, doses, planned_bull: cell(reader, "planned bull") }
+}
+
+fn read_service(reader: csv.Reader, today: Date) -> Service {
+  date =
+    past_date(reader, "service date", today) else fail bad_cell(reader, "service date", date_form)
+  calving = past_date(reader, "calving date", today)
+  progress: Progress = match (unicode.lower(cell(reader, "service result")), calving) {
+    ("served" | "", none) => :served
+    ("pregnant", none) => :pregnant
+    ("empty", none) => :empty
+    ("calved", some(day)) if day > date => :calved(day)
+    ("calved", _) => fail bad_cell(reader, "calving date", "a date after the service")
+    (_, some(_)) => fail bad_cell(reader, "service result", "calved, if there's a calving date")
+    else => fail bad_cell(reader, "service result", "served, pregnant, empty or calved")
+  }
+
+  Service {
+    cow: tag_in(reader, "service cow"),
+    bull: tag_in(reader, "service bull"),
+    date,
+    takes_dose: optional(reader, "service dose", "yes or no", read_yes_or_no) else true,
+    progress,
+  }
+}
+
+fn past_date(reader: csv.Reader, column: Str, today: Date) -> Date? {
+  date = try optional(reader, column, date_form, read_date)
+  if date > today { fail bad_cell(reader, column, "today or earlier") }
+  date
+}
+
+fn tag_in(reader: csv.Reader, column: Str) -> Tag {
+  tag = entries.tidy_tag(cell(reader, column))
+  if tag.is_empty() { fail bad_cell(reader, column, "filled in") }
+  tag
 }
 
 fn cell(reader: csv.Reader, column: Str) -> Text {

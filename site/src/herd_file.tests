@@ -149,7 +149,14 @@ data Details {
   doses: Doses?,
 }
 
-fn drawn_book(drawn: [(Birth, Details)], matings: [(u8, u8)], policy: Policy) -> HerdBook {
+data DrawnService { cow: u8, bull: u8, days_ago: u16, takes_dose: Bool, progress: Progress }
+
+fn drawn_book(
+  drawn: [(Birth, Details)],
+  served: [DrawnService],
+  matings: [(u8, u8)],
+  policy: Policy,
+) -> HerdBook {
   var book = HerdBook.empty()
   book.policy = policy
   if drawn.is_empty() { return book }
@@ -176,6 +183,20 @@ fn drawn_book(drawn: [(Birth, Details)], matings: [(u8, u8)], policy: Policy) ->
     }
   }
 
+  (cows, bulls) = (of_sex(book, :cow), of_sex(book, :bull))
+  for it in served {
+    day = today.plus_days(-1 - Int(it.days_ago % 400)) else continue
+    service = Service {
+      cow: cows[it.cow % cows.size],
+      bull: bulls[it.bull % bulls.size],
+      date: day,
+      takes_dose: it.takes_dose,
+      progress: if it.progress is :calved(_) { :calved(today) } else { it.progress },
+    }
+
+    book.restore_services(book.services + [service]) catch _ { continue }
+  }
+
   tags = book.pedigree.animals.map(animal => animal.tag)
   for (dam, sire) in matings {
     book.mate(tags[dam % tags.size], tags[sire % tags.size]) catch _ { continue }
@@ -184,13 +205,18 @@ fn drawn_book(drawn: [(Birth, Details)], matings: [(u8, u8)], policy: Policy) ->
   book
 }
 
+fn of_sex(book: HerdBook, sex: Sex) -> List<Tag> {
+  book.pedigree.animals.filter(it => it.sex == sex).map(it => it.tag)
+}
+
 test "every part of any book comes back from its download, and from its JSON" (
   drawn: List<(Birth, Details)>,
+  served: List<DrawnService>,
   matings: List<(u8, u8)>,
   policy: Policy,
   on_page: Policy,
 ) {
-  book = drawn_book(drawn, matings, policy)
+  book = drawn_book(drawn, served, matings, policy)
   expect open(write(book), on_page) == book
   expect json.try_decode<HerdBook>(json.encode(book)) == book
 }
@@ -200,7 +226,9 @@ test "a damaged file is refused, or opens as a book that comes back from its own
   removed: u8,
   inserted: Text,
 ) {
-  bytes = write(example()).into_bytes()
+  bytes = write(
+    if each(false, true) { with_services("B,T,1/4/2026,yes,calved,5/1/2027") } else { example() }
+  ).into_bytes()
   from = at % bytes.size
   text = concat([bytes[..from], inserted, bytes[min(from + removed, bytes.size)..]]).utf8_lossy()
   book = open(text) catch refused {
@@ -209,4 +237,59 @@ test "a damaged file is refused, or opens as a book that comes back from its own
   }
 
   expect open(write(book)) == book
+}
+
+// B is a cow, S and T are bulls, and A is planned with S.
+fn with_services(cells: Str) -> HerdBook {
+  open("""
+    Tag,Sex,Born,Sire,Dam,Doses,Planned bull,{service_columns.join(",")}
+    ,,,,,,,{cells}
+    S,bull,,,,1,,,,,,,
+    T,bull,2020-01-01,,,1,,,,,,,
+    A,cow,,,,,S,,,,,,
+    B,cow,,,,,,,,,,,
+    """)
+}
+
+test "a file's services take no doses" {
+  book = with_services("b,t,1/4/2026,,,")
+  expect book.services == [Service { cow: "B", bull: "T", date: date("2026-04-01") }]
+  expect book.plan.doses("T") == 1
+  expect write(book).lines().last() == ",,,,,,,,,,6.25,yes,B,T,2026-04-01,yes,served,"
+}
+
+test "a service that the page couldn't have saved gets its file refused" {
+  for (cells, message) in [
+    (",T,1/4/2026,,,", "On line 2, “service cow” has to be filled in."),
+    ("B,T,,,,", "On line 2, “service date” has to be a date such as 31/12/2020."),
+    ("B,T,9/1/2027,,,", "On line 2, “service date” has to be today or earlier."),
+    ("B,T,1/4/2026,2,,", "On line 2, “service dose” has to be yes or no."),
+    (
+      "B,T,1/4/2026,,lost,",
+      "On line 2, “service result” has to be served, pregnant, empty or calved.",
+    ),
+    (
+      "B,T,1/4/2026,,,1/1/2027",
+      "On line 2, “service result” has to be calved, if there's a calving date.",
+    ),
+    (
+      "B,T,1/4/2026,,calved,1/4/2026",
+      "On line 2, “calving date” has to be a date after the service.",
+    ),
+    ("B,T,1/4/2026,,calved,9/1/2027", "On line 2, “calving date” has to be today or earlier."),
+    ("B,X,1/4/2026,,,", "X has a service, but isn't in the herd."),
+    ("S,T,1/4/2026,,,", "S has a service as a cow, and so has to be one."),
+    ("B,T,31/12/2019,,,", "T has a service on 31 Dec 2019, and so can't be born after that."),
+    (
+      "A,T,1/4/2026,,,",
+      "A has an open service, and so can't be planned until she calves or is marked Empty.",
+    ),
+  ] {
+    expect with_services(cells) fails Refusal { message: said } and said == message
+  }
+}
+
+test "an older sheet's own column of calving dates is left out, as it was" {
+  file = parse("Tag,Sex,Sire,Dam,Calving date\nA,cow,,,1/1/2020", today)
+  expect file.unread == ["“Calving date”"] and file.book(Policy {}).services.is_empty()
 }

@@ -34,6 +34,15 @@ pub type BadService =
   | keeps_in_herd(Tag)
   | has_changed
 
+pub fn Progress.label(self) -> Text {
+  match self {
+    :served => "Served"
+    :pregnant => "Pregnant"
+    :empty => "Empty"
+    :calved(_) => "Calved"
+  }
+}
+
 pub fn Service.is_open(self) -> Bool { @progress is :served | :pregnant }
 
 // It's none only at the end of the calendar.

@@ -109,7 +109,7 @@ fn warn(refusal: Refusal) { toasts.show(refusal.message, kind: :error) }
 // Whether her answer about replacing this book still stands. If it doesn't, she's told why.
 pub fn may_still_replace(asked_about: HerdBook) -> Bool {
   @store.read_again()
-  if @herd == asked_about.pedigree and @plan == asked_about.plan { return true }
+  if @herd == asked_about.pedigree and @plan == asked_about.plan and @book.services == asked_about.services { return true }
   toasts.show(
     "Another tab has changed your herd or its plan, so it wasn't replaced.",
     kind: :warning,

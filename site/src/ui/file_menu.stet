@@ -94,7 +94,7 @@ view OpenDialog() {
       <h2>"Open a CSV file"</h2>
       <p>
         "Its first row names the columns. It needs Tag, Sex, Sire and Dam, or Matricola, Sesso, Padre and Madre. "
-        "It may also have Name, Born, Founder, Active, Doses, Planned bull, Inbreeding limit and Uncertain pairings."
+        "It may also have Name, Born, Founder, Active, Doses, Planned bull, Inbreeding limit and Uncertain pairings, and the columns in which a download has its services."
       </p>
       <uploads.DropZone class="empty" on.files={for file in value { open(file) }}>
         <p>"Drop the file here, or"</p>

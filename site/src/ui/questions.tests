@@ -2,7 +2,7 @@
 import json
 import test_tabs { BrowserTab, css }
 import ../herd_book { HerdBook }
-import ../herds { cow }
+import ../herds { cow, date }
 import ./small_farm { open_farm }
 
 with test_tabs
@@ -22,7 +22,7 @@ fn ask(tab: BrowserTab, question: Question) {
   }
 }
 
-type Change = plan_another | change_bull | cancel | add_animal | add_doses
+type Change = plan_another | change_bull | cancel | add_animal | add_doses | serve
 
 fn make(change: Change, edit book: HerdBook) {
   match change {
@@ -30,6 +30,7 @@ fn make(change: Change, edit book: HerdBook) {
     :change_bull => book.mate("A", "U")
     :cancel => book.cancel_mating("A")
     :add_animal => book.set_animals(book.pedigree.animals + [cow("E")])
+    :serve => book.serve("B", "U", date("2027-01-01"), false, date("2027-01-01"))
     :add_doses => book.set_doses("Z", 9)
   }
 }
@@ -40,7 +41,7 @@ fn saved(tab: BrowserTab) -> HerdBook {
 
 test "an answer never destroys what another tab saved after the question was asked" {
   set_time_limit(120s)
-  (question, change) = (Question.all[each(0..4)], Change.all[each(0..5)])
+  (question, change) = (Question.all[each(0..4)], Change.all[each(0..6)])
   tab = open_farm()
   tab.click("Plan this mating")
   ask(tab, question)
@@ -50,7 +51,7 @@ test "an answer never destroys what another tab saved after the question was ask
   tab.click(question.answer)
 
   // Finishing destroys only the matings, and so other changes don't stand in its way.
-  goes_ahead = question == :finish and change is :add_animal | :add_doses
+  goes_ahead = question == :finish and change is :add_animal | :add_doses | :serve
   if goes_ahead { book.finish_season() }
   expect saved(tab) == book
   expect tab.screen().contains("Another tab has changed") == not goes_ahead
