@@ -257,6 +257,11 @@ pub fn HerdBook.mark_empty(edit self, cow: Str) {
   @mark(cow, :empty)
 }
 
+// calvings.stet checks the date, and enters the calf.
+pub fn HerdBook.mark_calved(edit self, cow: Str, date: Date) {
+  @mark(cow, :calved(date), before: date)
+}
+
 // Gives this result to the cow's open services, or just to those that are dated `before` a day.
 fn HerdBook.mark(edit self, cow: Str, progress: Progress, before: Date? = none) {
   claim @services.size == (old @services).size

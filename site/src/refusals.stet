@@ -2,6 +2,7 @@
 import time { Date }
 import zone
 import ./births { ImpossibleDate }
+import ./calvings { BadCalving }
 import ./entries { BadEntry }
 import ./herd_book { HasCalf, HerdBook, NotActive }
 import ./pedigree { Flaw, Pedigree }
@@ -16,11 +17,12 @@ pub fn attempt<R: Owned>(
   edit book: HerdBook,
   change: fn(
     edit HerdBook,
-  ) -> R fails BadEntry | BadService | Flaw | HasCalf | ImpossibleDate | NotActive | Shortage,
+  ) -> R fails BadCalving | BadEntry | BadService | Flaw | HasCalf | ImpossibleDate | NotActive | Shortage,
 ) -> R fails Refusal {
   change(edit book) catch problem {
     herd = book.pedigree
     message = match problem {
+      BadCalving(bad) => explain_calving(bad, herd)
       BadEntry(entry) => explain_entry(entry)
       BadService(bad) => explain_service(bad, herd)
       Flaw(flaw) => explain_flaw(flaw, herd)
@@ -106,6 +108,15 @@ fn explain_service(problem: BadService, herd: Pedigree) -> Text {
       "{named(herd, tag)} has a service on {date_text(date)}, and so can't be born after that."
     :keeps_in_herd(tag) =>
       "{named(herd, tag)} has a service, and so can't be removed. Set Active to No instead."
+  }
+}
+
+fn explain_calving(problem: BadCalving, herd: Pedigree) -> Text {
+  match problem {
+    :not_served(cow) => "{named(herd, cow)} has no open service."
+    :in_the_future(cow) => "{named(herd, cow)} can't calve in the future."
+    :too_early(cow, served) => "{named(herd, cow)}'s calving has to be after her service on {date_text(served)}."
+    :would_be_joined(calf) => "{calf} would be joined to another row. Record it with another tag or name, and correct that under Herd."
   }
 }
 

@@ -6,6 +6,7 @@ import extra/undo
 import widgets/toasts
 import ../animal { Animal, Sex, Tag }
 import ../births { ImpossibleDate }
+import ../calvings { BadCalving }
 import ../entries { BadEntry, Correction, Entry, Outcome }
 import ../herd_book { HasCalf, HerdBook, NotActive }
 import ../herd_file { Contents }
@@ -82,7 +83,7 @@ fn active_by_name(pedigree: Pedigree, sex: Sex) -> List<Tag> {
 fn change<R: Owned>(
   make: pure fn(
     edit HerdBook,
-  ) -> R fails BadEntry | BadService | Flaw | HasCalf | ImpossibleDate | NotActive | Shortage,
+  ) -> R fails BadCalving | BadEntry | BadService | Flaw | HasCalf | ImpossibleDate | NotActive | Shortage,
 ) -> R fails Refusal {
   @store.read_again()
   before = copy @book
