@@ -12,6 +12,7 @@ import ./ui/limit_field
 import ./ui/mating_grid { MatingGrid }
 import ./ui/navigation { Screen }
 import ./ui/plan_screen { PlanScreen }
+import ./ui/services_screen { ServicesScreen }
 import ./ui/undo_buttons { UndoButtons }
 
 // A limit that she types is either used or refused before any proposal is accepted.
@@ -59,6 +60,7 @@ view Page() {
           :herd => <HerdTable/>
           :grid => <MatingGrid/>
           :plan => <PlanScreen/>
+          :services => <ServicesScreen/>
           :bloodlines => <BloodlinesScreen/>
         }
       </tabs.Panel>

@@ -135,9 +135,15 @@ fn replace_herd(edit book: HerdBook, animals: [Animal], renamed: Map<Tag, Tag>, 
 
 // Plans a mating between two animals that were typed by tag or by name, and returns their tags.
 pub fn mate(edit book: HerdBook, typed_cow: Str, typed_bull: Str) -> ignorable (Tag, Tag) {
-  cow = identify(book.pedigree.animals, typed_cow) else typed_cow.trim()
-  bull = identify(book.pedigree.animals, typed_bull) else typed_bull.trim()
+  (cow, bull) = identify_pair(book.pedigree, typed_cow, typed_bull)
   book.mate(cow, bull)
+  (cow, bull)
+}
+
+// One that isn't in the herd is left as it was typed, for the refusal to name.
+pub fn identify_pair(herd: Pedigree, typed_cow: Str, typed_bull: Str) -> (Tag, Tag) {
+  cow = identify(herd.animals, typed_cow) else typed_cow.trim()
+  bull = identify(herd.animals, typed_bull) else typed_bull.trim()
   (cow, bull)
 }
 

@@ -89,6 +89,8 @@ fn explain_shortage(shortage: Shortage, herd: Pedigree) -> Text {
   }
 }
 
+pub const services_changed = "Another tab has changed her services. Look them over, and try again."
+
 fn explain_service(problem: BadService, herd: Pedigree) -> Text {
   match problem {
     :pregnant(cow) => "{named(herd, cow)} is marked Pregnant, and so can't be served."
@@ -100,7 +102,7 @@ fn explain_service(problem: BadService, herd: Pedigree) -> Text {
       "{named(herd, last.cow)} can't be served on {date_text(date)}. It has to be after her last {event}, on {date_text(last.last_event())}."
     }
     :still_open(cow) => "{named(herd, cow)} has an open service, and so can't be planned until she calves or is marked Empty."
-    :has_changed => "Another tab has changed her services. Look them over, and try again."
+    :has_changed => services_changed
     :unlisted(tag) => "{tag} has a service, but isn't in the herd."
     :other_sex(tag, needed) =>
       "{named(herd, tag)} has a service as a {needed.name}, and so has to be one."

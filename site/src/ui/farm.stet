@@ -15,7 +15,7 @@ import ../names
 import ../pedigree { Flaw, Pedigree }
 import ../plan { Doses, Matings, Shortage, doses_used }
 import ../refusals { Refusal }
-import ../services { BadService }
+import ../services { BadService, Service }
 import ../shares { Percent }
 
 live example = herd_file.example()
@@ -25,7 +25,7 @@ pub var history = undo.History<HerdBook>.new(max_steps: 100)
 // Undo forgets its steps when another tab saves, or it would erase that tab's work.
 live store = storage.slot("herd-book", @example, on.outside_change: @history.clear())
 
-var shown_day = today()
+pub var shown_day = today()
 
 // A timer for midnight would stand still while the computer slept.
 task follow_the_day {
@@ -44,6 +44,11 @@ pub live is_unreadable = @store.is_unreadable
 pub live kinship = Kinship.of(@herd)
 pub live cows = active_by_name(@herd, :cow)
 pub live bulls = active_by_name(@herd, :bull)
+
+// Each cow's latest open service.
+pub live open_services = services.latest_open(@book.services)
+
+pub fn records(tags: [Tag]) -> List<Animal> { tags.filter_map(tag => @herd.find(tag)) }
 
 live namesakes = names.namesakes(@herd.animals)
 
@@ -232,6 +237,59 @@ pub fn finish_season(asked_about: Matings) {
   }
 
   change(it => it.finish_season()) catch refusal { warn(refusal) }
+}
+
+pub fn serve(typed_cow: Str, typed_bull: Str, date: Date, takes_dose: Bool) fails Refusal {
+  day = today()
+  (cow, bull) = change(it => {
+    (dam, sire) = entries.identify_pair(it.pedigree, typed_cow, typed_bull)
+    it.serve(dam, sire, date, takes_dose, day)
+    (dam, sire)
+  })
+
+  toasts.show("Recorded {label(cow)}'s service by {label(bull)}.", kind: :success)
+  warn_of_inbreeding(Map.of([cow], it => (it, bull)))
+}
+
+fn warn_of_inbreeding(served: Matings) {
+  var over = List<Text>()
+  for cow, bull in served {
+    calf = @kinship.calf_of(cow, bull)
+    if calf.is_over(@policy.limit) { over.push("{label(cow)} × {label(bull)} at {calf.text()}") }
+  }
+
+  if not over.is_empty() {
+    toasts.show("Recorded, but over your limit: {first_few(over)}.", kind: :warning, duration: 10s)
+  }
+}
+
+pub fn mark_pregnant(cow: Str) {
+  if not are_services_as_shown(cow) { return }
+  change(it => it.mark_pregnant(cow)) catch refusal { warn(refusal) }
+}
+
+pub fn mark_empty(cow: Str) {
+  if not are_services_as_shown(cow) { return }
+  change(it => it.mark_empty(cow)) catch refusal { warn(refusal) }
+}
+
+// A mark would otherwise fall on a service that another tab has just recorded. If so, she's told.
+fn are_services_as_shown(cow: Str) -> Bool {
+  shown = @book.services.filter(it => it.cow == cow)
+  @store.read_again()
+  if @book.services.filter(it => it.cow == cow) == shown { return true }
+  toasts.show(refusals.services_changed, kind: :warning)
+  false
+}
+
+pub fn delete_service(shown: Service) {
+  change(it => it.delete_service(shown)) catch refusal {
+    warn(refusal)
+    return
+  }
+
+  refund = if shown.takes_dose { ", and gave {label(shown.bull)}'s dose back" } else { "" }
+  toasts.show("Deleted {label(shown.cow)}'s service{refund}.")
 }
 
 pub fn today() -> Date { locale.local_date(Clock.now()) else time.date(Clock.now()) }

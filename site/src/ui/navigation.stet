@@ -3,6 +3,7 @@ pub table Screen | label: Str {
   herd           | "Herd"
   grid           | "Mating grid"
   plan           | "Plan"
+  services       | "Services"
   bloodlines     | "Bloodlines"
 }
 

@@ -1,6 +1,7 @@
 // Small views that several screens share.
 import ./farm
 import ./navigation
+import ./selection
 
 pub view AnimalName(tag: Str) {
   live label = farm.herd.label(tag)
@@ -8,6 +9,33 @@ pub view AnimalName(tag: Str) {
   <span>
     {@label}
     if @label != tag { " " <span class="tag">{tag}</span> }
+  </span>
+}
+
+// It leads to the pair's trace, if both are still in the grid.
+pub view CalfFigure(cow: Str, bull: Str) {
+  live calf = farm.kinship.calf_of(cow, bull)
+  live verdict = @calf.verdict(farm.policy.limit)
+
+  fn show_trace() {
+    selection.choose(cow, bull)
+    navigation.go_to(:grid)
+  }
+
+  <span>
+    if farm.cows.has(cow) and farm.bulls.has(bull) {
+      <button
+        class="plain figure"
+        data-verdict={@verdict}
+        data-tip="Trace their ancestors"
+        on.click={show_trace()}
+      >
+        {@calf.text()}
+      </button>
+    } else {
+      <span class="figure" data-verdict={@verdict}>{@calf.text()}</span>
+    }
+    " " <span class="tag">{@verdict.label}</span>
   </span>
 }
 

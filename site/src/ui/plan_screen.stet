@@ -1,7 +1,7 @@
 // The season's matings: a bull for each active cow.
 import fields
 import extra/data_table { FilterOption }
-import ../animal { Animal, Tag }
+import ../animal { Tag }
 import ../births
 import ../proposals
 import ../tracing
@@ -10,9 +10,7 @@ import ./doses_field
 import ./doubles_notice { describe_double }
 import ./farm
 import ./limit_field { LimitField }
-import ./navigation
-import ./parts { AnimalName, NeedsAnimals, Problem }
-import ./selection
+import ./parts { AnimalName, CalfFigure, NeedsAnimals, Problem }
 import ./stock_panel { StockPanel }
 
 table Stage | label: Str  | tone: Literal {
@@ -77,7 +75,7 @@ view Matings() {
           "bull" => if row.bull is some(bull) { <AnimalName tag={bull}/> }
           "stage" => <span class="badge {row.stage.tone}">{row.stage.label}</span>
           "calf" => if row.bull is some(bull) {
-            <Calf cow={row.cow} bull={bull}/>
+            <CalfFigure cow={row.cow} bull={bull}/>
           } else {
             <WhyNoBull row={row}/>
           }
@@ -110,35 +108,11 @@ view MatingForm() {
   }
 
   <form class="fields" aria-label="New mating" on.submit={submit()}>
-    <AnimalField label="Cow to mate" id="cow-to-mate" text={edit @cow} among={records(farm.cows)}/>
-    <AnimalField label="Her bull" text={edit @bull} among={records(farm.bulls)}/>
+    <AnimalField label="Cow to mate" id="cow-to-mate" text={edit @cow} among={farm.records(farm.cows)}/>
+    <AnimalField label="Her bull" text={edit @bull} among={farm.records(farm.bulls)}/>
     <button>"Plan mating"</button>
   </form>
   <Problem text={@problem}/>
-}
-
-fn records(tags: [Tag]) -> List<Animal> { tags.filter_map(tag => farm.herd.find(tag)) }
-
-view Calf(cow: Str, bull: Str) {
-  live calf = farm.kinship.calf_of(cow, bull)
-  live verdict = @calf.verdict(farm.policy.limit)
-
-  fn show_trace() {
-    selection.choose(cow, bull)
-    navigation.go_to(:grid)
-  }
-
-  <span>
-    <button
-      class="plain figure"
-      data-verdict={@verdict}
-      data-tip="Trace their ancestors"
-      on.click={show_trace()}
-    >
-      {@calf.text()}
-    </button>
-    " " <span class="tag">{@verdict.label}</span>
-  </span>
 }
 
 view WhyNoBull(row: PlanRow) {

@@ -6,7 +6,7 @@
 //   Clara   12.5   12.5    25    ?       Clara is a calf of Ugo and Bella.
 //   Dora    25+?   12.5+?  ?     ?       Dora is a calf of Nero, and her dam is missing.
 import json
-import test_tabs { BrowserTab, css, open_blank_tab }
+import test_tabs { BrowserTab, css, open_blank_tab, role }
 import ../herd_file
 import ../herds { date }
 import ../proposals { Policy }
@@ -62,4 +62,19 @@ pub fn press(tab: BrowserTab, button: Str, how: Press) {
     :keys => tab.press_in(button, "enter")
     :bare_click => tab.fire_event(button, "click")
   }
+}
+
+pub fn click_each(tab: BrowserTab, targets: [Str]) {
+  for target in targets { tab.click(target) }
+}
+
+pub fn rows(tab: BrowserTab) -> List<Text> { tab.texts(css("tbody tr")) }
+
+// Types a service on the Services screen. With no `day`, the date is left as it is.
+pub fn serve(tab: BrowserTab, cow: Str, bull: Str, day: Str? = none) {
+  tab.click(role(:tab, "Services"))
+  if day is some(typed) { tab.type("Service date", typed) }
+  tab.type("Cow served", cow)
+  tab.type("Served by", bull)
+  tab.press("enter")
 }

@@ -1,0 +1,1 @@
+form { max-width: none }

@@ -1,0 +1,24 @@
+// What the plan and the list of services both show of a cow who's been served.
+import icons { Icon }
+import widgets/menus
+import ../refusals
+import ../services { Service }
+import ./farm
+
+// Only her latest service makes her overdue.
+pub view Due(service: Service) {
+  if service.due() is some(day) { <span class="due">{refusals.date_text(day)}</span> }
+  if service.is_overdue(farm.shown_day) and farm.open_services.get(service.cow) == service {
+    " " <span class="badge danger">"Overdue"</span>
+  }
+}
+
+pub view UpdateMenu(service: Service) {
+  <menus.Menu class="small" aria-label="Update {farm.label(service.cow)}">
+    view label() { "Update" <Icon name={icons.chevron_down}/> }
+    if service.progress == :served {
+      <menus.MenuItem on.click={farm.mark_pregnant(service.cow)}>"Mark Pregnant"</menus.MenuItem>
+    }
+    <menus.MenuItem on.click={farm.mark_empty(service.cow)}>"Mark Empty"</menus.MenuItem>
+  </menus.Menu>
+}
