@@ -12,6 +12,7 @@ import ./ui/limit_field
 import ./ui/mating_grid { MatingGrid }
 import ./ui/navigation { Screen }
 import ./ui/plan_screen { PlanScreen }
+import ./ui/service_dialogs { ServiceDialogs }
 import ./ui/services_screen { ServicesScreen }
 import ./ui/undo_buttons { UndoButtons }
 
@@ -65,6 +66,7 @@ view Page() {
         }
       </tabs.Panel>
     </main>
+    <ServiceDialogs/>
     <dialog.ConfirmDialog/>
     <toasts.ToastList/>
     <tooltips.Tooltips/>

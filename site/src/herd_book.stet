@@ -223,6 +223,24 @@ pub fn HerdBook.serve(edit self, cow: Str, bull: Str, date: Date, takes_dose: Bo
   @services.push(service)
 }
 
+// Records a service for every planned mating, or for none.
+pub fn HerdBook.serve_planned(edit self, date: Date, today: Date) {
+  claim succeeds
+    == every cow, bull in (old @plan).matings { (old self).allows(Service { cow, bull, date }, today) }
+  claim if fails { identical(self, old self) } else { @plan.matings.is_empty() }
+  claim if succeeds { every bull: Tag { @plan.doses(bull) == (old @plan).doses_left(bull) } }
+  claim if succeeds {
+    @services == old @services + (old @plan).matings.entry_list().map(it => Service { cow: it.key, bull: it.value, date })
+  }
+
+  claim identical(@pedigree, old @pedigree) and @policy == old @policy
+
+  planned = @plan.matings.entry_list().map(it => Service { cow: it.key, bull: it.value, date })
+  for service in planned { service.check_new(@services, @pedigree, today) }
+  @plan.take_planned_doses()
+  @services.append(planned)
+}
+
 // Proposes bulls for those of the cows who have no open service.
 pub fn HerdBook.propose(self, kinship: Kinship, cows: [Tag], bulls: [Tag]) -> Matings {
   claim every cow, _ in result { not is_taken(@services, cow) }
@@ -322,14 +340,6 @@ pub fn HerdBook.restore_services(edit self, saved: [Service]) {
   }
 
   @services = saved
-}
-
-pub fn HerdBook.finish_season(edit self) {
-  claim @plan.matings.is_empty()
-  claim every bull: Tag { @plan.doses(bull) == (old @plan).doses_left(bull) }
-  claim identical(@pedigree, old @pedigree) and @policy == old @policy
-
-  @plan.finish_season()
 }
 
 pub fn HerdBook.set_doses(edit self, bull: Str, doses: Doses) {

@@ -128,7 +128,7 @@ pub fn Plan.return_dose(edit self, bull: Str) fails Shortage {
 }
 
 // Takes the doses of the planned matings out of stock, and leaves nothing planned.
-pub fn Plan.finish_season(edit self) {
+pub fn Plan.take_planned_doses(edit self) {
   claim @matings.is_empty()
   claim every bull: Tag { @doses(bull) == old @doses_left(bull) }
   claim every bull: Tag { @stock.has(bull) == (old @stock).has(bull) }

@@ -1,17 +1,25 @@
 // Runs generated sessions at the herd book beside a plain model, which is one table of rows.
 import json
+import time { Date }
 import ./animal { Animal, Sex, Tag }
+import ./calvings
 import ./entries { Entry }
 import ./herd_book { HerdBook }
 import ./herd_file
 import ./herds { date }
 import ./proposals { Policy }
+import ./services { Progress }
 
 const today = date("2027-01-09")
 
 // So few tags make repeats, loops and parents of the wrong sex common.
 type Pick = Int where 0 <= it <= 7
 type Few = Int where 0 <= it <= 3
+
+// The last of these days is tomorrow.
+type Day = Int where 0 <= it <= 5
+
+fn day(number: Day) -> Date { today.plus_days(number - 4) else panic("it's a real date") }
 
 fn tag(pick: Int) -> Tag { "T{pick}" }
 
@@ -26,9 +34,16 @@ type Step =
   | set_doses(Pick, doses: Few)
   | mate(cow: Pick, bull: Pick)
   | cancel(Pick)
-  | finish_season
+  | serve(cow: Pick, bull: Pick, on: Day, takes_dose: Bool)
+  | serve_planned(on: Day)
+  | mark_pregnant(Pick)
+  | mark_empty(Pick)
+  | calve(Pick, on: Day)
+  | delete_service(Pick, which: Few)
 
-data Row { animal: Animal, doses: Int = 0, bull: Tag? = none }
+data Served { bull: Tag, on: Date, took_dose: Bool, progress: Progress = :served }
+
+data Row { animal: Animal, doses: Int = 0, bull: Tag? = none, served: List<Served> = [] }
 
 type Rows = Map<Tag, Row>
 
@@ -61,7 +76,15 @@ fn take_step(edit book: HerdBook, step: Step) {
     :set_doses(it, doses) => book.set_doses(tag(it), doses)
     :mate(cow, bull) => entries.mate(edit book, tag(cow), tag(bull))
     :cancel(it) => book.cancel_mating(tag(it))
-    :finish_season => book.finish_season()
+    :serve(cow, bull, on, takes_dose) => book.serve(tag(cow), tag(bull), day(on), takes_dose, today)
+    :serve_planned(on) => book.serve_planned(day(on), today)
+    :mark_pregnant(it) => book.mark_pregnant(tag(it))
+    :mark_empty(it) => book.mark_empty(tag(it))
+    :calve(it, on) => _ = calvings.record(edit book, tag(it), day(on), none, today)
+    :delete_service(cow, which) => {
+      hers = book.services.filter(it => it.cow == tag(cow))
+      if hers.get(which) is some(service) { book.delete_service(service) }
+    }
     else => {}
   }
 }
@@ -71,9 +94,24 @@ fn rows_of(book: HerdBook) -> Rows {
     book.pedigree.animals,
     it => (
       it.tag,
-      Row { animal: it, doses: book.plan.doses(it.tag), bull: book.plan.matings.get(it.tag) },
+      Row {
+        animal: it,
+        doses: book.plan.doses(it.tag),
+        bull: book.plan.matings.get(it.tag),
+        served: served_of(book, it.tag),
+      },
     ),
   )
+}
+
+fn served_of(book: HerdBook, cow: Str) -> List<Served> {
+  hers = book.services.filter(it => it.cow == cow)
+  hers.map(it => Served {
+    bull: it.bull,
+    on: it.date,
+    took_dose: it.takes_dose,
+    progress: it.progress,
+  })
 }
 
 // The model makes the change first, and gives none if that breaks a rule.
@@ -81,7 +119,9 @@ fn after(before: Rows, step: Step) -> Rows? {
   var rows = copy before
   if entry_for(rows, step) is some(entry) { rows = try after_entry(rows, entry) }
   match step {
-    :remove(it) => rows.swap_remove(tag(it))
+    :remove(it) => if rows.swap_remove(tag(it)) is some(row) and not row.served.is_empty() {
+      return none
+    }
     :set_doses(it, doses) => {
       if rows.get(tag(it))?.animal.sex != :bull { return none }
       rows[tag(it)].doses = doses
@@ -94,8 +134,27 @@ fn after(before: Rows, step: Step) -> Rows? {
       rows[tag(cow)].bull = tag(bull)
     }
     :cancel(it) => if rows.has(tag(it)) { rows[tag(it)].bull = none }
-    :finish_season => for name, edit row in rows {
-      (row.doses, row.bull) = (row.doses - cows_of(before, name), none)
+    :serve(cow, bull, on, takes_dose) => rows = try after_service(rows, tag(cow), Served {
+      bull: tag(bull),
+      on: day(on),
+      took_dose: takes_dose,
+    })
+    :serve_planned(on) => for cow, row in before {
+      rows = try after_service(rows, cow, Served {
+        bull: row.bull else continue,
+        on: day(on),
+        took_dose: true,
+      })
+    }
+    :mark_pregnant(cow) => _ = close(edit rows, tag(cow), :pregnant, day(5))
+    :mark_empty(cow) => _ = close(edit rows, tag(cow), :empty, day(5))
+    :calve(cow, on) => if day(on) > today
+        or close(edit rows, tag(cow), :calved(day(on)), day(on)) == 0 {
+      return none
+    }
+    :delete_service(cow, which) => if before.get(tag(cow))?.served.get(which) is some(gone) {
+      rows[tag(cow)].served.remove(which)
+      if gone.took_dose { rows[gone.bull].doses += 1 }
     }
     else => {}
   }
@@ -108,6 +167,34 @@ fn after(before: Rows, step: Step) -> Rows? {
   }
 
   if rows.keys().all(name => is_valid(rows, name)) { rows } else { none }
+}
+
+fn after_service(before: Rows, cow: Str, new: Served) -> Rows? {
+  if not is_active(before, cow, :cow) or not is_active(before, new.bull, :bull) { return none }
+  if new.on > today { return none }
+  for it in before[cow].served {
+    if it.progress == :pregnant or it.on >= new.on { return none }
+    if it.progress is :calved(calving) and calving >= new.on { return none }
+  }
+
+  var rows = copy before
+  rows[cow].served.push(new)
+  rows[cow].bull = none
+  if new.took_dose { rows[new.bull].doses -= 1 }
+  rows
+}
+
+fn is_open(it: Served) -> Bool { it.progress == :served or it.progress == :pregnant }
+
+// Returns how many of her open services were before that day, and so got the result.
+fn close(edit rows: Rows, cow: Str, result: Progress, until: Date) -> Int {
+  var closed = 0
+  if not rows.has(cow) { return 0 }
+  for edit it in rows[cow].served {
+    if is_open(it) and it.on < until { (it.progress, closed) = (result, closed + 1) }
+  }
+
+  closed
 }
 
 fn after_entry(before: Rows, entry: Entry) -> Rows? {
@@ -126,6 +213,9 @@ fn after_entry(before: Rows, entry: Entry) -> Rows? {
     if row.animal.sire == was { row.animal.sire = typed.tag }
     if row.animal.dam == was { row.animal.dam = typed.tag }
     if row.bull == was { row.bull = typed.tag }
+    for edit it in row.served {
+      if it.bull == was { it.bull = typed.tag }
+    }
   }
 
   for sex in [Sex.bull, Sex.cow] {
@@ -151,6 +241,8 @@ fn is_valid(rows: Rows, name: Str) -> Bool {
   )
     and not ancestors(rows, name).has(name)
     and cows_of(rows, name) <= rows[name].doses
+    and rows[name].served.all(it => animal.sex == :cow and rows.get(it.bull)?.animal.sex == :bull)
+    and (rows[name].bull is none or not rows[name].served.any(it => is_open(it)))
 }
 
 fn ancestors(rows: Rows, name: Str) -> Set<Tag> {
@@ -165,7 +257,7 @@ fn ancestors(rows: Rows, name: Str) -> Set<Tag> {
   found
 }
 
-// Three bulls and three cows, with some of the doses planned.
+// Three bulls and three cows, with some of the doses planned, and one cow served twice.
 const opening: List<Step> = [
   :add(0, :bull, none, none),
   :add(1, :cow, none, none),
@@ -178,6 +270,8 @@ const opening: List<Step> = [
   :set_doses(4, 3),
   :mate(3, 2),
   :mate(5, 4),
+  :serve(1, 4, 0, true),
+  :serve(1, 2, 2, false),
 ]
 
 test "any session ends as the model's does, and can be saved or downloaded" (steps: List<Step>) {

@@ -34,7 +34,7 @@ test "a held pairing can be planned by hand, and stays planned" {
   tab.click("Plan this mating")
   expect tab.texts(css("th.bull")) == ["Nerone 1 dose left"]
   tab.reload()
-  expect plan_rows(tab) == ["A Nerone IT2 Planned ? Uncertain Cancel"]
+  expect plan_rows(tab) == ["A Nerone IT2 Planned ? Uncertain Serve… Cancel"]
 }
 
 fn rename(tab: BrowserTab, tag: Str, name: Str) {

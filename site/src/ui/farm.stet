@@ -229,14 +229,17 @@ pub fn set_planned(cow: Str, bull: Str, is_planned: Bool) {
 }
 
 // Another tab may have changed the plan while she was being asked.
-pub fn finish_season(asked_about: Matings) {
+pub fn serve_planned(asked_about: Matings, date: Date) fails Refusal {
   @store.read_again()
   if @plan.matings != asked_about {
-    toasts.show("Another tab has changed the plan. Look it over, and finish again.", kind: :warning)
+    toasts.show("Another tab has changed the plan. Look it over, and try again.", kind: :warning)
     return
   }
 
-  change(it => it.finish_season()) catch refusal { warn(refusal) }
+  day = today()
+  change(it => it.serve_planned(date, day))
+  toasts.show("Recorded {asked_about.size.with_noun("service", "services")}.", kind: :success)
+  warn_of_inbreeding(asked_about)
 }
 
 pub fn serve(typed_cow: Str, typed_bull: Str, date: Date, takes_dose: Bool) fails Refusal {

@@ -15,7 +15,7 @@ const half_siblings = """
 
 const field = "Inbreeding limit"
 const proposed = "A S Proposed 12.5% Within the limit Accept"
-const planned = "A S Planned 12.5% Within the limit Cancel"
+const planned = "A S Planned 12.5% Within the limit Serve… Cancel"
 const left_out = "A No bull Every bull is over the limit"
 
 const refusal =

@@ -11,9 +11,13 @@ import ./doubles_notice { describe_double }
 import ./farm
 import ./limit_field { LimitField }
 import ./parts { AnimalName, CalfFigure, NeedsAnimals, Problem }
+import ./service_dialogs
+import ./service_parts { Due, UpdateMenu }
 import ./stock_panel { StockPanel }
 
 table Stage | label: Str  | tone: Literal {
+  pregnant  | "Pregnant"  | "success"
+  served    | "Served"    | "hue-1"
   planned   | "Planned"   | "primary"
   proposed  | "Proposed"  | "proposed"
   open      | "No bull"   | "warning"
@@ -29,20 +33,25 @@ live columns = [
   data_table.column("bull", "Bull"),
   data_table.column("stage", "Status"),
   data_table.column("calf", "Calf's inbreeding", cell_class: "wrap", has_data: false),
-  data_table.actions_column("Change", width: 96),
+  data_table.actions_column("Change", width: 160),
 ]
 
 live rows = farm.cows.map(cow => row_for(cow))
 
 fn row_for(cow: Str) -> PlanRow {
   row = PlanRow { name: farm.label(cow), cow, bull: none, stage: :open }
+  if farm.open_services.get(cow) is some(service) {
+    stage = if service.progress == :pregnant { Stage.pregnant } else { :served }
+    return PlanRow { ..row, bull: service.bull, stage }
+  }
+
   if farm.plan.matings.get(cow) is some(bull) { return PlanRow { ..row, bull, stage: :planned } }
   if farm.proposed.get(cow) is some(bull) { return PlanRow { ..row, bull, stage: :proposed } }
   if farm.grown_cows.has(cow) { row } else { PlanRow { ..row, stage: :too_young } }
 }
 
 pub view PlanScreen() {
-  if farm.cows.is_empty() or farm.bulls.is_empty() {
+  if farm.cows.is_empty() or (farm.bulls.is_empty() and @rows.all(row => row.bull is none)) {
     <NeedsAnimals>"A plan needs at least one active cow and one active bull."</NeedsAnimals>
   } else {
     <div class="beside">
@@ -73,13 +82,13 @@ view Matings() {
         match field {
           "name" => <AnimalName tag={row.cow}/>
           "bull" => if row.bull is some(bull) { <AnimalName tag={bull}/> }
-          "stage" => <span class="badge {row.stage.tone}">{row.stage.label}</span>
+          "stage" => <Status row={row}/>
           "calf" => if row.bull is some(bull) {
             <CalfFigure cow={row.cow} bull={bull}/>
           } else {
             <WhyNoBull row={row}/>
           }
-          else => if row.bull is some(bull) { <RowButton row={row} bull={bull}/> }
+          else => <RowButtons row={row}/>
         }
       }
     </data_table.Table>
@@ -108,11 +117,25 @@ view MatingForm() {
   }
 
   <form class="fields" aria-label="New mating" on.submit={submit()}>
-    <AnimalField label="Cow to mate" id="cow-to-mate" text={edit @cow} among={farm.records(farm.cows)}/>
+    <AnimalField
+      label="Cow to mate"
+      id="cow-to-mate"
+      text={edit @cow}
+      among={farm.records(farm.cows)}
+    />
     <AnimalField label="Her bull" text={edit @bull} among={farm.records(farm.bulls)}/>
     <button>"Plan mating"</button>
   </form>
   <Problem text={@problem}/>
+}
+
+view Status(row: PlanRow) {
+  <span>
+    <span class="badge {row.stage.tone}">{row.stage.label}</span>
+    if farm.open_services.get(row.cow) is some(service) {
+      " " <span class="when">"due " <Due service={service}/></span>
+    }
+  </span>
 }
 
 view WhyNoBull(row: PlanRow) {
@@ -134,6 +157,24 @@ fn describe_obstacle(cow: Str) -> Text {
 
 fn may_accept() -> Bool {
   limit_field.lets_her_accept() and doses_field.lets_her_accept()
+}
+
+view RowButtons(row: PlanRow) {
+  if farm.open_services.get(row.cow) is some(service) {
+    <UpdateMenu service={service}/>
+  } else if row.bull is some(bull) {
+    if row.stage == :planned {
+      <button
+        class="small"
+        aria-label="Record {row.name}'s service"
+        on.click={service_dialogs.ask(:service(row.cow, bull))}
+      >
+        "Serve…"
+      </button>
+      " "
+    }
+    <RowButton row={row} bull={bull}/>
+  }
 }
 
 // It's one button for both jobs, so that it keeps the focus when it's pressed. The second half of a

@@ -26,10 +26,10 @@ test "a typed mating takes a dose, and no more can be typed than there are" {
   expect tab.count(css(".problem")) == 0
   type_mating(tab, "Ada", "Ugo")
   expect tab.texts(css(".problem")) == ["Ugo has no doses left."]
-  expect planned(tab) == ["Bella B Ugo U Planned 0% Unrelated Cancel"]
+  expect planned(tab) == ["Bella B Ugo U Planned 0% Unrelated Serve… Cancel"]
   tab.click("Cancel Bella's mating")
   tab.click("Plan mating")
-  expect planned(tab) == ["Ada A Ugo U Planned 0% Unrelated Cancel"]
+  expect planned(tab) == ["Ada A Ugo U Planned 0% Unrelated Serve… Cancel"]
 }
 
 test "a mating needs an active cow and an active bull" {
@@ -55,7 +55,8 @@ test "a mating that's over the limit is planned with a warning, and can be trace
   tab = open_plan()
   type_mating(tab, "Dora", "Rocco")
   expect tab.is_visible("Dora × Rocco is planned, but it's over your limit.")
-  expect planned(tab) == ["Dora D Rocco R Planned ≥12.5%? Uncertain, and over the limit Cancel"]
+  expect planned(tab)
+    == ["Dora D Rocco R Planned ≥12.5%? Uncertain, and over the limit Serve… Cancel"]
   tab.click("≥12.5%?")
   expect tab.texts(css("#trace h2")) == ["Dora × Rocco"] and tab.is_visible("Cancel this mating")
   tab.click("Dora × Zeno")
@@ -78,7 +79,7 @@ test "proposals follow the doses, the limit and the switch, and say why a cow is
   type_mating(tab, "Bella", "Ugo")
   expect tab.texts(css("tbody tr")) == [
     "Ada A Nero N Proposed 0% Unrelated Accept",
-    "Bella B Ugo U Planned 0% Unrelated Cancel",
+    "Bella B Ugo U Planned 0% Unrelated Serve… Cancel",
     "Clara C No bull The bulls that suit her have no doses left",
     "Dora D No bull The bulls that suit her have no doses left",
   ]
@@ -140,20 +141,23 @@ test "no bull is proposed for an undated heifer whose dam is only 30 months old"
     == ["A S Proposed ? Uncertain Accept", "B Too young She's under 18 months old"]
 }
 
-test "finishing the season uses up the planned doses, and not the proposed ones" {
+test "serving all planned cows uses up the planned doses, and not the proposed ones" {
   tab = open_plan()
-  for target in ["Accept Ada's proposal", "Finish the season…", "Finish"] { tab.click(target) }
+  for target in ["Accept Ada's proposal", "Serve all planned cows…", "Serve them"] {
+    tab.click(target)
+  }
+
   expect (tab.value("Doses of Nero"), tab.value("Doses of Ugo")) == ("0", "1")
-  expect planned(tab).is_empty() and tab.is_disabled("Finish the season…")
+  expect planned(tab).is_empty() and tab.is_disabled("Serve all planned cows…")
 }
 
-test "finishing the season doesn't use a dose that was planned after the question was asked" {
+test "serving all planned cows doesn't use a dose that was planned after the question was asked" {
   tab = open_plan()
-  for target in ["Accept Ada's proposal", "Finish the season…"] { tab.click(target) }
+  for target in ["Accept Ada's proposal", "Serve all planned cows…"] { tab.click(target) }
   other = open_tab("/")
   for target in ["Plan", "Accept Bella's proposal"] { other.click(target) }
   expect tab.has_text(css("dialog"), "This takes 1 planned dose out of the tank")
-  tab.click("Finish")
+  tab.click("Serve them")
   expect tab.value("Doses of Ugo") == "1" and planned(tab).size == 2
 }
 
@@ -196,5 +200,5 @@ test "proposals don't replace a mating that another tab has just planned" {
   tab = open_plan()
   change_unheard(tab, `"matings":{}`, `"matings":{"A":"R"}`)
   tab.click(each("Accept 2 proposals", "Accept Ada's proposal"))
-  expect planned(tab) == ["Ada A Rocco R Planned 25% Over the limit Cancel"]
+  expect planned(tab) == ["Ada A Rocco R Planned 25% Over the limit Serve… Cancel"]
 }

@@ -8,7 +8,7 @@ import ./small_farm { open_farm }
 with test_tabs
 
 table Question | steps: List<Text>               | answer: Str {
-  finish       | ["Plan", "Finish the season…"]  | "Finish"
+  serve_all    | ["Plan", "Serve all planned cows…"]  | "Serve them"
   empty_herd   | ["File", "Start an empty herd"] | "Replace"
   example      | ["File", "Load the example"]    | "Replace"
   file         | ["File", "Open a CSV file…"]    | "Replace"
@@ -50,9 +50,9 @@ test "an answer never destroys what another tab saved after the question was ask
   tab.store(:local, "herd-book", json.encode(book))
   tab.click(question.answer)
 
-  // Finishing destroys only the matings, and so other changes don't stand in its way.
-  goes_ahead = question == :finish and change is :add_animal | :add_doses | :serve
-  if goes_ahead { book.finish_season() }
+  // Serving them destroys only the matings, and so other changes don't stand in its way.
+  goes_ahead = question == :serve_all and change is :add_animal | :add_doses | :serve
+  if goes_ahead { book.serve_planned(date("2027-03-01"), date("2027-03-01")) }
   expect saved(tab) == book
   expect tab.screen().contains("Another tab has changed") == not goes_ahead
 }

@@ -4,6 +4,7 @@ import widgets/menus
 import ../refusals
 import ../services { Service }
 import ./farm
+import ./service_dialogs
 
 // Only her latest service makes her overdue.
 pub view Due(service: Service) {
@@ -18,6 +19,7 @@ pub view UpdateMenu(service: Service) {
     view label() { "Update" <Icon name={icons.chevron_down}/> }
     if service.progress == :served {
       <menus.MenuItem on.click={farm.mark_pregnant(service.cow)}>"Mark Pregnant"</menus.MenuItem>
+      <menus.MenuItem on.click={service_dialogs.ask(:service(service.cow, service.bull))}>"Serve again…"</menus.MenuItem>
     }
     <menus.MenuItem on.click={farm.mark_empty(service.cow)}>"Mark Empty"</menus.MenuItem>
   </menus.Menu>

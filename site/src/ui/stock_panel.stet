@@ -1,9 +1,9 @@
 // Each active bull's doses, drawn as straws.
-import widgets/dialog
 import ../plan { doses_used }
 import ./doses_field { DosesField }
 import ./farm
 import ./parts { AnimalName }
+import ./service_dialogs
 
 const most_straws_drawn = 24
 
@@ -11,21 +11,10 @@ pub view StockPanel() {
   <section class="panel" aria-label="Semen stock">
     <h3>"Doses in the tank"</h3>
     for bull in farm.bulls { <Stock bull={bull}/> }
-    <button disabled={farm.plan.matings.is_empty()} on.click={finish_season()}>
-      "Finish the season…"
+    <button disabled={farm.plan.matings.is_empty()} on.click={service_dialogs.ask(:all_planned(farm.plan.matings))}>
+      "Serve all planned cows…"
     </button>
   </section>
-}
-
-action finish_season() {
-  skip if running
-
-  matings = copy farm.plan.matings
-  doses = matings.size.with_noun("planned dose", "planned doses")
-  detail = "This takes {doses} out of the tank, and clears the plan for next season."
-  if await dialog.confirm("Have the planned matings been done?", detail: detail, accept: "Finish") {
-    farm.finish_season(matings)
-  }
 }
 
 view Stock(bull: Str) {
