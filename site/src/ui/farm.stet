@@ -6,7 +6,7 @@ import extra/undo
 import widgets/toasts
 import ../animal { Animal, Sex, Tag }
 import ../births { ImpossibleDate }
-import ../calvings { BadCalving }
+import ../calvings { BadCalving, Calf }
 import ../entries { BadEntry, Correction, Entry, Outcome }
 import ../herd_book { HasCalf, HerdBook, NotActive }
 import ../herd_file { Contents }
@@ -283,6 +283,36 @@ fn are_services_as_shown(cow: Str) -> Bool {
   if @book.services.filter(it => it.cow == cow) == shown { return true }
   toasts.show(refusals.services_changed, kind: :warning)
   false
+}
+
+// `calf` is none if no calf is kept.
+pub fn record_calving(cow: Str, date: Date, calf: Calf?) fails Refusal {
+  day = today()
+  kept = change(it => calvings.record(edit it, cow, date, calf, day)) else {
+    toasts.show("Recorded {label(cow)}'s calving, with no calf kept.", kind: :success)
+    return
+  }
+
+  mention(kept.outcome)
+  added = "Added {label(kept.tag)}, a calf of {label(cow)}"
+  if kept.sires is [sire] {
+    toasts.show("{added} and {label(sire)}.", kind: :success)
+    return
+  }
+
+  days = "{calvings.shortest_pregnancy_days} to {services.longest_pregnancy_days} days before"
+  reason = if kept.sires.is_empty() {
+    "She has no open service from {days}"
+  } else {
+    "{locale.list(kept.sires.map(it => label(it)))} each served her {days}"
+  }
+
+  // This stays until it's closed, since nothing else says why.
+  toasts.show(
+    "{added}, with its sire missing. {reason}. You can type him in under Herd.",
+    kind: :warning,
+    duration: 0s,
+  )
 }
 
 pub fn delete_service(shown: Service) {

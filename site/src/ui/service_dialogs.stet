@@ -3,11 +3,12 @@ import time { Date }
 import widgets/dialog
 import ../animal { Tag }
 import ../plan { Matings }
+import ./calving_form { CalvingForm }
 import ./farm
 import ./parts { Problem }
 import ./service_form { ServiceForm }
 
-pub type Question = service(cow: Tag, bull: Tag) | all_planned(Matings)
+pub type Question = service(cow: Tag, bull: Tag) | all_planned(Matings) | calving(cow: Tag)
 
 var asked: Question? = none
 
@@ -23,6 +24,9 @@ pub view ServiceDialogs() {
       </Frame>
       :all_planned(matings) => <Frame title="Serve all planned cows">
         <AllPlannedForm matings={matings}/>
+      </Frame>
+      :calving(cow) => <Frame title="Record {farm.label(cow)}'s calving">
+        <CalvingForm cow={cow} on.done={close()}/>
       </Frame>
     }
   }

@@ -22,5 +22,6 @@ pub view UpdateMenu(service: Service) {
       <menus.MenuItem on.click={service_dialogs.ask(:service(service.cow, service.bull))}>"Serve again…"</menus.MenuItem>
     }
     <menus.MenuItem on.click={farm.mark_empty(service.cow)}>"Mark Empty"</menus.MenuItem>
+    <menus.MenuItem on.click={service_dialogs.ask(:calving(service.cow))}>"Record a calving…"</menus.MenuItem>
   </menus.Menu>
 }
