@@ -225,12 +225,19 @@ pub fn HerdBook.serve(edit self, cow: Str, bull: Str, date: Date, takes_dose: Bo
 
 // Records a service for every planned mating, or for none.
 pub fn HerdBook.serve_planned(edit self, date: Date, today: Date) {
-  claim succeeds
-    == every cow, bull in (old @plan).matings { (old self).allows(Service { cow, bull, date }, today) }
+  claim succeeds == every cow, bull in (old @plan).matings {
+    (old self).allows(Service { cow, bull, date }, today)
+  }
+
   claim if fails { identical(self, old self) } else { @plan.matings.is_empty() }
-  claim if succeeds { every bull: Tag { @plan.doses(bull) == (old @plan).doses_left(bull) } }
   claim if succeeds {
-    @services == old @services + (old @plan).matings.entry_list().map(it => Service { cow: it.key, bull: it.value, date })
+    every bull: Tag { @plan.doses(bull) == (old @plan).doses_left(bull) }
+  }
+
+  claim if succeeds {
+    @services
+      == old @services
+        + (old @plan).matings.entry_list().map(it => Service { cow: it.key, bull: it.value, date })
   }
 
   claim identical(@pedigree, old @pedigree) and @policy == old @policy

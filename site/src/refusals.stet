@@ -117,7 +117,8 @@ fn explain_calving(problem: BadCalving, herd: Pedigree) -> Text {
   match problem {
     :not_served(cow) => "{named(herd, cow)} has no open service."
     :in_the_future(cow) => "{named(herd, cow)} can't calve in the future."
-    :too_early(cow, served) => "{named(herd, cow)}'s calving has to be after her service on {date_text(served)}."
+    :too_early(cow, served) =>
+      "{named(herd, cow)}'s calving has to be after her service on {date_text(served)}."
     :would_be_joined(calf) => "{calf} would be joined to another row. Record it with another tag or name, and correct that under Herd."
   }
 }

@@ -1,4 +1,5 @@
-// Which old bloodline is coming to dominate, if the planned and proposed matings go ahead.
+// Which old bloodline is coming to dominate, if the open services and the planned and proposed
+// matings all give calves.
 import fields
 import locale
 import extra/data_table
@@ -9,8 +10,12 @@ import ./bloodline_chart { BloodlineChart, Swatch }
 import ./farm
 import ./parts { NeedsAnimals }
 
-live matings =
-  Map.of(farm.plan.matings.entry_list() + farm.proposed.entry_list(), it => (it.key, it.value))
+live matings = Map.of(
+  farm.open_services.map((cow, service) => (cow, service.bull))
+    + farm.plan.matings.map((cow, bull) => (cow, bull))
+    + farm.proposed.map((cow, bull) => (cow, bull)),
+  it => it,
+)
 
 live found = Bloodlines.of(farm.herd, @matings)
 live leaders = @found.leaders()
@@ -23,7 +28,7 @@ pub view BloodlinesScreen() {
         <p class="story">{story(leader)}</p>
         <BloodlineChart found={@found} calves={@matings.size}/>
         <p class="muted">
-          "The first columns are cows by year of birth. The next calves are those of your planned and proposed matings."
+          "The first columns are cows by year of birth. The next calves are those of your served cows, and of your planned and proposed matings."
         </p>
       </section>
       <Ranking/>

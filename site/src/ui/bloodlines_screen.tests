@@ -1,5 +1,6 @@
 import test_tabs { css, open_tab, wait }
-import ./small_farm { open_farm }
+import ../herds { two_cows }
+import ./small_farm { click_each, open_farm, rows, serve }
 
 with test_tabs
 
@@ -87,4 +88,17 @@ test "a new line that's level with an old one doesn't share its lead" {
   tab.click("Bloodlines")
   expect tab.texts(css("tbody tr")) == ["NEW 0% 50%", "A 100% 50%"]
   expect tab.texts(css("h2")) == ["A's line is the largest old line"]
+}
+
+test "the next calves count each cow's latest open service, as they did her planned mating" {
+  tab = open_farm(two_cows)
+  click_each(tab, ["Plan", "Accept 2 proposals", "Serve all planned cows…"])
+  tab.type("Service date", "2027-02-01")
+  click_each(tab, ["Serve them", "Bloodlines"])
+  expect rows(tab) == ["S 25% 37.5%", "T 0% 25%", "B 50% 25%", "M 25% 12.5%"]
+  serve(tab, "A", "S")
+  tab.click("Bloodlines")
+  expect rows(tab) == ["S 25% 62.5%", "B 50% 25%", "M 25% 12.5%"]
+  click_each(tab, ["Plan", "Update A", "Mark Empty", "Bloodlines"])
+  expect rows(tab) == ["S 25% 50%", "B 50% 50%", "M 25% 0%"]
 }

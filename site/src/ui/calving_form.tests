@@ -64,7 +64,7 @@ test "the page says why a sire is missing, and he can be typed in later" {
   set_time_limit(120s)
   (day, reason) = each(
     ("2027-02-06", "S and T each served her 290 to 330 days before"),
-    ("2027-01-15", "She has no open service from 290 to 330 days before"),
+    ("2027-01-15", "She had no open service from 290 to 330 days before"),
   )
   tab = open_farm(two_cows)
   serve(tab, "B", "S", "2026-04-01")

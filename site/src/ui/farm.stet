@@ -115,7 +115,12 @@ fn warn(refusal: Refusal) { toasts.show(refusal.message, kind: :error) }
 // Whether her answer about replacing this book still stands. If it doesn't, she's told why.
 pub fn may_still_replace(asked_about: HerdBook) -> Bool {
   @store.read_again()
-  if @herd == asked_about.pedigree and @plan == asked_about.plan and @book.services == asked_about.services { return true }
+  if @herd == asked_about.pedigree
+      and @plan == asked_about.plan
+      and @book.services == asked_about.services {
+    return true
+  }
+
   toasts.show(
     "Another tab has changed your herd or its plan, so it wasn't replaced.",
     kind: :warning,
@@ -302,16 +307,15 @@ pub fn record_calving(cow: Str, date: Date, calf: Calf?) fails Refusal {
 
   days = "{calvings.shortest_pregnancy_days} to {services.longest_pregnancy_days} days before"
   reason = if kept.sires.is_empty() {
-    "She has no open service from {days}"
+    "She had no open service from {days}"
   } else {
     "{locale.list(kept.sires.map(it => label(it)))} each served her {days}"
   }
 
-  // This stays until it's closed, since nothing else says why.
   toasts.show(
     "{added}, with its sire missing. {reason}. You can type him in under Herd.",
     kind: :warning,
-    duration: 0s,
+    duration: 30s,
   )
 }
 

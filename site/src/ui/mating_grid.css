@@ -8,6 +8,7 @@
 .pairings :global(td:has(.pairing)) { padding: 1.5px }
 .pairings :global(td:first-child) { padding-block: 0; line-height: 1.2 }
 .pairings :global(td .tag) { display: block }
+.pairings :global(td .badge) { margin-block: 0.1rem; padding-block: 0; font-size: 0.7rem }
 .bull { padding: 0.35rem 0.2rem; color: var(--foreground); text-align: center }
 .bull div { overflow: hidden; text-overflow: ellipsis }
 .bull .his-tag { font-size: 0.8rem; white-space: normal; overflow-wrap: anywhere }
@@ -28,6 +29,7 @@
 }
 
 .pairing:hover { border-color: color-mix(in srgb, var(--ink) 40%, transparent) }
+.served { border: 2px solid var(--foreground); font-weight: 700 }
 .planned { border: 2px solid var(--ring); font-weight: 700 }
 .proposed { border: 2px dashed var(--ring) }
 .pairing[aria-pressed=true] { outline: 3px solid var(--foreground); outline-offset: -2px; font-weight: 700 }

@@ -9,6 +9,7 @@ import ./farm
 import ./limit_field { LimitField }
 import ./parts { AnimalName, NeedsAnimals }
 import ./selection { Pairing }
+import ./service_parts { ProgressBadge }
 import ./trace_panel { TracePanel }
 
 const rows_in_a_page = 10
@@ -97,6 +98,9 @@ view Pairings(selected: Pairing) {
       view cell(row, field) {
         if field == "cow" {
           <AnimalName tag={row.tag}/>
+          if farm.open_services.get(row.tag) is some(service) {
+            <ProgressBadge progress={service.progress}/>
+          }
         } else {
           <Cell
             cow={row.tag}
@@ -122,7 +126,17 @@ view Cell(cow: Str, bull: Str, is_tab_stop: Bool, ...button) {
   live verdict = @calf.verdict(farm.policy.limit)
   live is_planned = farm.plan.matings.get(cow) == bull
   live is_proposed = farm.proposed.get(cow) == bull
-  live note = if @is_planned { ", planned" } else if @is_proposed { ", proposed" } else { "" }
+  live service = farm.open_services.get(cow)
+  live is_served = @service?.bull == bull
+  live note = if @service is some(it) {
+    ", {it.progress.label().lower_ascii()} by {farm.label(it.bull)}"
+  } else if @is_planned {
+    ", planned"
+  } else if @is_proposed {
+    ", proposed"
+  } else {
+    ""
+  }
   live is_selected = selection.pairing == Pairing { cow, bull }
 
   // In a narrow window, the trace is below the grid and not beside it.
@@ -135,6 +149,7 @@ view Cell(cow: Str, bull: Str, is_tab_stop: Bool, ...button) {
     class="plain pairing"
     class.planned={@is_planned}
     class.proposed={@is_proposed}
+    class.served={@is_served}
     id={if @is_selected { "selected-pairing" } else { none }}
     data-verdict={@verdict}
     aria-label="{farm.label(cow)} × {farm.label(bull)}"
@@ -146,6 +161,7 @@ view Cell(cow: Str, bull: Str, is_tab_stop: Bool, ...button) {
     ...
   >
     if @is_planned { <Icon name={icons.check}/> }
+    if @is_served { <Icon name={icons.syringe}/> }
     {@calf.text()}
   </button>
 }
@@ -156,6 +172,7 @@ view Legend() {
       <li class="figure" data-verdict={verdict}>{verdict.label}</li>
     }
     <li class="figure" data-verdict="uncertain">"? Uncertain"</li>
+    <li class="figure served"><Icon name={icons.syringe}/>" Served"</li>
     <li class="figure planned"><Icon name={icons.check}/>" Planned"</li>
     <li class="figure proposed">"Proposed"</li>
   </ul>

@@ -1,5 +1,5 @@
 import test_tabs { css }
-import ./small_farm { open_farm }
+import ./small_farm { click_each, open_farm, serve }
 
 with test_tabs
 
@@ -34,4 +34,19 @@ test "a search narrows the rows, and leaves a cell for the Tab key to reach" {
   test_tabs.wait(1s)
   expect tab.texts(css(".pairing")) == ["12.5%", "12.5%", "25%", "?"]
   expect tab.name_of(css(".pairing[tabindex='0']")) == "Clara × Nero"
+}
+
+test "a served cow is shown as taken, by her latest bull, and can't be planned from the trace" {
+  tab = open_farm()
+  serve(tab, "Ada", "Rocco", "2027-01-01")
+  serve(tab, "Ada", "Nero")
+  click_each(tab, ["Mating grid", "Ada × Ugo"])
+  expect tab.texts(css("td:first-child .badge")) == ["Served"]
+  expect tab.name_of(css(".pairing.served")) == "Ada × Nero"
+  expect tab.attribute("Ada × Ugo", "aria-description") == "0%, Unrelated, served by Nero"
+  expect tab.is_disabled("Plan this mating") and tab.is_visible("She's taken: Served by Nero.")
+  click_each(tab, ["Services", "Update Ada", "Mark Pregnant", "Mating grid"])
+  expect tab.texts(css("td:first-child .badge")) == ["Pregnant"]
+  click_each(tab, ["Services", "Update Ada", "Mark Empty", "Mating grid"])
+  expect tab.count(css("td .badge, td .served")) == 0 and tab.is_enabled("Plan this mating")
 }

@@ -35,7 +35,7 @@ pub view CalfFigure(cow: Str, bull: Str) {
     } else {
       <span class="figure" data-verdict={@verdict}>{@calf.text()}</span>
     }
-    " " <span class="tag">{@verdict.label}</span>
+    " " <span class="tag verdict">{@verdict.label}</span>
   </span>
 }
 

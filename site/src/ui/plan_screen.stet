@@ -16,7 +16,7 @@ import ./service_parts { Due, UpdateMenu }
 import ./stock_panel { StockPanel }
 
 table Stage | label: Str  | tone: Literal {
-  pregnant  | "Pregnant"  | "success"
+  pregnant  | "Pregnant"  | "hue-4"
   served    | "Served"    | "hue-1"
   planned   | "Planned"   | "primary"
   proposed  | "Proposed"  | "proposed"
@@ -31,7 +31,7 @@ pub PlanRow is fields.Fields
 live columns = [
   data_table.column("name", "Cow"),
   data_table.column("bull", "Bull"),
-  data_table.column("stage", "Status"),
+  data_table.column("stage", "Status", cell_class: "wrap"),
   data_table.column("calf", "Calf's inbreeding", cell_class: "wrap", has_data: false),
   data_table.actions_column("Change", width: 160),
 ]

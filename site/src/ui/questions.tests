@@ -7,11 +7,11 @@ import ./small_farm { open_farm }
 
 with test_tabs
 
-table Question | steps: List<Text>               | answer: Str {
-  serve_all    | ["Plan", "Serve all planned cows…"]  | "Serve them"
-  empty_herd   | ["File", "Start an empty herd"] | "Replace"
-  example      | ["File", "Load the example"]    | "Replace"
-  file         | ["File", "Open a CSV file…"]    | "Replace"
+table Question | steps: List<Text>                   | answer: Str {
+  serve_all    | ["Plan", "Serve all planned cows…"] | "Serve them"
+  empty_herd   | ["File", "Start an empty herd"]     | "Replace"
+  example      | ["File", "Load the example"]        | "Replace"
+  file         | ["File", "Open a CSV file…"]        | "Replace"
 }
 
 fn ask(tab: BrowserTab, question: Question) {

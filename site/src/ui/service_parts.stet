@@ -2,9 +2,19 @@
 import icons { Icon }
 import widgets/menus
 import ../refusals
-import ../services { Service }
+import ../services { Progress, Service }
 import ./farm
 import ./service_dialogs
+
+pub view ProgressBadge(progress: Progress) {
+  <span class="badge {tone(progress)}">{progress.label()}</span>
+}
+
+table tone(progress: Progress) -> Literal {
+  :served   => "hue-1"
+  :pregnant => "hue-4"
+  else      => "muted"
+}
 
 // Only her latest service makes her overdue.
 pub view Due(service: Service) {
@@ -19,9 +29,13 @@ pub view UpdateMenu(service: Service) {
     view label() { "Update" <Icon name={icons.chevron_down}/> }
     if service.progress == :served {
       <menus.MenuItem on.click={farm.mark_pregnant(service.cow)}>"Mark Pregnant"</menus.MenuItem>
-      <menus.MenuItem on.click={service_dialogs.ask(:service(service.cow, service.bull))}>"Serve again…"</menus.MenuItem>
+      <menus.MenuItem on.click={service_dialogs.ask(:service(service.cow, service.bull))}>
+        "Serve again…"
+      </menus.MenuItem>
     }
     <menus.MenuItem on.click={farm.mark_empty(service.cow)}>"Mark Empty"</menus.MenuItem>
-    <menus.MenuItem on.click={service_dialogs.ask(:calving(service.cow))}>"Record a calving…"</menus.MenuItem>
+    <menus.MenuItem on.click={service_dialogs.ask(:calving(service.cow))}>
+      "Record a calving…"
+    </menus.MenuItem>
   </menus.Menu>
 }

@@ -4,11 +4,11 @@ import time { Date }
 import extra/data_table
 import ../animal { Tag }
 import ../refusals
-import ../services { Progress, Service }
+import ../services { Service }
 import ./farm
 import ./parts { AnimalName, CalfFigure }
 import ./service_form { ServiceForm }
-import ./service_parts { Due, UpdateMenu }
+import ./service_parts { Due, ProgressBadge, UpdateMenu }
 
 // `place` is where the service is in the book.
 data ServiceRow {
@@ -85,18 +85,12 @@ view Cell(service: Service, field: Str) {
     "date" => "{refusals.date_text(service.date)}"
     "calf" => <CalfFigure cow={service.cow} bull={service.bull}/>
     "result" => {
-      <span class="badge {tone(service.progress)}">{service.progress.label()}</span>
+      <ProgressBadge progress={service.progress}/>
       if service.progress is :calved(day) { " {refusals.date_text(day)}" }
     }
     "due" => if service.is_open() { <Due service={service}/> }
     else => <Buttons service={service}/>
   }
-}
-
-table tone(progress: Progress) -> Literal {
-  :served   => "hue-1"
-  :pregnant => "success"
-  else      => "muted"
 }
 
 // The second half of a double click would delete the service that had moved into this row.

@@ -11,7 +11,10 @@ pub view StockPanel() {
   <section class="panel" aria-label="Semen stock">
     <h3>"Doses in the tank"</h3>
     for bull in farm.bulls { <Stock bull={bull}/> }
-    <button disabled={farm.plan.matings.is_empty()} on.click={service_dialogs.ask(:all_planned(farm.plan.matings))}>
+    <button
+      disabled={farm.plan.matings.is_empty()}
+      on.click={service_dialogs.ask(:all_planned(farm.plan.matings))}
+    >
       "Serve all planned cows…"
     </button>
   </section>

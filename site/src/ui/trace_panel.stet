@@ -50,18 +50,21 @@ fn summary(calf: Inbreeding, limit: Percent) -> Text {
 view Planning(cow: Str, bull: Str) {
   live planned_bull = farm.plan.matings.get(cow)
   live has_dose = farm.plan.doses_left(bull) > 0
+  live service = farm.open_services.get(cow)
   live is_planned = @planned_bull == bull
 
   <div class="row">
     <button
       class.primary={not @is_planned}
-      disabled={not @is_planned and not @has_dose}
+      disabled={@service is not none or (not @is_planned and not @has_dose)}
       on.click={if event.click_count < 2 { farm.set_planned(cow, bull, not @is_planned) }}
     >
       if @is_planned { "Cancel this mating" } else { "Plan this mating" }
     </button>
     if @is_planned {
       <span class="badge primary">"Planned"</span>
+    } else if @service is some(it) {
+      <span class="muted">"She's taken: {it.progress.label()} by {farm.label(it.bull)}."</span>
     } else if not @has_dose {
       <span class="muted">"He has no doses left. Add some under Plan."</span>
     } else if @planned_bull is some(other) {

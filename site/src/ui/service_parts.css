@@ -1,0 +1,1 @@
+.due { white-space: nowrap }
