@@ -1,5 +1,5 @@
-import test_tabs { css, open_tab, wait }
-import ./ui/small_farm { open_farm }
+import test_tabs { css, open_tab, role, wait }
+import ./ui/small_farm { click_each, open_farm, rows, serve }
 
 with test_tabs
 
@@ -48,7 +48,8 @@ test "every screen warns of an animal that may have two rows" {
 test "random use never breaks the page" {
   set_time_limit(120s)
   tab = open_farm()
-  tab.click(each("Herd", "Mating grid", "Plan"))
+  serve(tab, "Clara", "Rocco", "2026-05-01")
+  tab.click(role(:tab, each("Herd", "Mating grid", "Plan", "Services")))
   tab.run_random_steps(60)
 }
 
@@ -124,4 +125,41 @@ test "a herd of 2,000 with 200 doubles, and the other names shared, is held in g
   expect tab.texts(css("tbody tr"))[0].ends_with("more")
   tab.click("Bloodlines")
   expect tab.has_text(css("h2"), "'s line")
+}
+
+// Every cow was served and found Empty in each of five years, and every other one is Served again.
+fn large_herd_with_services() -> Text {
+  lines = large_herd(active_generations: 10).lines()
+  var csv = "{lines[0]},service cow,service bull,service date,service result"
+  for at, line in lines[1..] {
+    csv.add("\n{line},,,,")
+    if not line.contains(",cow,") { continue }
+    for year in 2021..=2026 - at % 2 {
+      result = if year == 2026 { "served" } else { "empty" }
+      csv.add("\n,,,,,,,{line.cut(',').0},G0N{at % 20},{year}-05-01,{result}")
+    }
+  }
+
+  csv
+}
+
+test "a herd of 2,000 with 9,900 services is served, searched and calves in good time" {
+  set_time_limit(240s)
+  tab = open_farm(large_herd_with_services())
+  tab.click("G0N20 × G0N0")
+  tab.press("ctrl+end")
+  expect tab.is_focused("G9N199 × G9N19")
+  tab.click("Plan")
+  click_each(tab, ["Accept 100 proposals", "Serve all planned cows…", "Serve them"])
+  expect tab.texts(css(".tally .badge")) == ["Served: 1000", "No bull: 800"]
+  tab.click("Services")
+  tab.type("Find a cow", "G3N150")
+  wait(1s)
+  expect rows(tab).size == 6
+  click_each(tab, ["Update G3N150", "Record a calving…"])
+  tab.type("Calf's tag", "NEW")
+  tab.click("Record calving")
+  expect tab.is_visible("Added NEW, a calf of G3N150 and G0N10.")
+  tab.click("Bloodlines")
+  expect tab.texts(css("figcaption")).last() == "Next 999 calves"
 }
