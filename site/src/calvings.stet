@@ -43,6 +43,8 @@ fn possible_sires(services: [Service], cow: Str, birth: Date) -> List<Tag> {
 
   var bulls = List<Tag>()
   for it in services {
+    invariant bulls.size < 2 or bulls[0] != bulls[1]
+
     days = time.days_between(it.date, birth)
     is_in_time = shortest_pregnancy_days <= days <= longest_pregnancy_days
     if it.cow == cow and it.is_open() and is_in_time and not bulls.has(it.bull) {
@@ -80,6 +82,13 @@ pub fn record(edit book: HerdBook, cow: Str, date: Date, calf: Calf?, today: Dat
   claim if succeeds {
     every it in book.services {
       if it.cow == cow and it.date < date { not it.is_open() }
+    }
+  }
+
+  // With no calf, no other service is closed or changed.
+  claim if succeeds and calf is none {
+    every at, was in old book.services {
+      if was.cow != cow or was.date >= date { book.services.get(at) == was }
     }
   }
 

@@ -55,6 +55,12 @@ pub fn HerdBook.set_animals(edit self, animals: [Animal], renamed: Renamed = Map
   claim if succeeds { are_all_from(@plan.matings, old @plan.matings, renamed) }
   claim if (old @plan).stock.is_empty() { @plan.stock.is_empty() }
   claim if succeeds { @services == (old @services).map(it => it.retagged(renamed)) }
+  claim if succeeds {
+    every at, was in old @services {
+      @services.get(at)
+        == Service { ..was, cow: new_tag(renamed, was.cow), bull: new_tag(renamed, was.bull) }
+    }
+  }
 
   // It's refused only for the herd's own faults, for a service that no longer fits, or for pooling
   // too many doses.
@@ -134,6 +140,9 @@ pub fn HerdBook.remove(edit self, tags: [Tag]) {
   claim if succeeds { @has_doses_of(old @plan.stock.entry_list(), Map()) }
   claim if succeeds { @has_matings_of(old @plan.matings.entry_list(), Map()) }
   claim @policy == old @policy and @services == old @services
+
+  // An animal with a service stays.
+  claim if any it in old @services { tags.has(it.cow) or tags.has(it.bull) } { fails }
 
   kept = @pedigree.animals.filter(animal => not tags.has(animal.tag))
   for parent in tags {
@@ -252,6 +261,13 @@ pub fn HerdBook.serve_planned(edit self, date: Date, today: Date) {
 pub fn HerdBook.propose(self, kinship: Kinship, cows: [Tag], bulls: [Tag]) -> Matings {
   claim every cow, _ in result { not is_taken(@services, cow) }
 
+  // The rules for proposals hold of this book's own plan and settings.
+  claim every cow, bull in result {
+    proposals.suits(kinship, @policy, cow, bull) and not @plan.matings.has(cow)
+  }
+
+  claim every bull: Tag { doses_used(result, bull) <= @plan.doses_left(bull) }
+
   // No other cow is held back.
   claim every cow in cows {
     is_taken(@services, cow) or @plan.matings.has(cow) or result.has(cow) or every bull in bulls {
@@ -284,6 +300,13 @@ pub fn HerdBook.mark_empty(edit self, cow: Str) {
 
 // calvings.stet checks the date, and enters the calf.
 pub fn HerdBook.mark_calved(edit self, cow: Str, date: Date) {
+  // A cow is freed only if she's this one, and has no open service from that day on.
+  claim every tag: Tag {
+    is_taken(@services, tag) == any it in old @services {
+      it.cow == tag and it.is_open() and (tag != cow or it.date >= date)
+    }
+  }
+
   @mark(cow, :calved(date), before: date)
 }
 

@@ -46,9 +46,15 @@ pub fn Progress.label(self) -> Text {
 pub fn Service.is_open(self) -> Bool { @progress is :served | :pregnant }
 
 // It's none only at the end of the calendar.
-pub fn Service.due(self) -> Date? { @date.plus_days(pregnancy_days) }
+pub fn Service.due(self) -> Date? {
+  claim if result is some(day) { day.day_number() == @date.day_number() + 310 }
+
+  @date.plus_days(pregnancy_days)
+}
 
 pub fn Service.is_overdue(self, today: Date) -> Bool {
+  claim result == (today.day_number() - @date.day_number() > 330)
+
   time.days_between(@date, today) > longest_pregnancy_days
 }
 
