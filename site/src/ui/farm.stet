@@ -15,7 +15,7 @@ import ../names
 import ../pedigree { Flaw, Pedigree }
 import ../plan { Doses, Matings, Shortage, doses_used }
 import ../refusals { Refusal }
-import ../services { BadService, Service }
+import ../services { BadService, Progress, Service }
 import ../shares { Percent }
 
 live example = herd_file.example()
@@ -47,6 +47,11 @@ pub live bulls = active_by_name(@herd, :bull)
 
 // Each cow's latest open service.
 pub live open_services = services.latest_open(@book.services)
+
+live pregnant_cows = Set.of(@book.services.filter(it => it.progress == :pregnant).map(it => it.cow))
+
+// For a cow with an open service. Once two rows are joined, her mark may not be on the latest.
+pub fn progress_of(cow: Str) -> Progress { if @pregnant_cows.has(cow) { :pregnant } else { :served } }
 
 pub fn records(tags: [Tag]) -> List<Animal> { tags.filter_map(tag => @herd.find(tag)) }
 

@@ -98,8 +98,8 @@ view Pairings(selected: Pairing) {
       view cell(row, field) {
         if field == "cow" {
           <AnimalName tag={row.tag}/>
-          if farm.open_services.get(row.tag) is some(service) {
-            <ProgressBadge progress={service.progress}/>
+          if farm.open_services.has(row.tag) {
+            <ProgressBadge progress={farm.progress_of(row.tag)}/>
           }
         } else {
           <Cell
@@ -129,7 +129,7 @@ view Cell(cow: Str, bull: Str, is_tab_stop: Bool, ...button) {
   live service = farm.open_services.get(cow)
   live is_served = @service?.bull == bull
   live note = if @service is some(it) {
-    ", {it.progress.label().lower_ascii()} by {farm.label(it.bull)}"
+    ", {farm.progress_of(cow).label().lower_ascii()} by {farm.label(it.bull)}"
   } else if @is_planned {
     ", planned"
   } else if @is_proposed {

@@ -41,7 +41,7 @@ live rows = farm.cows.map(cow => row_for(cow))
 fn row_for(cow: Str) -> PlanRow {
   row = PlanRow { name: farm.label(cow), cow, bull: none, stage: :open }
   if farm.open_services.get(cow) is some(service) {
-    stage = if service.progress == :pregnant { Stage.pregnant } else { :served }
+    stage = if farm.progress_of(cow) == :pregnant { Stage.pregnant } else { :served }
     return PlanRow { ..row, bull: service.bull, stage }
   }
 

@@ -1,7 +1,7 @@
 // A cow's way through the plan, from her service on. A test's clock starts on 1 March 2027.
-import test_tabs { BrowserTab, css, role }
+import test_tabs { BrowserTab, css }
 import ../herds { two_cows }
-import ./small_farm { click_each, open_farm, rows, serve }
+import ./small_farm { cell, click_each, open_farm, retype, rows, serve }
 
 with test_tabs
 
@@ -102,4 +102,36 @@ test "the plan shows a served cow even if she's young, and no bull is active" {
     "Tag,Sex,Born,Sire,Dam,Active,{services}\nS,bull,,,,no,,,\nA,cow,2026-01-01,,,,A,S,2027-03-01"
   )
   expect rows(tab) == ["A S Served due 5 Jan 2028 ? Uncertain Update"]
+}
+
+test "a cow who's joined to a row that's marked Pregnant is Pregnant, with the latest bull" {
+  tab = open_farm("""
+    Tag,Sex,Sire,Dam,Active,Service cow,Service bull,Service date,Service result
+    IT1,cow,,,yes,IT1,T,2027-03-01,served
+    ROSA,cow,,,no,ROSA,S,2027-01-01,pregnant
+    S,bull,,,yes,,,,
+    T,bull,,,yes,,,,
+    """)
+  tab.click("Herd")
+  retype(tab, cell(1, 2), "Rosa")
+  tab.click("Plan")
+  expect rows(tab) == ["Rosa IT1 T Pregnant due 5 Jan 2028 ? Uncertain Update"]
+  tab.click("Mating grid")
+  expect tab.texts(css("td .badge")) == ["Pregnant"]
+}
+
+test "an inactive cow leaves the plan, but her calf is still expected, and can be recorded" {
+  tab = open_plan()
+  serve(tab, "B", "T", "2026-05-01")
+  tab.click("Herd")
+  retype(tab, cell(1, 8), "No")
+  tab.click("Plan")
+  expect rows(tab) == ["A No bull The bulls that suit her have no doses left"]
+  tab.click("Bloodlines")
+  expect rows(tab)[..2] == ["T 0% 50%", "B 0% 50%"]
+  click_each(tab, ["Services", "Update B", "Record a calving…"])
+  tab.type("Calf's tag", "C")
+  tab.type("Name, if any", "Cleo")
+  tab.click("Record calving")
+  expect tab.is_visible("Added Cleo, a calf of B and T.")
 }

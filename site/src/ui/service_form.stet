@@ -4,8 +4,8 @@ import ./animal_field { AnimalField }
 import ./farm
 import ./parts { Problem }
 
-// It starts with the cow and the bull that it's given.
-pub view ServiceForm(first_cow: Str = "", first_bull: Str = "", on.done) {
+// It starts with the cow and the bull that it's given. `id` is for the cow's field.
+pub view ServiceForm(first_cow: Str = "", first_bull: Str = "", id: HtmlName? = none, on.done) {
   var cow = Text(first_cow)
   var bull = Text(first_bull)
   var date: Date? = farm.today()
@@ -45,7 +45,7 @@ pub view ServiceForm(first_cow: Str = "", first_bull: Str = "", on.done) {
     <div class="fields">
       <AnimalField
         label="Cow served"
-        id="cow-served"
+        id={id}
         text={edit @cow}
         among={farm.records(farm.cows)}
       />

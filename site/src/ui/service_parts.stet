@@ -27,7 +27,7 @@ pub view Due(service: Service) {
 pub view UpdateMenu(service: Service) {
   <menus.Menu class="small" aria-label="Update {farm.label(service.cow)}">
     view label() { "Update" <Icon name={icons.chevron_down}/> }
-    if service.progress == :served {
+    if farm.progress_of(service.cow) == :served {
       <menus.MenuItem on.click={farm.mark_pregnant(service.cow)}>"Mark Pregnant"</menus.MenuItem>
       <menus.MenuItem on.click={service_dialogs.ask(:service(service.cow, service.bull))}>
         "Serve again…"

@@ -53,7 +53,7 @@ pub view ServicesScreen() {
   live table = data_table.table(@rows, row => "{row.place}", @columns, default_sort: "-date")
 
   <div class="stack">
-    <div class="panel"><ServiceForm on.done={Window.focus("cow-served")}/></div>
+    <div class="panel"><ServiceForm id="cow-served" on.done={Window.focus("cow-served")}/></div>
     <section class="panel">
       <header>
         <h2>"Services"</h2>
