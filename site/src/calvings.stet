@@ -88,7 +88,7 @@ pub fn record(edit book: HerdBook, cow: Str, date: Date, calf: Calf?, today: Dat
   // With no calf, no other service is closed or changed.
   claim if succeeds and calf is none {
     every at, was in old book.services {
-      if was.cow != cow or was.date >= date { book.services.get(at) == was }
+      if was.cow != cow or was.date >= date or not was.is_open() { book.services.get(at) == was }
     }
   }
 

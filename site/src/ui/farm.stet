@@ -51,7 +51,9 @@ pub live open_services = services.latest_open(@book.services)
 live pregnant_cows = Set.of(@book.services.filter(it => it.progress == :pregnant).map(it => it.cow))
 
 // For a cow with an open service. Once two rows are joined, her mark may not be on the latest.
-pub fn progress_of(cow: Str) -> Progress { if @pregnant_cows.has(cow) { :pregnant } else { :served } }
+pub fn progress_of(cow: Str) -> Progress {
+  if @pregnant_cows.has(cow) { :pregnant } else { :served }
+}
 
 pub fn records(tags: [Tag]) -> List<Animal> { tags.filter_map(tag => @herd.find(tag)) }
 

@@ -43,12 +43,7 @@ pub view ServiceForm(first_cow: Str = "", first_bull: Str = "", id: HtmlName? = 
 
   <form aria-label="New service" on.submit={submit()}>
     <div class="fields">
-      <AnimalField
-        label="Cow served"
-        id={id}
-        text={edit @cow}
-        among={farm.records(farm.cows)}
-      />
+      <AnimalField label="Cow served" id={id} text={edit @cow} among={farm.records(farm.cows)}/>
       <AnimalField label="Served by" text={edit @bull} among={farm.records(farm.bulls)}/>
       <label>"Service date" <input type="date" value={edit @date}/></label>
       <button class="primary" autofocus={not first_cow.is_empty()}>"Record service"</button>

@@ -64,7 +64,9 @@ view Planning(cow: Str, bull: Str) {
     if @is_planned {
       <span class="badge primary">"Planned"</span>
     } else if @service is some(it) {
-      <span class="muted">"She's taken: {farm.progress_of(cow).label()} by {farm.label(it.bull)}."</span>
+      <span class="muted">
+        "She's taken: {farm.progress_of(cow).label()} by {farm.label(it.bull)}."
+      </span>
     } else if not @has_dose {
       <span class="muted">"He has no doses left. Add some under Plan."</span>
     } else if @planned_bull is some(other) {
