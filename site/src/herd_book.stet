@@ -327,6 +327,47 @@ fn HerdBook.mark(edit self, cow: Str, progress: Progress, before: Date? = none) 
   })
 }
 
+// Takes back an Empty. It ends her planned mating, as a new service would.
+pub fn HerdBook.reopen_service(edit self, shown: Service) {
+  claim succeeds
+    == ((old @services).has(shown) and shown.progress == :empty and every it in old @services {
+      not (it.cow == shown.cow and it.progress is :calved(day) and day > shown.date)
+    })
+
+  claim if fails { identical(self, old self) } else { @services.size == (old @services).size }
+  claim if succeeds {
+    any at, it in old @services {
+      it == shown and every place, was in old @services {
+        @services[place] == if place == at { Service { ..was, progress: :served } } else { was }
+      }
+    }
+  }
+
+  claim if succeeds {
+    every cow: Tag {
+      @plan.matings.get(cow) == if cow == shown.cow { none } else { (old @plan).matings.get(cow) }
+    }
+  }
+
+  // The tank and the animals' records are never touched.
+  claim identical(@plan.stock, (old @plan).stock) and identical(@pedigree, old @pedigree)
+  claim @policy == old @policy
+
+  // No cow is made to carry a calf from before one that she has already had.
+  claim every at, was in old @services {
+    every other in old @services {
+      if other.cow == was.cow and other.progress is :calved(day) and was.date < day {
+        @services.get(at) == was
+      }
+    }
+  }
+
+  at = @services.find(shown) else fail BadService.has_changed
+  shown.check_may_reopen(@services)
+  @plan.cancel(shown.cow)
+  @services[at].progress = :served
+}
+
 // It's refused if the service is no longer as it was shown.
 pub fn HerdBook.delete_service(edit self, shown: Service) {
   claim succeeds

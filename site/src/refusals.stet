@@ -7,7 +7,7 @@ import ./entries { BadEntry }
 import ./herd_book { HasCalf, HerdBook, NotActive }
 import ./pedigree { Flaw, Pedigree }
 import ./plan { Shortage }
-import ./services { BadService }
+import ./services { BadReopening, BadService }
 import ./animal
 
 pub data Refusal { message: Text }
@@ -17,13 +17,14 @@ pub fn attempt<R: Owned>(
   edit book: HerdBook,
   change: fn(
     edit HerdBook,
-  ) -> R fails BadCalving | BadEntry | BadService | Flaw | HasCalf | ImpossibleDate | NotActive | Shortage,
+  ) -> R fails BadCalving | BadEntry | BadReopening | BadService | Flaw | HasCalf | ImpossibleDate | NotActive | Shortage,
 ) -> R fails Refusal {
   change(edit book) catch problem {
     herd = book.pedigree
     message = match problem {
       BadCalving(bad) => explain_calving(bad, herd)
       BadEntry(entry) => explain_entry(entry)
+      BadReopening(bad) => explain_reopening(bad, herd)
       BadService(bad) => explain_service(bad, herd)
       Flaw(flaw) => explain_flaw(flaw, herd)
       ImpossibleDate(date) => explain_date(date, herd)
@@ -110,6 +111,13 @@ fn explain_service(problem: BadService, herd: Pedigree) -> Text {
       "{named(herd, tag)} has a service on {date_text(date)}, and so can't be born after that."
     :keeps_in_herd(tag) =>
       "{named(herd, tag)} has a service, and so can't be removed. Set Active to No instead."
+  }
+}
+
+fn explain_reopening(problem: BadReopening, herd: Pedigree) -> Text {
+  match problem {
+    :not_empty(cow) => "{named(herd, cow)}'s service can be reopened only if its result is Empty."
+    :calved_since(it, calving) => "{named(herd, it.cow)}'s service of {date_text(it.date)} can't be reopened, since she calved after it, on {date_text(calving)}."
   }
 }
 

@@ -39,6 +39,7 @@ type Step =
   | mark_pregnant(Pick)
   | mark_empty(Pick)
   | calve(Pick, on: Day)
+  | reopen(Pick, which: Few)
   | delete_service(Pick, which: Few)
 
 data Served { bull: Tag, on: Date, took_dose: Bool, progress: Progress = :served }
@@ -81,6 +82,10 @@ fn take_step(edit book: HerdBook, step: Step) {
     :mark_pregnant(it) => book.mark_pregnant(tag(it))
     :mark_empty(it) => book.mark_empty(tag(it))
     :calve(it, on) => _ = calvings.record(edit book, tag(it), day(on), none, today)
+    :reopen(cow, which) => {
+      hers = book.services.filter(it => it.cow == tag(cow))
+      if hers.get(which) is some(service) { book.reopen_service(service) }
+    }
     :delete_service(cow, which) => {
       hers = book.services.filter(it => it.cow == tag(cow))
       if hers.get(which) is some(service) { book.delete_service(service) }
@@ -151,6 +156,15 @@ fn after(before: Rows, step: Step) -> Rows? {
     :calve(cow, on) => if day(on) > today
         or close(edit rows, tag(cow), :calved(day(on)), day(on)) == 0 {
       return none
+    }
+    :reopen(cow, which) => if before.get(tag(cow))?.served.get(which) is some(closed) {
+      if closed.progress != :empty { return none }
+      for it in before[tag(cow)].served {
+        if it.progress is :calved(calving) and calving > closed.on { return none }
+      }
+
+      rows[tag(cow)].served[which].progress = :served
+      rows[tag(cow)].bull = none
     }
     :delete_service(cow, which) => if before.get(tag(cow))?.served.get(which) is some(gone) {
       rows[tag(cow)].served.remove(which)
@@ -274,7 +288,7 @@ const opening: List<Step> = [
   :serve(1, 2, 2, false),
 ]
 
-test "any session ends as the model's does, and can be saved or downloaded" (steps: List<Step>) {
+fn check_session(steps: [Step]) {
   var book = HerdBook.empty(), rows = Rows()
   for step in opening + steps {
     expected = after(rows, step)
@@ -285,4 +299,26 @@ test "any session ends as the model's does, and can be saved or downloaded" (ste
 
   expect json.try_decode<HerdBook>(json.encode(book)) == book
   expect herd_file.parse(herd_file.write(book), today).book(Policy {}) == book
+}
+
+test "any session ends as the model's does, and can be saved or downloaded" (steps: List<Step>) {
+  check_session(steps)
+}
+
+// Steps that are drawn from all of the above would seldom come upon an Empty service.
+type Sequel = serve(Day) | pregnant | empty | calve(Day) | reopen(Few) | delete(Few) | plan | switch
+
+test "so does any session with one cow who was marked Empty" (sequels: List<Sequel>) {
+  steps = sequels.map(it => match it {
+    :serve(on) => Step.serve(1, 4, on, true)
+    :pregnant => :mark_pregnant(1)
+    :empty => :mark_empty(1)
+    :calve(on) => :calve(1, on)
+    :reopen(which) => :reopen(1, which)
+    :delete(which) => :delete_service(1, which)
+    :plan => :mate(1, 0)
+    :switch => :switch_active(1)
+  })
+
+  check_session([Step.mark_empty(1)] + steps)
 }

@@ -34,6 +34,8 @@ pub type BadService =
   | keeps_in_herd(Tag)
   | has_changed
 
+pub type BadReopening = not_empty(cow: Tag) | calved_since(service: Service, calving: Date)
+
 pub fn Progress.label(self) -> Text {
   match self {
     :served => "Served"
@@ -146,6 +148,26 @@ pub fn Service.check_new(self, services: [Service], herd: Pedigree, today: Date)
   if hers.max_by(it => it.last_event().day_number()) is some(last) and last.last_event() >= @date {
     fail BadService.not_after(@date, last)
   }
+}
+
+pub fn Service.check_may_reopen(self, services: [Service]) fails BadReopening {
+  // The date that she's told is that of the cow's first calving after it.
+  claim if fails :calved_since(_, day) {
+    @precedes_calving(services, day) and every other: Date {
+      if @precedes_calving(services, other) { day <= other }
+    }
+  }
+
+  if @progress != :empty { fail BadReopening.not_empty(@cow) }
+  calvings = services.filter_map(it => {
+    if it.cow == @cow and it.progress is :calved(day) and day > @date { some(day) } else { none }
+  })
+
+  if calvings.min() is some(first) { fail BadReopening.calved_since(self, first) }
+}
+
+spec fn Service.precedes_calving(self, services: [Service], day: Date) -> Bool {
+  @date < day and any it in services { it.cow == @cow and it.progress == :calved(day) }
 }
 
 // The day of its calving, or else its own.

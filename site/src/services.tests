@@ -117,6 +117,53 @@ test "a Pregnant cow can't be served, even once her latest service is deleted" {
   expect book.services.map(it => it.progress) == [:empty, :pregnant]
 }
 
+fn reopen(edit book: HerdBook, place: Size) -> Text {
+  shown = copy book.services[place]
+  refusals.attempt(edit book, it => it.reopen_service(shown)) catch it { return it.message }
+  ""
+}
+
+// Each row is a service's cow, bull, date and result, and the date of any calving.
+fn farm_with(rows: [Str]) -> HerdBook {
+  lines = two_cows.lines()
+  var csv = "{lines[0]},Service cow,Service bull,Service date,Service result,Calving date"
+  for line in lines[1..] { csv.add("\n{line},,,,,") }
+  for row in rows { csv.add("\n,,,,,,,,{row}") }
+  farm(csv)
+}
+
+test "reopening needs no dose, and cancels just her own planned mating" {
+  var book = farm_with(["B,T,2026-04-20,empty,"])
+  book.mate("A", "T")
+  book.mate("B", "S")
+  expect reopen(edit book, 0) == ""
+  expect book.services == [Service { cow: "B", bull: "T", date: date("2026-04-20") }]
+  expect stock(book) == (2, 1) and book.plan.matings.keys() == ["A"]
+  expect reopen(edit book, 0) == "B's service can be reopened only if its result is Empty."
+}
+
+test "only her own calving on a later day stops a reopening, and the first of them is named" {
+  var book = farm_with([
+    "A,T,2025-04-01,calved,2026-02-05",
+    "A,T,2024-01-01,calved,2024-11-06",
+    "A,T,2023-06-01,empty,",
+    "A,T,2026-02-04,empty,",
+    "A,T,2026-02-05,empty,",
+    "B,T,2025-06-01,empty,",
+  ])
+  expect reopen(edit book, 2)
+    == "A's service of 1 Jun 2023 can't be reopened, since she calved after it, on 6 Nov 2024."
+  expect reopen(edit book, 3).ends_with("on 5 Feb 2026.")
+  expect reopen(edit book, 4) == "" and reopen(edit book, 5) == ""
+}
+
+test "of two services that are alike, one is reopened, and a Pregnant one stays so" {
+  var book =
+    farm_with(["B,S,2026-04-01,empty,", "B,S,2026-04-01,empty,", "B,T,2026-05-01,pregnant,"])
+  expect reopen(edit book, 0) == ""
+  expect book.services.map(it => it.progress) == [:served, :empty, :pregnant]
+}
+
 test "a dose isn't given back to a stock that's full" {
   var book = farm()
   _ = serve(edit book, "B", "S", "2026-04-01")

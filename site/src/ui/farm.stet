@@ -15,7 +15,7 @@ import ../names
 import ../pedigree { Flaw, Pedigree }
 import ../plan { Doses, Matings, Shortage, doses_used }
 import ../refusals { Refusal }
-import ../services { BadService, Progress, Service }
+import ../services { BadReopening, BadService, Progress, Service }
 import ../shares { Percent }
 
 live example = herd_file.example()
@@ -95,7 +95,7 @@ fn active_by_name(pedigree: Pedigree, sex: Sex) -> List<Tag> {
 fn change<R: Owned>(
   make: pure fn(
     edit HerdBook,
-  ) -> R fails BadCalving | BadEntry | BadService | Flaw | HasCalf | ImpossibleDate | NotActive | Shortage,
+  ) -> R fails BadCalving | BadEntry | BadReopening | BadService | Flaw | HasCalf | ImpossibleDate | NotActive | Shortage,
 ) -> R fails Refusal {
   @store.read_again()
   before = copy @book
