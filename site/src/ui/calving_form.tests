@@ -1,7 +1,10 @@
 // A test's clock starts on 1 March 2027.
 import test_tabs { BrowserTab, css }
 import ../herds { two_cows }
-import ./small_farm { cell, click_each, open_farm, retype, rows, serve }
+import ./small_farm {
+  begin_calving, cell, click_each, herd_row, keep_calf, open_farm, restore_from_a_download, retype,
+  rows, serve,
+}
 
 with test_tabs
 
@@ -10,21 +13,6 @@ fn open_pregnant(bull: Str) -> BrowserTab {
   serve(tab, "B", bull, "2026-04-20")
   click_each(tab, ["Plan", "Update B", "Mark Pregnant"])
   tab
-}
-
-fn begin_calving(tab: BrowserTab, day: Str) {
-  click_each(tab, ["Update B", "Record a calving…"])
-  tab.type("Calving date", day)
-}
-
-fn keep_calf(tab: BrowserTab, tag: Str) {
-  tab.type("Calf's tag", tag)
-  tab.click("Record calving")
-}
-
-fn herd_row(tab: BrowserTab, tag: Str) -> Text? {
-  tab.click("Herd")
-  tab.texts(css("tbody tr[aria-rowindex]")).first_where(row => row.starts_with("{tag} "))
 }
 
 test "a Pregnant cow isn't served again, and her heifer joins the herd with both parents" {
@@ -92,10 +80,7 @@ test "a pregnancy outlasts a corrected tag, an inactive bull and a download, and
   expect tab.has_text(css(".problem"), "T2 has a service, and so can't be removed.")
   retype(tab, cell(5, 3), "Cow")
   expect tab.texts(css(".problem")) == ["T2 has a service as a bull, and so has to be one."]
-  click_each(tab, ["File", "Download as CSV", "File", "Start an empty herd", "Replace"])
-  click_each(tab, ["File", "Open a CSV file…"])
-  tab.add_file("herd.csv", "text/csv", tab.downloads()[0].body)
-  tab.drop_files(css(".drop-zone"), ["herd.csv"])
+  restore_from_a_download(tab)
   expect tab.stored(:local, "herd-book")?.contains(`"stock":{"S":2,"T2":0}`) == true
   tab.click("Plan")
   pregnant = "B T2 Pregnant due 24 Feb 2027 0% Unrelated Update"

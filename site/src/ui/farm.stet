@@ -326,6 +326,20 @@ pub fn record_calving(cow: Str, date: Date, calf: Calf?) fails Refusal {
   )
 }
 
+pub fn reopen_service(shown: Service) {
+  planned = change(it => {
+    before = it.plan.matings.size
+    it.reopen_service(shown)
+    before
+  }) catch refusal {
+    warn(refusal)
+    return
+  }
+
+  toasts.show("Reopened {label(shown.cow)}'s service by {label(shown.bull)}.", kind: :success)
+  mention_lost_matings(planned)
+}
+
 pub fn delete_service(shown: Service) {
   change(it => it.delete_service(shown)) catch refusal {
     warn(refusal)

@@ -93,12 +93,24 @@ view Cell(service: Service, field: Str) {
   }
 }
 
-// The second half of a double click would delete the service that had moved into this row.
+// The second half of a double click would act on the service that had moved into this row.
 view Buttons(service: Service) {
+  live which = "{farm.label(service.cow)}'s service of {refusals.date_text(service.date)}"
+
   if farm.open_services.get(service.cow) == service { <UpdateMenu service={service}/> " " }
+  if service.progress == :empty {
+    <button
+      class="small"
+      aria-label="Reopen {@which}"
+      on.click={if event.click_count < 2 { farm.reopen_service(service) }}
+    >
+      "Reopen"
+    </button>
+    " "
+  }
   <button
     class="small ghost"
-    aria-label="Delete {farm.label(service.cow)}'s service of {refusals.date_text(service.date)}"
+    aria-label="Delete {@which}"
     on.click={if event.click_count < 2 { farm.delete_service(service) }}
   >
     "Delete"

@@ -21,7 +21,7 @@ test "services are listed newest first, can be sorted by due date, and are found
   tab.click("Services")
   expect rows(tab) == [
     "Ada A Nero N 1 Mar 2027 0% Unrelated Served 5 Jan 2028 Update Delete",
-    "Dora D Rocco R 1 May 2026 ≥12.5%? Uncertain, and over the limit Empty Delete",
+    "Dora D Rocco R 1 May 2026 ≥12.5%? Uncertain, and over the limit Empty Reopen Delete",
     "Bella B Zeno Z (no dose) 4 Apr 2026 ? Uncertain Pregnant 8 Feb 2027 Overdue Update Delete",
   ]
   tab.click(role(:button, "Due"))

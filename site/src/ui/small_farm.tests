@@ -78,3 +78,25 @@ pub fn serve(tab: BrowserTab, cow: Str, bull: Str, day: Str? = none) {
   tab.type("Served by", bull)
   tab.press("enter")
 }
+
+pub fn begin_calving(tab: BrowserTab, day: Str) {
+  click_each(tab, ["Update B", "Record a calving…"])
+  tab.type("Calving date", day)
+}
+
+pub fn keep_calf(tab: BrowserTab, tag: Str) {
+  tab.type("Calf's tag", tag)
+  tab.click("Record calving")
+}
+
+pub fn herd_row(tab: BrowserTab, tag: Str) -> Text? {
+  tab.click("Herd")
+  tab.texts(css("tbody tr[aria-rowindex]")).first_where(row => row.starts_with("{tag} "))
+}
+
+pub fn restore_from_a_download(tab: BrowserTab) {
+  click_each(tab, ["File", "Download as CSV", "File", "Start an empty herd", "Replace"])
+  click_each(tab, ["File", "Open a CSV file…"])
+  tab.add_file("herd.csv", "text/csv", tab.downloads()[0].body)
+  tab.drop_files(css(".drop-zone"), ["herd.csv"])
+}
