@@ -1,5 +1,5 @@
-// Which old bloodline is coming to dominate, if the open services and the planned and proposed
-// matings all give calves.
+// Which old bloodline is coming to dominate, if the active cows' open services and the planned and
+// proposed matings all give calves.
 import fields
 import locale
 import extra/data_table
@@ -10,8 +10,9 @@ import ./bloodline_chart { BloodlineChart, Swatch }
 import ./farm
 import ./parts { NeedsAnimals }
 
+// An inactive cow has usually been sold, so her calf isn't expected.
 live matings = Map.of(
-  farm.open_services.map((cow, service) => (cow, service.bull))
+  farm.cows.filter_map(cow => farm.open_services.get(cow).map(service => (cow, service.bull)))
     + farm.plan.matings.map((cow, bull) => (cow, bull))
     + farm.proposed.map((cow, bull) => (cow, bull)),
   it => it,
@@ -28,7 +29,7 @@ pub view BloodlinesScreen() {
         <p class="story">{story(leader)}</p>
         <BloodlineChart found={@found} calves={@matings.size}/>
         <p class="muted">
-          "The first columns are cows by year of birth. The next calves are those of your served cows, and of your planned and proposed matings."
+          "The first columns are cows by year of birth. The next calves are those of your active cows that are served, and of your planned and proposed matings."
         </p>
       </section>
       <Ranking/>

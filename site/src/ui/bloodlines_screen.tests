@@ -1,6 +1,6 @@
 import test_tabs { css, open_tab, wait }
 import ../herds { two_cows }
-import ./small_farm { click_each, open_farm, rows, serve }
+import ./small_farm { cell, click_each, open_farm, retype, rows, serve }
 
 with test_tabs
 
@@ -101,4 +101,30 @@ test "the next calves count each cow's latest open service, as they did her plan
   expect rows(tab) == ["S 25% 62.5%", "B 50% 25%", "M 25% 12.5%"]
   click_each(tab, ["Plan", "Update A", "Mark Empty", "Bloodlines"])
   expect rows(tab) == ["S 25% 50%", "B 50% 50%", "M 25% 0%"]
+}
+
+test "an inactive cow's service isn't among the next calves, even reopened, but an inactive bull's is" {
+  set_time_limit(120s)
+  tab = open_farm(two_cows)
+  serve(tab, "B", "S")
+  serve(tab, "A", "T")
+  tab.click("Bloodlines")
+  expect rows(tab) == ["S 25% 37.5%", "T 0% 25%", "B 50% 25%", "M 25% 12.5%"]
+  tab.click("Herd")
+  retype(tab, cell(2, 8), "No")
+  tab.click("Bloodlines")
+  without_her: List<Text> = ["S 0% 50%", "B 100% 50%"]
+  expect rows(tab) == without_her and tab.texts(css("figcaption")).last() == "Next 1 calf"
+  tab.click("Services")
+  served = "A T 1 Mar 2027 0% Unrelated Served 5 Jan 2028 Update Delete"
+  expect rows(tab)[0] == served
+  click_each(tab, ["Update A", "Mark Empty", "Reopen A's service of 1 Mar 2027"])
+  expect rows(tab)[0] == served
+  tab.click("Bloodlines")
+  expect rows(tab) == without_her
+  tab.click("Herd")
+  retype(tab, cell(4, 8), "No")
+  expect tab.texts(css(".census")) == ["1 active cow, 1 active bull and 3 ancestors"]
+  tab.click("Bloodlines")
+  expect rows(tab) == without_her
 }

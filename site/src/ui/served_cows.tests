@@ -120,7 +120,7 @@ test "a cow who's joined to a row that's marked Pregnant is Pregnant, with the l
   expect tab.texts(css("td .badge")) == ["Pregnant"]
 }
 
-test "an inactive cow leaves the plan, but her calf is still expected, and can be recorded" {
+test "an inactive cow leaves the plan and the next calves, but her calving can be recorded" {
   tab = open_plan()
   serve(tab, "B", "T", "2026-05-01")
   tab.click("Herd")
@@ -128,7 +128,7 @@ test "an inactive cow leaves the plan, but her calf is still expected, and can b
   tab.click("Plan")
   expect rows(tab) == ["A No bull The bulls that suit her have no doses left"]
   tab.click("Bloodlines")
-  expect rows(tab)[..2] == ["T 0% 50%", "B 0% 50%"]
+  expect rows(tab) == ["M 50% —", "S 50% —"]
   click_each(tab, ["Services", "Update B", "Record a calving…"])
   tab.type("Calf's tag", "C")
   tab.type("Name, if any", "Cleo")
