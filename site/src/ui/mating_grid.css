@@ -6,8 +6,10 @@
 /* With the table's usual padding, cells would show to the left of the pinned column. */
 .pairings { margin-inline: 0; padding-inline: 0 }
 .pairings :global(td:has(.pairing)) { padding: 1.5px }
-.pairings :global(td:first-child) { padding-block: 0; line-height: 1.2 }
-.pairings :global(td .tag) { display: block }
+
+/* It's the last digits that tell tags apart, so a cow's wraps and isn't cut. Her mark goes under it. */
+.pairings :global(td:first-child) { padding-block: 0; line-height: 1.2; white-space: normal; overflow-wrap: anywhere }
+.pairings :global(td:first-child > span:first-child), .pairings :global(td .tag) { display: block }
 .pairings :global(td .badge) { margin-block: 0.1rem; padding-block: 0; font-size: 0.7rem }
 .bull { padding: 0.35rem 0.2rem; color: var(--foreground); text-align: center }
 .bull div { overflow: hidden; text-overflow: ellipsis }

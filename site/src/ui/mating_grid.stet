@@ -18,7 +18,7 @@ data CowRow { cow: Text, tag: Tag }
 pub CowRow is fields.Fields
 
 // A bull's column is known by his tag. Tags are in capitals, so none of them is "cow".
-live columns = [data_table.column("cow", "Cow", width: 128, also_shows: ["tag"])] + farm.bulls.map(
+live columns = [data_table.column("cow", "Cow", width: 140, also_shows: ["tag"])] + farm.bulls.map(
   bull => data_table.column(bull, farm.label(bull), width: width_for(bull), has_data: false)
 )
 

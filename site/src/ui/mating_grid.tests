@@ -1,5 +1,6 @@
-import test_tabs { css }
-import ./small_farm { click_each, open_farm, serve }
+import test_tabs { BrowserTab, css }
+import ../herds { two_cows }
+import ./small_farm { cell, click_each, open_farm, retype, serve }
 
 with test_tabs
 
@@ -49,4 +50,51 @@ test "a served cow is shown as taken, by her latest bull, and can't be planned f
   expect tab.texts(css("td:first-child .badge")) == ["Pregnant"]
   click_each(tab, ["Services", "Update Ada", "Mark Empty", "Mating grid"])
   expect tab.count(css("td .badge, td .served")) == 0 and tab.is_enabled("Plan this mating")
+}
+
+// Nothing in a cow's cell is cut off, or runs out of it, and her mark is on the screen.
+fn expect_whole(tab: BrowserTab, width: Int) {
+  her_cell = "td:first-child:has(.badge)"
+  outer = tab.bounding_box(css(her_cell))
+  expect not tab.overflows_horizontally(css(her_cell))
+    and not tab.overflows_horizontally(css("html"))
+  expect outer.x >= 0.0 and outer.x + outer.width <= F64(width)
+  for inner in tab.bounding_boxes(css("{her_cell} span")) {
+    expect outer.x <= inner.x and inner.x + inner.width <= outer.x + outer.width
+    expect outer.y <= inner.y and inner.y + inner.height <= outer.y + outer.height
+  }
+}
+
+fn open_with_eight_bulls() -> BrowserTab {
+  open_farm(two_cows + List.filled_by(6, n => "\nIT06199000200{n + 1},bull,,,,,yes,").join(""))
+}
+
+test "beside eight bulls, a served cow's tag and mark are whole, on a phone too" {
+  set_time_limit(120s)
+  width = each(1400, 390)
+  tab = open_with_eight_bulls()
+  tab.click("Herd")
+  retype(tab, cell(1, 1), "IT061990001075")
+  tab.resize(width, 900)
+  serve(tab, "IT061990001075", "S")
+  tab.click("Mating grid")
+  expect tab.texts(css("td:first-child")) == ["A", "IT061990001075 Served"]
+  expect_whole(tab, width)
+
+  // The tag is on one line, as A's is.
+  names = tab.bounding_boxes(css("td:first-child > span:first-child"))
+  expect names[1].height == names[0].height
+  click_each(tab, ["Services", "Update IT061990001075", "Mark Pregnant", "Mating grid"])
+  expect tab.texts(css("td:first-child")) == ["A", "IT061990001075 Pregnant"]
+  expect_whole(tab, width)
+}
+
+test "a tag that's longer than a real one is whole too, with or without a name" {
+  (tag, name) = ("WM-061990001075-061990001076", each("", "Principessa del Cilento Seconda"))
+  tab = open_farm("Tag,Name,Sex,Sire,Dam,Doses\n{tag},{name},cow,,,\nS,,bull,,,1\nT,,bull,,,")
+  tab.resize(390, 900)
+  serve(tab, tag, "S")
+  tab.click("Mating grid")
+  expect tab.texts(css("td:first-child")) == ["{name} {tag} Served".trim()]
+  expect_whole(tab, 390)
 }
