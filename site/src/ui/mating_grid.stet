@@ -70,6 +70,9 @@ view Pairings(selected: Pairing) {
     selection.choose(cows[to.line], farm.bulls[to.column])
     Window.reveal_row("pairings", cows[to.line])
     Window.focus("selected-pairing")
+
+    // The focus alone doesn't scroll to a cell that's under the pinned column.
+    Window.scroll_into_view("selected-pairing")
   }
 
   <section class="panel">

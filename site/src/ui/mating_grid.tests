@@ -98,3 +98,15 @@ test "a tag that's longer than a real one is whole too, with or without a name" 
   expect tab.texts(css("td:first-child")) == ["{name} {tag} Served".trim()]
   expect_whole(tab, 390)
 }
+
+test "the keys don't leave the selected cell under the cows' pinned column" {
+  set_time_limit(120s)
+  tab = open_with_eight_bulls()
+  tab.resize(each(1400, 390), 900)
+  tab.focus("A × T")
+  for key in ["left", "left", "home"] {
+    tab.press(key)
+    pinned = tab.bounding_box(css("td:first-child", text: "A"))
+    expect tab.bounding_box(css("#selected-pairing")).x >= pinned.x + pinned.width
+  }
+}
