@@ -143,7 +143,7 @@ fn large_herd_with_services() -> Text {
   csv
 }
 
-test "a herd of 2,000 with 9,900 services is served, searched and calves in good time" {
+test "a herd of 2,000 with 9,900 services is served, searched, reopened and calves in good time" {
   set_time_limit(240s)
   tab = open_farm(large_herd_with_services())
   tab.click("G0N20 × G0N0")
@@ -156,6 +156,8 @@ test "a herd of 2,000 with 9,900 services is served, searched and calves in good
   tab.type("Find a cow", "G3N150")
   wait(1s)
   expect rows(tab).size == 6
+  tab.click("Reopen G3N150's service of 1 May 2025")
+  expect tab.texts(css("td .badge")) == ["Served", "Served", "Empty", "Empty", "Empty", "Empty"]
   click_each(tab, ["Update G3N150", "Record a calving…"])
   tab.type("Calf's tag", "NEW")
   tab.click("Record calving")
