@@ -50,3 +50,14 @@ pub const two_cows = """
   A,cow,2020-01-01,S,M,no,yes,
   B,cow,2023-01-01,,,yes,yes,
   """
+
+// A2 is S's daughter, and A1's sire is missing. The rows under Herd are A1, A2, B, M, S and T.
+pub const three_cows = """
+  Tag,Sex,Born,Sire,Dam,Founder,Active,Doses
+  M,cow,2010-01-01,,,yes,no,
+  S,bull,2010-01-01,,,yes,yes,2
+  T,bull,2010-01-01,,,yes,no,
+  A1,cow,2022-01-01,,M,no,yes,
+  A2,cow,2020-01-01,S,M,no,yes,
+  B,cow,2019-03-04,,,yes,yes,
+  """

@@ -3,7 +3,7 @@ import json
 import test_tabs { BrowserTab, css }
 import ../herd_book { HerdBook }
 import ../herds { cow, date }
-import ./small_farm { open_farm }
+import ./small_farm { open_farm, saved_book }
 
 with test_tabs
 
@@ -35,17 +35,13 @@ fn make(change: Change, edit book: HerdBook) {
   }
 }
 
-fn saved(tab: BrowserTab) -> HerdBook {
-  json.decode<HerdBook>(tab.stored(:local, "herd-book") else "")
-}
-
 test "an answer never destroys what another tab saved after the question was asked" {
   set_time_limit(120s)
   (question, change) = (Question.all[each(0..4)], Change.all[each(0..6)])
   tab = open_farm()
   tab.click("Plan this mating")
   ask(tab, question)
-  var book = saved(tab)
+  var book = saved_book(tab)
   make(change, edit book)
   tab.store(:local, "herd-book", json.encode(book))
   tab.click(question.answer)
@@ -53,6 +49,6 @@ test "an answer never destroys what another tab saved after the question was ask
   // Serving them destroys only the matings, and so other changes don't stand in its way.
   goes_ahead = question == :serve_all and change is :add_animal | :add_doses | :serve
   if goes_ahead { book.serve_planned(date("2027-03-01"), date("2027-03-01")) }
-  expect saved(tab) == book
+  expect saved_book(tab) == book
   expect tab.screen().contains("Another tab has changed") == not goes_ahead
 }

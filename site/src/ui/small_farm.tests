@@ -7,8 +7,9 @@
 //   Dora    25+?   12.5+?  ?     ?       Dora is a calf of Nero, and her dam is missing.
 import json
 import test_tabs { BrowserTab, css, open_blank_tab, role }
+import ../herd_book { HerdBook }
 import ../herd_file
-import ../herds { date }
+import ../herds { date, three_cows }
 import ../proposals { Policy }
 
 pub const small_farm = """
@@ -34,6 +35,23 @@ pub fn open_farm(csv: Str = small_farm, language: Str = "en-US") -> BrowserTab {
   )
   tab.reload()
   tab
+}
+
+pub fn open_three_cows(screen: Str, language: Str = "en-US") -> BrowserTab {
+  tab = open_farm(three_cows, language: language)
+  tab.resize(1400, 900)
+  tab.click(screen)
+  tab
+}
+
+pub fn saved_book(tab: BrowserTab) -> HerdBook {
+  json.decode<HerdBook>(tab.stored(:local, "herd-book") else panic("it's saved"))
+}
+
+// Presses each character's key, wherever the focus is, and then the named keys.
+pub fn type_keys(tab: BrowserTab, text: Str, then: [Text] = []) {
+  for char in text.chars { tab.press(if char == ' ' { "space" } else { "{char}" }) }
+  for key in then { tab.press(key) }
 }
 
 // A cell of the herd's table.
