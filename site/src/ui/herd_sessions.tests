@@ -1,0 +1,107 @@
+// Long sessions of typing under Herd, beside a model that knows which animal she chose. The model
+// asks the herd book's own rules what an edit does, since the question here is who gets it.
+import random { Rng }
+import test_tabs { BrowserTab, css }
+import ../animal { Animal, Tag }
+import ../entries { Correction }
+import ../herd_book { HerdBook }
+import ../herds { date }
+import ./small_farm { cell, open_three_cows, saved_book, type_keys }
+
+with test_tabs
+
+// About half of these get refused, and Nero is a name and a sire, so that rows get joined.
+table Column | texts: List<Text> {
+  tag        | ["A2", "A3", "B", "Z"]
+  name       | ["Bea", "Nero", "S"]
+  sex        | ["b", "c"]
+  born       | ["2019-06-01", "2023-02-01", "2032-01-02"]
+  sire       | ["M", "T", "A2", "Nero"]
+  dam        | ["M", "S", "B"]
+  founder    | ["y", "n"]
+  active     | ["y", "n"]
+}
+
+fn edited(animal: Animal, column: Column, text: Str) -> Animal {
+  match column {
+    :tag => Animal { ..animal, tag: text }
+    :name => Animal { ..animal, name: text }
+    :sex => Animal { ..animal, sex: if text == "b" { :bull } else { :cow } }
+    :born => Animal { ..animal, born: date(text) }
+    :sire => Animal { ..animal, sire: text }
+    :dam => Animal { ..animal, dam: text }
+    :founder => Animal { ..animal, is_founder: text == "y" }
+    :active => Animal { ..animal, is_active: text == "y" }
+  }
+}
+
+// `animal` and `column` are the cell that she chose.
+type Session { tab: BrowserTab, rng: Rng, book: HerdBook, animal: Tag = "", column: Column = :tag }
+
+fn Session.pick<T: Copy + Owned>(edit self, choices: [T]) -> T { choices[@rng.below(choices.size)] }
+
+fn Session.rows(self) -> List<Tag> { @tab.texts(css("tbody tr[aria-rowindex] > :nth-child(2)")) }
+
+fn Session.click_a_cell(edit self) {
+  rows = @rows()
+  line = @rng.below(rows.size)
+  column = @pick(Column.all)
+  (@animal, @column) = (rows[line], column)
+  @tab.click(cell(line + 1, Int(column) + 1))
+}
+
+// Returns none if the edit is refused, and otherwise the tags that it changed.
+fn Session.enter(edit self, text: Str) -> Map<Tag, Tag>? {
+  seen = copy (@book.pedigree.find(@animal) else panic("she chose a listed animal"))
+  typed = edited(seen, @column, text)
+  outcome = entries.correct(edit @book, [Correction { seen, typed }], date("2027-03-01")) catch _ {
+    return none
+  }
+
+  var new_tags = copy outcome.joined
+  new_tags[seen.tag] = outcome.joined.get(typed.tag) else typed.tag
+  new_tags
+}
+
+// Types in her cell, and leaves it by a key. Returns whether that was refused.
+fn Session.type_and_press(edit self, rows: [Tag]) -> Bool {
+  text = @pick(@column.texts)
+  key = @pick(["enter", "shift+enter", if @column == :active { "shift+tab" } else { "tab" }])
+  type_keys(@tab, text, then: [key])
+  new_tags = @enter(text) else return true
+  line = rows.find(@animal) else panic("her row was shown")
+  match key {
+    "enter" => @animal = rows[min(line + 1, rows.size - 1)]
+    "shift+enter" => @animal = rows[max(line - 1, 0)]
+    "tab" => @column = Column.all[Int(@column) + 1]
+    else => @column = Column.all[Int(@column) - 1]
+  }
+
+  @animal = new_tags.get(@animal) else @animal
+  false
+}
+
+fn Session.step(edit self) {
+  rows = @rows()
+  var is_refused = @type_and_press(rows)
+  while is_refused {
+    expect saved_book(@tab) == @book and @tab.count(css(".problem")) == 1
+    if @rng.below(3) == 0 {
+      @tab.press("escape")
+      break
+    }
+
+    is_refused = @type_and_press(rows)
+  }
+
+  expect saved_book(@tab) == @book
+  if @rng.below(4) == 0 { @click_a_cell() }
+}
+
+test "what she types under Herd changes only the animal whose cell she chose" {
+  set_time_limit(240s)
+  tab = open_three_cows("Herd")
+  var session = Session { tab, rng: random.new(each(1..=3)), book: saved_book(tab) }
+  session.click_a_cell()
+  for _ in 0..30 { session.step() }
+}
