@@ -1,5 +1,5 @@
 // What's typed under Herd changes only the animal whose cell she chose.
-import test_tabs { BrowserTab, css }
+import test_tabs { BrowserTab, css, open_tab }
 import ../animal { Animal }
 import ../herd_file
 import ../herds { date, three_cows }
@@ -66,12 +66,12 @@ test "a refused date isn't left until she gives up" {
 }
 
 test "a refused cell and its reason are both in a low window, as on a phone held sideways" {
-  tab = open_three_cows("Herd")
+  tab = open_tab("/")
   tab.resize(800, 360)
-  tab.click(cell(6, sire))
-  tab.scroll_by(cell(6, sire), 0.0, 1000.0)
-  for _ in 0..each(0, 5) { tab.press("up") }
-  type_keys(tab, "M", then: ["enter"])
+  tab.click("Herd")
+  tab.click(cell(1, born))
+  for key in ["ctrl+down", each("ctrl+up", "up")] { tab.press(key) }
+  type_keys(tab, "1/2/2032", then: ["enter"])
   (reason, field) = (tab.bounding_box(css(".problem")), tab.bounding_box(css(editor)))
   expect 0.0 <= reason.y and reason.y + reason.height <= field.y and field.y + field.height <= 361.0
 }

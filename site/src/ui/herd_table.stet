@@ -5,11 +5,11 @@ import extra/data_table/grid
 import widgets/toasts
 import ../animal { Animal, Sex }
 import ../births { Doubt }
-import ../entries { Correction }
 import ../pedigree { Pedigree }
 import ../refusals
 import ./animal_form { AnimalForm }
 import ./farm
+import ./herd_cursor
 import ./navigation
 import ./parts { AnimalName, Problem }
 
@@ -49,27 +49,12 @@ pub view HerdTable() {
     is_paged: false,
     selectable: true,
   )
-  live cursor =
-    grid.cursor(@table, can_edit: (_, field) => field != "records", on.edit: save(value))
-
-  // A doubt's tooltip needs a pointer, so the current row's is written under the grid too.
-  live current = animal_at(@cursor.cell?.line)
-
-  fn animal_at(line: Size?) -> Animal? {
-    @table.row_at(try @cursor.lines.get(try line)?.position())?.record
-  }
+  live typing = herd_cursor.typing(@table, on.save: @problem = value)
 
   task note_refusal {
-    restart on @cursor.editing?.problem, @problem
+    restart on @typing.cursor.editing?.problem, @problem
 
-    @last_refusal = @cursor.editing?.problem else @problem
-  }
-
-  fn save(edits: [grid.Edit<Animal>]) {
-    @problem = none
-    farm.correct(edits.map(it => Correction { seen: it.before, typed: it.after })) catch refusal {
-      @problem = refusal.message
-    }
+    @last_refusal = @typing.cursor.editing?.problem else @problem
   }
 
   fn remove_ticked() {
@@ -85,8 +70,8 @@ pub view HerdTable() {
   <div class="stack">
     <AnimalForm/>
     <section
-      class="panel"
-      class.refused={@problem is not none and @cursor.news.starts_with("Changed")}
+      class="panel book"
+      class.refused={@problem is not none and @typing.cursor.news.starts_with("Changed")}
     >
       <header>
         <h2>"The herd book"</h2>
@@ -104,11 +89,16 @@ pub view HerdTable() {
       <Problem text={@problem}/>
       <grid.Grid
         table={@table}
-        cursor={@cursor}
+        cursor={@typing.cursor}
         label="Herd book"
         empty="No animals yet. Add the first one above."
         class="herd"
       >
+        view editor(editing) {
+          <div class="editor" role="presentation" on.keydown={@typing.press_in_editor(event)}>
+            <grid.Editor cursor={@typing.cursor} editing={editing}/>
+          </div>
+        }
         view cell(animal, field) {
           match field {
             "born" => <Born animal={animal}/>
@@ -121,7 +111,8 @@ pub view HerdTable() {
           }
         }
       </grid.Grid>
-      if @current is some(animal) and @doubts.get(animal.tag) is some(doubt) {
+      // A doubt's tooltip needs a pointer, so the current row's is written under the grid too.
+      if @typing.current is some(animal) and @doubts.get(animal.tag) is some(doubt) {
         <p class="warning">"{animal.label()}: {describe(doubt, farm.herd)}"</p>
       }
       <p class="muted">

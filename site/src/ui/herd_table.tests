@@ -63,6 +63,7 @@ test "an edit that makes a loop or an impossible date changes nothing" {
   ]
   retype(tab, cell(1, 6), "Ugo")
   expect tab.texts(css(".problem")) == ["Ugo (U) has to be a cow to be the dam of Dora (D)."]
+  tab.press("escape")
   expect rows(tab) == before
 }
 
@@ -280,6 +281,7 @@ test "a bull can't take the name that was typed for his own grandsire" {
   expect tab.texts(css(".problem")) == [
     "Nerone (IT3) and NERONE look like one animal, but it would be its own ancestor. If they're two, give NERONE a name first.",
   ]
+  tab.press("escape")
   expect rows(tab) == before
 }
 
