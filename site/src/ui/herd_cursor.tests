@@ -1,16 +1,18 @@
 // What's typed under Herd changes only the animal whose cell she chose.
-import test_tabs { BrowserTab, css, open_tab }
+import test_tabs { BrowserTab, css, open_tab, role }
 import ../animal { Animal }
 import ../herd_file
 import ../herds { date, three_cows }
 import ../proposals { Policy }
-import ./small_farm { cell, open_three_cows, saved_book, type_keys }
+import ./small_farm { cell, open_farm, open_three_cows, retype, saved_book, search, type_keys }
 
 with test_tabs
 
 const tag = 1
+const name = 2
 const born = 4
 const sire = 5
+const active = 8
 
 const editor = "td.is-edited :is(input, select)"
 
@@ -74,4 +76,74 @@ test "a refused cell and its reason are both in a low window, as on a phone held
   type_keys(tab, "1/2/2032", then: ["enter"])
   (reason, field) = (tab.bounding_box(css(".problem")), tab.bounding_box(css(editor)))
   expect 0.0 <= reason.y and reason.y + reason.height <= field.y and field.y + field.height <= 361.0
+}
+
+test "Tab goes along the row of a cow whose new tag has moved her" {
+  tab = open_three_cows("Herd")
+  tab.click(role(:button, "Tag"))
+  tab.click(cell(1, tag))
+  type_keys(tab, "A3", then: ["tab", "right", "right", "right"])
+  type_keys(tab, "T", then: ["enter"])
+  expect changed(tab) == ["A3,,cow,2022-01-01,T,M,false,true"]
+}
+
+test "once a new tag hides her from the search, typing goes to nobody until a cell is chosen" {
+  tab = open_three_cows("Herd")
+  retype(tab, cell(1, tag), "IT221")
+  retype(tab, cell(2, tag), "IT222")
+  search(tab, "IT22")
+  tab.click(cell(1, tag))
+  type_keys(tab, "IT991", then: ["tab"])
+  type_keys(tab, "Neve bianca", then: ["enter", "right", "right", "delete"])
+  tab.paste(css(":focus"), "2021-01-01")
+  it991 = "IT991,,cow,2022-01-01,,M,false,true"
+  expect changed(tab) == ["IT222,,cow,2020-01-01,S,M,false,true", it991]
+  expect not tab.is_checked("Select IT222")
+  expect tab.texts(css(".left-behind")) == [
+    "The cursor is no longer on IT991. To type here, click a cell, or press the up or down key.",
+  ]
+  tab.press("down")
+  type_keys(tab, "2021-01-01", then: ["enter"])
+  expect changed(tab) == ["IT222,,cow,2021-01-01,S,M,false,true", it991]
+  expect tab.count(css(".left-behind")) == 0
+  search(tab, "")
+  expect tab.texts(cell(1, tag)) == ["IT991"]
+}
+
+test "typing goes to nobody after a filter has hidden her" {
+  tab = open_three_cows("Herd")
+  tab.click(css("button:not(th *)", text: "Active"))
+  tab.click(css("label:has(input[type=checkbox])", showing: "Yes"))
+  tab.press("escape")
+  tab.click(cell(1, active))
+  type_keys(tab, "n", then: ["shift+tab", "left", "left"])
+  type_keys(tab, "T", then: ["enter"])
+  expect changed(tab) == ["A1,,cow,2022-01-01,,M,false,false"]
+}
+
+test "Tab follows a row into the one that it's joined to" {
+  tab = open_farm("Tag,Name,Sex,Sire,Dam,Active\nA,,bull,,,no\nB,,cow,,,yes\nIT2,Nerone,bull,,,yes")
+  tab.click("Herd")
+  tab.click(cell(1, tag))
+  type_keys(tab, "Nerone", then: ["tab", "right", "right"])
+  type_keys(tab, "2020-01-01", then: ["enter"])
+  expect changed(tab) == ["B,,cow,,,,false,true", "IT2,Nerone,bull,2020-01-01,,,false,true"]
+}
+
+test "typing goes to nobody after Undo has taken back the tag that moved her" {
+  tab = open_three_cows("Herd")
+  tab.click(role(:button, "Tag"))
+  retype(tab, cell(1, tag), "A3")
+  tab.click(cell(2, name))
+  tab.press("ctrl+z")
+  type_keys(tab, "Bea", then: ["enter"])
+  expect changed(tab).is_empty()
+}
+
+test "the keys alone edit a cow who was searched for" {
+  tab = open_three_cows("Herd")
+  search(tab, "A2")
+  tab.press_in(css("[role=grid]"), "right")
+  type_keys(tab, "Bea", then: ["enter"])
+  expect changed(tab) == ["A2,Bea,cow,2020-01-01,S,M,false,true"]
 }

@@ -6,7 +6,7 @@
 //   Clara   12.5   12.5    25    ?       Clara is a calf of Ugo and Bella.
 //   Dora    25+?   12.5+?  ?     ?       Dora is a calf of Nero, and her dam is missing.
 import json
-import test_tabs { BrowserTab, css, open_blank_tab, role }
+import test_tabs { BrowserTab, css, open_blank_tab, role, wait }
 import ../herd_book { HerdBook }
 import ../herd_file
 import ../herds { date, three_cows }
@@ -57,6 +57,11 @@ pub fn type_keys(tab: BrowserTab, text: Str, then: [Text] = []) {
 // A cell of the herd's table.
 pub fn cell(row: Int, column: Int) -> Text {
   css("tr[aria-rowindex='{row + 1}'] > :nth-child({column + 1})")
+}
+
+pub fn search(tab: BrowserTab, words: Str) {
+  tab.type(css("input[type=search]"), words)
+  wait(1s)
 }
 
 pub fn begin_edit(tab: BrowserTab, target: Str, text: Str) {
