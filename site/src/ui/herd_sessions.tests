@@ -1,12 +1,12 @@
 // Long sessions of typing under Herd, beside a model that knows which animal she chose. The model
 // asks the herd book's own rules what an edit does, since the question here is who gets it.
 import random { Rng }
-import test_tabs { BrowserTab, css }
+import test_tabs { BrowserTab, css, role }
 import ../animal { Animal, Tag }
 import ../entries { Correction }
 import ../herd_book { HerdBook }
 import ../herds { date }
-import ./small_farm { cell, open_three_cows, saved_book, type_keys }
+import ./small_farm { cell, open_three_cows, saved_book, search, type_keys }
 
 with test_tabs
 
@@ -38,14 +38,15 @@ fn edited(animal: Animal, column: Column, text: Str) -> Animal {
 // `animal` and `column` are the cell that she chose.
 type Session { tab: BrowserTab, rng: Rng, book: HerdBook, animal: Tag = "", column: Column = :tag }
 
-fn Session.pick<T: Copy + Owned>(edit self, choices: [T]) -> T { choices[@rng.below(choices.size)] }
+fn Session.pick(edit self, choices: [Text]) -> Text { choices[@rng.below(choices.size)] }
 
 fn Session.rows(self) -> List<Tag> { @tab.texts(css("tbody tr[aria-rowindex] > :nth-child(2)")) }
 
 fn Session.click_a_cell(edit self) {
+  if @rows().is_empty() { search(@tab, "") }
   rows = @rows()
   line = @rng.below(rows.size)
-  column = @pick(Column.all)
+  column = Column.all[@rng.below(Column.all.size)]
   (@animal, @column) = (rows[line], column)
   @tab.click(cell(line + 1, Int(column) + 1))
 }
@@ -95,13 +96,42 @@ fn Session.step(edit self) {
   }
 
   expect saved_book(@tab) == @book
-  if @rng.below(4) == 0 { @click_a_cell() }
+  if not @rows().has(@animal) {
+    @type_unseen()
+  } else if @rng.below(4) == 0 {
+    @rearrange()
+    @type_unseen()
+  } else if @rng.below(4) == 0 {
+    @click_a_cell()
+  }
+}
+
+fn Session.rearrange(edit self) {
+  if @rng.below(2) == 0 {
+    header = @pick(["Tag", "Name", "Born", "Sire"])
+    @tab.click(role(:button, header))
+  } else {
+    words = @pick(["", "A2", "20", "202", "cow"])
+    search(@tab, words)
+  }
+
+  @tab.focus(css("[role=grid]"))
+}
+
+// She may not have seen that her row was hidden or moved, so this goes to her or to no animal.
+fn Session.type_unseen(edit self) {
+  text = @pick(@column.texts)
+  type_keys(@tab, text, then: ["enter", "escape"])
+  if saved_book(@tab) != @book { _ = @enter(text) }
+  expect saved_book(@tab) == @book
+  @click_a_cell()
 }
 
 test "what she types under Herd changes only the animal whose cell she chose" {
   set_time_limit(240s)
   tab = open_three_cows("Herd")
   var session = Session { tab, rng: random.new(each(1..=3)), book: saved_book(tab) }
+  tab.click(role(:button, "Tag"))
   session.click_a_cell()
-  for _ in 0..30 { session.step() }
+  for _ in 0..25 { session.step() }
 }
