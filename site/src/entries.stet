@@ -21,8 +21,8 @@ pub type BadEntry =
   | cant_join(named: Animal, nameless: Tag, clash: Clash)
 
 // What else happened: the parents that were added as ancestors, and the tags of the rows that were
-// joined to others, each with the tag that it has now.
-pub data Outcome { added: List<Tag>, joined: Map<Tag, Tag> }
+// joined to others, each with the tag that it has now. `renamed` has those and any corrected tag.
+pub data Outcome { added: List<Tag>, joined: Map<Tag, Tag>, renamed: Map<Tag, Tag> }
 
 // Tags are printed in groups, so "it 061 204" and "IT061204" are the same animal.
 pub fn tidy_tag(typed: Str) -> Tag {
@@ -68,7 +68,7 @@ pub fn enter(edit book: HerdBook, entries: [Entry], today: Date) -> Outcome {
   for _, edit tag in renamed { tag = joined.get(tag) else tag }
   for gone, kept in joined { renamed[gone] = kept }
   replace_herd(edit book, animals, renamed, today)
-  Outcome { added, joined }
+  Outcome { added, joined, renamed }
 }
 
 // Another tab may have changed these rows since they were seen, so only what was typed is entered.

@@ -357,14 +357,17 @@ pub fn add(typed: Animal) fails Refusal {
   mention(change(it => entries.enter(edit it, [Entry { typed }], day)))
 }
 
-pub fn correct(corrections: [Correction]) fails Refusal {
+// Returns the tags that are gone, each with the one that its animal has now.
+pub fn correct(corrections: [Correction]) -> Map<Tag, Tag> fails Refusal {
   (day, planned) = (today(), @plan.matings.size)
-  mention(change(it => entries.correct(edit it, corrections, day)))
+  outcome = change(it => entries.correct(edit it, corrections, day))
+  mention(outcome)
   mention_lost_matings(planned)
+  outcome.renamed
 }
 
 fn mention(outcome: Outcome) {
-  Outcome { added, joined } = outcome
+  Outcome { added, joined, .. } = outcome
   if not joined.is_empty() {
     pairs = joined.map((gone, kept) => "{gone} to {refusals.named(@herd, kept)}")
     toasts.show(

@@ -12,4 +12,7 @@
 /* The grid says what it has changed without knowing that the change was refused. */
 .panel.refused :global([role=status]) { visibility: hidden }
 
+/* She needs to be told only while her keys go to the grid. */
+.book:not(:has(:global([role=grid]:focus))) .left-behind { display: none }
+
 .doubt { margin-inline-start: 0.35rem }

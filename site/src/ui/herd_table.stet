@@ -93,6 +93,7 @@ pub view HerdTable() {
         label="Herd book"
         empty="No animals yet. Add the first one above."
         class="herd"
+        on.mount={@typing.listen()}
       >
         view editor(editing) {
           <div class="editor" role="presentation" on.keydown={@typing.press_in_editor(event)}>
@@ -111,6 +112,11 @@ pub view HerdTable() {
           }
         }
       </grid.Grid>
+      if @typing.left_behind is some(tag) {
+        <p class="warning left-behind" role="alert">
+          "The cursor is no longer on {farm.label(tag)}. To type here, click a cell, or press the up or down key."
+        </p>
+      }
       // A doubt's tooltip needs a pointer, so the current row's is written under the grid too.
       if @typing.current is some(animal) and @doubts.get(animal.tag) is some(doubt) {
         <p class="warning">"{animal.label()}: {describe(doubt, farm.herd)}"</p>
