@@ -147,3 +147,73 @@ test "the keys alone edit a cow who was searched for" {
   type_keys(tab, "Bea", then: ["enter"])
   expect changed(tab) == ["A2,Bea,cow,2020-01-01,S,M,false,true"]
 }
+
+test "a double click opens the cell that it began on, as a refusal pushes the table down" {
+  tab = open_three_cows("Herd")
+  tab.double_click(cell(1, sire))
+  type_keys(tab, "M")
+
+  // From A1's row the second press lands on the refusal, and from A2's on the headers.
+  row = each(1..=3)
+  tab.double_click(cell(row, name))
+  expect problems(tab) == ["M has to be a bull to be the sire of A1."]
+  type_keys(tab, "Bea", then: ["enter"])
+  named = [
+    "A1,Bea,cow,2022-01-01,,M,false,true", "A2,Bea,cow,2020-01-01,S,M,false,true",
+    "B,Bea,cow,2019-03-04,,,true,true",
+  ]
+  expect changed(tab) == [named[row - 1]] and tab.texts(cell(row, name)) == ["Bea"]
+}
+
+test "a double click opens the cell that it began on, as a refusal goes away" {
+  tab = open_three_cows("Herd")
+  tab.click(cell(1, sire))
+  type_keys(tab, "M", then: ["enter"])
+  type_keys(tab, "T")
+  tab.double_click(cell(2, name))
+  type_keys(tab, "Bea", then: ["enter"])
+  expect changed(tab)
+    == ["A1,,cow,2022-01-01,T,M,false,true", "A2,Bea,cow,2020-01-01,S,M,false,true"]
+}
+
+test "a double click opens the cell that it began on, as the rows change places" {
+  tab = open_three_cows("Herd")
+  tab.click(cell(1, born))
+  type_keys(tab, "2019-06-01")
+  tab.double_click(cell(2, name))
+  type_keys(tab, "Bea", then: ["enter"])
+  expect changed(tab)
+    == ["A1,,cow,2019-06-01,,M,false,true", "A2,Bea,cow,2020-01-01,S,M,false,true"]
+}
+
+test "a double click follows a cow whose tag it has just changed" {
+  tab = open_three_cows("Herd")
+  tab.click(role(:button, "Tag"))
+  tab.click(cell(1, tag))
+  type_keys(tab, "Z")
+  tab.double_click(cell(1, name))
+  type_keys(tab, "Bea", then: ["enter"])
+  expect changed(tab) == ["Z,Bea,cow,2022-01-01,,M,false,true"]
+}
+
+test "a press isn't taken for a drag when it's the table that moves" {
+  tab = open_three_cows("Herd")
+  tab.click(cell(1, sire))
+  type_keys(tab, "M")
+  tab.hover(cell(3, name))
+  tab.pointer_down()
+
+  // A1's row is now where B's was.
+  tab.point_at(cell(1, name), 20.0, 20.0)
+  tab.pointer_up()
+  type_keys(tab, "Bea", then: ["enter"])
+  expect changed(tab) == ["B,Bea,cow,2019-03-04,,,true,true"]
+}
+
+test "a drag that keeps an edit still selects a block, if the table stays where it was" {
+  tab = open_three_cows("Herd")
+  tab.click(cell(1, name))
+  type_keys(tab, "Bea")
+  tab.drag(cell(2, tag), cell(3, name))
+  expect tab.texts(css("td[aria-selected=true]")) == ["A2", "", "B", ""]
+}
