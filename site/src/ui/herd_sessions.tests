@@ -10,7 +10,7 @@ import ./small_farm { cell, open_three_cows, saved_book, search, type_keys }
 
 with test_tabs
 
-// About half of these get refused, and Nero is a name and a sire, so that rows get joined.
+// Many of these get refused, and Nero is a name and a sire, so that rows get joined.
 table Column | texts: List<Text> {
   tag        | ["A2", "A3", "B", "Z"]
   name       | ["Bea", "Nero", "S"]
@@ -21,6 +21,9 @@ table Column | texts: List<Text> {
   founder    | ["y", "n"]
   active     | ["y", "n"]
 }
+
+// Clicks favor the columns whose edits move rows or get refused.
+const clicked: List<Column> = Column.all + [:tag, :tag, :born, :born, :sire, :sire, :dam]
 
 fn edited(animal: Animal, column: Column, text: Str) -> Animal {
   match column {
@@ -44,17 +47,21 @@ fn Session.rows(self) -> List<Tag> { @tab.texts(css("tbody tr[aria-rowindex] > :
 
 fn Session.click_a_cell(edit self) {
   if @rows().is_empty() { search(@tab, "") }
-  rows = @rows()
+  target = @choose_a_cell(@rows(), clicked)
+  @tab.click(target)
+}
+
+fn Session.choose_a_cell(edit self, rows: [Tag], columns: [Column]) -> Text {
   line = @rng.below(rows.size)
-  column = Column.all[@rng.below(Column.all.size)]
+  column = columns[@rng.below(columns.size)]
   (@animal, @column) = (rows[line], column)
-  @tab.click(cell(line + 1, Int(column) + 1))
+  cell(line + 1, Int(column) + 1)
 }
 
 // Returns none if the edit is refused, and otherwise the tags that it changed.
-fn Session.enter(edit self, text: Str) -> Map<Tag, Tag>? {
-  seen = copy (@book.pedigree.find(@animal) else panic("she chose a listed animal"))
-  typed = edited(seen, @column, text)
+fn Session.enter(edit self, animal: Str, column: Column, text: Str) -> Map<Tag, Tag>? {
+  seen = copy (@book.pedigree.find(animal) else panic("she chose a listed animal"))
+  typed = edited(seen, column, text)
   outcome = entries.correct(edit @book, [Correction { seen, typed }], date("2027-03-01")) catch _ {
     return none
   }
@@ -69,7 +76,7 @@ fn Session.type_and_press(edit self, rows: [Tag]) -> Bool {
   text = @pick(@column.texts)
   key = @pick(["enter", "shift+enter", if @column == :active { "shift+tab" } else { "tab" }])
   type_keys(@tab, text, then: [key])
-  new_tags = @enter(text) else return true
+  new_tags = @enter(copy @animal, @column, text) else return true
   line = rows.find(@animal) else panic("her row was shown")
   match key {
     "enter" => @animal = rows[min(line + 1, rows.size - 1)]
@@ -82,9 +89,29 @@ fn Session.type_and_press(edit self, rows: [Tag]) -> Bool {
   false
 }
 
+// Types in her cell, and leaves it by a click or a double click on another.
+fn Session.type_and_click(edit self, rows: [Tag]) {
+  (animal, column) = (copy @animal, @column)
+  text = @pick(column.texts)
+  type_keys(@tab, text)
+  target = @choose_a_cell(rows, clicked.filter(it => it != column))
+  is_double = @rng.below(3) > 0
+  if is_double { @tab.double_click(target) } else { @tab.click(target) }
+  if @enter(animal, column, text) is some(new_tags) {
+    @animal = new_tags.get(@animal) else @animal
+  } else {
+    expect @tab.count(css(".problem")) == 1
+  }
+
+  is_open = @tab.count(css("td.is-edited")) == 1
+  if is_open { @tab.press("escape") }
+  expect is_open == (is_double and @rows().has(@animal))
+}
+
 fn Session.step(edit self) {
   rows = @rows()
-  var is_refused = @type_and_press(rows)
+  var is_refused = false
+  if @rng.below(2) == 0 { @type_and_click(rows) } else { is_refused = @type_and_press(rows) }
   while is_refused {
     expect saved_book(@tab) == @book and @tab.count(css(".problem")) == 1
     if @rng.below(3) == 0 {
@@ -96,9 +123,13 @@ fn Session.step(edit self) {
   }
 
   expect saved_book(@tab) == @book
-  if not @rows().has(@animal) {
+  line = @rows().find(@animal) else {
     @type_unseen()
-  } else if @rng.below(4) == 0 {
+    return
+  }
+
+  expect @tab.attribute(cell(line + 1, Int(@column) + 1), "aria-selected") == "true"
+  if @rng.below(4) == 0 {
     @rearrange()
     @type_unseen()
   } else if @rng.below(4) == 0 {
@@ -122,7 +153,7 @@ fn Session.rearrange(edit self) {
 fn Session.type_unseen(edit self) {
   text = @pick(@column.texts)
   type_keys(@tab, text, then: ["enter", "escape"])
-  if saved_book(@tab) != @book { _ = @enter(text) }
+  if saved_book(@tab) != @book { _ = @enter(copy @animal, @column, text) }
   expect saved_book(@tab) == @book
   @click_a_cell()
 }
