@@ -1,6 +1,6 @@
 // Keeps what's typed under Herd with the animal whose cell she chose. Left to itself, the grid's
-// cursor moves on from an edit that the herd book has refused, and falls on another row when its
-// own is hidden or gets a new tag.
+// cursor moves on from an edit that the herd book has refused, falls on another row when its own is
+// hidden or gets a new tag, and goes to whichever cell slides under the pointer.
 import browser
 import extra/data_table
 import extra/data_table/cells { Cell }
@@ -17,6 +17,7 @@ pub helper typing(table: data_table.table<Animal>, on.save: Text?) {
   // From when the grid takes the cursor away by itself, until she chooses again.
   var is_adrift = false
   var was_refused = false
+  var has_pressed_cell = false
 
   pub live cursor = grid.cursor(
     table,
@@ -99,10 +100,14 @@ pub helper typing(table: data_table.table<Animal>, on.save: Text?) {
     document.get_element_by_id(@cursor.editor_id)?.as<HTMLInputElement>()?.select()
   }
 
-  // These are heard before the grid acts on them.
+  // A captured event is heard before the grid acts on it. It's the whole page that's listened to,
+  // since the table may have moved out from under a second press.
   pub fn listen() {
     document.on_keydown(event => hear_key(event), capture: true)
     document.on_mousedown(event => hear_press(event), capture: true)
+    document.on_mousedown(event => end_drag_if_moved(event.client_x, event.client_y))
+    document.on_click(event => if repeats_a_press(event) { swallow(event) }, capture: true)
+    document.on_dblclick(event => hear_double_click(event), capture: true)
   }
 
   // Moving along a row doesn't choose its animal, since she may think that it's still hers.
@@ -117,7 +122,33 @@ pub helper typing(table: data_table.table<Animal>, on.save: Text?) {
   }
 
   fn hear_press(event: MouseEvent) {
-    if cell_of(target_of(event)) is some(cell) { choose(@tags[cell.line]) }
+    if repeats_a_press(event) {
+      swallow(event)
+      return
+    }
+
+    pressed = cell_of(target_of(event))
+    @has_pressed_cell = pressed is not none
+    if pressed is some(cell) { choose(@tags[cell.line]) }
+  }
+
+  // The first press has put the cursor on its cell, so the rest count there, wherever they land.
+  fn repeats_a_press(event: MouseEvent) -> Bool {
+    @has_pressed_cell and event.detail >= 2 and target_of(event)?.id != @cursor.editor_id
+  }
+
+  fn hear_double_click(event: MouseEvent) {
+    if not repeats_a_press(event) { return }
+    swallow(event)
+    @cursor.open()
+  }
+
+  // The grid would take a cell that has slid under the pointer for one that she has dragged to.
+  action end_drag_if_moved(x: F64, y: F64) {
+    restart if running
+
+    await next_draw()
+    if cell_of(document.element_from_point(x, y)) != @cursor.cell { @cursor.end_drag() }
   }
 }
 
