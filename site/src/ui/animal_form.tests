@@ -1,6 +1,9 @@
 // A birth date that's typed in a form is either kept as it was typed, or refused.
+import random
 import test_tabs { BrowserTab, css }
-import ./small_farm { click_each, open_three_cows, rows, saved_book, type_keys }
+import time { Date }
+import ../herds { date }
+import ./small_farm { click_each, open_three_cows, rows, saved_book, serve, type_keys }
 
 with test_tabs
 
@@ -49,4 +52,63 @@ test "she's told if half a date is lost by a look at another screen" {
   click_each(tab, ["Plan", "Herd"])
   expect tab.texts(css(".problem"))
     == ["The birth date was unfinished, and wasn't kept. Type it again."]
+}
+
+// The two forms in which an animal gets its birth date.
+table Form   | tag_field: Str | date_field: Str | button: Str      | earliest: Str {
+  new_animal | "Ear tag"      | "Birth date"    | "Add animal"     | "1900-01-01"
+  calving    | "Calf's tag"   | "Calving date"  | "Record calving" | "2025-01-02"
+}
+
+// A month, a day and a year, of which any may be left blank.
+const date_parts: List<List<Text>> = [
+  ["", "02", "03", "06", "06"],
+  ["", "01", "02", "05", "31"],
+  ["", "0026", "0202", "1899", "1900", "2026", "2026", "2027", "20266"],
+]
+
+test "whatever is typed for a birth date, it's saved as typed, or refused and left in the form" {
+  set_time_limit(240s)
+  form = Form.all[each(0..2)]
+  tab = open_three_cows("Herd")
+  serve(tab, "B", "S", "2025-01-01")
+  at_first = tab.stored(:local, "herd-book")
+  var rng = random.new(Int(form))
+  for round in 0..(if form == :new_animal { 24 } else { 12 }) {
+    var typed = List<Text>()
+    for choices in date_parts {
+      typed.push(if round == 0 { "" } else { choices[rng.below(choices.size)] })
+    }
+
+    tab.store(:local, "herd-book", at_first)
+    tab.reload()
+    click_each(
+      tab,
+      if form == :calving { ["Plan", "Update B", "Record a calving…"] } else { ["Herd"] },
+    )
+
+    // It may be typed over another date.
+    if rng.below(2) == 0 { tab.type(form.date_field, "2026-01-01") }
+    tab.type(form.tag_field, "N")
+    tab.focus(form.date_field)
+    for part in typed {
+      type_keys(tab, part, then: if part.is_empty() { ["backspace", "right"] } else { [] })
+    }
+
+    if rng.below(2) == 0 { tab.click(form.button) } else { tab.press_in(form.tag_field, "enter") }
+
+    day = Date.parse("{typed[2]}-{typed[0]}-{typed[1]}")
+    is_sound = day is some(it) and date(form.earliest) <= it <= date("2027-03-01")
+    is_unknown = form == :new_animal and typed.all(it => it.is_empty())
+    calf = copy saved_book(tab).pedigree.find("N")
+    if is_sound or is_unknown {
+      expect calf is some(it) and it.born == day
+    } else {
+      expect calf is none and tab.value(form.tag_field) == "N"
+
+      // Where the page gives no reason, the browser does, at the field.
+      expect tab.count(css(".problem")) == 1
+        or tab.count(css("input[type=date]:invalid:focus")) == 1
+    }
+  }
 }
