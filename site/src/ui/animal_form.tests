@@ -27,11 +27,17 @@ test "a calf whose year is short or long stays in the form until it's corrected"
   begin_calf(tab, "0605{year}", then: ["enter"])
   expect not is_added(tab)
   expect tab.texts(css(".problem")) == [reason]
-  expect ["Ear tag", "Its dam", "Birth date"].map(it => tab.value(it)) == ["N", "B", "{year}-06-05"]
+  for screen in ["Herd", "Plan"] {
+    click_each(tab, [screen, "Herd"])
+    expect ["Ear tag", "Its dam", "Birth date"].map(it => tab.value(it))
+      == ["N", "B", "{year}-06-05"]
+  }
+
   tab.focus("Ear tag")
   tab.focus("Birth date")
   type_keys(tab, "06052026", then: ["enter"])
   expect rows(tab)[0] == "N Cow 5 Jun 2026 Missing B No Yes No sire on record"
+  expect tab.value("Birth date") == ""
   tab.click("Plan")
   expect rows(tab).has("N Too young She's under 18 months old")
 }
