@@ -1,6 +1,6 @@
 import test_tabs { BrowserTab, css }
 import ../herds { two_cows }
-import ./small_farm { Press, open_farm, press }
+import ./small_farm { Press, open_farm, open_three_cows, press, saved_book, type_keys }
 
 with test_tabs
 
@@ -77,4 +77,43 @@ test "the field's arrows change the stock at once" {
   tab = open_plan()
   tab.press_in(field, "down")
   expect state(tab) == ("0", "Proposed: 1, No bull: 1") and tab.is_focused(field)
+}
+
+fn type_doses(tab: BrowserTab, text: Str, then: [Text] = []) {
+  tab.press_in("Doses of S", "ctrl+a")
+  type_keys(tab, text, then: then)
+}
+
+fn doses(tab: BrowserTab) -> Int { saved_book(tab).plan.doses("S") }
+
+const still_two = "Doses are a whole number from 0 to 99,999. S still has 2."
+
+test "doses with a comma or a space in them don't become a larger number" {
+  tab = open_three_cows("Plan")
+  type_doses(tab, each("2,5", "5 6", "1,000"), then: ["enter"])
+  expect doses(tab) == 2 and tab.is_visible(still_two)
+  type_doses(tab, "2,5")
+  tab.click("Accept 2 proposals")
+  expect saved_book(tab).plan.matings.is_empty()
+  type_doses(tab, "3", then: ["enter"])
+  expect doses(tab) == 3
+  tab.press("up")
+  expect doses(tab) == 4 and tab.value("Doses of S") == "4"
+}
+
+test "the up and down keys step from what's typed, and never from what can't be read" {
+  tab = open_three_cows("Plan")
+  type_doses(tab, "2,5", then: ["up"])
+  expect doses(tab) == 2 and tab.is_visible(still_two)
+  type_doses(tab, " 7", then: ["up"])
+  expect doses(tab) == 8
+  type_doses(tab, "1", then: ["down", "down"])
+  expect doses(tab) == 0 and tab.value("Doses of S") == "0"
+}
+
+test "doses aren't lost when a tap on another screen leaves the focus in their field" {
+  tab = open_three_cows("Plan")
+  type_doses(tab, "7")
+  press(tab, "Bloodlines", :bare_click)
+  expect doses(tab) == 7
 }
