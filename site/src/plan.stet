@@ -1,11 +1,20 @@
 // The stock of semen, and the matings that are planned against it. Each mating takes one dose.
+import unicode
 import ./animal { Tag }
 
 pub type Doses = Int where 0 <= it <= 99_999, "must be a whole number from 0 to 99,999"
 
 pub const doses_form = "a whole number from 0 to 99,999"
 
-pub fn read_doses(text: Str) -> Doses? { Doses.of(try text.to_int()) }
+pub fn read_doses(text: Str) -> Doses? {
+  // No mark is skipped, so doses never become a number other than the one that was typed.
+  claim if result is some(doses) {
+    digits = unicode.trim(text).bytes
+    doses == value_of_digits(digits, 10) and every byte in digits { byte.is_digit() }
+  }
+
+  Doses.of(try text.to_int())
+}
 
 // Each cow's bull.
 pub type Matings = Map<Tag, Tag>

@@ -1,4 +1,5 @@
-import test_tabs { BrowserTab, css }
+import random
+import test_tabs { BrowserTab, css, wait }
 import ../herds { two_cows }
 import ./small_farm { Press, open_farm, open_three_cows, press, saved_book, type_keys }
 
@@ -116,4 +117,28 @@ test "doses aren't lost when a tap on another screen leaves the focus in their f
   type_doses(tab, "7")
   press(tab, "Bloodlines", :bare_click)
   expect doses(tab) == 7
+}
+
+const keys: List<Text> = ["0", "1", "2", "5", "7", "9", " ", " ", ",", ".", "-", "+", "e", "x", "٣"]
+
+test "whatever keys are typed for doses, in any language, they're plain digits or are refused" {
+  set_time_limit(240s)
+  (seed, language) = each((1, "en-US"), (2, "it-IT"), (3, "ar-EG"))
+  tab = open_three_cows("Plan", language: language)
+  tab.set_frame_rate(1)
+  var rng = random.new(seed), expected = 2
+  for _ in 0..20 {
+    var text = ""
+    for _ in 0..1 + rng.below(4) { text.add(keys[rng.below(keys.size)]) }
+    type_doses(tab, text, then: [["enter", "tab"][rng.below(2)]])
+    digits = text.trim()
+    is_plain = not digits.is_empty() and digits.bytes.all(it => it.is_digit())
+    if is_plain {
+      expected = digits.to_int() else panic("it's four digits at most")
+    }
+
+    expect doses(tab) == expected and tab.value("Doses of S") == "{expected}"
+    expect tab.screen().contains("S still has {expected.with_commas()}.") == not is_plain
+    wait(11s)
+  }
 }
