@@ -233,7 +233,7 @@ fn read_row(reader: csv.Reader) -> Row {
   }
 
   if animal.tag.is_empty() { fail bad_cell(reader, "tag", "filled in") }
-  doses = optional(reader, "doses", "a whole number", plan.read_doses)
+  doses = optional(reader, "doses", "a whole number", text => Doses.of(try text.to_int()))
   Row { animal, doses, planned_bull: cell(reader, "planned bull") }
 }
 

@@ -6,6 +6,7 @@ pub type Doses = Int where 0 <= it <= 99_999, "must be a whole number from 0 to 
 
 pub const doses_form = "a whole number from 0 to 99,999"
 
+// For doses that are typed on the page.
 pub fn read_doses(text: Str) -> Doses? {
   // No mark is skipped, so doses never become a number other than the one that was typed.
   claim if result is some(doses) {
@@ -13,7 +14,13 @@ pub fn read_doses(text: Str) -> Doses? {
     doses == value_of_digits(digits, 10) and every byte in digits { byte.is_digit() }
   }
 
-  Doses.of(try text.to_int())
+  claim {
+    digits = unicode.trim(text).bytes
+    is_plain = not digits.is_empty() and every byte in digits { byte.is_digit() }
+    if is_plain and value_of_digits(digits, 10) <= 99_999 { result is not none }
+  }
+
+  Doses.of(try unicode.trim(text).bytes.parse_digits(10))
 }
 
 // Each cow's bull.

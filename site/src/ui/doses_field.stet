@@ -1,9 +1,11 @@
 // The field for a bull's doses, which Accept has to ask before it goes ahead, as it does the
 // limit's.
+import browser
 import widgets/toasts
 import ../animal { Tag }
-import ../plan { doses_used, read_doses }
+import ../plan { Doses, doses_used, read_doses }
 import ./farm
+import ./navigation
 
 data Typed { bull: Tag, text: Text }
 
@@ -12,6 +14,13 @@ var typed: Typed? = none
 
 // Pressing Accept takes the focus from a field before it clicks, too soon for a refusal to be read.
 var refused_on_leaving = Set<Tag>()
+
+// On some phones a tap leaves the focus in the field, and one that's removed gets no blur.
+task settle_on_leaving {
+  restart on navigation.screen
+
+  _ = settle()
+}
 
 pub view DosesField(bull: Str) {
   live text = if @typed is some(it) and it.bull == bull {
@@ -25,23 +34,41 @@ pub view DosesField(bull: Str) {
     @refused_on_leaving.swap_remove(bull)
   }
 
-  // The field's arrows take effect at once. A refusal has to wait for the blur, since a change
-  // comes before the press that calls `move_on`.
-  fn settle_if_usable() {
-    doses = read_doses(@text) else return
-    if doses >= doses_used(farm.plan.matings, bull) { _ = settle() }
+  // A step takes effect at once, unless it will have to be refused.
+  fn step(change: Int) {
+    doses = read_doses(@text) else {
+      settle_in_field()
+      return
+    }
+
+    next = max(doses + change, 0)
+    note("{next}")
+    if Doses.of(next) is not none and next >= doses_used(farm.plan.matings, bull) { _ = settle() }
   }
 
+  // A number field would drop the comma of "2,5" before the page could see it.
   <input
-    type="number"
-    min="0"
+    inputmode="numeric"
+    autocomplete="off"
+    role="spinbutton"
     aria-label="Doses of {farm.label(bull)}"
+    aria-valuenow={farm.plan.doses(bull)}
     value={@text}
     on.input={note(value)}
-    on.change={settle_if_usable()}
-    on.keydown.enter={_ = settle()}
+    on.keydown.up.prevent={step(1)}
+    on.keydown.down.prevent={step(-1)}
+    on.keydown.enter={settle_in_field()}
     on.blur={if not settle() { @refused_on_leaving.add(bull) }}
   />
+}
+
+// A refusal puts the old doses back, and her next digit mustn't be added to the end of them.
+action settle_in_field() {
+  restart if running
+
+  if settle() { return }
+  await next_draw()
+  document.active_element?.as<HTMLInputElement>()?.select()
 }
 
 // Uses what's been typed, or says why it can't and returns false.

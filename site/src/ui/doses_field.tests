@@ -102,6 +102,13 @@ test "doses with a comma or a space in them don't become a larger number" {
   expect doses(tab) == 4 and tab.value("Doses of S") == "4"
 }
 
+test "doses that are retyped after a refusal replace the ones that were put back" {
+  tab = open_three_cows("Plan")
+  type_doses(tab, "2,5", then: ["enter"])
+  type_keys(tab, "3", then: ["enter"])
+  expect doses(tab) == 3
+}
+
 test "the up and down keys step from what's typed, and never from what can't be read" {
   tab = open_three_cows("Plan")
   type_doses(tab, "2,5", then: ["up"])

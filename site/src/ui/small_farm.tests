@@ -50,7 +50,10 @@ pub fn saved_book(tab: BrowserTab) -> HerdBook {
 
 // Presses each character's key, wherever the focus is, and then the named keys.
 pub fn type_keys(tab: BrowserTab, text: Str, then: [Text] = []) {
-  for char in text.chars { tab.press(if char == ' ' { "space" } else { "{char}" }) }
+  for char in text.chars {
+    tab.press(if char == ' ' { "space" } else { "{char}" })
+  }
+
   for key in then { tab.press(key) }
 }
 
