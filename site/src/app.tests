@@ -1,5 +1,5 @@
 import test_tabs { css, open_tab, role, wait }
-import ./ui/small_farm { click_each, open_farm, rows, serve }
+import ./ui/small_farm { cell, click_each, open_farm, rows, saved_book, serve, type_keys }
 
 with test_tabs
 
@@ -84,6 +84,16 @@ test "a herd of 2,000 gets a proposal for every dose, and the keys reach its las
   tab.type("Inbreeding limit", "100")
   tab.press("enter")
   expect tab.texts(css(".tally .badge")) == ["Proposed: 100", "No bull: 80"]
+}
+
+test "in a herd of 2,000, Tab follows a new tag from the first row to the last" {
+  set_time_limit(120s)
+  tab = open_farm(large_herd())
+  click_each(tab, ["Herd", role(:button, "Tag"), cell(1, 1)])
+  type_keys(tab, "Z", then: ["tab"])
+  type_keys(tab, "Bea", then: ["enter"])
+  expect tab.texts(cell(2000, 2)) == ["Bea"]
+  expect saved_book(tab).pedigree.animals.filter(it => it.name == "Bea").map(it => it.tag) == ["Z"]
 }
 
 // That's how a file with no Active column opens.

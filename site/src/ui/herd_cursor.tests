@@ -4,7 +4,9 @@ import ../animal { Animal }
 import ../herd_file
 import ../herds { date, three_cows }
 import ../proposals { Policy }
-import ./small_farm { cell, open_farm, open_three_cows, retype, saved_book, search, type_keys }
+import ./small_farm {
+  cell, click_each, open_farm, open_three_cows, retype, saved_book, search, type_keys,
+}
 
 with test_tabs
 
@@ -138,6 +140,16 @@ test "typing goes to nobody after Undo has taken back the tag that moved her" {
   tab.press("ctrl+z")
   type_keys(tab, "Bea", then: ["enter"])
   expect changed(tab).is_empty()
+}
+
+test "typing goes to nobody after another tab has removed her in the middle of a word" {
+  tab = open_three_cows("Herd")
+  tab.click(cell(1, name))
+  type_keys(tab, "Be")
+  other = open_tab("/")
+  click_each(other, ["Herd", "Select A1", "Remove 1 animal"])
+  type_keys(tab, "a", then: ["enter"])
+  expect changed(tab).is_empty() and tab.has_text(css(".left-behind"), "no longer on A1")
 }
 
 test "the keys alone edit a cow who was searched for" {
