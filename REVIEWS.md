@@ -1,5 +1,7 @@
 # Reviews
 
+The five bugs below have since been fixed. The owner has answered the questions too: a refused edit now stays in its cell, and the rest stays as it is. README.md gives the limits that follow.
+
 ## 9 January 2027, of 58589ff
 
 I read the rules and the views, and used the page in Chromium with real keys and clicks. Each bug was seen in the site that `stet build` makes, with the browser in English. Today was 9 January 2027.
