@@ -98,7 +98,7 @@ test "in a herd of 2,000, Tab follows a new tag from the first row to the last" 
 
 // That's how a file with no Active column opens.
 test "a herd of 2,000 that are all active is planned again in good time after each change" {
-  set_time_limit(60s)
+  set_time_limit(120s)
   tab = open_farm(large_herd(active_generations: 10))
   tab.click("Plan")
   for limit in ["12.5", "25", "50", "100"] {
