@@ -1,5 +1,7 @@
 import test_tabs { css, open_tab, role, wait }
-import ./ui/small_farm { cell, click_each, open_farm, rows, saved_book, serve, type_keys }
+import ./ui/page_steps {
+  cell, click_each, open_farm, open_plan, rows, saved_book, serve, type_keys,
+}
 
 with test_tabs
 
@@ -99,8 +101,7 @@ test "in a herd of 2,000, Tab follows a new tag from the first row to the last" 
 // That's how a file with no Active column opens.
 test "a herd of 2,000 that are all active is planned again in good time after each change" {
   set_time_limit(120s)
-  tab = open_farm(large_herd(active_generations: 10))
-  tab.click("Plan")
+  tab = open_plan(large_herd(active_generations: 10))
   for limit in ["12.5", "25", "50", "100"] {
     tab.type("Inbreeding limit", limit)
     tab.press("enter")
@@ -132,7 +133,7 @@ test "a herd of 2,000 with 200 doubles, and the other names shared, is held in g
   tab.type("Inbreeding limit", "100")
   tab.press("enter")
   expect tab.texts(css(".tally .badge")) == ["No bull: 1800"]
-  expect tab.texts(css("tbody tr"))[0].ends_with("more")
+  expect rows(tab)[0].ends_with("more")
   tab.click("Bloodlines")
   expect tab.has_text(css("h2"), "'s line")
 }

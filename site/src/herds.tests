@@ -61,3 +61,24 @@ pub const three_cows = """
   A2,cow,2020-01-01,S,M,no,yes,
   B,cow,2019-03-04,,,yes,yes,
   """
+
+// A farm for the page tests, small enough to work out by hand.
+//
+//           Nero   Rocco   Ugo   Zeno
+//   Ada     0      25      0     ?       Ada, Nero and Ugo are founders. Zeno has no parents on record.
+//   Bella   25     25      0     ?       Bella and Rocco are calves of Nero and Ada.
+//   Clara   12.5   12.5    25    ?       Clara is a calf of Ugo and Bella.
+//   Dora    25+?   12.5+?  ?     ?       Dora is a calf of Nero, and her dam is missing.
+//
+// The rows under Herd are youngest first: Dora, Clara, Rocco, Bella, Ada, Ugo, Nero and then Zeno.
+pub const small_farm = """
+  Tag,Name,Sex,Born,Sire,Dam,Founder,Doses
+  N,Nero,bull,2005-01-01,,,yes,1
+  A,Ada,cow,2010-01-01,,,yes,
+  U,Ugo,bull,2006-01-01,,,yes,1
+  Z,Zeno,bull,,,,no,0
+  B,Bella,cow,2013-01-01,N,A,no,
+  R,Rocco,bull,2015-01-01,N,A,no,2
+  C,Clara,cow,2016-01-01,U,B,no,
+  D,Dora,cow,2016-06-01,N,,no,
+  """

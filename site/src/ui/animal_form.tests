@@ -3,7 +3,9 @@ import random
 import test_tabs { BrowserTab, css }
 import time { Date }
 import ../herds { date }
-import ./small_farm { click_each, open_three_cows, rows, saved_book, serve, type_keys }
+import ./page_steps {
+  click_each, open_three_cows, rows, save_text, saved_book, saved_text, serve, type_keys,
+}
 
 with test_tabs
 
@@ -78,7 +80,7 @@ test "whatever is typed for a birth date, it's saved as typed, or refused and le
   form = Form.all[each(0..2)]
   tab = open_three_cows("Herd")
   serve(tab, "B", "S", "2025-01-01")
-  at_first = tab.stored(:local, "herd-book")
+  at_first = saved_text(tab)
   var rng = random.new(Int(form))
   for round in 0..(if form == :new_animal { 24 } else { 12 }) {
     var typed = List<Text>()
@@ -86,7 +88,7 @@ test "whatever is typed for a birth date, it's saved as typed, or refused and le
       typed.push(if round == 0 { "" } else { choices[rng.below(choices.size)] })
     }
 
-    tab.store(:local, "herd-book", at_first)
+    save_text(tab, at_first)
     tab.reload()
     click_each(
       tab,

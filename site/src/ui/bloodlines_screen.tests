@@ -1,6 +1,6 @@
 import test_tabs { css, open_tab, wait }
 import ../herds { two_cows }
-import ./small_farm { cell, click_each, open_farm, retype, rows, serve }
+import ./page_steps { cell, click_each, open_farm, retype, rows, serve }
 
 with test_tabs
 
@@ -18,8 +18,7 @@ const farm_with_a_plan = """
 test "the table and the chart count planned and proposed calves" {
   tab = open_farm(farm_with_a_plan)
   tab.click("Bloodlines")
-  expect tab.texts(css("tbody tr"))
-    == ["Ada 75% 37.5%", "Ugo 0% 25%", "Nero 25% 25%", "Eva 0% 12.5%"]
+  expect rows(tab) == ["Ada 75% 37.5%", "Ugo 0% 25%", "Nero 25% 25%", "Eva 0% 12.5%"]
   expect tab.texts(css("figcaption"))
     == ["2008–10 1 cow", "2014–16 1 cow", "Active 2 cows", "Next 2 calves"]
   expect tab.texts(css(".bands")) == ["100%", "50% 50%", "75% 25%", "37.5% 25% 25% 12.5%"]
@@ -41,7 +40,7 @@ test "a line is coming to dominate once it's both the largest and growing" {
   expect tab.texts(css(".story")) == [
     "It makes up 31.3% of your active cows, and would be 41.7% of the next calves. Among your bulls, it's in Nero (100%) and Rocco (50%).",
   ]
-  expect tab.texts(css("tbody tr"))[3] == "Dora (gap) 12.5% 8.3%"
+  expect rows(tab)[3] == "Dora (gap) 12.5% 8.3%"
 }
 
 test "with no dates and no bulls, the active cows are shown, and a tie is called one" {
@@ -79,14 +78,14 @@ test "a bull who was just bought doesn't get the headline, but is named as growi
   expect tab.texts(css(".story")) == [
     "It makes up 50% of your active cows, and would be 25% of the next calves. NEW's line is growing faster.",
   ]
-  expect tab.texts(css("tbody tr")) == ["NEW 0% 50%", "OLD 50% 25%", "M 25% 12.5%", "N 25% 12.5%"]
+  expect rows(tab) == ["NEW 0% 50%", "OLD 50% 25%", "M 25% 12.5%", "N 25% 12.5%"]
   expect tab.texts(css(".key")) == ["NEW OLD M N Other lines"]
 }
 
 test "a new line that's level with an old one doesn't share its lead" {
   tab = open_farm("tag,sex,sire,dam,founder,doses\nA,cow,,,yes,\nNEW,bull,,,yes,1")
   tab.click("Bloodlines")
-  expect tab.texts(css("tbody tr")) == ["NEW 0% 50%", "A 100% 50%"]
+  expect rows(tab) == ["NEW 0% 50%", "A 100% 50%"]
   expect tab.texts(css("h2")) == ["A's line is the largest old line"]
 }
 

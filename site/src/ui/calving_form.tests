@@ -1,9 +1,9 @@
 // A test's clock starts on 1 March 2027.
 import test_tabs { BrowserTab, css }
 import ../herds { two_cows }
-import ./small_farm {
+import ./page_steps {
   begin_calving, cell, click_each, herd_row, keep_calf, open_farm, restore_from_a_download, retype,
-  rows, serve,
+  rows, saved_text, serve,
 }
 
 with test_tabs
@@ -81,7 +81,7 @@ test "a pregnancy outlasts a corrected tag, an inactive bull and a download, and
   retype(tab, cell(5, 3), "Cow")
   expect tab.texts(css(".problem")) == ["T2 has a service as a bull, and so has to be one."]
   restore_from_a_download(tab)
-  expect tab.stored(:local, "herd-book")?.contains(`"stock":{"S":2,"T2":0}`) == true
+  expect saved_text(tab).contains(`"stock":{"S":2,"T2":0}`)
   tab.click("Plan")
   pregnant = "B T2 Pregnant due 24 Feb 2027 0% Unrelated Update"
   expect rows(tab)[1] == pregnant

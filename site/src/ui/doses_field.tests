@@ -1,18 +1,12 @@
 import random
 import test_tabs { BrowserTab, css, wait }
 import ../herds { two_cows }
-import ./small_farm { Press, open_farm, open_three_cows, press, saved_book, type_keys }
+import ./page_steps { Press, open_plan, open_three_cows, press, saved_book, type_keys }
 
 with test_tabs
 
 const field = "Doses of T"
 const refusal = "Doses are a whole number from 0 to 99,999. T still has 1."
-
-fn open_plan() -> BrowserTab {
-  tab = open_farm(two_cows)
-  tab.click("Plan")
-  tab
-}
 
 // The doses that are shown, and how many cows are at each stage.
 fn state(tab: BrowserTab) -> (Text, Text) {
@@ -21,7 +15,7 @@ fn state(tab: BrowserTab) -> (Text, Text) {
 
 test "going straight from doses that can't be read to Accept accepts nothing, until she's been told" {
   set_time_limit(120s)
-  tab = open_plan()
+  tab = open_plan(two_cows)
   tab.type(field, each("", "2.5", "-1", "100000"))
   tab.click("Accept 2 proposals")
   expect state(tab) == ("1", "Proposed: 2") and tab.is_visible(refusal)
@@ -32,7 +26,7 @@ test "going straight from doses that can't be read to Accept accepts nothing, un
 test "however she accepts, she's stopped just when the doses can't be read" {
   set_time_limit(120s)
   how = Press.all[each(0..Press.all.size)]
-  tab = open_plan()
+  tab = open_plan(two_cows)
   for (button, accepted) in [
     ("Accept 2 proposals", "Planned: 2"),
     ("Accept A's proposal", "Planned: 1, Proposed: 1"),
@@ -48,7 +42,7 @@ test "however she accepts, she's stopped just when the doses can't be read" {
 
 test "once she's been told of the doses, the first press accepts" {
   set_time_limit(120s)
-  tab = open_plan()
+  tab = open_plan(two_cows)
   tab.type(field, "")
   tab.press(each("enter", "tab"))
   expect state(tab) == ("1", "Proposed: 2") and tab.is_visible(refusal)
@@ -57,7 +51,7 @@ test "once she's been told of the doses, the first press accepts" {
 }
 
 test "the keys alone go from a blank, past another bull's doses, to an Accept that takes two presses" {
-  tab = open_plan()
+  tab = open_plan(two_cows)
   tab.type(field, "")
   for key in ["shift+tab", "up", "shift+tab", "enter"] { tab.press(key) }
   expect state(tab) == ("1", "Proposed: 2") and tab.value("Doses of S") == "3"
@@ -67,7 +61,7 @@ test "the keys alone go from a blank, past another bull's doses, to an Accept th
 }
 
 test "doses that are fewer than are planned stop an Accept too" {
-  tab = open_plan()
+  tab = open_plan(two_cows)
   tab.click("Accept A's proposal")
   tab.type(field, "0")
   tab.click("Accept 1 proposal")
@@ -75,7 +69,7 @@ test "doses that are fewer than are planned stop an Accept too" {
 }
 
 test "the field's arrows change the stock at once" {
-  tab = open_plan()
+  tab = open_plan(two_cows)
   tab.press_in(field, "down")
   expect state(tab) == ("0", "Proposed: 1, No bull: 1") and tab.is_focused(field)
 }

@@ -1,5 +1,5 @@
 import test_tabs { BrowserTab, css }
-import ./small_farm { cell, open_farm, retype }
+import ./page_steps { cell, herd_rows, open_farm, retype, rows }
 
 with test_tabs
 
@@ -14,7 +14,7 @@ const two_rows = """
 
 fn plan_rows(tab: BrowserTab) -> List<Text> {
   tab.click("Plan")
-  tab.texts(css("tbody tr"))
+  rows(tab)
 }
 
 test "a bull with two rows isn't proposed for his own daughter, or shown as unrelated to her" {
@@ -39,8 +39,7 @@ test "a held pairing can be planned by hand, and stays planned" {
 
 fn rename(tab: BrowserTab, tag: Str, name: Str) {
   tab.click("Herd")
-  row = tab.texts(css("tbody tr[aria-rowindex]")).find_where(it => it.starts_with("{tag} "))
-    else panic("it's listed")
+  row = herd_rows(tab).find_where(it => it.starts_with("{tag} ")) else panic("it's listed")
   retype(tab, cell(row + 1, 2), name)
   tab.click("Mating grid")
 }

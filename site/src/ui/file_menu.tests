@@ -1,5 +1,5 @@
 import test_tabs { BrowserTab, css, open_tab }
-import ./small_farm { open_farm }
+import ./page_steps { drop_file, herd_rows, open_farm, open_file, rows, save_text }
 
 with test_tabs
 
@@ -8,18 +8,12 @@ fn pick(tab: BrowserTab, item: Str) {
   tab.click(item)
 }
 
-fn drop(tab: BrowserTab, contents: [u8]) {
-  tab.add_file("herd.csv", "text/csv", contents)
-  tab.drop_files(css(".drop-zone"), ["herd.csv"])
-}
-
 test "a downloaded herd opens in another browser, with its plan" {
   tab = open_farm()
   tab.click("Plan this mating")
   pick(tab, "Download as CSV")
   phone = open_tab("/", browser: "phone")
-  pick(phone, "Open a CSV file…")
-  drop(phone, tab.downloads()[0].body)
+  open_file(phone, tab.downloads()[0].body)
   expect phone.texts(css(".census")) == ["4 active cows, 4 active bulls and 0 ancestors"]
   phone.click("Mating grid")
   expect phone.name_of(css(".pairing.planned")) == "Ada × Nero"
@@ -27,12 +21,11 @@ test "a downloaded herd opens in another browser, with its plan" {
 
 test "a bad file, or a change of mind, leaves the herd alone" {
   tab = open_farm()
-  pick(tab, "Open a CSV file…")
-  drop(tab, [0xff, 0xfe, 0xe0])
+  open_file(tab, [0xff, 0xfe, 0xe0])
   expect tab.has_text(css(".problem"), "That isn't UTF-8 text.")
-  drop(tab, "tag,sex,sire,dam\nA,bull,A,")
+  drop_file(tab, "tag,sex,sire,dam\nA,bull,A,")
   expect tab.has_text(css(".problem"), "its own ancestor")
-  drop(tab, "tag,sex,sire,dam\nA,bull,,")
+  drop_file(tab, "tag,sex,sire,dam\nA,bull,,")
   expect tab.is_visible("Replace your herd of 8 animals?")
   tab.click("Cancel")
   expect tab.count(css(".pairing")) == 16
@@ -54,17 +47,12 @@ test "a first visit can leave the example for an empty herd, where each screen s
 
 test "a saved herd that can't be read is reported" {
   tab = open_tab("/")
-  tab.store(:local, "herd-book", "damaged")
+  save_text(tab, "damaged")
   tab.reload()
   expect tab.has_text(css(".problem"), "couldn't be read")
 }
 
 const uncertain_switch = "Use uncertain pairings as a last resort"
-
-fn open_file(tab: BrowserTab, contents: [u8]) {
-  pick(tab, "Open a CSV file…")
-  drop(tab, contents)
-}
 
 // The example, with a limit of 2% and no uncertain pairings.
 fn open_strict_example() -> BrowserTab {
@@ -81,9 +69,7 @@ fn settings(tab: BrowserTab) -> (Text, Bool) {
   (tab.value("Inbreeding limit"), tab.is_checked(uncertain_switch))
 }
 
-fn proposals(tab: BrowserTab) -> List<Text> {
-  tab.texts(css("tbody tr")).filter(row => row.contains("Proposed"))
-}
+fn proposals(tab: BrowserTab) -> List<Text> { rows(tab).filter(row => row.contains("Proposed")) }
 
 test "a download brings its limit and its switch to another browser, which says so" {
   tab = open_strict_example()
@@ -101,7 +87,7 @@ test "a file with no settings leaves the page's alone" {
   tab = open_strict_example()
   open_file(tab, "Tag,Sex,Sire,Dam,Doses\nA,cow,,,\nB,bull,,,1")
   expect settings(tab) == ("2.00", false) and not tab.screen().contains("The file")
-  expect tab.texts(css("tbody tr")) == ["A No bull Only uncertain pairings are within the limit"]
+  expect rows(tab) == ["A No bull Only uncertain pairings are within the limit"]
 }
 
 test "a file changes no setting until it's accepted, and one Undo takes it all back" {
@@ -134,9 +120,9 @@ test "loading the example goes back to the usual settings" {
 }
 
 fn parents_and_pairing(tab: BrowserTab) -> (List<Text>, List<Text>) {
-  rows = tab.texts(css("tbody tr[aria-rowindex]")).sorted()
+  listed = herd_rows(tab).sorted()
   tab.click("Mating grid")
-  (rows, tab.texts("A × B"))
+  (listed, tab.texts("A × B"))
 }
 
 test "an unknown sire doesn't become a bull, and the ancestors that a file adds are named" {
@@ -144,9 +130,9 @@ test "an unknown sire doesn't become a bull, and the ancestors that a file adds 
   unknown = each("ND", "n/d", "N.N.", "000000", "--", "??", "non noto")
   tab = open_tab("/")
   open_file(tab, "Matricola;Sesso;Padre;Madre\nA;F;{unknown};M1\nB;M;{unknown};M2")
-  (rows, pairing) = parents_and_pairing(tab)
+  (listed, pairing) = parents_and_pairing(tab)
   expect pairing == ["?"]
-  expect rows == [
+  expect listed == [
     "A Cow Unknown Missing M1 No Yes No sire on record",
     "B Bull Unknown Missing M2 No Yes No sire on record",
     "M1 Cow Unknown Missing Missing No No No parents on record",
@@ -158,9 +144,9 @@ test "an unknown sire doesn't become a bull, and the ancestors that a file adds 
 test "a bull who's listed as ND is still a sire" {
   tab = open_tab("/")
   open_file(tab, "Matricola;Sesso;Padre;Madre\nA;F;ND;M1\nB;M;ND;M2\nND;M;;")
-  (rows, pairing) = parents_and_pairing(tab)
-  expect rows.size == 5 and pairing == ["≥12.5%?"]
-  expect rows[..2] == [
+  (listed, pairing) = parents_and_pairing(tab)
+  expect listed.size == 5 and pairing == ["≥12.5%?"]
+  expect listed[..2] == [
     "A Cow Unknown ND M1 No Yes A gap further back",
     "B Bull Unknown ND M2 No Yes A gap further back",
   ]
@@ -187,15 +173,15 @@ const headings: List<Text> = [
 
 test "each column that has something in it is either read or named" {
   set_time_limit(120s)
-  rows = "A,cow,,,Ada,2020-01-01,yes,,,C,2,no\nB,bull,,,,,,no,3,,,\nC,bull,,,,,,,1,,,"
+  lines = "A,cow,,,Ada,2020-01-01,yes,,,C,2,no\nB,bull,,,,,,no,3,,,\nC,bull,,,,,,,1,,,"
   tab = open_tab("/")
-  open_file(tab, "Tag,Sex,Sire,Dam,{headings.join(",")}\n{rows}")
+  open_file(tab, "Tag,Sex,Sire,Dam,{headings.join(",")}\n{lines}")
   expect not tab.screen().contains("Left out")
   for at, heading in headings {
     // The planned mating can't do without its dose.
     if heading == "Doses" { continue }
     changed = headings[..at] + [if at == 0 { "" } else { "My {heading}" }] + headings[at + 1..]
-    open_file(tab, "Tag,Sex,Sire,Dam,{changed.join(",")}\n{rows}")
+    open_file(tab, "Tag,Sex,Sire,Dam,{changed.join(",")}\n{lines}")
     tab.click("Replace")
     name = if at == 0 { "number 5" } else { "“My {heading}”" }
     expect tab.is_visible("Left out 1 column that the page doesn't know: {name}.")

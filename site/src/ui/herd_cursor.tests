@@ -4,8 +4,8 @@ import ../animal { Animal }
 import ../herd_file
 import ../herds { date, three_cows }
 import ../proposals { Policy }
-import ./small_farm {
-  cell, click_each, open_farm, open_three_cows, retype, saved_book, search, type_keys,
+import ./page_steps {
+  cell, click_each, open_herd, open_three_cows, retype, saved_book, search, type_keys,
 }
 
 with test_tabs
@@ -124,8 +124,7 @@ test "typing goes to nobody after a filter has hidden her" {
 }
 
 test "Tab follows a row into the one that it's joined to" {
-  tab = open_farm("Tag,Name,Sex,Sire,Dam,Active\nA,,bull,,,no\nB,,cow,,,yes\nIT2,Nerone,bull,,,yes")
-  tab.click("Herd")
+  tab = open_herd("Tag,Name,Sex,Sire,Dam,Active\nA,,bull,,,no\nB,,cow,,,yes\nIT2,Nerone,bull,,,yes")
   tab.click(cell(1, tag))
   type_keys(tab, "Nerone", then: ["tab", "right", "right"])
   type_keys(tab, "2020-01-01", then: ["enter"])

@@ -6,7 +6,7 @@ import ../animal { Animal, Tag }
 import ../entries { Correction }
 import ../herd_book { HerdBook }
 import ../herds { date }
-import ./small_farm { cell, open_three_cows, saved_book, search, type_keys }
+import ./page_steps { cell, open_three_cows, saved_book, search, type_keys }
 
 with test_tabs
 

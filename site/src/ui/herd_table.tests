@@ -1,18 +1,9 @@
 import test_tabs { BrowserTab, css, open_tab }
-import ./small_farm { begin_edit, cell, open_farm, retype }
+import ./page_steps {
+  begin_edit, cell, herd_rows, open_farm, open_herd, retype, rows, save_text, saved_text,
+}
 
 with test_tabs
-
-// The rows are youngest first: Dora, Clara, Rocco, Bella, Ada, Ugo, Nero and then Zeno.
-fn rows(tab: BrowserTab) -> List<Text> { tab.texts(css("tbody tr[aria-rowindex]")) }
-
-fn saved(tab: BrowserTab) -> Text { tab.stored(:local, "herd-book") else panic("it's saved") }
-
-fn open_herd() -> BrowserTab {
-  tab = open_farm()
-  tab.click("Herd")
-  tab
-}
 
 test "a typed animal is listed, is kept, and joins the grid" {
   tab = open_herd()
@@ -25,7 +16,7 @@ test "a typed animal is listed, is kept, and joins the grid" {
   tab.press("enter")
   expect tab.is_visible("Also added as an ancestor, with no parents on record: X1.")
   expect tab.value("Ear tag") == "" and tab.is_focused("Ear tag")
-  expect rows(tab)[..3] == [
+  expect herd_rows(tab)[..3] == [
     "IT9 Cow 4 May 2020 Rocco R X1 No Yes A gap further back",
     "D Dora Cow 1 Jun 2016 Nero N Missing No Yes No dam on record",
     "C Clara Cow 1 Jan 2016 Ugo U Bella B No Yes Complete",
@@ -53,7 +44,7 @@ test "a refused animal stays in the form to be corrected" {
 
 test "an edit that makes a loop or an impossible date changes nothing" {
   tab = open_herd()
-  before = rows(tab)
+  before = herd_rows(tab)
   retype(tab, cell(5, 6), "Clara")
   expect tab.texts(css(".problem"))
     == ["That would make Ada (A) its own ancestor: Ada, calf of Clara, calf of Bella, calf of Ada."]
@@ -64,7 +55,7 @@ test "an edit that makes a loop or an impossible date changes nothing" {
   retype(tab, cell(1, 6), "Ugo")
   expect tab.texts(css(".problem")) == ["Ugo (U) has to be a cow to be the dam of Dora (D)."]
   tab.press("escape")
-  expect rows(tab) == before
+  expect herd_rows(tab) == before
 }
 
 test "an edit that's refused as she leaves for another screen is reported there" {
@@ -82,11 +73,11 @@ test "an edit that's left open for another screen is either kept, or reported as
   ]
   tab = open_farm()
   for (column, text, is_kept) in edits {
-    before = saved(tab)
+    before = saved_text(tab)
     tab.click("Herd")
     begin_edit(tab, cell(1, column), text)
     tab.click("Plan")
-    expect (saved(tab) != before) == is_kept
+    expect (saved_text(tab) != before) == is_kept
     expect tab.screen().contains("An edit wasn't kept.") == not is_kept
     tab.reload()
   }
@@ -120,8 +111,7 @@ test "a founder who's unticked makes pairings uncertain, and an ancestor leaves 
 }
 
 test "in Italy, a date is typed day first" {
-  tab = open_farm(language: "it-IT")
-  tab.click("Herd")
+  tab = open_herd(language: "it-IT")
   retype(tab, cell(1, 4), "3/4/2017")
   expect tab.texts(cell(1, 4)) == ["3 Apr 2017"]
 }
@@ -174,7 +164,7 @@ test "a name that's being typed doesn't erase the dam that another tab has fille
   other.click("Herd")
   retype(other, cell(1, 6), "Ada")
   tab.press("enter")
-  expect rows(tab)[0] == "D Dorina Cow 1 Jun 2016 Nero N Ada A No Yes Complete"
+  expect herd_rows(tab)[0] == "D Dorina Cow 1 Jun 2016 Nero N Ada A No Yes Complete"
 }
 
 // Something new for each column of K's row.
@@ -182,34 +172,31 @@ const corrections: List<Text> = ["K2", "Kira", "bull", "2021-01-01", "N", "A", "
 
 test "an edit that's open while another tab saves ends as if it had been begun afterward" {
   set_time_limit(120s)
-  tab = open_farm("Tag,Sex,Born,Sire,Dam\nK,cow,2020-01-01,,\nN,bull,,,\nA,cow,,,")
-  tab.click("Herd")
-  (at_first, mine) = (saved(tab), each(1..=8))
+  tab = open_herd("Tag,Sex,Born,Sire,Dam\nK,cow,2020-01-01,,\nN,bull,,,\nA,cow,,,")
+  (at_first, mine) = (saved_text(tab), each(1..=8))
 
   // A change to the tag closes the open cell.
   for theirs in 2..=8 {
     retype(tab, cell(1, theirs), corrections[theirs - 1])
-    from_other_tab = saved(tab)
+    from_other_tab = saved_text(tab)
     expect from_other_tab != at_first
     retype(tab, cell(1, mine), corrections[mine - 1])
-    in_turn = saved(tab)
+    in_turn = saved_text(tab)
 
-    tab.store(:local, "herd-book", at_first)
+    save_text(tab, at_first)
     begin_edit(tab, cell(1, mine), corrections[mine - 1])
-    tab.store(:local, "herd-book", from_other_tab)
+    save_text(tab, from_other_tab)
     tab.press("enter")
-    expect saved(tab) == in_turn
-    tab.store(:local, "herd-book", at_first)
+    expect saved_text(tab) == in_turn
+    save_text(tab, at_first)
   }
 }
 
 // The rows are A, M and then NERONE, who was added when A's sire was typed.
 fn open_with_sire_by_name() -> BrowserTab {
-  tab = open_farm(
+  open_herd(
     "Tag,Sex,Born,Sire,Dam,Founder,Active\nM,cow,2011-01-01,,,yes,no\nA,cow,2020-01-01,Nerone,M,no,yes"
   )
-  tab.click("Herd")
-  tab
 }
 
 fn add_bull(tab: BrowserTab, tag: Str, name: Str = "", born: Str = "") {
@@ -231,14 +218,14 @@ test "a bull who's added after his name was made a founder isn't proposed for hi
   retype(tab, cell(3, 7), "Yes")
   retype(tab, cell(3, 4), "2010-01-01")
   add_bull(tab, "IT2", name: "Nerone")
-  expect rows(tab) == [
+  expect herd_rows(tab) == [
     "A Cow 1 Jan 2020 Nerone IT2 M No Yes Complete",
     "M Cow 1 Jan 2011 — — Yes No Complete",
     "IT2 Nerone Bull 1 Jan 2010 — — Yes Yes Complete",
   ]
   expect tab.is_visible("Joined NERONE to Nerone (IT2), as one animal.")
   give_two_doses(tab, "Nerone")
-  expect tab.texts(css("tbody tr")) == ["A No bull Every bull is over the limit"]
+  expect rows(tab) == ["A No bull Every bull is over the limit"]
   tab.click("Mating grid")
   expect tab.texts("A × Nerone") == ["25%"]
 }
@@ -249,48 +236,47 @@ test "a bull who's named later gets his daughter and keeps his doses, until one 
   add_bull(tab, "IT1")
   give_two_doses(tab, "IT1")
   tab.click("Herd")
-  before = rows(tab)
+  before = herd_rows(tab)
   expect tab.texts(cell(4, 1)) == ["IT1"]
   retype(tab, cell(4, 2), "nerone")
-  expect rows(tab).size == 3
+  expect herd_rows(tab).size == 3
   tab.click("Plan")
   expect tab.value("Doses of nerone") == "2"
   tab.click("Mating grid")
   expect tab.texts("A × nerone") == ["25%"]
   for target in ["Undo", "Herd"] { tab.click(target) }
-  expect rows(tab) == before and tab.texts(cell(1, 5)) == ["NERONE"]
+  expect herd_rows(tab) == before and tab.texts(cell(1, 5)) == ["NERONE"]
 }
 
 test "a bull isn't joined to a row with another birth date" {
   tab = open_with_sire_by_name()
   retype(tab, cell(3, 4), "2010-01-01")
-  before = rows(tab)
+  before = herd_rows(tab)
   add_bull(tab, "IT2", name: "Nerone", born: "2012-01-01")
   expect tab.texts(css(".problem")) == [
     "Nerone (IT2) and NERONE look like one animal, but their birth dates differ. If they're two, give NERONE a name first.",
   ]
-  expect rows(tab) == before
+  expect herd_rows(tab) == before
 }
 
 test "a bull can't take the name that was typed for his own grandsire" {
   tab = open_with_sire_by_name()
   tab.type("Its dam", "A")
   add_bull(tab, "IT3", born: "2023-01-01")
-  before = rows(tab)
+  before = herd_rows(tab)
   retype(tab, cell(1, 2), "Nerone")
   expect tab.texts(css(".problem")) == [
     "Nerone (IT3) and NERONE look like one animal, but it would be its own ancestor. If they're two, give NERONE a name first.",
   ]
   tab.press("escape")
-  expect rows(tab) == before
+  expect herd_rows(tab) == before
 }
 
 test "a saved herd that has two rows for a bull opens with both, and says how to join them" {
-  tab = open_farm(
+  tab = open_herd(
     "Tag,Name,Sex,Born,Sire,Dam,Active\nNERONE,,bull,,,,no\nA,,cow,2020-01-01,NERONE,,yes\nIT2,Nerone,bull,,,,yes"
   )
-  tab.click("Herd")
-  expect rows(tab).size == 3 and tab.has_text(css(".doubles"), "NERONE may be Nerone (IT2).")
+  expect herd_rows(tab).size == 3 and tab.has_text(css(".doubles"), "NERONE may be Nerone (IT2).")
   for name in ["", "Nerone"] { retype(tab, cell(3, 2), name) }
   expect tab.texts(cell(1, 5)) == ["Nerone IT2"] and tab.count(css(".doubles")) == 0
 }

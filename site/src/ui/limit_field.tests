@@ -1,5 +1,5 @@
 import test_tabs { BrowserTab, css }
-import ./small_farm { Press, open_farm, press }
+import ./page_steps { Press, open_plan, press, rows }
 
 with test_tabs
 
@@ -21,17 +21,11 @@ const left_out = "A No bull Every bull is over the limit"
 const refusal =
   "A limit is a number from 0 to 100, with at most two decimals. Your limit of 20% still applies."
 
-fn open_plan(language: Str = "en-US") -> BrowserTab {
-  tab = open_farm(half_siblings, language: language)
-  tab.click("Plan")
-  tab
-}
-
 // The limit that's shown, and A's row.
-fn state(tab: BrowserTab) -> (Text, Text) { (tab.value(field), tab.texts(css("tbody tr"))[0]) }
+fn state(tab: BrowserTab) -> (Text, Text) { (tab.value(field), rows(tab)[0]) }
 
 test "a limit that's typed with a percent sign is used, even if she goes straight to Accept" {
-  tab = open_plan()
+  tab = open_plan(half_siblings)
   tab.type(field, "10%")
   tab.click("Accept 1 proposal")
   expect state(tab) == ("10.00", left_out)
@@ -46,7 +40,7 @@ test "a limit that's typed with a percent sign is used, even if she goes straigh
 test "going straight from text that isn't a limit to Accept accepts nothing, until she's been told" {
   set_time_limit(120s)
   button = each("Accept 1 proposal", "Accept A's proposal")
-  tab = open_plan()
+  tab = open_plan(half_siblings)
   tab.type(field, each("ten", "101", "3.125", ""))
   tab.click(button)
   expect state(tab) == ("20.00", proposed) and tab.is_visible(refusal)
@@ -57,7 +51,7 @@ test "going straight from text that isn't a limit to Accept accepts nothing, unt
 test "however she accepts, a mating is planned just when what she typed is a limit that allows it" {
   set_time_limit(120s)
   how = Press.all[each(0..Press.all.size)]
-  tab = open_plan()
+  tab = open_plan(half_siblings)
   for button in ["Accept 1 proposal", "Accept A's proposal"] {
     for (typed, limit, row) in [
       (" 12,49 % ", "12.49", left_out),
@@ -74,7 +68,7 @@ test "however she accepts, a mating is planned just when what she typed is a lim
 
 test "both screens read a limit alike in any language, and say when they can't" {
   set_time_limit(120s)
-  tab = open_plan(language: each("en-US", "it-IT"))
+  tab = open_plan(half_siblings, language: each("en-US", "it-IT"))
   tab.click(each("Plan", "Mating grid"))
   for (typed, limit) in [("1,5", "1.50"), ("2.5%", "2.50"), ("20 %", "20.00"), ("1,000", "20.00")] {
     expect not tab.is_visible(refusal)
@@ -88,7 +82,7 @@ test "both screens read a limit alike in any language, and say when they can't" 
 
 test "once she's been told, the first press accepts under the limit that's shown" {
   set_time_limit(120s)
-  tab = open_plan()
+  tab = open_plan(half_siblings)
   tab.type(field, "ten")
   match each("enter", "tab", "elsewhere", "another screen") {
     "elsewhere" => tab.click(css("h2"))
@@ -102,7 +96,7 @@ test "once she's been told, the first press accepts under the limit that's shown
 }
 
 test "the keys alone go from text that isn't a limit to Accept, which takes a second press" {
-  tab = open_plan()
+  tab = open_plan(half_siblings)
   tab.type(field, "ten")
   for key in ["tab", "tab", "enter"] { tab.press(key) }
   expect state(tab) == ("20.00", proposed)
@@ -112,7 +106,7 @@ test "the keys alone go from text that isn't a limit to Accept, which takes a se
 }
 
 test "a limit that's typed after a refusal is used at the first press" {
-  tab = open_plan()
+  tab = open_plan(half_siblings)
   tab.type(field, "ten")
   for key in ["tab", "shift+tab"] { tab.press(key) }
   tab.type(field, "15")
@@ -121,7 +115,6 @@ test "a limit that's typed after a refusal is used at the first press" {
 }
 
 test "a file's limit may have a percent sign" {
-  tab = open_farm(half_siblings.replace("20", "10%"))
-  tab.click("Plan")
+  tab = open_plan(half_siblings.replace("20", "10%"))
   expect state(tab) == ("10.00", left_out)
 }

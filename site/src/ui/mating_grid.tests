@@ -1,6 +1,6 @@
 import test_tabs { BrowserTab, css }
 import ../herds { two_cows }
-import ./small_farm { cell, click_each, open_farm, retype, serve }
+import ./page_steps { cell, click_each, open_farm, retype, serve }
 
 with test_tabs
 

@@ -1,30 +1,16 @@
 import test_tabs { BrowserTab, css, in_row, open_tab, wait }
 import time
-import ./small_farm { open_farm }
+import ./page_steps { change_unheard, open_farm, open_plan, plan_mating, rows }
 
 with test_tabs
 
-fn open_plan() -> BrowserTab {
-  tab = open_farm()
-  tab.click("Plan")
-  tab
-}
-
-fn type_mating(tab: BrowserTab, cow: Str, bull: Str) {
-  tab.type("Cow to mate", cow)
-  tab.type("Her bull", bull)
-  tab.press("enter")
-}
-
-fn planned(tab: BrowserTab) -> List<Text> {
-  tab.texts(css("tbody tr")).filter(row => row.contains("Planned"))
-}
+fn planned(tab: BrowserTab) -> List<Text> { rows(tab).filter(row => row.contains("Planned")) }
 
 test "a typed mating takes a dose, and no more can be typed than there are" {
   tab = open_plan()
-  for _ in 0..2 { type_mating(tab, "bella", "u") }
+  for _ in 0..2 { plan_mating(tab, "bella", "u") }
   expect tab.count(css(".problem")) == 0
-  type_mating(tab, "Ada", "Ugo")
+  plan_mating(tab, "Ada", "Ugo")
   expect tab.texts(css(".problem")) == ["Ugo has no doses left."]
   expect planned(tab) == ["Bella B Ugo U Planned 0% Unrelated Serve… Cancel"]
   tab.click("Cancel Bella's mating")
@@ -34,17 +20,17 @@ test "a typed mating takes a dose, and no more can be typed than there are" {
 
 test "a mating needs an active cow and an active bull" {
   tab = open_plan()
-  type_mating(tab, "Ada", "")
+  plan_mating(tab, "Ada", "")
   expect tab.texts(css(".problem")) == ["Type both a cow and a bull."]
-  type_mating(tab, "Ugo", "Ada")
+  plan_mating(tab, "Ugo", "Ada")
   expect tab.texts(css(".problem")) == ["Ugo (U) isn't one of your active cows."]
-  type_mating(tab, "Ada", "Pippo")
+  plan_mating(tab, "Ada", "Pippo")
   expect tab.texts(css(".problem")) == ["Pippo isn't one of your active bulls."]
 }
 
 test "the stock can't go below what's planned" {
   tab = open_plan()
-  type_mating(tab, "Ada", "Ugo")
+  plan_mating(tab, "Ada", "Ugo")
   tab.type("Doses of Ugo", "0")
   tab.press("enter")
   expect tab.is_visible("Ugo is planned for 1 cow. Cancel a mating before you lower his stock.")
@@ -53,7 +39,7 @@ test "the stock can't go below what's planned" {
 
 test "a mating that's over the limit is planned with a warning, and can be traced and replaced" {
   tab = open_plan()
-  type_mating(tab, "Dora", "Rocco")
+  plan_mating(tab, "Dora", "Rocco")
   expect tab.is_visible("Dora × Rocco is planned, but it's over your limit.")
   expect planned(tab)
     == ["Dora D Rocco R Planned ≥12.5%? Uncertain, and over the limit Serve… Cancel"]
@@ -69,15 +55,15 @@ test "a mating that's over the limit is planned with a warning, and can be trace
 
 test "removing a cow cancels her mating, and says so" {
   tab = open_plan()
-  type_mating(tab, "Dora", "Ugo")
+  plan_mating(tab, "Dora", "Ugo")
   for target in ["Herd", "Select D", "Remove 1 animal", "Plan"] { tab.click(target) }
   expect tab.is_visible("That canceled 1 planned mating.") and planned(tab).is_empty()
 }
 
 test "proposals follow the doses, the limit and the switch, and say why a cow is left out" {
   tab = open_plan()
-  type_mating(tab, "Bella", "Ugo")
-  expect tab.texts(css("tbody tr")) == [
+  plan_mating(tab, "Bella", "Ugo")
+  expect rows(tab) == [
     "Ada A Nero N Proposed 0% Unrelated Accept",
     "Bella B Ugo U Planned 0% Unrelated Serve… Cancel",
     "Clara C No bull The bulls that suit her have no doses left",
@@ -86,7 +72,7 @@ test "proposals follow the doses, the limit and the switch, and say why a cow is
   tab.type("Doses of Zeno", "5")
   tab.type("Inbreeding limit", "12.5")
   tab.press("enter")
-  expect tab.texts(css("tbody tr"))[2..] == [
+  expect rows(tab)[2..] == [
     "Clara C Rocco R Proposed 12.5% Within the limit Accept",
     "Dora D Zeno Z Proposed ? Uncertain Accept",
   ]
@@ -97,8 +83,7 @@ test "proposals follow the doses, the limit and the switch, and say why a cow is
     "0 planned, 1 proposed, 4 spare",
   ]
   tab.click("Use uncertain pairings as a last resort")
-  expect tab.texts(css("tbody tr"))[3]
-    == "Dora D No bull Only uncertain pairings are within the limit"
+  expect rows(tab)[3] == "Dora D No bull Only uncertain pairings are within the limit"
   expect tab.texts(css(".tally .badge")) == ["Planned: 1", "Proposed: 2", "No bull: 1"]
 }
 
@@ -116,29 +101,24 @@ test "proposals are marked in the grid, and become plans when they're accepted" 
 test "no bull is proposed for a heifer under 18 months old" {
   today = time.date(Clock.now())
   born = [-17, -18].filter_map(months => today.plus_months(months))
-  tab = open_farm(
+  tab = open_plan(
     "tag,sex,born,sire,dam,doses\nA,cow,{born[0]},,,\nB,cow,{born[1]},,,\nS,bull,,,,2"
   )
-  tab.click("Plan")
-  expect tab.texts(css("tbody tr"))
-    == ["A Too young She's under 18 months old", "B S Proposed ? Uncertain Accept"]
+  expect rows(tab) == ["A Too young She's under 18 months old", "B S Proposed ? Uncertain Accept"]
 }
 
 test "a heifer gets a proposal once she turns 18 months old, in a tab that was left open" {
   // A test's clock starts on 1 March 2027.
-  tab = open_farm("tag,sex,born,sire,dam,doses\nA,cow,2025-09-02,,,\nS,bull,,,,1")
-  tab.click("Plan")
-  expect tab.texts(css("tbody tr")) == ["A Too young She's under 18 months old"]
+  tab = open_plan("tag,sex,born,sire,dam,doses\nA,cow,2025-09-02,,,\nS,bull,,,,1")
+  expect rows(tab) == ["A Too young She's under 18 months old"]
   wait(24h)
-  expect tab.texts(css("tbody tr")) == ["A S Proposed ? Uncertain Accept"]
+  expect rows(tab) == ["A S Proposed ? Uncertain Accept"]
 }
 
 test "no bull is proposed for an undated heifer whose dam is only 30 months old" {
   born = time.date(Clock.now()).plus_months(-30) else panic("it's a real date")
-  tab = open_farm("tag,sex,born,sire,dam,doses\nA,cow,{born},,,\nB,cow,,,A,\nS,bull,,,,2")
-  tab.click("Plan")
-  expect tab.texts(css("tbody tr"))
-    == ["A S Proposed ? Uncertain Accept", "B Too young She's under 18 months old"]
+  tab = open_plan("tag,sex,born,sire,dam,doses\nA,cow,{born},,,\nB,cow,,,A,\nS,bull,,,,2")
+  expect rows(tab) == ["A S Proposed ? Uncertain Accept", "B Too young She's under 18 months old"]
 }
 
 test "serving all planned cows uses up the planned doses, and not the proposed ones" {
@@ -173,15 +153,9 @@ test "a straw is drawn for each planned, proposed and spare dose" {
   tab = open_plan()
   tab.type("Doses of Zeno", "6")
   tab.type("Doses of Ugo", "0")
-  type_mating(tab, "Bella", "Zeno")
+  plan_mating(tab, "Bella", "Zeno")
   widths = tab.bounding_boxes(css(".stock:last-of-type .straws span")).map(box => box.width)
   expect widths == [9.0, 18.0, 27.0]
-}
-
-fn change_unheard(tab: BrowserTab, from: Str, to: Str) {
-  saved = tab.stored(:local, "herd-book") else panic("the farm is saved")
-  expect saved.contains(from)
-  tab.store(:local, "herd-book", saved.replace(from, to), is_heard: false)
 }
 
 test "proposals aren't accepted over a limit that another tab has just lowered" {

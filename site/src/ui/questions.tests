@@ -1,9 +1,9 @@
 // The page asks before it destroys anything, and another tab may save while it waits for an answer.
 import json
-import test_tabs { BrowserTab, css }
+import test_tabs { BrowserTab }
 import ../herd_book { HerdBook }
 import ../herds { cow, date }
-import ./small_farm { open_farm, saved_book }
+import ./page_steps { drop_file, open_farm, save_text, saved_book }
 
 with test_tabs
 
@@ -16,10 +16,7 @@ table Question | steps: List<Text>                   | answer: Str {
 
 fn ask(tab: BrowserTab, question: Question) {
   for target in question.steps { tab.click(target) }
-  if question == :file {
-    tab.add_file("herd.csv", "text/csv", "Tag,Sex,Sire,Dam\nX,cow,,")
-    tab.drop_files(css(".drop-zone"), ["herd.csv"])
-  }
+  if question == :file { drop_file(tab, "Tag,Sex,Sire,Dam\nX,cow,,") }
 }
 
 type Change = plan_another | change_bull | cancel | add_animal | add_doses | serve
@@ -43,7 +40,7 @@ test "an answer never destroys what another tab saved after the question was ask
   ask(tab, question)
   var book = saved_book(tab)
   make(change, edit book)
-  tab.store(:local, "herd-book", json.encode(book))
+  save_text(tab, json.encode(book))
   tab.click(question.answer)
 
   // Serving them destroys only the matings, and so other changes don't stand in its way.

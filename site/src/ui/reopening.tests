@@ -1,9 +1,9 @@
 // Taking back a wrong Empty. A test's clock starts on 1 March 2027.
 import test_tabs { BrowserTab, css, role }
 import ../herds { two_cows }
-import ./small_farm {
-  begin_calving, cell, click_each, herd_row, keep_calf, open_farm, restore_from_a_download, retype,
-  rows, serve,
+import ./page_steps {
+  begin_calving, cell, change_unheard, click_each, herd_row, keep_calf, open_farm,
+  restore_from_a_download, retype, rows, saved_text, serve,
 }
 
 with test_tabs
@@ -144,8 +144,8 @@ test "a service isn't reopened if another tab has just changed it, or recorded h
       "B's service of 10 Jan 2026 can't be reopened, since she calved after it, on 24 Feb 2027.",
     ),
   )
-  saved = (tab.stored(:local, "herd-book") else panic("the farm is saved")).replace(from, to)
-  tab.store(:local, "herd-book", saved, is_heard: false)
+  change_unheard(tab, from, to)
+  saved = saved_text(tab)
   tab.click("Reopen B's service of 10 Jan 2026")
-  expect tab.is_visible(reason) and tab.stored(:local, "herd-book") == saved
+  expect tab.is_visible(reason) and saved_text(tab) == saved
 }

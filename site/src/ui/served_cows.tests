@@ -1,26 +1,14 @@
 // A cow's way through the plan, from her service on. A test's clock starts on 1 March 2027.
 import test_tabs { BrowserTab, css }
 import ../herds { two_cows }
-import ./small_farm { cell, click_each, open_farm, retype, rows, serve }
+import ./page_steps { cell, click_each, open_farm, open_plan, plan_mating, retype, rows, serve }
 
 with test_tabs
 
-fn open_plan(csv: Str = two_cows) -> BrowserTab {
-  tab = open_farm(csv)
-  tab.click("Plan")
-  tab
-}
-
 fn stock(tab: BrowserTab) -> (Text, Text) { (tab.value("Doses of S"), tab.value("Doses of T")) }
 
-fn plan_mating(tab: BrowserTab, cow: Str, bull: Str) {
-  tab.type("Cow to mate", cow)
-  tab.type("Her bull", bull)
-  tab.press("enter")
-}
-
 test "a planned cow is served from her row, and is proposed again once that service is gone" {
-  tab = open_plan()
+  tab = open_plan(two_cows)
   click_each(tab, ["Accept 2 proposals", "Record A's service", "Record service"])
   expect rows(tab)[0] == "A T Served due 5 Jan 2028 0% Unrelated Update"
   expect stock(tab) == ("2", "0") and tab.texts(css(".use"))[0] == "1 planned, 0 proposed, 1 spare"
@@ -35,7 +23,7 @@ test "a planned cow is served from her row, and is proposed again once that serv
 }
 
 test "a dose that's planned for another cow isn't taken, and a service ends her own mating" {
-  tab = open_plan()
+  tab = open_plan(two_cows)
   plan_mating(tab, "A", "T")
   serve(tab, "B", "T")
   expect tab.has_text(css(".problem"), "T has no dose for B, beyond any that are planned")
@@ -48,7 +36,7 @@ test "a dose that's planned for another cow isn't taken, and a service ends her 
 }
 
 test "all planned cows are served on one date, or none is, and one Undo takes it back" {
-  tab = open_plan()
+  tab = open_plan(two_cows)
   click_each(tab, ["Accept 2 proposals", "Serve all planned cows…"])
   tab.type("Service date", "2022-12-31")
   tab.click("Serve them")
@@ -66,14 +54,14 @@ test "all planned cows are served on one date, or none is, and one Undo takes it
 }
 
 test "serving all planned cows warns of those that are over the limit" {
-  tab = open_plan()
+  tab = open_plan(two_cows)
   plan_mating(tab, "A", "S")
   click_each(tab, ["Serve all planned cows…", "Serve them"])
   expect tab.is_visible("Recorded, but over your limit: A × S at 25%.")
 }
 
 test "a cow is overdue after 330 days, and is served again only on a later day that has come" {
-  tab = open_plan()
+  tab = open_plan(two_cows)
   serve(tab, "B", "S", "2026-04-04")
   serve(tab, "A", "T", "2026-04-05")
   tab.click("Plan")
@@ -121,7 +109,7 @@ test "a cow who's joined to a row that's marked Pregnant is Pregnant, with the l
 }
 
 test "an inactive cow leaves the plan and the next calves, but her calving can be recorded" {
-  tab = open_plan()
+  tab = open_plan(two_cows)
   serve(tab, "B", "T", "2026-05-01")
   tab.click("Herd")
   retype(tab, cell(1, 8), "No")

@@ -1,7 +1,7 @@
 // A test's clock starts on 1 March 2027.
 import test_tabs { BrowserTab, css, open_tab, role, wait }
 import ../herds { two_cows }
-import ./small_farm { click_each, open_farm, rows, serve }
+import ./page_steps { change_unheard, click_each, open_farm, rows, serve }
 
 with test_tabs
 
@@ -71,8 +71,7 @@ test "a repeat service ends her being overdue, and a double click deletes just o
 test "a cow isn't marked Empty, nor her service deleted, if another tab has just marked her Pregnant" {
   tab = open_farm(two_cows)
   serve(tab, "B", "S")
-  saved = tab.stored(:local, "herd-book") else panic("the farm is saved")
-  tab.store(:local, "herd-book", saved.replace("served", "pregnant"), is_heard: false)
+  change_unheard(tab, "served", "pregnant")
   if each(true, false) {
     click_each(tab, ["Update B", "Mark Empty"])
   } else {

@@ -1,6 +1,6 @@
 import test_tabs { css }
 import unicode
-import ./small_farm { open_farm }
+import ./page_steps { open_farm, rows }
 
 with test_tabs
 
@@ -21,8 +21,7 @@ test "two bulls with one name are told apart in the grid, the trace and the bloo
   expect tab.texts(css("#trace h2")) == ["Bianca × Nerone (IT1)"]
   tab.click("Bloodlines")
   expect tab.texts(css("h2")) == ["Nerone (IT1)'s line shares the lead with 1 other"]
-  expect tab.texts(css("tbody tr"))
-    == ["Nerone (IT2) 0% 50%", "Nerone (IT1) 50% 25%", "Rosa 50% 25%"]
+  expect rows(tab) == ["Nerone (IT2) 0% 50%", "Nerone (IT1) 50% 25%", "Rosa 50% 25%"]
 }
 
 // Two bulls share a name, and so do two cows. Rosa shares hers with an ancestor of the other sex.

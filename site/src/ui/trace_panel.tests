@@ -1,5 +1,5 @@
 import test_tabs { css }
-import ./small_farm { open_farm }
+import ./page_steps { open_farm }
 
 with test_tabs
 

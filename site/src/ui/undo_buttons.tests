@@ -1,5 +1,5 @@
 import test_tabs { css, open_tab }
-import ./small_farm { open_farm }
+import ./page_steps { change_unheard, open_farm }
 
 with test_tabs
 
@@ -28,13 +28,7 @@ test "two tabs share one stock, and neither can undo the other's work" {
 
 test "the last dose isn't planned twice, even before this tab hears that another has taken it" {
   tab = open_farm()
-  saved = tab.stored(:local, "herd-book") else panic("the farm is saved")
-  tab.store(
-    :local,
-    "herd-book",
-    saved.replace(`"matings":{}`, `"matings":{"C":"N"}`),
-    is_heard: false,
-  )
+  change_unheard(tab, `"matings":{}`, `"matings":{"C":"N"}`)
   tab.click("Plan this mating")
   expect tab.is_visible("Nero has no doses left.")
   expect tab.name_of(css(".pairing.planned")) == "Clara × Nero"

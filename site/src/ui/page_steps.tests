@@ -1,39 +1,30 @@
-// A farm for the page tests, small enough to work out by hand.
-//
-//           Nero   Rocco   Ugo   Zeno
-//   Ada     0      25      0     ?       Ada, Nero and Ugo are founders. Zeno has no parents on record.
-//   Bella   25     25      0     ?       Bella and Rocco are calves of Nero and Ada.
-//   Clara   12.5   12.5    25    ?       Clara is a calf of Ugo and Bella.
-//   Dora    25+?   12.5+?  ?     ?       Dora is a calf of Nero, and her dam is missing.
+// What the page tests share: the steps that a breeder takes, and what she then sees. The herds that
+// they open are in ../herds.tests.
 import json
 import test_tabs { BrowserTab, css, open_blank_tab, role, wait }
 import ../herd_book { HerdBook }
 import ../herd_file
-import ../herds { date, three_cows }
+import ../herds { date, small_farm, three_cows }
 import ../proposals { Policy }
-
-pub const small_farm = """
-  Tag,Name,Sex,Born,Sire,Dam,Founder,Doses
-  N,Nero,bull,2005-01-01,,,yes,1
-  A,Ada,cow,2010-01-01,,,yes,
-  U,Ugo,bull,2006-01-01,,,yes,1
-  Z,Zeno,bull,,,,no,0
-  B,Bella,cow,2013-01-01,N,A,no,
-  R,Rocco,bull,2015-01-01,N,A,no,2
-  C,Clara,cow,2016-01-01,U,B,no,
-  D,Dora,cow,2016-06-01,N,,no,
-  """
 
 pub fn open_farm(csv: Str = small_farm, language: Str = "en-US") -> BrowserTab {
   tab = open_blank_tab()
   tab.set_language(language)
   tab.visit("/")
-  tab.store(
-    :local,
-    "herd-book",
-    json.encode(herd_file.parse(csv, date("2100-01-01")).book(Policy {})),
-  )
+  save_text(tab, json.encode(herd_file.parse(csv, date("2100-01-01")).book(Policy {})))
   tab.reload()
+  tab
+}
+
+pub fn open_herd(csv: Str = small_farm, language: Str = "en-US") -> BrowserTab {
+  tab = open_farm(csv, language: language)
+  tab.click("Herd")
+  tab
+}
+
+pub fn open_plan(csv: Str = small_farm, language: Str = "en-US") -> BrowserTab {
+  tab = open_farm(csv, language: language)
+  tab.click("Plan")
   tab
 }
 
@@ -44,8 +35,20 @@ pub fn open_three_cows(screen: Str, language: Str = "en-US") -> BrowserTab {
   tab
 }
 
-pub fn saved_book(tab: BrowserTab) -> HerdBook {
-  json.decode<HerdBook>(tab.stored(:local, "herd-book") else panic("it's saved"))
+pub fn saved_text(tab: BrowserTab) -> Text {
+  tab.stored(:local, "herd-book") else panic("it's saved")
+}
+
+pub fn saved_book(tab: BrowserTab) -> HerdBook { json.decode<HerdBook>(saved_text(tab)) }
+
+// This tab hears of it at once, as it would if another tab had saved.
+pub fn save_text(tab: BrowserTab, text: Str) { tab.store(:local, "herd-book", text) }
+
+// Changes the saved herd as another tab would, in the moment before this tab hears of it.
+pub fn change_unheard(tab: BrowserTab, from: Str, to: Str) {
+  saved = saved_text(tab)
+  expect saved.contains(from)
+  tab.store(:local, "herd-book", saved.replace(from, to), is_heard: false)
 }
 
 // Presses each character's key, wherever the focus is, and then the named keys.
@@ -96,6 +99,15 @@ pub fn click_each(tab: BrowserTab, targets: [Str]) {
 
 pub fn rows(tab: BrowserTab) -> List<Text> { tab.texts(css("tbody tr")) }
 
+// The herd's table also has rows that only take up room, which this leaves out.
+pub fn herd_rows(tab: BrowserTab) -> List<Text> { tab.texts(css("tbody tr[aria-rowindex]")) }
+
+pub fn plan_mating(tab: BrowserTab, cow: Str, bull: Str) {
+  tab.type("Cow to mate", cow)
+  tab.type("Her bull", bull)
+  tab.press("enter")
+}
+
 // Types a service on the Services screen. With no `day`, the date is left as it is.
 pub fn serve(tab: BrowserTab, cow: Str, bull: Str, day: Str? = none) {
   tab.click(role(:tab, "Services"))
@@ -117,12 +129,21 @@ pub fn keep_calf(tab: BrowserTab, tag: Str) {
 
 pub fn herd_row(tab: BrowserTab, tag: Str) -> Text? {
   tab.click("Herd")
-  tab.texts(css("tbody tr[aria-rowindex]")).first_where(row => row.starts_with("{tag} "))
+  herd_rows(tab).first_where(row => row.starts_with("{tag} "))
+}
+
+// For when the dialog that asks for a file is open already.
+pub fn drop_file(tab: BrowserTab, contents: [u8]) {
+  tab.add_file("herd.csv", "text/csv", contents)
+  tab.drop_files(css(".drop-zone"), ["herd.csv"])
+}
+
+pub fn open_file(tab: BrowserTab, contents: [u8]) {
+  click_each(tab, ["File", "Open a CSV file…"])
+  drop_file(tab, contents)
 }
 
 pub fn restore_from_a_download(tab: BrowserTab) {
   click_each(tab, ["File", "Download as CSV", "File", "Start an empty herd", "Replace"])
-  click_each(tab, ["File", "Open a CSV file…"])
-  tab.add_file("herd.csv", "text/csv", tab.downloads()[0].body)
-  tab.drop_files(css(".drop-zone"), ["herd.csv"])
+  open_file(tab, tab.downloads()[0].body)
 }
