@@ -91,10 +91,10 @@ test "a herd of 2,000 gets a proposal for every dose, and the keys reach its las
 test "in a herd of 2,000, Tab follows a new tag from the first row to the last" {
   set_time_limit(120s)
   tab = open_farm(large_herd())
-  click_each(tab, ["Herd", role(:button, "Tag"), cell(1, 1)])
+  click_each(tab, ["Herd", role(:button, "Tag"), cell(1, :tag)])
   type_keys(tab, "Z", then: ["tab"])
   type_keys(tab, "Bea", then: ["enter"])
-  expect tab.texts(cell(2000, 2)) == ["Bea"]
+  expect tab.texts(cell(2000, :name)) == ["Bea"]
   expect saved_book(tab).pedigree.animals.filter(it => it.name == "Bea").map(it => it.tag) == ["Z"]
 }
 

@@ -1,13 +1,52 @@
-// A birth date that's typed in a form is either kept as it was typed, or refused.
+// The form for a new animal. A birth date that's typed there, or for a calving, is either kept as
+// it was typed, or refused.
 import random
 import test_tabs { BrowserTab, css }
 import time { Date }
 import ../herds { date }
 import ./page_steps {
-  click_each, open_three_cows, rows, save_text, saved_book, saved_text, serve, type_keys,
+  click_each, herd_rows, open_herd, open_three_cows, rows, save_text, saved_book, saved_text, serve,
+  type_keys,
 }
 
 with test_tabs
+
+test "a typed animal is listed, is kept, and joins the grid" {
+  tab = open_herd()
+  tab.type("Ear tag", "it 9")
+  tab.type("Birth date", "2020-05-04")
+  tab.type("Its sire", "rocco")
+  tab.click("Mating grid")
+  tab.click("Herd")
+  tab.type("Its dam", "x1")
+  tab.press("enter")
+  expect tab.is_visible("Also added as an ancestor, with no parents on record: X1.")
+  expect tab.value("Ear tag") == "" and tab.is_focused("Ear tag")
+  expect herd_rows(tab)[..3] == [
+    "IT9 Cow 4 May 2020 Rocco R X1 No Yes A gap further back",
+    "D Dora Cow 1 Jun 2016 Nero N Missing No Yes No dam on record",
+    "C Clara Cow 1 Jan 2016 Ugo U Bella B No Yes Complete",
+  ]
+  expect tab.texts(css(".census")) == ["5 active cows, 4 active bulls and 1 ancestor"]
+  tab.reload()
+  expect tab.texts("IT9 × Nero") == ["≥12.5%?"]
+}
+
+test "a refused animal stays in the form to be corrected" {
+  tab = open_herd()
+  tab.click("Add animal")
+  expect tab.texts(css(".problem")) == ["Every animal needs a tag."]
+  tab.type("Ear tag", "b")
+  tab.click("Add animal")
+  expect tab.texts(css(".problem")) == ["Two animals can't both have the tag B."]
+  tab.type("Ear tag", "E")
+  tab.type("Birth date", "2099-01-01")
+  tab.click("Add animal")
+  expect tab.texts(css(".problem")) == ["E can't be born in the future."]
+  tab.type("Birth date", "2019-01-01")
+  tab.click("Add animal")
+  expect tab.count(css(".problem")) == 0 and tab.is_visible("Added E.")
+}
 
 // The field takes the month first.
 fn begin_calf(tab: BrowserTab, digits: Str, then: [Text] = []) {

@@ -110,7 +110,7 @@ test "an inactive cow's service isn't among the next calves, even reopened, but 
   tab.click("Bloodlines")
   expect rows(tab) == ["S 25% 37.5%", "T 0% 25%", "B 50% 25%", "M 25% 12.5%"]
   tab.click("Herd")
-  retype(tab, cell(2, 8), "No")
+  retype(tab, cell(2, :active), "No")
   tab.click("Bloodlines")
   without_her: List<Text> = ["S 0% 50%", "B 100% 50%"]
   expect rows(tab) == without_her and tab.texts(css("figcaption")).last() == "Next 1 calf"
@@ -122,7 +122,7 @@ test "an inactive cow's service isn't among the next calves, even reopened, but 
   tab.click("Bloodlines")
   expect rows(tab) == without_her
   tab.click("Herd")
-  retype(tab, cell(4, 8), "No")
+  retype(tab, cell(4, :active), "No")
   expect tab.texts(css(".census")) == ["1 active cow, 1 active bull and 3 ancestors"]
   tab.click("Bloodlines")
   expect rows(tab) == without_her

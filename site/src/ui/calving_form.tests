@@ -65,7 +65,7 @@ test "the page says why a sire is missing, and he can be typed in later" {
   tab.click("Mating grid")
   expect tab.texts("C × S") + tab.texts("C × T") == ["?", "?"]
   tab.click("Herd")
-  retype(tab, cell(1, 5), "T")
+  retype(tab, cell(1, :sire), "T")
   tab.click("Mating grid")
   expect tab.texts("C × S") + tab.texts("C × T") == ["0%", "25%"]
 }
@@ -74,11 +74,11 @@ test "a pregnancy outlasts a corrected tag, an inactive bull and a download, and
   set_time_limit(120s)
   tab = open_pregnant("T")
   tab.click("Herd")
-  retype(tab, cell(5, 1), "T2")
-  retype(tab, cell(5, 8), "No")
+  retype(tab, cell(5, :tag), "T2")
+  retype(tab, cell(5, :active), "No")
   click_each(tab, ["Select T2", "Remove 1 animal"])
   expect tab.has_text(css(".problem"), "T2 has a service, and so can't be removed.")
-  retype(tab, cell(5, 3), "Cow")
+  retype(tab, cell(5, :sex), "Cow")
   expect tab.texts(css(".problem")) == ["T2 has a service as a bull, and so has to be one."]
   restore_from_a_download(tab)
   expect saved_text(tab).contains(`"stock":{"S":2,"T2":0}`)

@@ -40,7 +40,7 @@ test "a held pairing can be planned by hand, and stays planned" {
 fn rename(tab: BrowserTab, tag: Str, name: Str) {
   tab.click("Herd")
   row = herd_rows(tab).find_where(it => it.starts_with("{tag} ")) else panic("it's listed")
-  retype(tab, cell(row + 1, 2), name)
+  retype(tab, cell(row + 1, :name), name)
   tab.click("Mating grid")
 }
 

@@ -10,12 +10,6 @@ import ./page_steps {
 
 with test_tabs
 
-const tag = 1
-const name = 2
-const born = 4
-const sire = 5
-const active = 8
-
 const editor = "td.is-edited :is(input, select)"
 
 fn line(it: Animal) -> Text {
@@ -33,7 +27,7 @@ fn problems(tab: BrowserTab) -> List<Text> { tab.texts(css(".problem")) }
 
 test "a sire that's retyped after a refusal goes to the same cow" {
   tab = open_three_cows("Herd")
-  tab.click(cell(1, sire))
+  tab.click(cell(1, :sire))
   type_keys(tab, "M", then: ["enter"])
   expect problems(tab) == ["M has to be a bull to be the sire of A1."]
   type_keys(tab, "T", then: ["enter"])
@@ -44,7 +38,7 @@ test "a sire that's retyped after a refusal goes to the same cow" {
 
 test "a date that's retyped after a refusal goes to the same cow" {
   tab = open_three_cows("Herd")
-  tab.click(cell(1, born))
+  tab.click(cell(1, :born))
   type_keys(tab, "1/2/2032", then: ["enter"])
   type_keys(tab, "2023-02-01", then: ["enter"])
   expect changed(tab) == ["A1,,cow,2023-02-01,,M,false,true"]
@@ -52,7 +46,7 @@ test "a date that's retyped after a refusal goes to the same cow" {
 
 test "Tab doesn't leave a refused tag" {
   tab = open_three_cows("Herd")
-  tab.click(cell(1, tag))
+  tab.click(cell(1, :tag))
   type_keys(tab, "A2", then: ["tab"])
   expect problems(tab) == ["Two animals can't both have the tag A2."]
   type_keys(tab, "A3", then: ["enter"])
@@ -61,7 +55,7 @@ test "Tab doesn't leave a refused tag" {
 
 test "a refused date isn't left until she gives up" {
   tab = open_three_cows("Herd")
-  tab.click(cell(1, born))
+  tab.click(cell(1, :born))
   type_keys(tab, "1/2/2032", then: ["tab"])
   type_keys(tab, "T", then: ["enter"])
   expect tab.is_visible("Born: This isn't in the right format.") and tab.value(css(editor)) == "T"
@@ -73,7 +67,7 @@ test "a refused cell and its reason are both in a low window, as on a phone held
   tab = open_tab("/")
   tab.resize(800, 360)
   tab.click("Herd")
-  tab.click(cell(1, born))
+  tab.click(cell(1, :born))
   for key in ["ctrl+down", each("ctrl+up", "up")] { tab.press(key) }
   type_keys(tab, "1/2/2032", then: ["enter"])
   (reason, field) = (tab.bounding_box(css(".problem")), tab.bounding_box(css(editor)))
@@ -83,7 +77,7 @@ test "a refused cell and its reason are both in a low window, as on a phone held
 test "Tab goes along the row of a cow whose new tag has moved her" {
   tab = open_three_cows("Herd")
   tab.click(role(:button, "Tag"))
-  tab.click(cell(1, tag))
+  tab.click(cell(1, :tag))
   type_keys(tab, "A3", then: ["tab", "right", "right", "right"])
   type_keys(tab, "T", then: ["enter"])
   expect changed(tab) == ["A3,,cow,2022-01-01,T,M,false,true"]
@@ -91,10 +85,10 @@ test "Tab goes along the row of a cow whose new tag has moved her" {
 
 test "once a new tag hides her from the search, typing goes to nobody until a cell is chosen" {
   tab = open_three_cows("Herd")
-  retype(tab, cell(1, tag), "IT221")
-  retype(tab, cell(2, tag), "IT222")
+  retype(tab, cell(1, :tag), "IT221")
+  retype(tab, cell(2, :tag), "IT222")
   search(tab, "IT22")
-  tab.click(cell(1, tag))
+  tab.click(cell(1, :tag))
   type_keys(tab, "IT991", then: ["tab"])
   type_keys(tab, "Neve bianca", then: ["enter", "right", "right", "delete"])
   tab.paste(css(":focus"), "2021-01-01")
@@ -109,7 +103,7 @@ test "once a new tag hides her from the search, typing goes to nobody until a ce
   expect changed(tab) == ["IT222,,cow,2021-01-01,S,M,false,true", it991]
   expect tab.count(css(".left-behind")) == 0
   search(tab, "")
-  expect tab.texts(cell(1, tag)) == ["IT991"]
+  expect tab.texts(cell(1, :tag)) == ["IT991"]
 }
 
 test "typing goes to nobody after a filter has hidden her" {
@@ -117,7 +111,7 @@ test "typing goes to nobody after a filter has hidden her" {
   tab.click(css("button:not(th *)", text: "Active"))
   tab.click(css("label:has(input[type=checkbox])", showing: "Yes"))
   tab.press("escape")
-  tab.click(cell(1, active))
+  tab.click(cell(1, :active))
   type_keys(tab, "n", then: ["shift+tab", "left", "left"])
   type_keys(tab, "T", then: ["enter"])
   expect changed(tab) == ["A1,,cow,2022-01-01,,M,false,false"]
@@ -125,7 +119,7 @@ test "typing goes to nobody after a filter has hidden her" {
 
 test "Tab follows a row into the one that it's joined to" {
   tab = open_herd("Tag,Name,Sex,Sire,Dam,Active\nA,,bull,,,no\nB,,cow,,,yes\nIT2,Nerone,bull,,,yes")
-  tab.click(cell(1, tag))
+  tab.click(cell(1, :tag))
   type_keys(tab, "Nerone", then: ["tab", "right", "right"])
   type_keys(tab, "2020-01-01", then: ["enter"])
   expect changed(tab) == ["B,,cow,,,,false,true", "IT2,Nerone,bull,2020-01-01,,,false,true"]
@@ -134,8 +128,8 @@ test "Tab follows a row into the one that it's joined to" {
 test "typing goes to nobody after Undo has taken back the tag that moved her" {
   tab = open_three_cows("Herd")
   tab.click(role(:button, "Tag"))
-  retype(tab, cell(1, tag), "A3")
-  tab.click(cell(2, name))
+  retype(tab, cell(1, :tag), "A3")
+  tab.click(cell(2, :name))
   tab.press("ctrl+z")
   type_keys(tab, "Bea", then: ["enter"])
   expect changed(tab).is_empty()
@@ -143,7 +137,7 @@ test "typing goes to nobody after Undo has taken back the tag that moved her" {
 
 test "typing goes to nobody after another tab has removed her in the middle of a word" {
   tab = open_three_cows("Herd")
-  tab.click(cell(1, name))
+  tab.click(cell(1, :name))
   type_keys(tab, "Be")
   other = open_tab("/")
   click_each(other, ["Herd", "Select A1", "Remove 1 animal"])
@@ -161,27 +155,27 @@ test "the keys alone edit a cow who was searched for" {
 
 test "a double click opens the cell that it began on, as a refusal pushes the table down" {
   tab = open_three_cows("Herd")
-  tab.double_click(cell(1, sire))
+  tab.double_click(cell(1, :sire))
   type_keys(tab, "M")
 
   // From A1's row the second press lands on the refusal, and from A2's on the headers.
   row = each(1..=3)
-  tab.double_click(cell(row, name))
+  tab.double_click(cell(row, :name))
   expect problems(tab) == ["M has to be a bull to be the sire of A1."]
   type_keys(tab, "Bea", then: ["enter"])
   named = [
     "A1,Bea,cow,2022-01-01,,M,false,true", "A2,Bea,cow,2020-01-01,S,M,false,true",
     "B,Bea,cow,2019-03-04,,,true,true",
   ]
-  expect changed(tab) == [named[row - 1]] and tab.texts(cell(row, name)) == ["Bea"]
+  expect changed(tab) == [named[row - 1]] and tab.texts(cell(row, :name)) == ["Bea"]
 }
 
 test "a double click opens the cell that it began on, as a refusal goes away" {
   tab = open_three_cows("Herd")
-  tab.click(cell(1, sire))
+  tab.click(cell(1, :sire))
   type_keys(tab, "M", then: ["enter"])
   type_keys(tab, "T")
-  tab.double_click(cell(2, name))
+  tab.double_click(cell(2, :name))
   type_keys(tab, "Bea", then: ["enter"])
   expect changed(tab)
     == ["A1,,cow,2022-01-01,T,M,false,true", "A2,Bea,cow,2020-01-01,S,M,false,true"]
@@ -189,9 +183,9 @@ test "a double click opens the cell that it began on, as a refusal goes away" {
 
 test "a double click opens the cell that it began on, as the rows change places" {
   tab = open_three_cows("Herd")
-  tab.click(cell(1, born))
+  tab.click(cell(1, :born))
   type_keys(tab, "2019-06-01")
-  tab.double_click(cell(2, name))
+  tab.double_click(cell(2, :name))
   type_keys(tab, "Bea", then: ["enter"])
   expect changed(tab)
     == ["A1,,cow,2019-06-01,,M,false,true", "A2,Bea,cow,2020-01-01,S,M,false,true"]
@@ -200,22 +194,22 @@ test "a double click opens the cell that it began on, as the rows change places"
 test "a double click follows a cow whose tag it has just changed" {
   tab = open_three_cows("Herd")
   tab.click(role(:button, "Tag"))
-  tab.click(cell(1, tag))
+  tab.click(cell(1, :tag))
   type_keys(tab, "Z")
-  tab.double_click(cell(1, name))
+  tab.double_click(cell(1, :name))
   type_keys(tab, "Bea", then: ["enter"])
   expect changed(tab) == ["Z,Bea,cow,2022-01-01,,M,false,true"]
 }
 
 test "a press isn't taken for a drag when it's the table that moves" {
   tab = open_three_cows("Herd")
-  tab.click(cell(1, sire))
+  tab.click(cell(1, :sire))
   type_keys(tab, "M")
-  tab.hover(cell(3, name))
+  tab.hover(cell(3, :name))
   tab.pointer_down()
 
   // A1's row is now where B's was.
-  tab.point_at(cell(1, name), 20.0, 20.0)
+  tab.point_at(cell(1, :name), 20.0, 20.0)
   tab.pointer_up()
   type_keys(tab, "Bea", then: ["enter"])
   expect changed(tab) == ["B,Bea,cow,2019-03-04,,,true,true"]
@@ -223,8 +217,8 @@ test "a press isn't taken for a drag when it's the table that moves" {
 
 test "a drag that keeps an edit still selects a block, if the table stays where it was" {
   tab = open_three_cows("Herd")
-  tab.click(cell(1, name))
+  tab.click(cell(1, :name))
   type_keys(tab, "Bea")
-  tab.drag(cell(2, tag), cell(3, name))
+  tab.drag(cell(2, :tag), cell(3, :name))
   expect tab.texts(css("td[aria-selected=true]")) == ["A2", "", "B", ""]
 }

@@ -6,20 +6,20 @@ import ../animal { Animal, Tag }
 import ../entries { Correction }
 import ../herd_book { HerdBook }
 import ../herds { date }
-import ./page_steps { cell, open_three_cows, saved_book, search, type_keys }
+import ./page_steps { Column, cell, open_three_cows, saved_book, search, type_keys }
 
 with test_tabs
 
 // Many of these get refused, and Nero is a name and a sire, so that rows get joined.
-table Column | texts: List<Text> {
-  tag        | ["A2", "A3", "B", "Z"]
-  name       | ["Bea", "Nero", "S"]
-  sex        | ["b", "c"]
-  born       | ["2019-06-01", "2023-02-01", "2032-01-02"]
-  sire       | ["M", "T", "A2", "Nero"]
-  dam        | ["M", "S", "B"]
-  founder    | ["y", "n"]
-  active     | ["y", "n"]
+table texts_for(column: Column) -> List<Text> {
+  :tag     => ["A2", "A3", "B", "Z"]
+  :name    => ["Bea", "Nero", "S"]
+  :sex     => ["b", "c"]
+  :born    => ["2019-06-01", "2023-02-01", "2032-01-02"]
+  :sire    => ["M", "T", "A2", "Nero"]
+  :dam     => ["M", "S", "B"]
+  :founder => ["y", "n"]
+  :active  => ["y", "n"]
 }
 
 // Clicks favor the columns whose edits move rows or get refused.
@@ -55,7 +55,7 @@ fn Session.choose_a_cell(edit self, rows: [Tag], columns: [Column]) -> Text {
   line = @rng.below(rows.size)
   column = columns[@rng.below(columns.size)]
   (@animal, @column) = (rows[line], column)
-  cell(line + 1, Int(column) + 1)
+  cell(line + 1, column)
 }
 
 // Returns none if the edit is refused, and otherwise the tags that it changed.
@@ -73,7 +73,7 @@ fn Session.enter(edit self, animal: Str, column: Column, text: Str) -> Map<Tag, 
 
 // Types in her cell, and leaves it by a key. Returns whether that was refused.
 fn Session.type_and_press(edit self, rows: [Tag]) -> Bool {
-  text = @pick(@column.texts)
+  text = @pick(texts_for(@column))
   key = @pick(["enter", "shift+enter", if @column == :active { "shift+tab" } else { "tab" }])
   type_keys(@tab, text, then: [key])
   new_tags = @enter(copy @animal, @column, text) else return true
@@ -92,7 +92,7 @@ fn Session.type_and_press(edit self, rows: [Tag]) -> Bool {
 // Types in her cell, and leaves it by a click or a double click on another.
 fn Session.type_and_click(edit self, rows: [Tag]) {
   (animal, column) = (copy @animal, @column)
-  text = @pick(column.texts)
+  text = @pick(texts_for(column))
   type_keys(@tab, text)
   target = @choose_a_cell(rows, clicked.filter(it => it != column))
   is_double = @rng.below(3) > 0
@@ -128,7 +128,7 @@ fn Session.step(edit self) {
     return
   }
 
-  expect @tab.attribute(cell(line + 1, Int(@column) + 1), "aria-selected") == "true"
+  expect @tab.attribute(cell(line + 1, @column), "aria-selected") == "true"
   if @rng.below(4) == 0 {
     @rearrange()
     @type_unseen()
@@ -151,7 +151,7 @@ fn Session.rearrange(edit self) {
 
 // She may not have seen that her row was hidden or moved, so this goes to her or to no animal.
 fn Session.type_unseen(edit self) {
-  text = @pick(@column.texts)
+  text = @pick(texts_for(@column))
   type_keys(@tab, text, then: ["enter", "escape"])
   if saved_book(@tab) != @book { _ = @enter(copy @animal, @column, text) }
   expect saved_book(@tab) == @book

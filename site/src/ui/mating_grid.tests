@@ -74,7 +74,7 @@ test "beside eight bulls, a served cow's tag and mark are whole, on a phone too"
   width = each(1400, 390)
   tab = open_with_eight_bulls()
   tab.click("Herd")
-  retype(tab, cell(1, 1), "IT061990001075")
+  retype(tab, cell(1, :tag), "IT061990001075")
   tab.resize(width, 900)
   serve(tab, "IT061990001075", "S")
   tab.click("Mating grid")

@@ -60,9 +60,13 @@ pub fn type_keys(tab: BrowserTab, text: Str, then: [Text] = []) {
   for key in then { tab.press(key) }
 }
 
-// A cell of the herd's table.
-pub fn cell(row: Int, column: Int) -> Text {
-  css("tr[aria-rowindex='{row + 1}'] > :nth-child({column + 1})")
+// The columns of the herd's table that can be edited, from left to right.
+pub type Column = tag | name | sex | born | sire | dam | founder | active
+
+// A cell of the herd's table, whose first animal is in row 1. The headers and the ticks come
+// before.
+pub fn cell(row: Int, column: Column) -> Text {
+  css("tr[aria-rowindex='{row + 1}'] > :nth-child({Int(column) + 2})")
 }
 
 pub fn search(tab: BrowserTab, words: Str) {

@@ -68,7 +68,7 @@ test "an inactive bull's service is reopened, undone and downloaded, and still h
   set_time_limit(120s)
   tab = open_empty([("T", "2026-04-20")])
   tab.click("Herd")
-  retype(tab, cell(5, 8), "No")
+  retype(tab, cell(5, :active), "No")
   reopen(tab, "20 Apr 2026")
   expect results(tab) == ["Served"]
   tab.click("Undo")
@@ -78,7 +78,7 @@ test "an inactive bull's service is reopened, undone and downloaded, and still h
   restore_from_a_download(tab)
   expect plan_row(tab) == "B T Served due 24 Feb 2027 0% Unrelated Update"
   expect herd_row(tab, "T") == "T Bull 1 Jan 2015 — — Yes No Complete"
-  retype(tab, cell(5, 8), "Yes")
+  retype(tab, cell(5, :active), "Yes")
   tab.click("Plan")
   expect tab.value("Doses of T") == "0"
   click_each(tab, ["Services", "Delete B's service of 20 Apr 2026", "Plan"])

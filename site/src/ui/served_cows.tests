@@ -101,7 +101,7 @@ test "a cow who's joined to a row that's marked Pregnant is Pregnant, with the l
     T,bull,,,yes,,,,
     """)
   tab.click("Herd")
-  retype(tab, cell(1, 2), "Rosa")
+  retype(tab, cell(1, :name), "Rosa")
   tab.click("Plan")
   expect rows(tab) == ["Rosa IT1 T Pregnant due 5 Jan 2028 ? Uncertain Update"]
   tab.click("Mating grid")
@@ -112,7 +112,7 @@ test "an inactive cow leaves the plan and the next calves, but her calving can b
   tab = open_plan(two_cows)
   serve(tab, "B", "T", "2026-05-01")
   tab.click("Herd")
-  retype(tab, cell(1, 8), "No")
+  retype(tab, cell(1, :active), "No")
   tab.click("Plan")
   expect rows(tab) == ["A No bull The bulls that suit her have no doses left"]
   tab.click("Bloodlines")
