@@ -82,3 +82,13 @@ pub const small_farm = """
   C,Clara,cow,2016-01-01,U,B,no,
   D,Dora,cow,2016-06-01,N,,no,
   """
+
+// M was 30 when she had A, who is S's daughter. The page proposes S for B. The rows under Herd are
+// A, B, S and M.
+pub const aged_dam = """
+  Tag,Sex,Born,Sire,Dam,Founder,Active,Doses
+  M,cow,1990-01-01,,,yes,no,
+  S,bull,2010-01-01,,,yes,yes,2
+  A,cow,2020-01-01,S,M,no,yes,
+  B,cow,2019-03-04,,,yes,yes,
+  """

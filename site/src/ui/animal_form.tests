@@ -3,7 +3,7 @@
 import random
 import test_tabs { BrowserTab, css }
 import time { Date }
-import ../herds { date }
+import ../herds { aged_dam, date }
 import ./page_steps {
   click_each, herd_rows, open_herd, open_three_cows, rows, save_text, saved_book, saved_text, serve,
   type_keys,
@@ -46,6 +46,24 @@ test "a refused animal stays in the form to be corrected" {
   tab.type("Birth date", "2019-01-01")
   tab.click("Add animal")
   expect tab.count(css(".problem")) == 0 and tab.is_visible("Added E.")
+}
+
+test "a word that only stands in for a tag is refused, though ND and 000 are tags" {
+  tab = open_herd(aged_dam)
+  for word in ["N.D.", "unknown", "0"] {
+    tab.type("Ear tag", word)
+    tab.press("enter")
+    expect tab.texts(css(".problem")) == ["Every animal needs a tag."]
+  }
+
+  for tag in ["ND", "000"] {
+    tab.type("Ear tag", tag)
+    tab.press("enter")
+    expect tab.is_visible("Added {tag}.")
+  }
+
+  expect saved_book(tab).pedigree.animals.map(it => it.tag).sorted()
+    == ["000", "A", "B", "M", "ND", "S"]
 }
 
 // The field takes the month first.

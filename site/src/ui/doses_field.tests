@@ -1,7 +1,9 @@
 import random
 import test_tabs { BrowserTab, css, wait }
-import ../herds { two_cows }
-import ./page_steps { Press, open_plan, open_three_cows, press, saved_book, type_keys }
+import ../herds { aged_dam, two_cows }
+import ./page_steps {
+  Press, click_each, open_file, open_plan, open_three_cows, press, saved_book, type_keys,
+}
 
 with test_tabs
 
@@ -94,6 +96,15 @@ test "doses with a comma or a space in them don't become a larger number" {
   expect doses(tab) == 3
   tab.press("up")
   expect doses(tab) == 4 and tab.value("Doses of S") == "4"
+}
+
+test "a plus sign is refused in the field, and read in a file" {
+  tab = open_plan(aged_dam)
+  type_doses(tab, "+5", then: ["enter"])
+  expect doses(tab) == 2 and tab.is_visible(still_two)
+  open_file(tab, aged_dam.replace("yes,2", "yes,+5"))
+  click_each(tab, ["Replace", "Plan"])
+  expect doses(tab) == 5 and tab.value("Doses of S") == "5"
 }
 
 test "doses that are retyped after a refusal replace the ones that were put back" {

@@ -1,4 +1,5 @@
 import test_tabs { css, open_tab }
+import ../herds { aged_dam }
 import ./page_steps {
   Column, begin_edit, cell, herd_rows, open_farm, open_herd, retype, save_text, saved_text,
 }
@@ -64,6 +65,16 @@ test "the keys alone can show why a date is in doubt" {
   expect tab.is_visible(reason)
   tab.press("down")
   expect not tab.is_visible(reason)
+}
+
+test "a calf of a dam of 30 is in doubt, until she's born a day earlier" {
+  tab = open_herd(aged_dam)
+  tab.click(cell(1, :name))
+  expect tab.texts(css("p.warning"))
+    == ["A: The dam was at least 30 years old. Check the date, unless it was an embryo transfer."]
+  retype(tab, cell(1, :born), "2019-12-31")
+  tab.click(cell(1, :name))
+  expect tab.texts(cell(1, :born)) == ["31 Dec 2019"] and tab.count(css("p.warning, .doubt")) == 0
 }
 
 test "a founder who's unticked makes pairings uncertain, and an ancestor leaves the grid" {

@@ -1,7 +1,7 @@
 // A parent who was typed by name gets a row, which is joined to the animal that's later given that
 // name, in the form or in the table.
 import test_tabs { BrowserTab, css }
-import ./page_steps { cell, herd_rows, open_herd, retype, rows }
+import ./page_steps { cell, herd_rows, open_herd, retype, rows, saved_book }
 
 with test_tabs
 
@@ -59,6 +59,23 @@ test "a bull who's named later gets his daughter and keeps his doses, until one 
   expect tab.texts("A × nerone") == ["25%"]
   for target in ["Undo", "Herd"] { tab.click(target) }
   expect herd_rows(tab) == before and tab.texts(cell(1, :sire)) == ["NERONE"]
+}
+
+test "one paste joins both of a cow's parents, and one Undo parts them" {
+  tab = open_herd(
+    "Tag,Sex,Born,Sire,Dam\nA,cow,2020-01-01,Nerone,Bruna\nIT1,bull,2012-01-01,,\nIT2,cow,2011-01-01,,"
+  )
+  before = herd_rows(tab)
+  tab.click(cell(2, :name))
+  tab.paste(css(":focus"), "Nerone\nBruna")
+  expect tab.is_visible(
+    "Joined NERONE to Nerone (IT1) and BRUNA to Bruna (IT2), each as one animal."
+  )
+  expect herd_rows(tab).size == 3
+  expect tab.texts(cell(1, :sire)) + tab.texts(cell(1, :dam)) == ["Nerone IT1", "Bruna IT2"]
+  tab.click("Undo")
+  expect herd_rows(tab) == before
+  expect saved_book(tab).pedigree.animals.map(it => it.name) == ["", "", "", "", ""]
 }
 
 test "a bull isn't joined to a row with another birth date" {

@@ -1,6 +1,6 @@
 // A cow's way through the plan, from her service on. A test's clock starts on 1 March 2027.
 import test_tabs { BrowserTab, css }
-import ../herds { two_cows }
+import ../herds { aged_dam, two_cows }
 import ./page_steps { cell, click_each, open_farm, open_plan, plan_mating, retype, rows, serve }
 
 with test_tabs
@@ -51,6 +51,16 @@ test "all planned cows are served on one date, or none is, and one Undo takes it
   expect stock(tab) == ("1", "0") and tab.is_disabled("Nothing to accept")
   tab.click("Undo")
   expect stock(tab) == ("2", "1") and tab.texts(css(".tally .badge")) == ["Planned: 2"]
+}
+
+test "the planned cows aren't served without a date" {
+  tab = open_plan(aged_dam)
+  click_each(tab, ["Accept 1 proposal", "Serve all planned cows…"])
+  tab.type("Service date", "")
+  tab.click("Serve them")
+  expect tab.texts(css(".problem")) == ["Give the date of the services."]
+  expect rows(tab)[1] == "B S Planned 0% Unrelated Serve… Cancel"
+  expect tab.value("Doses of S") == "2"
 }
 
 test "serving all planned cows warns of those that are over the limit" {

@@ -1,7 +1,7 @@
 // A test's clock starts on 1 March 2027.
 import test_tabs { BrowserTab, css, open_tab, role, wait }
-import ../herds { two_cows }
-import ./page_steps { change_unheard, click_each, open_farm, rows, serve }
+import ../herds { aged_dam, two_cows }
+import ./page_steps { change_unheard, click_each, open_farm, rows, saved_book, serve }
 
 with test_tabs
 
@@ -66,6 +66,20 @@ test "a repeat service ends her being overdue, and a double click deletes just o
   expect tab.is_visible("Deleted B's service, and gave S's dose back.")
   tab.click("Undo")
   expect dates(tab).size == 2
+}
+
+test "deleting a service that took no dose gives none back, and the keys undo and redo it" {
+  tab = open_farm(aged_dam)
+  click_each(tab, ["Services", "No dose"])
+  serve(tab, "B", "S", "2027-02-01")
+  tab.click("Delete B's service of 1 Feb 2027")
+  expect tab.is_visible("Deleted B's service.") and saved_book(tab).services.is_empty()
+  tab.press("ctrl+z")
+  expect rows(tab) == ["B S (no dose) 1 Feb 2027 0% Unrelated Served 8 Dec 2027 Update Delete"]
+  tab.press("ctrl+shift+z")
+  expect saved_book(tab).services.is_empty()
+  tab.click("Plan")
+  expect tab.value("Doses of S") == "2"
 }
 
 test "a cow isn't marked Empty, nor her service deleted, if another tab has just marked her Pregnant" {

@@ -1,5 +1,5 @@
-import test_tabs { css }
-import ./page_steps { open_farm }
+import test_tabs { css, open_tab }
+import ./page_steps { open_farm, open_file }
 
 with test_tabs
 
@@ -25,6 +25,23 @@ test "a pairing with a gap says what's missing, and only one without is called u
   expect tab.texts(css(".summary")) == ["Uncertain. They may be related through missing ancestors."]
   expect tab.texts(css(".gaps")) == ["Not on record: the dam of Dora and the parents of Zeno."]
   expect tab.texts(css(".missing")) == ["dam?", "sire?", "dam?"]
+}
+
+test "of many gaps, the first four are named" {
+  tab = open_tab("/")
+  open_file(tab, """
+    Tag,Sex,Sire,Dam,Active
+    A,cow,P,Q,yes
+    S,bull,R,T,yes
+    P,bull,P1,P2,no
+    Q,cow,Q1,Q2,no
+    """)
+  expect tab.is_visible("Added 6 ancestors with no row in the file: R, T, P1, P2, Q1 and 1 more.")
+  tab.click("Mating grid")
+  expect tab.texts(css("#trace > header")) == ["A × S ?"]
+  expect tab.texts(css(".gaps")) == [
+    "Not on record: the parents of T, the parents of R, the parents of Q2, the parents of Q1 and parents of 2 more.",
+  ]
 }
 
 test "the arrow keys move through the rows as they're shown, and stop at the edges" {
