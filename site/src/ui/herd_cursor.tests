@@ -63,6 +63,16 @@ test "a refused date isn't left until she gives up" {
   expect changed(tab).is_empty() and tab.count(css(editor)) == 0
 }
 
+test "an earlier refusal stays on the screen, but doesn't hold her in a cell that she hasn't changed" {
+  tab = open_three_cows("Herd")
+  tab.click(cell(1, :sire))
+  for _ in 0..2 { type_keys(tab, "M", then: ["enter"]) }
+  expect tab.value(css(editor)) == "M"
+  type_keys(tab, "", then: ["escape", "enter", "enter"])
+  expect problems(tab) == ["M has to be a bull to be the sire of A1."]
+  expect tab.count(css(editor)) == 0 and tab.texts(css("td[aria-selected=true]")) == ["S"]
+}
+
 test "a refused cell and its reason are both in a low window, as on a phone held sideways" {
   tab = open_tab("/")
   tab.resize(800, 360)

@@ -1,7 +1,8 @@
-import test_tabs { css, open_tab }
+import test_tabs { css, open_tab, wait }
 import ../herds { aged_dam }
 import ./page_steps {
-  Column, begin_edit, cell, herd_rows, open_farm, open_herd, retype, save_text, saved_text,
+  Column, Press, begin_edit, cell, herd_rows, open_farm, open_herd, press, retype, save_text,
+  saved_text,
 }
 
 with test_tabs
@@ -27,6 +28,19 @@ test "an edit that's refused as she leaves for another screen is reported there"
   begin_edit(tab, cell(1, :dam), "Ugo")
   tab.click("Mating grid")
   expect tab.is_visible("An edit wasn't kept. Ugo (U) has to be a cow to be the dam of Dora (D).")
+}
+
+test "a refusal that's still showing is reported once as she leaves, and is gone when she's back" {
+  tab = open_herd()
+  retype(tab, cell(1, :dam), "Ugo")
+  tab.press("escape")
+  press(tab, "Plan", each(Press.click, :bare_click))
+  expect tab.is_visible("An edit wasn't kept. Ugo (U) has to be a cow to be the dam of Dora (D).")
+  wait(10s)
+  tab.click("Herd")
+  expect tab.count(css(".problem")) == 0
+  tab.click("Plan")
+  expect not tab.screen().contains("An edit wasn't kept.")
 }
 
 test "an edit that's left open for another screen is either kept, or reported as not kept" {

@@ -1,5 +1,5 @@
 import test_tabs { BrowserTab, css }
-import ./page_steps { Press, open_plan, press, rows }
+import ./page_steps { Press, open_plan, press, rows, saved_book }
 
 with test_tabs
 
@@ -112,6 +112,24 @@ test "a limit that's typed after a refusal is used at the first press" {
   tab.type(field, "15")
   for key in ["tab", "tab", "enter"] { tab.press(key) }
   expect state(tab) == ("15.00", planned)
+}
+
+test "a limit waits in its field when a tap on another screen leaves the focus there" {
+  tab = open_plan(half_siblings)
+  tab.type(field, "10")
+  press(tab, "Mating grid", :bare_click)
+  expect tab.value(field) == "10" and saved_book(tab).policy.limit_text() == "20"
+}
+
+test "when the limit and doses are both refused, Accept names the limit" {
+  tab = open_plan(half_siblings)
+  tab.type(field, "ten")
+  tab.type("Doses of S", "x")
+  tab.press_in("Accept 1 proposal", "enter")
+  expect tab.is_visible("Nothing was accepted. Check the limit, and accept again.")
+  expect not tab.is_visible("Nothing was accepted. Check the doses, and accept again.")
+  tab.press("enter")
+  expect state(tab) == ("20.00", planned)
 }
 
 test "a file's limit may have a percent sign" {

@@ -1,4 +1,4 @@
-import test_tabs { BrowserTab, css, in_row, open_tab, wait }
+import test_tabs { BrowserTab, css, in_row, open_tab, role, wait }
 import time
 import ./page_steps { change_unheard, open_farm, open_plan, plan_mating, rows }
 
@@ -119,6 +119,25 @@ test "no bull is proposed for an undated heifer whose dam is only 30 months old"
   born = time.date(Clock.now()).plus_months(-30) else panic("it's a real date")
   tab = open_plan("tag,sex,born,sire,dam,doses\nA,cow,{born},,,\nB,cow,,,A,\nS,bull,,,,2")
   expect rows(tab) == ["A S Proposed ? Uncertain Accept", "B Too young She's under 18 months old"]
+}
+
+test "each stage has its own color, and Status sorts them from Pregnant to Too young" {
+  tab = open_plan("""
+    Tag,Sex,Born,Sire,Dam,Doses,Planned bull,Service cow,Service bull,Service date,Service result
+    S,bull,,,,2,,,,,
+    A,cow,2027-01-01,,,,,,,,
+    B,cow,,S,,,,,,,
+    C,cow,,,,,,,,,
+    D,cow,,,,,S,,,,
+    E,cow,,,,,,E,S,2027-01-01,served
+    F,cow,,,,,,F,S,2027-01-01,pregnant
+    """)
+  tab.click(role(:button, "Status"))
+  stages: List<Text> = ["Pregnant", "Served", "Planned", "Proposed", "No bull", "Too young"]
+  expect tab.texts(css("td .badge")) == stages
+  for i, tone in ["hue-4", "hue-1", "primary", "proposed", "warning", "muted"] {
+    expect tab.texts(css(".badge.{tone}")) == ["{stages[i]}: 1", stages[i]]
+  }
 }
 
 test "serving all planned cows uses up the planned doses, and not the proposed ones" {
