@@ -50,7 +50,6 @@ pub fn Animal.missing_parents(self) -> Text {
   if @sire is not none { "dam" } else if @dam is not none { "sire" } else { "parents" }
 }
 
-// What the page calls the animal.
-pub fn Animal.label(self) -> Text {
+pub fn Animal.name_or_tag(self) -> Text {
   if @name.is_empty() { @tag } else { @name }
 }

@@ -20,13 +20,13 @@ pub table Clash   | label: Str {
 }
 
 // This is the same for a name and for the tag that's made from it.
-pub fn label_key(label: Str) -> Text { unicode.name_key(tidy_tag(label)) }
+pub fn spelling_key(text: Str) -> Text { unicode.name_key(tidy_tag(text)) }
 
 spec fn may_be_one(named: Animal, nameless: Animal) -> Bool {
   named.sex == nameless.sex
     and not named.name.is_empty()
     and nameless.name.is_empty()
-    and label_key(named.name) == label_key(nameless.tag)
+    and spelling_key(named.name) == spelling_key(nameless.tag)
 }
 
 pub fn find(animals: [Animal]) -> List<Double> {
@@ -47,18 +47,18 @@ pub fn find(animals: [Animal]) -> List<Double> {
     invariant every key, at in nameless {
       at < animals.size
         and animals[at].name.is_empty()
-        and key == (animals[at].sex, label_key(animals[at].tag))
+        and key == (animals[at].sex, spelling_key(animals[at].tag))
     }
 
     invariant every it in animals[..place] {
-      if it.name.is_empty() { nameless.has((it.sex, label_key(it.tag))) }
+      if it.name.is_empty() { nameless.has((it.sex, spelling_key(it.tag))) }
     }
 
-    if row.name.is_empty() { nameless[(row.sex, label_key(row.tag))] = place }
+    if row.name.is_empty() { nameless[(row.sex, spelling_key(row.tag))] = place }
   }
 
   for place, row in animals {
-    if not row.name.is_empty() and nameless.get((row.sex, label_key(row.name))) is some(other) {
+    if not row.name.is_empty() and nameless.get((row.sex, spelling_key(row.name))) is some(other) {
       found.push(Double { named: place, nameless: other })
     }
   }

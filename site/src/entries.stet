@@ -34,12 +34,12 @@ pub fn identify(animals: [Animal], typed: Str) -> Tag? fails BadEntry {
   tag = tidy_tag(typed)
   if tag.is_empty() { return none }
   if animals.any(animal => animal.tag == tag) { return tag }
-  (name, key) = (unicode.name_key(typed), doubles.label_key(typed))
+  (name, key) = (unicode.name_key(typed), doubles.spelling_key(typed))
   var named = animals.filter(animal => unicode.name_key(animal.name) == name)
 
   // Spaces count only to tell two names apart.
   if named.is_empty() {
-    named = animals.filter(animal => doubles.label_key(animal.name) == key)
+    named = animals.filter(animal => doubles.spelling_key(animal.name) == key)
   }
 
   if named.size > 1 { fail BadEntry.shared_name(named[0].name) }
@@ -61,7 +61,7 @@ pub fn enter(edit book: HerdBook, entries: [Entry], today: Date) -> Outcome {
   added = link_parents(edit animals, renamed)
   (before, after) = (book.pedigree.animals, animals)
   new_doubles = doubles.find(animals).filter(it => {
-    is_new_label(before, after, it.named) or is_new_label(before, after, it.nameless)
+    is_newly_named(before, after, it.named) or is_newly_named(before, after, it.nameless)
   })
 
   joined = doubles.join(edit animals, new_doubles)
@@ -185,10 +185,10 @@ fn rows_after(herd: Pedigree, entries: [Entry], today: Date) -> List<Animal> {
 }
 
 // A double that the herd already had doesn't stand in the way of other edits to its rows.
-fn is_new_label(before: [Animal], after: [Animal], place: Size) -> Bool {
+fn is_newly_named(before: [Animal], after: [Animal], place: Size) -> Bool {
   was = before.get(place) else return true
   now = after[place]
-  was.name != now.name or was.label() != now.label() or was.sex != now.sex
+  was.name != now.name or was.name_or_tag() != now.name_or_tag() or was.sex != now.sex
 }
 
 fn tidied(typed: Animal, listed: Set<Tag>) -> Animal {
@@ -232,7 +232,7 @@ fn link_parents(edit animals: List<Animal>, renamed: Map<Tag, Tag>) -> List<Tag>
   listed = animals.size
 
   // A file can have a thousand parents that aren't listed, and this saves a search for each.
-  names = Set.of(animals.map(animal => doubles.label_key(animal.name)))
+  names = Set.of(animals.map(animal => doubles.spelling_key(animal.name)))
   for i in 0..listed {
     calf = copy animals[i]
     sire = link(edit animals, calf.sire, :bull, renamed, names)
@@ -254,7 +254,7 @@ fn link(
   tag = tidy_tag(typed)
   if renamed.get(tag) is some(new_tag) { return new_tag }
   if animals.any(animal => animal.tag == tag) { return tag }
-  if names.has(doubles.label_key(typed)) { return identify(animals, typed) }
+  if names.has(doubles.spelling_key(typed)) { return identify(animals, typed) }
   animals.push(bare_ancestor(tag, sex))
   tag
 }

@@ -100,7 +100,14 @@ pub fn Pedigree.place_of(self, tag: Str) -> Place? {
 
 pub fn Pedigree.find(self, tag: Str) -> read Animal? { @animals[try @place_of(tag)] }
 
-pub fn Pedigree.label(self, tag: Str) -> Text { @find(tag)?.label() else tag }
+// As in "Nerone". Another animal may have that name too.
+pub fn Pedigree.name_or_tag(self, tag: Str) -> Text { @find(tag)?.name_or_tag() else tag }
+
+// As in "Nerone (IT1)", or just "IT1" if he has no name.
+pub fn Pedigree.name_with_tag(self, tag: Str) -> Text {
+  name = @name_or_tag(tag)
+  if name == tag { tag } else { "{name} ({tag})" }
+}
 
 pub fn Pedigree.active(self, sex: Sex) -> List<Tag> {
   @animals.filter(animal => animal.is_active and animal.sex == sex).map(animal => animal.tag)

@@ -1,6 +1,5 @@
 // Says in the breeder's words why a change was refused.
-import time { Date }
-import zone
+import ./animal
 import ./births { ImpossibleDate }
 import ./calvings { BadCalving }
 import ./entries { BadEntry }
@@ -8,7 +7,7 @@ import ./herd_book { HasCalf, HerdBook, NotActive }
 import ./pedigree { Flaw, Pedigree }
 import ./plan { Shortage }
 import ./services { BadReopening, BadService }
-import ./animal
+import ./wording { date_text }
 
 pub data Refusal { message: Text }
 
@@ -29,19 +28,12 @@ pub fn attempt<R: Owned>(
       Flaw(flaw) => explain_flaw(flaw, herd)
       ImpossibleDate(date) => explain_date(date, herd)
       Shortage(shortage) => explain_shortage(shortage, herd)
-      NotActive(it) => "{named(herd, it.tag)} isn't one of your active {it.sex.name}s."
-      HasCalf(it) => "{named(herd, it.parent)} is a parent of {named(herd, it.calf)}, and so can't be removed. Set Active to No instead."
+      NotActive(it) => "{herd.name_with_tag(it.tag)} isn't one of your active {it.sex.name}s."
+      HasCalf(it) => "{herd.name_with_tag(it.parent)} is a parent of {herd.name_with_tag(it.calf)}, and so can't be removed. Set Active to No instead."
     }
 
     fail Refusal { message }
   }
-}
-
-// The month is a word, so that nobody has to wonder whether the day comes first.
-pub fn date_text(date: Date) -> Text { zone.format("%-d %b %Y", date.start_of_day()) }
-
-pub fn named(herd: Pedigree, tag: Str) -> Text {
-  if herd.label(tag) == tag { tag } else { "{herd.label(tag)} ({tag})" }
 }
 
 fn explain_entry(entry: BadEntry) -> Text {
@@ -58,35 +50,36 @@ fn explain_flaw(flaw: Flaw, herd: Pedigree) -> Text {
   match flaw {
     :repeated_tag(tag) => "Two animals can't both have the tag {tag}."
     :unlisted_parent(calf, parent) =>
-      "{parent}, a parent of {named(herd, calf)}, isn't in the herd."
+      "{parent}, a parent of {herd.name_with_tag(calf)}, isn't in the herd."
     :founder_with_parent(tag) =>
-      "{named(herd, tag)} has a parent on record, and so can't be a founder."
-    :wrong_sex(calf, parent, needed) => "{named(herd, parent)} has to be a {needed.name} to be the {needed.as_parent} of {named(herd, calf)}."
-    :ancestry_loop(tags) => "That would make {named(herd, tags[0])} its own ancestor: {tags.map(tag => herd.label(tag)).join(", calf of ")}."
+      "{herd.name_with_tag(tag)} has a parent on record, and so can't be a founder."
+    :wrong_sex(calf, parent, needed) => "{herd.name_with_tag(parent)} has to be a {needed.name} to be the {needed.as_parent} of {herd.name_with_tag(calf)}."
+    :ancestry_loop(tags) => "That would make {herd.name_with_tag(tags[0])} its own ancestor: {tags.map(tag => herd.name_or_tag(tag)).join(", calf of ")}."
   }
 }
 
 fn explain_date(problem: ImpossibleDate, herd: Pedigree) -> Text {
   match problem {
-    :in_the_future(tag) => "{named(herd, tag)} can't be born in the future."
-    :too_long_ago(tag) => "{named(herd, tag)} can't be born before {births.earliest_year}."
+    :in_the_future(tag) => "{herd.name_with_tag(tag)} can't be born in the future."
+    :too_long_ago(tag) => "{herd.name_with_tag(tag)} can't be born before {births.earliest_year}."
     :too_soon(calf, born, ancestor, ancestor_born) => {
-      younger = "{named(herd, calf)}, born {date_text(born)}"
-      elder = "{named(herd, ancestor)}, born {date_text(ancestor_born)}"
+      younger = "{herd.name_with_tag(calf)}, born {date_text(born)}"
+      elder = "{herd.name_with_tag(ancestor)}, born {date_text(ancestor_born)}"
       "{younger}, can't descend from {elder}. Each generation takes at least 18 months."
     }
     :not_born_yet(calf, ancestor, ancestor_born) => {
-      elder = "{named(herd, ancestor)}, born {date_text(ancestor_born)}"
-      "{named(herd, calf)} can't descend from {elder}, and be born already. Each generation takes at least 18 months."
+      elder = "{herd.name_with_tag(ancestor)}, born {date_text(ancestor_born)}"
+      "{herd.name_with_tag(calf)} can't descend from {elder}, and be born already. Each generation takes at least 18 months."
     }
   }
 }
 
 fn explain_shortage(shortage: Shortage, herd: Pedigree) -> Text {
   match shortage {
-    :no_doses_left(bull) => "{herd.label(bull)} has no doses left."
-    :already_planned(bull, doses) => "{herd.label(bull)} is planned for {doses.with_noun("cow", "cows")}. Cancel a mating before you lower his stock."
-    :too_many_doses(bull) => "{named(herd, bull)} would have more doses than a stock can hold."
+    :no_doses_left(bull) => "{herd.name_or_tag(bull)} has no doses left."
+    :already_planned(bull, doses) => "{herd.name_or_tag(bull)} is planned for {doses.with_noun("cow", "cows")}. Cancel a mating before you lower his stock."
+    :too_many_doses(bull) =>
+      "{herd.name_with_tag(bull)} would have more doses than a stock can hold."
   }
 }
 
@@ -94,39 +87,39 @@ pub const services_changed = "Another tab has changed her services. Look them ov
 
 fn explain_service(problem: BadService, herd: Pedigree) -> Text {
   match problem {
-    :pregnant(cow) => "{named(herd, cow)} is marked Pregnant, and so can't be served."
-    :no_dose(cow, bull) => "{named(herd, bull)} has no dose for {named(herd, cow)}, beyond any that are planned for other cows. For a natural mating or an old straw, tick “No dose”."
-    :in_the_future(cow) => "{named(herd, cow)} can't be served in the future."
-    :before_birth(it, young) => "{named(herd, it.cow)} can't be served on {date_text(it.date)}, before {named(herd, young)} was born."
+    :pregnant(cow) => "{herd.name_with_tag(cow)} is marked Pregnant, and so can't be served."
+    :no_dose(cow, bull) => "{herd.name_with_tag(bull)} has no dose for {herd.name_with_tag(cow)}, beyond any that are planned for other cows. For a natural mating or an old straw, tick “No dose”."
+    :in_the_future(cow) => "{herd.name_with_tag(cow)} can't be served in the future."
+    :before_birth(it, young) => "{herd.name_with_tag(it.cow)} can't be served on {date_text(it.date)}, before {herd.name_with_tag(young)} was born."
     :not_after(date, last) => {
       event = if last.progress is :calved(_) { "calving" } else { "service" }
-      "{named(herd, last.cow)} can't be served on {date_text(date)}. It has to be after her last {event}, on {date_text(last.last_event())}."
+      "{herd.name_with_tag(last.cow)} can't be served on {date_text(date)}. It has to be after her last {event}, on {date_text(last.last_event())}."
     }
-    :still_open(cow) => "{named(herd, cow)} has an open service, and so can't be planned until she calves or is marked Empty."
+    :still_open(cow) => "{herd.name_with_tag(cow)} has an open service, and so can't be planned until she calves or is marked Empty."
     :has_changed => services_changed
     :unlisted(tag) => "{tag} has a service, but isn't in the herd."
     :other_sex(tag, needed) =>
-      "{named(herd, tag)} has a service as a {needed.name}, and so has to be one."
-    :born_after(tag, date) =>
-      "{named(herd, tag)} has a service on {date_text(date)}, and so can't be born after that."
+      "{herd.name_with_tag(tag)} has a service as a {needed.name}, and so has to be one."
+    :born_after(tag, date) => "{herd.name_with_tag(tag)} has a service on {date_text(date)}, and so can't be born after that."
     :keeps_in_herd(tag) =>
-      "{named(herd, tag)} has a service, and so can't be removed. Set Active to No instead."
+      "{herd.name_with_tag(tag)} has a service, and so can't be removed. Set Active to No instead."
   }
 }
 
 fn explain_reopening(problem: BadReopening, herd: Pedigree) -> Text {
   match problem {
-    :not_empty(cow) => "{named(herd, cow)}'s service can be reopened only if its result is Empty."
-    :calved_since(it, calving) => "{named(herd, it.cow)}'s service of {date_text(it.date)} can't be reopened, since she calved after it, on {date_text(calving)}."
+    :not_empty(cow) =>
+      "{herd.name_with_tag(cow)}'s service can be reopened only if its result is Empty."
+    :calved_since(it, calving) => "{herd.name_with_tag(it.cow)}'s service of {date_text(it.date)} can't be reopened, since she calved after it, on {date_text(calving)}."
   }
 }
 
 fn explain_calving(problem: BadCalving, herd: Pedigree) -> Text {
   match problem {
-    :not_served(cow) => "{named(herd, cow)} has no open service."
-    :in_the_future(cow) => "{named(herd, cow)} can't calve in the future."
+    :not_served(cow) => "{herd.name_with_tag(cow)} has no open service."
+    :in_the_future(cow) => "{herd.name_with_tag(cow)} can't calve in the future."
     :too_early(cow, served) =>
-      "{named(herd, cow)}'s calving has to be after her service on {date_text(served)}."
+      "{herd.name_with_tag(cow)}'s calving has to be after her service on {date_text(served)}."
     :would_be_joined(calf) => "{calf} would be joined to another row. Record it with another tag or name, and correct that under Herd."
   }
 }

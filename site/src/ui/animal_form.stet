@@ -49,7 +49,7 @@ fn add() {
   Draft { tag, name, sex, sire, dam, is_founder, is_active, .. } = copy @draft
   born = birth_date()
   farm.add(Animal { tag, name, sex, born, sire, dam, is_founder, is_active })
-  toasts.show("Added {farm.herd.label(entries.tidy_tag(tag))}.", kind: :success)
+  toasts.show("Added {farm.herd.name_or_tag(entries.tidy_tag(tag))}.", kind: :success)
   @draft = Draft {}
   date_field().value = ""
   Window.focus("new-tag")

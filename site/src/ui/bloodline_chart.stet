@@ -31,7 +31,7 @@ pub view BloodlineChart(found: Bloodlines, calves: Int) {
   </div>
   <div class="row key">
     for rank, line in @top {
-      <span><Swatch rank={rank}/>{farm.label(line.head)}</span>
+      <span><Swatch rank={rank}/>{farm.distinct_name(line.head)}</span>
     }
     <span><span class="swatch others"></span>"Other lines"</span>
   </div>
@@ -43,7 +43,7 @@ view Column(lines: [Bloodline], parts: [Share], children: view()) {
       for rank, line in lines if parts[rank] > 0 {
         percent = "{shares.figure(parts[rank], places: 1)}%"
         has_room = parts[rank] >= least_labeled_share
-        label = "{farm.label(line.head)}: {percent}"
+        label = "{farm.distinct_name(line.head)}: {percent}"
         <div
           class="band"
           role="img"

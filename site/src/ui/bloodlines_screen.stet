@@ -42,7 +42,7 @@ pub view BloodlinesScreen() {
 fn percent(share: Share) -> Text { "{shares.figure(share, places: 1)}%" }
 
 fn headline(leader: Bloodline) -> Text {
-  name = farm.label(leader.head)
+  name = farm.distinct_name(leader.head)
   level = @leaders.size
   if level > 1 {
     return "{name}'s line shares the lead with {(level - 1).with_noun("other", "others")}"
@@ -65,7 +65,7 @@ fn story(leader: Bloodline) -> Text {
   if carriers(leader.head) is some(bulls) { text.add(" Among your bulls, it's in {bulls}.") }
   if @found.lines.max_by(line => line.growth()) is some(riser)
       and riser.growth() > max(leader.growth(), 0) {
-    text.add(" {farm.label(riser.head)}'s line is growing faster.")
+    text.add(" {farm.distinct_name(riser.head)}'s line is growing faster.")
   }
 
   text
@@ -75,7 +75,7 @@ fn carriers(head: Str) -> Text? {
   parts = farm.bulls.map(bull => (bull, bloodlines.share_in(farm.herd, head, bull)))
   largest_first = parts.filter(((_, share)) => share > 0).sorted_by(((_, share)) => -share)
   if largest_first.is_empty() { return none }
-  locale.list(largest_first.map(((bull, share)) => "{farm.label(bull)} ({percent(share)})"))
+  locale.list(largest_first.map(((bull, share)) => "{farm.distinct_name(bull)} ({percent(share)})"))
 }
 
 data LineRow { rank: Size, head: Tag, name: Text, is_founder: Bool, cows: Share, calves: Share? }
@@ -93,7 +93,7 @@ live rows = List.filled_by(@found.lines.size, rank => {
   LineRow {
     rank,
     head: line.head,
-    name: farm.label(line.head),
+    name: farm.distinct_name(line.head),
     is_founder: farm.herd.find(line.head)?.is_founder == true,
     cows: line.in_active_cows,
     calves: line.in_calves,

@@ -51,7 +51,7 @@ pub view DosesField(bull: Str) {
     inputmode="numeric"
     autocomplete="off"
     role="spinbutton"
-    aria-label="Doses of {farm.label(bull)}"
+    aria-label="Doses of {farm.distinct_name(bull)}"
     aria-valuenow={farm.plan.doses(bull)}
     value={@text}
     on.input={note(value)}
@@ -75,7 +75,7 @@ action settle_in_field() {
 fn settle() -> Bool {
   Typed { bull, text } = @typed.take() else return true
   doses = read_doses(text) else {
-    still = "{farm.label(bull)} still has {farm.plan.doses(bull).with_commas()}."
+    still = "{farm.distinct_name(bull)} still has {farm.plan.doses(bull).with_commas()}."
     toasts.show("Doses are {plan.doses_form}. {still}", kind: :error, duration: 10s)
     return false
   }

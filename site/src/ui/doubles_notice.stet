@@ -1,11 +1,11 @@
 // No entry can make a double, but a file or a saved herd may have one, which skews every screen.
 import ../doubles { Double }
-import ../refusals
+import ../wording { first_few }
 import ./farm
 
 pub fn describe_double(double: Double) -> Text {
   (named, nameless) = (farm.herd.animals[double.named], farm.herd.animals[double.nameless])
-  "{nameless.tag} may be {refusals.named(farm.herd, named.tag)}"
+  "{nameless.tag} may be {farm.herd.name_with_tag(named.tag)}"
 }
 
 pub view DoublesNotice() {
@@ -13,7 +13,7 @@ pub view DoublesNotice() {
 
   if not @pairs.is_empty() {
     <p class="alert warning doubles">
-      "{farm.first_few(@pairs)}. An animal with two rows seems no relation to its own calves, so no mating is proposed for it or its descendants. "
+      "{first_few(@pairs)}. An animal with two rows seems no relation to its own calves, so no mating is proposed for it or its descendants. "
       "To join the rows, clear its name under Herd and type it again. If they're two animals, name the other too."
     </p>
   }

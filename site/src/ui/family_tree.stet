@@ -30,7 +30,7 @@ view Branch(place: Place, generation: Int, shared: [SharedAncestor]) {
       style.--color={color_at(@rank else 0)}
       data-tip="{@animal.name} {@animal.tag}"
     >
-      <span class="name" class.is-tag={@animal.name.is_empty()}>{@animal.label()}</span>
+      <span class="name" class.is-tag={@animal.name.is_empty()}>{@animal.name_or_tag()}</span>
       if @animal.is_founder {
         <small>"◆"</small>
       } else if generation == generations {

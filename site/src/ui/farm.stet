@@ -17,6 +17,7 @@ import ../plan { Doses, Matings, Shortage, doses_used }
 import ../refusals { Refusal }
 import ../services { BadReopening, BadService, Progress, Service }
 import ../shares { Percent }
+import ../wording { first_few }
 
 live example = herd_file.example()
 
@@ -59,9 +60,10 @@ pub fn records(tags: [Tag]) -> List<Animal> { tags.filter_map(tag => @herd.find(
 
 live namesakes = names.namesakes(@herd.animals)
 
-// What to call an animal where its tag isn't beside it.
-pub fn label(tag: Str) -> Text {
-  if @namesakes.has(tag) { refusals.named(@herd, tag) } else { @herd.label(tag) }
+// What to call an animal where its tag isn't beside it. It's "Nerone", unless another animal has
+// that name too, and then it's "Nerone (IT1)".
+pub fn distinct_name(tag: Str) -> Text {
+  if @namesakes.has(tag) { @herd.name_with_tag(tag) } else { @herd.name_or_tag(tag) }
 }
 
 live too_young = births.too_young_to_mate(@herd, @shown_day)
@@ -87,7 +89,7 @@ tested claim every cow, bull in @proposed {
 
 fn active_by_name(pedigree: Pedigree, sex: Sex) -> List<Tag> {
   var tags = pedigree.active(sex)
-  locale.sort_by(edit tags, tag => pedigree.label(tag))
+  locale.sort_by(edit tags, tag => pedigree.name_or_tag(tag))
   tags
 }
 
@@ -205,7 +207,7 @@ pub fn set_doses(bull: Str, doses: Doses) {
 pub fn mate(typed_cow: Str, typed_bull: Str) fails Refusal {
   (cow, bull) = change(it => entries.mate(edit it, typed_cow, typed_bull))
   if @kinship.calf_of(cow, bull).is_over(@policy.limit) {
-    pairing = "{label(cow)} × {label(bull)}"
+    pairing = "{distinct_name(cow)} × {distinct_name(bull)}"
     toasts.show("{pairing} is planned, but it's over your limit.", kind: :warning)
   }
 }
@@ -262,7 +264,7 @@ pub fn serve(typed_cow: Str, typed_bull: Str, date: Date, takes_dose: Bool) fail
     (dam, sire)
   })
 
-  toasts.show("Recorded {label(cow)}'s service by {label(bull)}.", kind: :success)
+  toasts.show("Recorded {distinct_name(cow)}'s service by {distinct_name(bull)}.", kind: :success)
   warn_of_inbreeding(Map.of([cow], it => (it, bull)))
 }
 
@@ -270,7 +272,9 @@ fn warn_of_inbreeding(served: Matings) {
   var over = List<Text>()
   for cow, bull in served {
     calf = @kinship.calf_of(cow, bull)
-    if calf.is_over(@policy.limit) { over.push("{label(cow)} × {label(bull)} at {calf.text()}") }
+    if calf.is_over(@policy.limit) {
+      over.push("{distinct_name(cow)} × {distinct_name(bull)} at {calf.text()}")
+    }
   }
 
   if not over.is_empty() {
@@ -301,14 +305,14 @@ fn are_services_as_shown(cow: Str) -> Bool {
 pub fn record_calving(cow: Str, date: Date, calf: Calf?) fails Refusal {
   day = today()
   kept = change(it => calvings.record(edit it, cow, date, calf, day)) else {
-    toasts.show("Recorded {label(cow)}'s calving, with no calf kept.", kind: :success)
+    toasts.show("Recorded {distinct_name(cow)}'s calving, with no calf kept.", kind: :success)
     return
   }
 
   mention(kept.outcome)
-  added = "Added {label(kept.tag)}, a calf of {label(cow)}"
+  added = "Added {distinct_name(kept.tag)}, a calf of {distinct_name(cow)}"
   if kept.sires is [sire] {
-    toasts.show("{added} and {label(sire)}.", kind: :success)
+    toasts.show("{added} and {distinct_name(sire)}.", kind: :success)
     return
   }
 
@@ -316,7 +320,7 @@ pub fn record_calving(cow: Str, date: Date, calf: Calf?) fails Refusal {
   reason = if kept.sires.is_empty() {
     "She had no open service from {days}"
   } else {
-    "{locale.list(kept.sires.map(it => label(it)))} each served her {days}"
+    "{locale.list(kept.sires.map(it => distinct_name(it)))} each served her {days}"
   }
 
   toasts.show(
@@ -336,7 +340,10 @@ pub fn reopen_service(shown: Service) {
     return
   }
 
-  toasts.show("Reopened {label(shown.cow)}'s service by {label(shown.bull)}.", kind: :success)
+  toasts.show(
+    "Reopened {distinct_name(shown.cow)}'s service by {distinct_name(shown.bull)}.",
+    kind: :success,
+  )
   mention_lost_matings(planned)
 }
 
@@ -346,8 +353,8 @@ pub fn delete_service(shown: Service) {
     return
   }
 
-  refund = if shown.takes_dose { ", and gave {label(shown.bull)}'s dose back" } else { "" }
-  toasts.show("Deleted {label(shown.cow)}'s service{refund}.")
+  refund = if shown.takes_dose { ", and gave {distinct_name(shown.bull)}'s dose back" } else { "" }
+  toasts.show("Deleted {distinct_name(shown.cow)}'s service{refund}.")
 }
 
 pub fn today() -> Date { locale.local_date(Clock.now()) else time.date(Clock.now()) }
@@ -369,7 +376,7 @@ pub fn correct(corrections: [Correction]) -> Map<Tag, Tag> fails Refusal {
 fn mention(outcome: Outcome) {
   Outcome { added, joined, .. } = outcome
   if not joined.is_empty() {
-    pairs = joined.map((gone, kept) => "{gone} to {refusals.named(@herd, kept)}")
+    pairs = joined.map((gone, kept) => "{gone} to {@herd.name_with_tag(kept)}")
     toasts.show(
       "Joined {first_few(pairs)}, {if pairs.size > 1 { "each " } else { "" }}as one animal."
     )
@@ -378,13 +385,6 @@ fn mention(outcome: Outcome) {
   if not added.is_empty() {
     toasts.show("Also added as an ancestor, with no parents on record: {locale.list(added)}.")
   }
-}
-
-const most_named = 5
-
-pub fn first_few(items: [Text]) -> Text {
-  if items.size <= most_named { return locale.list(items) }
-  locale.list(items[..most_named] + ["{(items.size - most_named).with_commas()} more"])
 }
 
 pub fn remove(tags: [Tag]) fails Refusal {

@@ -6,7 +6,7 @@ import widgets/toasts
 import ../animal { Animal, Sex }
 import ../births { Doubt }
 import ../pedigree { Pedigree }
-import ../refusals
+import ../wording { date_text }
 import ./animal_form { AnimalForm }
 import ./farm
 import ./herd_cursor
@@ -114,12 +114,12 @@ pub view HerdTable() {
       </grid.Grid>
       if @typing.left_behind is some(tag) {
         <p class="warning left-behind" role="alert">
-          "The cursor is no longer on {farm.label(tag)}. To type here, click a cell, or press the up or down key."
+          "The cursor is no longer on {farm.distinct_name(tag)}. To type here, click a cell, or press the up or down key."
         </p>
       }
       // A doubt's tooltip needs a pointer, so the current row's is written under the grid too.
       if @typing.current is some(animal) and @doubts.get(animal.tag) is some(doubt) {
-        <p class="warning">"{animal.label()}: {describe(doubt, farm.herd)}"</p>
+        <p class="warning">"{animal.name_or_tag()}: {describe(doubt, farm.herd)}"</p>
       }
       <p class="muted">
         "Double-click a cell, or press Enter in it, to change it. Only active animals are in the mating grid."
@@ -139,7 +139,7 @@ view YesOrNo(is_so: Bool) {
 
 view Born(animal: Animal) {
   if animal.born is some(day) {
-    {refusals.date_text(day)}
+    {date_text(day)}
   } else {
     <span class="muted">"Unknown"</span>
   }
@@ -158,7 +158,7 @@ view Born(animal: Animal) {
 fn describe(doubt: Doubt, herd: Pedigree) -> Text {
   reason = match doubt {
     :close_to_sibling(sibling) =>
-      "The same dam had {herd.label(sibling)} less than a pregnancy before"
+      "The same dam had {herd.name_or_tag(sibling)} less than a pregnancy before"
     :aged_dam => "The dam was at least {births.max_dam_age_years} years old"
   }
 

@@ -19,15 +19,15 @@ pub CowRow is fields.Fields
 
 // A bull's column is known by his tag. Tags are in capitals, so none of them is "cow".
 live columns = [data_table.column("cow", "Cow", width: 140, also_shows: ["tag"])] + farm.bulls.map(
-  bull => data_table.column(bull, farm.label(bull), width: width_for(bull), has_data: false)
+  bull => data_table.column(bull, farm.distinct_name(bull), width: width_for(bull), has_data: false)
 )
 
-live rows = farm.cows.map(tag => CowRow { cow: farm.herd.label(tag), tag })
+live rows = farm.cows.map(tag => CowRow { cow: farm.herd.name_or_tag(tag), tag })
 
 // A bull who shares his name has his tag under it.
 fn heading(bull: Str) -> List<Text> {
-  name = farm.herd.label(bull)
-  if farm.label(bull) == name { [name] } else { [name, bull] }
+  name = farm.herd.name_or_tag(bull)
+  if farm.distinct_name(bull) == name { [name] } else { [name, bull] }
 }
 
 // A heading may have a tag, and it's the last digits that tell tags apart.
@@ -132,7 +132,7 @@ view Cell(cow: Str, bull: Str, is_tab_stop: Bool, ...button) {
   live service = farm.open_services.get(cow)
   live is_served = @service?.bull == bull
   live note = if @service is some(it) {
-    ", {farm.progress_of(cow).label().lower_ascii()} by {farm.label(it.bull)}"
+    ", {farm.progress_of(cow).label().lower_ascii()} by {farm.distinct_name(it.bull)}"
   } else if @is_planned {
     ", planned"
   } else if @is_proposed {
@@ -155,7 +155,7 @@ view Cell(cow: Str, bull: Str, is_tab_stop: Bool, ...button) {
     class.served={@is_served}
     id={if @is_selected { "selected-pairing" } else { none }}
     data-verdict={@verdict}
-    aria-label="{farm.label(cow)} × {farm.label(bull)}"
+    aria-label="{farm.distinct_name(cow)} × {farm.distinct_name(bull)}"
     aria-description="{@calf.text()}, {@verdict.label}{@note}"
     aria-pressed={@is_selected}
     tabindex={if is_tab_stop { 0 } else { -1 }}

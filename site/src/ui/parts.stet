@@ -4,11 +4,11 @@ import ./navigation
 import ./selection
 
 pub view AnimalName(tag: Str) {
-  live label = farm.herd.label(tag)
+  live name = farm.herd.name_or_tag(tag)
 
   <span>
-    {@label}
-    if @label != tag { " " <span class="tag">{tag}</span> }
+    {@name}
+    if @name != tag { " " <span class="tag">{tag}</span> }
   </span>
 }
 

@@ -4,7 +4,9 @@ import extra/data_table { FilterOption }
 import ../animal { Tag }
 import ../births
 import ../proposals
+import ../services { Progress }
 import ../tracing
+import ../wording { first_few }
 import ./animal_field { AnimalField }
 import ./doses_field
 import ./doubles_notice { describe_double }
@@ -15,13 +17,14 @@ import ./service_dialogs
 import ./service_parts { Due, UpdateMenu }
 import ./stock_panel { StockPanel }
 
-table Stage | label: Str  | tone: Literal {
-  pregnant  | "Pregnant"  | "hue-4"
-  served    | "Served"    | "hue-1"
-  planned   | "Planned"   | "primary"
-  proposed  | "Proposed"  | "proposed"
-  open      | "No bull"   | "warning"
-  too_young | "Too young" | "muted"
+// In the order that Status sorts them. The first two look as a service does on the other screens.
+table Stage | label: Text               | tone: Literal {
+  pregnant  | Progress.pregnant.label() | service_parts.tone(:pregnant)
+  served    | Progress.served.label()   | service_parts.tone(:served)
+  planned   | "Planned"                 | "primary"
+  proposed  | "Proposed"                | "proposed"
+  no_bull   | "No bull"                 | "warning"
+  too_young | "Too young"               | "muted"
 }
 
 data PlanRow { name: Text, cow: Tag, bull: Tag?, stage: Stage }
@@ -39,7 +42,7 @@ live columns = [
 live rows = farm.cows.map(cow => row_for(cow))
 
 fn row_for(cow: Str) -> PlanRow {
-  row = PlanRow { name: farm.label(cow), cow, bull: none, stage: :open }
+  row = PlanRow { name: farm.distinct_name(cow), cow, bull: none, stage: :no_bull }
   if farm.open_services.get(cow) is some(service) {
     stage = if farm.progress_of(cow) == :pregnant { Stage.pregnant } else { :served }
     return PlanRow { ..row, bull: service.bull, stage }
@@ -152,7 +155,7 @@ fn describe_obstacle(cow: Str) -> Text {
   obstacle = proposals.obstacle(farm.kinship, farm.policy, cow, farm.bulls)
   if obstacle != :held { return obstacle.label }
   pairs = tracing.holding(farm.kinship, cow, farm.bulls).map(it => describe_double(it))
-  "{obstacle.label} while {farm.first_few(pairs)}"
+  "{obstacle.label} while {first_few(pairs)}"
 }
 
 fn may_accept() -> Bool {

@@ -19,13 +19,13 @@ fn close() { @asked = none }
 pub view ServiceDialogs() {
   if @asked is some(question) {
     match question {
-      :service(cow, bull) => <Frame title="Record {farm.label(cow)}'s service">
+      :service(cow, bull) => <Frame title="Record {farm.distinct_name(cow)}'s service">
         <ServiceForm first_cow={cow} first_bull={bull} on.done={close()}/>
       </Frame>
       :all_planned(matings) => <Frame title="Serve all planned cows">
         <AllPlannedForm matings={matings}/>
       </Frame>
-      :calving(cow) => <Frame title="Record {farm.label(cow)}'s calving">
+      :calving(cow) => <Frame title="Record {farm.distinct_name(cow)}'s calving">
         <CalvingForm cow={cow} on.done={close()}/>
       </Frame>
     }

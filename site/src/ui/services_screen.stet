@@ -3,8 +3,8 @@ import fields
 import time { Date }
 import extra/data_table
 import ../animal { Tag }
-import ../refusals
 import ../services { Service }
+import ../wording { date_text }
 import ./farm
 import ./parts { AnimalName, CalfFigure }
 import ./service_form { ServiceForm }
@@ -40,9 +40,9 @@ fn row_for(place: Size) -> ServiceRow {
   it = farm.book.services[place]
   ServiceRow {
     place,
-    name: farm.herd.label(it.cow),
+    name: farm.herd.name_or_tag(it.cow),
     cow: it.cow,
-    bull: farm.herd.label(it.bull),
+    bull: farm.herd.name_or_tag(it.bull),
     date: it.date,
     result: it.progress.label(),
     due: if it.is_open() { it.due() } else { none },
@@ -82,11 +82,11 @@ view Cell(service: Service, field: Str) {
       <AnimalName tag={service.bull}/>
       if not service.takes_dose { " " <span class="tag">"(no dose)"</span> }
     }
-    "date" => "{refusals.date_text(service.date)}"
+    "date" => "{date_text(service.date)}"
     "calf" => <CalfFigure cow={service.cow} bull={service.bull}/>
     "result" => {
       <ProgressBadge progress={service.progress}/>
-      if service.progress is :calved(day) { " {refusals.date_text(day)}" }
+      if service.progress is :calved(day) { " {date_text(day)}" }
     }
     "due" => if service.is_open() { <Due service={service}/> }
     else => <Buttons service={service}/>
@@ -95,7 +95,7 @@ view Cell(service: Service, field: Str) {
 
 // The second half of a double click would act on the service that had moved into this row.
 view Buttons(service: Service) {
-  live which = "{farm.label(service.cow)}'s service of {refusals.date_text(service.date)}"
+  live which = "{farm.distinct_name(service.cow)}'s service of {date_text(service.date)}"
 
   if farm.open_services.get(service.cow) == service { <UpdateMenu service={service}/> " " }
   if service.progress == :empty {

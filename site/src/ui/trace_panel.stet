@@ -19,7 +19,7 @@ pub view TracePanel(cow: Str, bull: Str) {
 
   <section class="panel" id="trace" aria-label="Selected pairing">
     <header>
-      <h2>"{farm.label(cow)} × {farm.label(bull)}"</h2>
+      <h2>"{farm.distinct_name(cow)} × {farm.distinct_name(bull)}"</h2>
       <strong class="figure total" data-verdict={@calf.verdict(farm.policy.limit)}>
         {@calf.text(places: 4)}
       </strong>
@@ -65,12 +65,12 @@ view Planning(cow: Str, bull: Str) {
       <span class="badge primary">"Planned"</span>
     } else if @service is some(it) {
       <span class="muted">
-        "She's taken: {farm.progress_of(cow).label()} by {farm.label(it.bull)}."
+        "She's taken: {farm.progress_of(cow).label()} by {farm.distinct_name(it.bull)}."
       </span>
     } else if not @has_dose {
       <span class="muted">"He has no doses left. Add some under Plan."</span>
     } else if @planned_bull is some(other) {
-      <span class="muted">"He would replace {farm.label(other)}."</span>
+      <span class="muted">"He would replace {farm.distinct_name(other)}."</span>
     }
   </div>
 }
@@ -110,7 +110,7 @@ view Ancestry(cow: Place, bull: Place) {
 
 fn describe_gaps(animals: [Animal]) -> Text {
   var missing = animals[..min(animals.size, gaps_listed)].map(
-    it => "the {it.missing_parents()} of {it.label()}"
+    it => "the {it.missing_parents()} of {it.name_or_tag()}"
   )
   if animals.size > gaps_listed { missing.push("parents of {animals.size - gaps_listed} more") }
   "Not on record: {locale.list(missing)}."
@@ -129,7 +129,7 @@ view Ancestor(ancestor: SharedAncestor, rank: Size) {
 
 // The arrows point from parent to calf, which is the way that the genes go.
 fn describe_route(route: Route) -> Text {
-  up = route.from_cow.map(place => farm.herd.animals[place].label())
-  down = route.from_bull.reversed()[1..].map(place => " → {farm.herd.animals[place].label()}")
+  up = route.from_cow.map(place => farm.herd.animals[place].name_or_tag())
+  down = route.from_bull.reversed()[1..].map(place => " → {farm.herd.animals[place].name_or_tag()}")
   up.join(" ← ") + down.join("")
 }
