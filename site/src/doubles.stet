@@ -5,6 +5,7 @@ import ./animal { Animal, Sex, Tag }
 import ./births { ImpossibleDate }
 import ./entries { BadEntry, tidy_tag }
 import ./pedigree { Flaw, Pedigree }
+import ./renaming { Renamed, tag_now }
 
 // Two rows of the same sex, by position. One has no name, and its tag is the other's name.
 pub data Double { named: Size, nameless: Size }
@@ -67,9 +68,9 @@ pub fn find(animals: [Animal]) -> List<Double> {
 }
 
 // Makes one row of each double. Returns the tags that are gone, each with the one that replaces it.
-pub fn join(edit animals: List<Animal>, doubles: [Double]) -> Map<Tag, Tag> fails BadEntry | Flaw {
+pub fn join(edit animals: List<Animal>, doubles: [Double]) -> Renamed fails BadEntry | Flaw {
   if doubles.is_empty() { return Map() }
-  kept = kept_tags(animals, doubles)
+  renamed = tags_after_joining(animals, doubles)
   for double in doubles {
     check_tag_is_its_own(animals, double)
     if doubles.count(it => it.nameless == double.nameless) > 1 {
@@ -77,26 +78,27 @@ pub fn join(edit animals: List<Animal>, doubles: [Double]) -> Map<Tag, Tag> fail
     }
 
     (named, nameless) = (animals[double.named], animals[double.nameless])
-    if disagreement(relinked(named, kept), relinked(nameless, kept)) is some(clash) {
+    if disagreement(relinked(named, renamed), relinked(nameless, renamed)) is some(clash) {
       fail refusal(animals, double, clash)
     }
   }
 
-  next = joined(animals, doubles)
+  next = rows_after_joining(animals, doubles)
 
   // A herd that's impossible anyway is left for the herd book to refuse, in its own words.
   if impossibility(next) is some(clash) and impossibility(animals) is none {
     counts = List.filled_by(doubles.size, i => i + 1)
-    first = counts.partition_point(n => impossibility(joined(animals, doubles[..n])) is none)
+    first =
+      counts.partition_point(n => impossibility(rows_after_joining(animals, doubles[..n])) is none)
     fail refusal(
       animals,
       doubles[first],
-      impossibility(joined(animals, doubles[..=first])) else clash,
+      impossibility(rows_after_joining(animals, doubles[..=first])) else clash,
     )
   }
 
   animals = next
-  kept
+  renamed
 }
 
 fn refusal(animals: [Animal], double: Double, clash: Clash) -> BadEntry {
@@ -131,19 +133,19 @@ fn impossibility(animals: [Animal]) -> Clash? {
   none
 }
 
-fn kept_tags(animals: [Animal], doubles: [Double]) -> Map<Tag, Tag> {
+fn tags_after_joining(animals: [Animal], doubles: [Double]) -> Renamed {
   Map.of(doubles, it => (animals[it.nameless].tag, animals[it.named].tag))
 }
 
-fn joined(animals: [Animal], doubles: [Double]) -> List<Animal> {
-  kept = kept_tags(animals, doubles)
+fn rows_after_joining(animals: [Animal], doubles: [Double]) -> List<Animal> {
+  renamed = tags_after_joining(animals, doubles)
   var rows = animals.map(row => some(row))
   for it in doubles {
     rows[it.named] = merged(animals[it.named], animals[it.nameless])
     rows[it.nameless] = none
   }
 
-  rows.filter_map(row => relinked(try row, kept))
+  rows.filter_map(row => relinked(try row, renamed))
 }
 
 fn merged(named: Animal, nameless: Animal) -> Animal {
@@ -152,8 +154,8 @@ fn merged(named: Animal, nameless: Animal) -> Animal {
   Animal { ..named, born: named.born else nameless.born, sire, dam, is_founder }
 }
 
-fn relinked(calf: Animal, kept: Map<Tag, Tag>) -> Animal {
-  sire = calf.sire.map(tag => kept.get(tag) else tag)
-  dam = calf.dam.map(tag => kept.get(tag) else tag)
+fn relinked(calf: Animal, renamed: Renamed) -> Animal {
+  sire = calf.sire.map(tag => tag_now(renamed, tag))
+  dam = calf.dam.map(tag => tag_now(renamed, tag))
   Animal { ..calf, sire, dam }
 }

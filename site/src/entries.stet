@@ -6,6 +6,7 @@ import ./births
 import ./doubles { Clash }
 import ./herd_book { HerdBook }
 import ./pedigree { Pedigree }
+import ./renaming { Renamed, tag_now }
 
 // A row as it was typed, whose parents may be tags or names. `was` is none for a new row.
 pub data Entry { typed: Animal, was: Tag? = none }
@@ -20,9 +21,15 @@ pub type BadEntry =
   | several_new_tags
   | cant_join(named: Animal, nameless: Tag, clash: Clash)
 
-// What else happened: the parents that were added as ancestors, and the tags of the rows that were
-// joined to others, each with the tag that it has now. `renamed` has those and any corrected tag.
-pub data Outcome { added: List<Tag>, joined: Map<Tag, Tag>, renamed: Map<Tag, Tag> }
+// What else an entry did.
+pub data Outcome {
+  // The parents that were added as ancestors.
+  added: List<Tag>,
+  // Every tag that changed, whether it was corrected or its row was joined to another.
+  renamed: Renamed,
+  // Just those that changed by a join, which she's told about.
+  joined: Renamed,
+}
 
 // Tags are printed in groups, so "it 061 204" and "IT061204" are the same animal.
 pub fn tidy_tag(typed: Str) -> Tag {
@@ -56,19 +63,18 @@ pub fn enter(edit book: HerdBook, entries: [Entry], today: Date) -> Outcome {
     births.can_all_be_born_by(book.pedigree, today)
   }
 
-  var renamed = new_tags(entries)
+  corrected = corrected_tags(entries)
   var animals = rows_after(book.pedigree, entries, today)
-  added = link_parents(edit animals, renamed)
+  added = link_parents(edit animals, corrected)
   (before, after) = (book.pedigree.animals, animals)
   new_doubles = doubles.find(animals).filter(it => {
     is_newly_named(before, after, it.named) or is_newly_named(before, after, it.nameless)
   })
 
   joined = doubles.join(edit animals, new_doubles)
-  for _, edit tag in renamed { tag = joined.get(tag) else tag }
-  for gone, kept in joined { renamed[gone] = kept }
+  renamed = renaming.chain(corrected, joined)
   replace_herd(edit book, animals, renamed, today)
-  Outcome { added, joined, renamed }
+  Outcome { added, renamed, joined }
 }
 
 // Another tab may have changed these rows since they were seen, so only what was typed is entered.
@@ -122,7 +128,7 @@ pub fn enter_as_listed(edit book: HerdBook, listed: [Animal], today: Date) -> Li
 }
 
 // A saved herd may have calves that can't be born yet, and has to be correctable a row at a time.
-fn replace_herd(edit book: HerdBook, animals: [Animal], renamed: Map<Tag, Tag>, today: Date) {
+fn replace_herd(edit book: HerdBook, animals: [Animal], renamed: Renamed, today: Date) {
   var next = copy book
   next.set_animals(animals, renamed: renamed)
   if births.find_unborn(next.pedigree, today) is some(problem)
@@ -147,8 +153,8 @@ pub fn identify_pair(herd: Pedigree, typed_cow: Str, typed_bull: Str) -> (Tag, T
   (cow, bull)
 }
 
-fn new_tags(entries: [Entry]) -> Map<Tag, Tag> {
-  var renamed = Map<Tag, Tag>()
+fn corrected_tags(entries: [Entry]) -> Renamed {
+  var renamed = Renamed()
   for entry in entries {
     tag = tidy_tag(entry.typed.tag)
     if entry.was is some(was) and was != tag { renamed[was] = tag }
@@ -228,7 +234,7 @@ fn means_unknown(tag: Str) -> Bool {
 
 fn bare_ancestor(tag: Str, sex: Sex) -> Animal { Animal { tag, sex, is_active: false } }
 
-fn link_parents(edit animals: List<Animal>, renamed: Map<Tag, Tag>) -> List<Tag> {
+fn link_parents(edit animals: List<Animal>, renamed: Renamed) -> List<Tag> {
   listed = animals.size
 
   // A file can have a thousand parents that aren't listed, and this saves a search for each.
@@ -247,12 +253,12 @@ fn link(
   edit animals: List<Animal>,
   parent: Text?,
   sex: Sex,
-  renamed: Map<Tag, Tag>,
+  renamed: Renamed,
   names: Set<Text>,
 ) -> Tag? {
   typed = try parent
   tag = tidy_tag(typed)
-  if renamed.get(tag) is some(new_tag) { return new_tag }
+  if renamed.has(tag) { return tag_now(renamed, tag) }
   if animals.any(animal => animal.tag == tag) { return tag }
   if names.has(doubles.spelling_key(typed)) { return identify(animals, typed) }
   animals.push(bare_ancestor(tag, sex))

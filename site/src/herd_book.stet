@@ -8,7 +8,8 @@ import ./parents_first { has_parents_first }
 import ./pedigree { Flaw, Pedigree }
 import ./plan { Doses, Matings, Plan, Shortage, doses_used }
 import ./proposals { Policy }
-import ./renaming { Renamed, are_all_from, can_pool, new_tag, pooled_doses }
+import ./renaming { Renamed, tag_now }
+import ./renaming_spec { are_all_from, can_pool, new_tag, pooled_doses }
 import ./services { BadService, Progress, Service, is_taken }
 
 pub data NotActive { tag: Tag, sex: Sex }
@@ -80,7 +81,7 @@ pub fn HerdBook.set_animals(edit self, animals: [Animal], renamed: Renamed = Map
     invariant next.services == @services.map(it => it.retagged(renamed))
     invariant next.has_doses_of(stock[..at], renamed) and next.plan.matings.is_empty()
 
-    bull = renamed.get(tag) else tag
+    bull = tag_now(renamed, tag)
     if next.pedigree.find(bull)?.sex != :bull { continue }
     pooled = Doses.of(next.plan.doses(bull) + doses) else fail Shortage.too_many_doses(bull)
     next.set_doses(bull, pooled)
@@ -97,8 +98,8 @@ pub fn HerdBook.set_animals(edit self, animals: [Animal], renamed: Renamed = Map
         <= matings[..at].count(it => new_tag(renamed, it.value) == bull)
     }
 
-    (cow, bull) = (renamed.get(dam) else dam, renamed.get(sire) else sire)
-    proof renaming.pooled_doses_suffice(@plan, renamed, bull, at + 1)
+    (cow, bull) = (tag_now(renamed, dam), tag_now(renamed, sire))
+    proof renaming_spec.pooled_doses_suffice(@plan, renamed, bull, at + 1)
     prove doses_used(next.plan.matings, bull) < pooled_doses(stock, renamed, bull)
     if cow != dam and next.plan.matings.has(cow) { continue }
     if services.has_open(next.services, cow) { continue }

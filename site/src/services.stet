@@ -3,6 +3,7 @@ import json { Json }
 import time { Date }
 import ./animal { Animal, Sex, Tag }
 import ./pedigree { Pedigree }
+import ./renaming { Renamed, tag_now }
 
 const pregnancy_days = 310
 pub const longest_pregnancy_days = 330
@@ -175,6 +176,6 @@ pub fn Service.last_event(self) -> Date {
   if @progress is :calved(calving) and calving > @date { calving } else { @date }
 }
 
-pub fn Service.retagged(self, renamed: Map<Tag, Tag>) -> Service {
-  Service { ..self, cow: renamed.get(@cow) else @cow, bull: renamed.get(@bull) else @bull }
+pub fn Service.retagged(self, renamed: Renamed) -> Service {
+  Service { ..self, cow: tag_now(renamed, @cow), bull: tag_now(renamed, @bull) }
 }

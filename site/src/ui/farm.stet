@@ -15,6 +15,7 @@ import ../names
 import ../pedigree { Flaw, Pedigree }
 import ../plan { Doses, Matings, Shortage, doses_used }
 import ../refusals { Refusal }
+import ../renaming { Renamed }
 import ../services { BadReopening, BadService, Progress, Service }
 import ../shares { Percent }
 import ../wording { first_few }
@@ -364,8 +365,7 @@ pub fn add(typed: Animal) fails Refusal {
   mention(change(it => entries.enter(edit it, [Entry { typed }], day)))
 }
 
-// Returns the tags that are gone, each with the one that its animal has now.
-pub fn correct(corrections: [Correction]) -> Map<Tag, Tag> fails Refusal {
+pub fn correct(corrections: [Correction]) -> Renamed fails Refusal {
   (day, planned) = (today(), @plan.matings.size)
   outcome = change(it => entries.correct(edit it, corrections, day))
   mention(outcome)
@@ -376,7 +376,7 @@ pub fn correct(corrections: [Correction]) -> Map<Tag, Tag> fails Refusal {
 fn mention(outcome: Outcome) {
   Outcome { added, joined, .. } = outcome
   if not joined.is_empty() {
-    pairs = joined.map((gone, kept) => "{gone} to {@herd.name_with_tag(kept)}")
+    pairs = joined.map((was, now) => "{was} to {@herd.name_with_tag(now)}")
     toasts.show(
       "Joined {first_few(pairs)}, {if pairs.size > 1 { "each " } else { "" }}as one animal."
     )

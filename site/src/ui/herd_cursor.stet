@@ -7,6 +7,7 @@ import extra/data_table/cells { Cell }
 import extra/data_table/grid
 import ../animal { Animal, Tag }
 import ../entries { Correction }
+import ../renaming { tag_now }
 import ./farm
 
 // `on.save` has the reason for a refusal, or none if the edit was kept.
@@ -66,7 +67,7 @@ pub helper typing(table: data_table.table<Animal>, on.save: Text?) {
       return
     }
 
-    @chosen = @chosen.map(tag => renamed.get(tag) else tag)
+    @chosen = @chosen.map(tag => tag_now(renamed, tag))
     on.save(none)
   }
 
