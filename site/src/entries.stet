@@ -7,6 +7,7 @@ import ./doubles { Clash }
 import ./herd_book { HerdBook }
 import ./pedigree { Pedigree }
 import ./renaming { Renamed, tag_now }
+import ./unknowns
 
 // A row as it was typed, whose parents may be tags or names. `was` is none for a new row.
 pub data Entry { typed: Animal, was: Tag? = none }
@@ -199,37 +200,15 @@ fn is_newly_named(before: [Animal], after: [Animal], place: Size) -> Bool {
 
 fn tidied(typed: Animal, listed: Set<Tag>) -> Animal {
   tag = tidy_tag(typed.tag)
-  if not_tags.has(tag) { fail BadEntry.no_tag }
+  if unknowns.is_no_tag(tag) { fail BadEntry.no_tag }
   (sire, dam) = (unless_unknown(typed.sire, listed), unless_unknown(typed.dam, listed))
   Animal { ..typed, tag, name: unicode.trim(typed.name), sire, dam }
 }
 
-const not_tags: List<Tag> = [
-  "", "?", "-", "–", "—", "0", "N/A", "N.D.", "UNKNOWN", "MISSING", "IGNOTO", "IGNOTA",
-  "SCONOSCIUTO", "SCONOSCIUTA",
-]
-
-// If "ND" were taken for a tag, every calf of an unknown sire would become a half sibling.
+// An animal that really has the tag ND can still be a parent.
 fn unless_unknown(parent: Text?, listed: Set<Tag>) -> Text? {
   tag = tidy_tag(try parent)
-  if means_unknown(tag) and not listed.has(tag) { none } else { parent }
-}
-
-const words_for_unknown: List<Text> = [
-  "ND", "NN", "NA", "NONNOTO", "NONNOTA", "UNKNOWN", "MISSING", "IGNOTO", "IGNOTA", "SCONOSCIUTO",
-  "SCONOSCIUTA",
-]
-
-// A spreadsheet may turn three dots into one mark, or a hyphen into a longer dash.
-const ignored_marks = ".…/\\-‐‑‒–—―−?"
-
-fn means_unknown(tag: Str) -> Bool {
-  var word = ""
-  for char in tag.chars {
-    if not char.is_space() and not ignored_marks.contains("{char}") { word.push_char(char) }
-  }
-
-  word.bytes.all(byte => byte == '0') or words_for_unknown.has(word)
+  if unknowns.is_no_parent(tag) and not listed.has(tag) { none } else { parent }
 }
 
 fn bare_ancestor(tag: Str, sex: Sex) -> Animal { Animal { tag, sex, is_active: false } }
