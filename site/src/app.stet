@@ -3,9 +3,9 @@ import widgets/tabs
 import widgets/toasts
 import widgets/tooltips
 import ./ui/bloodlines_screen { BloodlinesScreen }
+import ./ui/commands
 import ./ui/doses_field
 import ./ui/doubles_notice { DoublesNotice }
-import ./ui/farm
 import ./ui/file_menu { ExampleNotice, FileMenu }
 import ./ui/herd_table { HerdTable }
 import ./ui/limit_field
@@ -17,12 +17,12 @@ import ./ui/services_screen { ServicesScreen }
 import ./ui/undo_buttons { UndoButtons }
 
 // A limit that she types is either used or refused before any proposal is accepted.
-claim before farm.accept_all_proposals() { limit_field.lets_her_accept() returned true }
-claim before farm.accept_proposal(_, _) { limit_field.lets_her_accept() returned true }
+claim before commands.accept_all_proposals() { limit_field.lets_her_accept() returned true }
+claim before commands.accept_proposal(_, _) { limit_field.lets_her_accept() returned true }
 
 // So are a bull's doses.
-claim before farm.accept_all_proposals() { doses_field.lets_her_accept() returned true }
-claim before farm.accept_proposal(_, _) { doses_field.lets_her_accept() returned true }
+claim before commands.accept_all_proposals() { doses_field.lets_her_accept() returned true }
+claim before commands.accept_proposal(_, _) { doses_field.lets_her_accept() returned true }
 
 fn move_on() {
   limit_field.move_on()

@@ -11,13 +11,13 @@ import ./wording { date_text }
 
 pub data Refusal { message: Text }
 
+// A change to the book, with every way in which the rules can refuse one.
+pub type Change<R> = pure fn(
+  edit HerdBook,
+) -> R fails BadCalving | BadEntry | BadReopening | BadService | Flaw | HasCalf | ImpossibleDate | NotActive | Shortage
+
 // Makes a change, and turns whichever rule it breaks into a sentence.
-pub fn attempt<R: Owned>(
-  edit book: HerdBook,
-  change: fn(
-    edit HerdBook,
-  ) -> R fails BadCalving | BadEntry | BadReopening | BadService | Flaw | HasCalf | ImpossibleDate | NotActive | Shortage,
-) -> R fails Refusal {
+pub fn attempt<R: Owned>(edit book: HerdBook, change: Change<R>) -> R fails Refusal {
   change(edit book) catch problem {
     herd = book.pedigree
     message = match problem {

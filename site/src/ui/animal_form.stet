@@ -6,6 +6,7 @@ import ../animal { Animal, Sex }
 import ../entries
 import ../refusals { Refusal }
 import ./animal_field { AnimalField }
+import ./commands
 import ./farm
 import ./parts { Problem }
 
@@ -48,7 +49,7 @@ fn birth_date() -> Date? fails Refusal {
 fn add() {
   Draft { tag, name, sex, sire, dam, is_founder, is_active, .. } = copy @draft
   born = birth_date()
-  farm.add(Animal { tag, name, sex, born, sire, dam, is_founder, is_active })
+  commands.add(Animal { tag, name, sex, born, sire, dam, is_founder, is_active })
   toasts.show("Added {farm.herd.name_or_tag(entries.tidy_tag(tag))}.", kind: :success)
   @draft = Draft {}
   date_field().value = ""

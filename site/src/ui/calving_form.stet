@@ -2,6 +2,7 @@
 import time { Date }
 import ../animal { Sex }
 import ../calvings { Calf }
+import ./commands
 import ./farm
 import ./parts { Problem }
 
@@ -17,7 +18,7 @@ pub view CalvingForm(cow: Str, on.done) {
       return
     }
 
-    farm.record_calving(cow, day, if @keeps_no_calf { none } else { @calf }) catch refusal {
+    commands.record_calving(cow, day, if @keeps_no_calf { none } else { @calf }) catch refusal {
       @problem = refusal.message
       return
     }

@@ -4,6 +4,7 @@ import browser
 import widgets/toasts
 import ../animal { Tag }
 import ../plan { Doses, doses_used, read_doses }
+import ./commands
 import ./farm
 import ./navigation
 
@@ -80,7 +81,7 @@ fn settle() -> Bool {
     return false
   }
 
-  farm.set_doses(bull, doses)
+  commands.set_doses(bull, doses)
   farm.plan.doses(bull) == doses
 }
 

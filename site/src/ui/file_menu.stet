@@ -6,8 +6,10 @@ import widgets/dialog
 import widgets/menus
 import ../herd_book { HerdBook }
 import ../herd_file { Contents }
+import ./commands
 import ./farm
 import ./navigation
+import ./other_tabs { still_stands }
 import ./parts { Problem }
 
 var is_opening = false
@@ -46,18 +48,18 @@ fn download() {
 fn may_replace_herd() -> Bool {
   book = copy farm.book
   animals = book.pedigree.animals.size
-  if animals == 0 or farm.is_example { return farm.may_still_replace(book) }
+  if animals == 0 or farm.is_example { return still_stands(:book(book)) }
   question = "Replace your herd of {animals.with_noun("animal", "animals")}?"
   detail = "Undo can bring it back only until you leave this page. To keep it, download it first."
   agrees = await dialog.confirm(question, detail: detail, accept: "Replace", is_destructive: true)
-  agrees and farm.may_still_replace(book)
+  agrees and still_stands(:book(book))
 }
 
 action replace_book(book: HerdBook) {
   skip if running
 
   if not await may_replace_herd() { return }
-  farm.set_book(book)
+  commands.set_book(book)
   navigation.go_to(:herd)
 }
 
@@ -65,7 +67,7 @@ action replace_with_file(contents: Contents) {
   skip if running
 
   if not await may_replace_herd() { return }
-  farm.open(contents)
+  commands.open(contents)
   navigation.go_to(:herd)
 }
 

@@ -8,7 +8,7 @@ import extra/data_table/grid
 import ../animal { Animal, Tag }
 import ../entries { Correction }
 import ../renaming { tag_now }
-import ./farm
+import ./commands
 
 // `on.save` has the reason for a refusal, or none if the edit was kept.
 pub helper typing(table: data_table.table<Animal>, on.save: Text?) {
@@ -61,7 +61,7 @@ pub helper typing(table: data_table.table<Animal>, on.save: Text?) {
 
   fn save(edits: [grid.Edit<Animal>]) {
     corrections = edits.map(it => Correction { seen: it.before, typed: it.after })
-    renamed = farm.correct(corrections) catch refusal {
+    renamed = commands.correct(corrections) catch refusal {
       @was_refused = true
       on.save(refusal.message)
       return

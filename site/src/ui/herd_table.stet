@@ -8,6 +8,7 @@ import ../births { Doubt }
 import ../pedigree { Pedigree }
 import ../wording { date_text }
 import ./animal_form { AnimalForm }
+import ./commands
 import ./farm
 import ./herd_cursor
 import ./navigation
@@ -59,7 +60,7 @@ pub view HerdTable() {
 
   fn remove_ticked() {
     @problem = none
-    farm.remove(@table.selected_rows().map(animal => animal.tag)) catch refusal {
+    commands.remove(@table.selected_rows().map(animal => animal.tag)) catch refusal {
       @problem = refusal.message
       return
     }

@@ -1,6 +1,7 @@
 // The field for the inbreeding limit, which Accept has to ask before it goes ahead.
 import widgets/toasts
 import ../shares
+import ./commands
 import ./farm
 
 // What's been typed, until it's used or refused.
@@ -36,7 +37,7 @@ fn settle() -> Bool {
     return false
   }
 
-  farm.set_limit(limit)
+  commands.set_limit(limit)
   true
 }
 

@@ -8,6 +8,7 @@ import ../services { Progress }
 import ../tracing
 import ../wording { first_few }
 import ./animal_field { AnimalField }
+import ./commands
 import ./doses_field
 import ./doubles_notice { describe_double }
 import ./farm
@@ -110,7 +111,7 @@ view MatingForm() {
       return
     }
 
-    farm.mate(@cow, @bull) catch refusal {
+    commands.mate(@cow, @bull) catch refusal {
       @problem = refusal.message
       return
     }
@@ -187,9 +188,9 @@ view RowButton(row: PlanRow, bull: Str) {
 
   fn press() {
     if @is_planned {
-      farm.set_planned(row.cow, bull, false)
+      commands.set_planned(row.cow, bull, false)
     } else if may_accept() {
-      farm.accept_proposal(row.cow, bull)
+      commands.accept_proposal(row.cow, bull)
     }
   }
 
@@ -219,14 +220,14 @@ view ProposalPanel() {
         type="checkbox"
         role="switch"
         checked={farm.policy.allows_uncertain}
-        on.change={farm.allow_uncertain(checked)}
+        on.change={commands.allow_uncertain(checked)}
       />
       "Use uncertain pairings as a last resort"
     </label>
     <button
       class="primary"
       disabled={farm.proposed.is_empty()}
-      on.click={if event.click_count < 2 and may_accept() { farm.accept_all_proposals() }}
+      on.click={if event.click_count < 2 and may_accept() { commands.accept_all_proposals() }}
     >
       if farm.proposed.is_empty() {
         "Nothing to accept"

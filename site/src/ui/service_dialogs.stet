@@ -4,6 +4,7 @@ import widgets/dialog
 import ../animal { Tag }
 import ../plan { Matings }
 import ./calving_form { CalvingForm }
+import ./commands
 import ./farm
 import ./parts { Problem }
 import ./service_form { ServiceForm }
@@ -52,7 +53,7 @@ view AllPlannedForm(matings: Matings) {
       return
     }
 
-    farm.serve_planned(matings, day) catch refusal {
+    commands.serve_planned(matings, day) catch refusal {
       @problem = refusal.message
       return
     }

@@ -1,6 +1,7 @@
 // The form in which a service is typed.
 import time { Date }
 import ./animal_field { AnimalField }
+import ./commands
 import ./farm
 import ./parts { Problem }
 
@@ -32,7 +33,7 @@ pub view ServiceForm(first_cow: Str = "", first_bull: Str = "", id: HtmlName? = 
       return
     }
 
-    farm.serve(@cow, @bull, day, not @has_no_dose) catch refusal {
+    commands.serve(@cow, @bull, day, not @has_no_dose) catch refusal {
       @problem = refusal.message
       return
     }

@@ -3,6 +3,7 @@ import icons { Icon }
 import widgets/menus
 import ../services { Progress, Service }
 import ../wording { date_text }
+import ./commands
 import ./farm
 import ./service_dialogs
 
@@ -28,12 +29,14 @@ pub view UpdateMenu(service: Service) {
   <menus.Menu class="small" aria-label="Update {farm.distinct_name(service.cow)}">
     view label() { "Update" <Icon name={icons.chevron_down}/> }
     if farm.progress_of(service.cow) == :served {
-      <menus.MenuItem on.click={farm.mark_pregnant(service.cow)}>"Mark Pregnant"</menus.MenuItem>
+      <menus.MenuItem on.click={commands.mark_pregnant(service.cow)}>
+        "Mark Pregnant"
+      </menus.MenuItem>
       <menus.MenuItem on.click={service_dialogs.ask(:service(service.cow, service.bull))}>
         "Serve again…"
       </menus.MenuItem>
     }
-    <menus.MenuItem on.click={farm.mark_empty(service.cow)}>"Mark Empty"</menus.MenuItem>
+    <menus.MenuItem on.click={commands.mark_empty(service.cow)}>"Mark Empty"</menus.MenuItem>
     <menus.MenuItem on.click={service_dialogs.ask(:calving(service.cow))}>
       "Record a calving…"
     </menus.MenuItem>

@@ -5,6 +5,7 @@ import extra/data_table
 import ../animal { Tag }
 import ../services { Service }
 import ../wording { date_text }
+import ./commands
 import ./farm
 import ./parts { AnimalName, CalfFigure }
 import ./service_form { ServiceForm }
@@ -102,7 +103,7 @@ view Buttons(service: Service) {
     <button
       class="small"
       aria-label="Reopen {@which}"
-      on.click={if event.click_count < 2 { farm.reopen_service(service) }}
+      on.click={if event.click_count < 2 { commands.reopen_service(service) }}
     >
       "Reopen"
     </button>
@@ -111,7 +112,7 @@ view Buttons(service: Service) {
   <button
     class="small ghost"
     aria-label="Delete {@which}"
-    on.click={if event.click_count < 2 { farm.delete_service(service) }}
+    on.click={if event.click_count < 2 { commands.delete_service(service) }}
   >
     "Delete"
   </button>

@@ -6,6 +6,7 @@ import ../inbreeding { Inbreeding }
 import ../pedigree { Place }
 import ../shares { Percent }
 import ../tracing { Route, SharedAncestor }
+import ./commands
 import ./doubles_notice { describe_double }
 import ./family_tree { FamilyTree }
 import ./farm
@@ -57,7 +58,7 @@ view Planning(cow: Str, bull: Str) {
     <button
       class.primary={not @is_planned}
       disabled={@service is not none or (not @is_planned and not @has_dose)}
-      on.click={if event.click_count < 2 { farm.set_planned(cow, bull, not @is_planned) }}
+      on.click={if event.click_count < 2 { commands.set_planned(cow, bull, not @is_planned) }}
     >
       if @is_planned { "Cancel this mating" } else { "Plan this mating" }
     </button>
