@@ -4,37 +4,28 @@ import widgets/toasts
 import widgets/tooltips
 import ./ui/bloodlines_screen { BloodlinesScreen }
 import ./ui/commands
-import ./ui/doses_field
 import ./ui/doubles_notice { DoublesNotice }
 import ./ui/file_menu { ExampleNotice, FileMenu }
 import ./ui/herd_table { HerdTable }
-import ./ui/limit_field
 import ./ui/mating_grid { MatingGrid }
 import ./ui/navigation { Screen }
 import ./ui/plan_screen { PlanScreen }
 import ./ui/service_dialogs { ServiceDialogs }
 import ./ui/services_screen { ServicesScreen }
+import ./ui/typed_numbers
 import ./ui/undo_buttons { UndoButtons }
 
-// A limit that she types is either used or refused before any proposal is accepted.
-claim before commands.accept_all_proposals() { limit_field.lets_her_accept() returned true }
-claim before commands.accept_proposal(_, _) { limit_field.lets_her_accept() returned true }
-
-// So are a bull's doses.
-claim before commands.accept_all_proposals() { doses_field.lets_her_accept() returned true }
-claim before commands.accept_proposal(_, _) { doses_field.lets_her_accept() returned true }
-
-fn move_on() {
-  limit_field.move_on()
-  doses_field.move_on()
-}
+// A limit or a bull's doses that she types are either used or refused before any proposal is
+// accepted.
+claim before commands.accept_all_proposals() { typed_numbers.lets_her_accept() returned true }
+claim before commands.accept_proposal(_, _) { typed_numbers.lets_her_accept() returned true }
 
 view Page() {
   <div
     role="presentation"
     on.keydown={undo_buttons.hear_key(event)}
-    on.pointerdown={move_on()}
-    on.click={move_on()}
+    on.pointerdown={typed_numbers.move_on()}
+    on.click={typed_numbers.move_on()}
   >
     <header class="masthead">
       <div>

@@ -9,7 +9,6 @@ import ../tracing
 import ../wording { first_few }
 import ./animal_field { AnimalField }
 import ./commands
-import ./doses_field
 import ./doubles_notice { describe_double }
 import ./farm
 import ./limit_field { LimitField }
@@ -17,6 +16,7 @@ import ./parts { AnimalName, CalfFigure, NeedsAnimals, Problem }
 import ./service_dialogs
 import ./service_parts { Due, UpdateMenu }
 import ./stock_panel { StockPanel }
+import ./typed_numbers { lets_her_accept }
 
 // In the order that Status sorts them. The first two look as a service does on the other screens.
 table Stage | label: Text               | tone: Literal {
@@ -159,10 +159,6 @@ fn describe_obstacle(cow: Str) -> Text {
   "{obstacle.label} while {first_few(pairs)}"
 }
 
-fn may_accept() -> Bool {
-  limit_field.lets_her_accept() and doses_field.lets_her_accept()
-}
-
 view RowButtons(row: PlanRow) {
   if farm.open_services.get(row.cow) is some(service) {
     <UpdateMenu service={service}/>
@@ -189,7 +185,7 @@ view RowButton(row: PlanRow, bull: Str) {
   fn press() {
     if @is_planned {
       commands.set_planned(row.cow, bull, false)
-    } else if may_accept() {
+    } else if lets_her_accept() {
       commands.accept_proposal(row.cow, bull)
     }
   }
@@ -227,7 +223,7 @@ view ProposalPanel() {
     <button
       class="primary"
       disabled={farm.proposed.is_empty()}
-      on.click={if event.click_count < 2 and may_accept() { commands.accept_all_proposals() }}
+      on.click={if event.click_count < 2 and lets_her_accept() { commands.accept_all_proposals() }}
     >
       if farm.proposed.is_empty() {
         "Nothing to accept"
