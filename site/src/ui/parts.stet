@@ -63,3 +63,11 @@ pub view NeedsAnimals(children: view()) {
 pub view Problem(text: Text?) {
   if text is some(message) { <p class="alert danger problem" role="alert">{message}</p> }
 }
+
+// A button that ignores the second half of a double click. It's for a press that changes what the
+// next one would do.
+pub view SinglePressButton(children: view(), on.press, ...button) {
+  <button on.click={if event.click_count < 2 { on.press() }} ...>
+    children()
+  </button>
+}

@@ -12,7 +12,7 @@ import ./commands
 import ./doubles_notice { describe_double }
 import ./farm
 import ./limit_field { LimitField }
-import ./parts { AnimalName, CalfFigure, NeedsAnimals, Problem }
+import ./parts { AnimalName, CalfFigure, NeedsAnimals, Problem, SinglePressButton }
 import ./service_dialogs
 import ./service_parts { Due, UpdateMenu }
 import ./stock_panel { StockPanel }
@@ -178,7 +178,7 @@ view RowButtons(row: PlanRow) {
 }
 
 // It's one button for both jobs, so that it keeps the focus when it's pressed. The second half of a
-// double click would undo the first, and so is ignored.
+// double click would undo the first.
 view RowButton(row: PlanRow, bull: Str) {
   live is_planned = row.stage == :planned
 
@@ -190,20 +190,19 @@ view RowButton(row: PlanRow, bull: Str) {
     }
   }
 
-  <button
+  <SinglePressButton
     class="small"
     class.ghost={@is_planned}
     aria-label={
       if @is_planned { "Cancel {row.name}'s mating" } else { "Accept {row.name}'s proposal" }
     }
-    on.click={if event.click_count < 2 { press() }}
+    on.press={press()}
   >
     if @is_planned { "Cancel" } else { "Accept" }
-  </button>
+  </SinglePressButton>
 }
 
-// The second half of a double click is ignored here too, or it would accept what the first was
-// refused.
+// The second half of a double click on Accept would accept what the first was refused.
 view ProposalPanel() {
   <section class="panel" aria-label="Proposals">
     <h3>"Proposals"</h3>
@@ -220,16 +219,16 @@ view ProposalPanel() {
       />
       "Use uncertain pairings as a last resort"
     </label>
-    <button
+    <SinglePressButton
       class="primary"
       disabled={farm.proposed.is_empty()}
-      on.click={if event.click_count < 2 and lets_her_accept() { commands.accept_all_proposals() }}
+      on.press={if lets_her_accept() { commands.accept_all_proposals() }}
     >
       if farm.proposed.is_empty() {
         "Nothing to accept"
       } else {
         "Accept {farm.proposed.size.with_noun("proposal", "proposals")}"
       }
-    </button>
+    </SinglePressButton>
   </section>
 }

@@ -7,7 +7,7 @@ import ../services { Service }
 import ../wording { date_text }
 import ./commands
 import ./farm
-import ./parts { AnimalName, CalfFigure }
+import ./parts { AnimalName, CalfFigure, SinglePressButton }
 import ./service_form { ServiceForm }
 import ./service_parts { Due, ProgressBadge, UpdateMenu }
 
@@ -100,20 +100,20 @@ view Buttons(service: Service) {
 
   if farm.open_services.get(service.cow) == service { <UpdateMenu service={service}/> " " }
   if service.progress == :empty {
-    <button
+    <SinglePressButton
       class="small"
       aria-label="Reopen {@which}"
-      on.click={if event.click_count < 2 { commands.reopen_service(service) }}
+      on.press={commands.reopen_service(service)}
     >
       "Reopen"
-    </button>
+    </SinglePressButton>
     " "
   }
-  <button
+  <SinglePressButton
     class="small ghost"
     aria-label="Delete {@which}"
-    on.click={if event.click_count < 2 { commands.delete_service(service) }}
+    on.press={commands.delete_service(service)}
   >
     "Delete"
-  </button>
+  </SinglePressButton>
 }

@@ -10,7 +10,7 @@ import ./commands
 import ./doubles_notice { describe_double }
 import ./family_tree { FamilyTree }
 import ./farm
-import ./parts { AnimalName, color_at }
+import ./parts { AnimalName, SinglePressButton, color_at }
 
 const ancestors_listed = 6
 const gaps_listed = 4
@@ -48,6 +48,7 @@ fn summary(calf: Inbreeding, limit: Percent) -> Text {
   }
 }
 
+// The second half of a double click would cancel the mating that the first had planned.
 view Planning(cow: Str, bull: Str) {
   live planned_bull = farm.plan.matings.get(cow)
   live has_dose = farm.plan.doses_left(bull) > 0
@@ -55,13 +56,13 @@ view Planning(cow: Str, bull: Str) {
   live is_planned = @planned_bull == bull
 
   <div class="row">
-    <button
+    <SinglePressButton
       class.primary={not @is_planned}
       disabled={@service is not none or (not @is_planned and not @has_dose)}
-      on.click={if event.click_count < 2 { commands.set_planned(cow, bull, not @is_planned) }}
+      on.press={commands.set_planned(cow, bull, not @is_planned)}
     >
       if @is_planned { "Cancel this mating" } else { "Plan this mating" }
-    </button>
+    </SinglePressButton>
     if @is_planned {
       <span class="badge primary">"Planned"</span>
     } else if @service is some(it) {
