@@ -2,16 +2,17 @@
 import icons { Icon }
 import extra/data_table { FilterOption }
 import extra/data_table/grid
-import widgets/toasts
 import ../animal { Animal, Sex }
 import ../births { Doubt }
+import ../entries { Correction }
 import ../pedigree { Pedigree }
 import ../wording { date_text }
 import ./animal_form { AnimalForm }
 import ./commands
 import ./farm
+import ./herd_clicks
 import ./herd_cursor
-import ./navigation
+import ./herd_refusal
 import ./parts { AnimalName, Problem }
 
 const sexes = Sex.all.map(sex => FilterOption { value: sex.name, label: sex.label })
@@ -30,18 +31,7 @@ live columns = [
 
 live doubts = births.doubts(farm.herd)
 
-// A click on another screen ends an open edit, and would take its refusal out of sight.
-var last_refusal: Text? = none
-
-task report_on_leaving {
-  restart on navigation.screen
-
-  reason = @last_refusal.take() else return
-  toasts.show("An edit wasn't kept. {reason}", kind: :error)
-}
-
 pub view HerdTable() {
-  var problem: Text? = none
   live table = data_table.table(
     farm.herd.animals,
     animal => animal.tag,
@@ -50,21 +40,36 @@ pub view HerdTable() {
     is_paged: false,
     selectable: true,
   )
-  live typing = herd_cursor.typing(@table, on.save: @problem = value)
 
-  task note_refusal {
-    restart on @typing.cursor.editing?.problem, @problem
+  // Between them, these three keep what she types with the animal whose cell she chose.
+  live following = herd_cursor.following(@table, on.edit: save(value))
+  live retyping =
+    herd_refusal.retyping(@following.cursor, on.change_line: @following.choose_current())
+  live steering = herd_clicks.steering(@following.cursor, on.press: @following.choose_at(value))
 
-    @last_refusal = @typing.cursor.editing?.problem else @problem
+  fn listen() {
+    @following.listen()
+    @steering.listen()
   }
 
-  fn remove_ticked() {
-    @problem = none
-    commands.remove(@table.selected_rows().map(animal => animal.tag)) catch refusal {
-      @problem = refusal.message
+  fn save(edits: [grid.Edit<Animal>]) {
+    corrections = edits.map(it => Correction { seen: it.before, typed: it.after })
+    renamed = commands.correct(corrections) catch refusal {
+      @retyping.note_refused(refusal)
       return
     }
 
+    @following.follow(renamed)
+    @retyping.note_kept()
+  }
+
+  fn remove_ticked() {
+    commands.remove(@table.selected_rows().map(animal => animal.tag)) catch refusal {
+      @retyping.note_refused(refusal)
+      return
+    }
+
+    @retyping.note_kept()
     @table.clear_selection()
   }
 
@@ -72,7 +77,7 @@ pub view HerdTable() {
     <AnimalForm/>
     <section
       class="panel book"
-      class.refused={@problem is not none and @typing.cursor.news.starts_with("Changed")}
+      class.refused={@retyping.reason is not none and @following.cursor.news.starts_with("Changed")}
     >
       <header>
         <h2>"The herd book"</h2>
@@ -87,18 +92,18 @@ pub view HerdTable() {
           </button>
         }
       </data_table.Toolbar>
-      <Problem text={@problem}/>
+      <Problem text={@retyping.reason}/>
       <grid.Grid
         table={@table}
-        cursor={@typing.cursor}
+        cursor={@following.cursor}
         label="Herd book"
         empty="No animals yet. Add the first one above."
         class="herd"
-        on.mount={@typing.listen()}
+        on.mount={listen()}
       >
         view editor(editing) {
-          <div class="editor" role="presentation" on.keydown={@typing.press_in_editor(event)}>
-            <grid.Editor cursor={@typing.cursor} editing={editing}/>
+          <div class="editor" role="presentation" on.keydown={@retyping.press_in_editor(event)}>
+            <grid.Editor cursor={@following.cursor} editing={editing}/>
           </div>
         }
         view cell(animal, field) {
@@ -113,13 +118,13 @@ pub view HerdTable() {
           }
         }
       </grid.Grid>
-      if @typing.left_behind is some(tag) {
+      if @following.left_behind is some(tag) {
         <p class="warning left-behind" role="alert">
           "The cursor is no longer on {farm.distinct_name(tag)}. To type here, click a cell, or press the up or down key."
         </p>
       }
       // A doubt's tooltip needs a pointer, so the current row's is written under the grid too.
-      if @typing.current is some(animal) and @doubts.get(animal.tag) is some(doubt) {
+      if @following.current is some(animal) and @doubts.get(animal.tag) is some(doubt) {
         <p class="warning">"{animal.name_or_tag()}: {describe(doubt, farm.herd)}"</p>
       }
       <p class="muted">
