@@ -1,9 +1,34 @@
 import test_tabs { css, open_tab, role, wait }
 import ./ui/page_steps {
-  cell, click_each, open_farm, open_plan, rows, saved_book, serve, type_keys,
+  cell, click_each, open_farm, open_file, open_plan, rows, saved_book, serve, type_keys,
 }
 
 with test_tabs
+
+test "the README's example works as it's shown" {
+  tab = open_tab("/")
+  open_file(tab, """
+    Tag,Name,Sex,Born,Sire,Dam,Founder,Active,Doses
+    IT1,Nerone,bull,2012-01-01,,,yes,yes,2
+    IT2,Ugo,bull,2014-01-01,,,yes,yes,1
+    IT3,Rosa,cow,2013-01-01,,,yes,yes,
+    IT4,Bianca,cow,2018-01-01,IT1,IT3,no,yes,
+    IT5,Mora,cow,2020-01-01,,IT3,no,yes,
+    """)
+  tab.click("Mating grid")
+  expect tab.texts(css("th.bull")) == ["Nerone 2 doses left", "Ugo 1 dose left"]
+  expect rows(tab) == ["Bianca IT4 25% 0%", "Mora IT5 ? ?", "Rosa IT3 0% 0%"]
+  tab.click("Plan")
+  expect tab.value("Inbreeding limit") == "6.25"
+  expect rows(tab) == [
+    "Bianca IT4 Ugo IT2 Proposed 0% Unrelated Accept",
+    "Mora IT5 Nerone IT1 Proposed ? Uncertain Accept",
+    "Rosa IT3 Nerone IT1 Proposed 0% Unrelated Accept",
+  ]
+  click_each(tab, ["Accept 3 proposals", "Serve all planned cows…", "Serve them"])
+  expect tab.texts(css(".tally .badge")) == ["Served: 3"]
+  expect (tab.value("Doses of Nerone"), tab.value("Doses of Ugo")) == ("0", "0")
+}
 
 test "every screen fits a phone, where selecting a cell brings its trace into view" {
   tab = open_tab("/")
